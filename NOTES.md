@@ -1,0 +1,15 @@
+# Notes
+
+## Open questions
+- **What is an optional group?** SPEC.md doesn't say. Here it's a named set of attributes that a category offers, and that each listing turns on or leaves off. Groups can be made rivals, such as petrol and electric, and then their attributes share bytes too.
+- **Which comes first when the tree changes: few moves, or a small record?** By default it's few moves, and the record grows if that saves one. A caller who fixes the record's size gets more moves instead, or a refusal.
+- **What if a common attribute is in an optional group of the new category?** It's kept, and the group is turned on. If that would take a guess between groups, or two rivals at once, the change is refused until the caller names a group or clears a value.
+
+## Rules that must always hold
+1. Attributes that can appear together never share a byte, so setting one never changes another.
+2. Reading an attribute outside its categories gives absence, whatever those bytes hold.
+3. Changing a listing's category keeps the common attributes and clears the rest.
+4. When the tree changes, a listing keeps every value that its category still has, and gains none.
+5. When the tree changes, no attribute moves unless something is in its way or needs its room.
+6. A listing that missed its conversion is never misread.
+7. A call that's refused changes nothing.
