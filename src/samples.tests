@@ -1,5 +1,7 @@
 // Trees that the tests share.
+import random { Rng }
 import ./tree { Attribute, Category, Group, Tree }
+import ./values { Kind }
 
 pub fn classifieds() -> Tree {
   Tree {
@@ -35,4 +37,31 @@ pub fn classifieds() -> Tree {
 
 pub fn category_in(tree: Tree, name: Str) -> edit Category {
   tree.categories.first_where(category => category.name == name) else panic("no such category")
+}
+
+pub fn pick<T: Copy>(edit rng: Rng, items: [T]) -> T { items[rng.below(items.size)] }
+
+fn random_kind(edit rng: Rng) -> Kind {
+  text = Kind.text(rng.between(1, 6))
+  pick(edit rng, [text, :boolean, :uint8, :uint16, :uint32, :int32, :int64, :float64])
+}
+
+// A small tree, or several, in which the same attributes and groups turn up in unrelated branches.
+pub fn random_tree(edit rng: Rng) -> Tree {
+  attributes = List.filled_by(rng.between(1, 14), i => "a{i}")
+  groups = List.filled_by(rng.between(1, 5), i => "g{i}")
+  Tree {
+    attributes: attributes.map(name => Attribute { name, kind: random_kind(edit rng) }),
+    groups: groups.map(name => Group {
+      name,
+      attributes: rng.sample(attributes, rng.below(4)),
+      choice: if rng.chance(0.7) { "choice{rng.below(2)}" } else { none },
+    }),
+    categories: List.filled_by(rng.between(1, 7), i => Category {
+      name: "c{i}",
+      parent: if i > 0 and rng.chance(0.8) { "c{rng.below(i)}" } else { none },
+      attributes: rng.sample(attributes, rng.below(4)),
+      groups: rng.sample(groups, rng.below(3)),
+    }),
+  }
 }

@@ -1,0 +1,43 @@
+// A slow and plain reading of a tree, which works on names and calls none of the package's code.
+import ./tree { Category, Group, Tree }
+
+fn lineage(tree: Tree, name: Str) -> List<Category> {
+  category = tree.categories.first_where(it => it.name == name) else panic("no such category")
+  parent = category.parent else return [category]
+  lineage(tree, parent) + [category]
+}
+
+fn group_named(tree: Tree, name: Str) -> Group {
+  tree.groups.first_where(group => group.name == name) else panic("no such group")
+}
+
+pub fn offered_groups(tree: Tree, category: Str) -> Set<Text> {
+  Set.of(lineage(tree, category).flat_map(ancestor => copy ancestor.groups))
+}
+
+pub fn has_rivals(tree: Tree, groups: Set<Text>) -> Bool {
+  choices = groups.filter_map(name => group_named(tree, name).choice)
+  Set.of(choices).size < choices.size
+}
+
+// The attributes of a listing that has these groups on.
+pub fn attributes_with(tree: Tree, category: Str, groups: Set<Text>) -> Set<Text> {
+  var names = Set<Text>()
+  for ancestor in lineage(tree, category) { names.extend(ancestor.attributes) }
+  for group in groups { names.extend(group_named(tree, group).attributes) }
+  names
+}
+
+// The attributes of a listing, for every category and every allowed combination of its groups.
+pub fn possible_listings(tree: Tree) -> List<Set<Text>> {
+  tree.categories.flat_map(category => {
+    var combinations: List<Set<Text>> = [Set()]
+    for group in offered_groups(tree, category.name) {
+      combinations += combinations.map(groups => groups.union(Set.of([group])))
+    }
+
+    combinations
+      .filter(groups => not has_rivals(tree, groups))
+      .map(groups => attributes_with(tree, category.name, groups))
+  })
+}
