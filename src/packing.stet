@@ -1,0 +1,173 @@
+// Gives each attribute an offset, so that no two neighbors in the graph overlap.
+//
+// Finding the smallest such packing is NP-hard. So this starts from a greedy one, and then keeps
+// asking a local search to fit it into one byte less. The search is limited by a count of steps and
+// has a fixed seed, so the same graph always gets the same offsets.
+import random { Rng }
+import ./graph { Graph }
+
+// Indexed by attribute id. In a finished packing, only an attribute of width 0 has no offset.
+pub type Offsets = List<Size?>
+
+pub fn pack(graph: Graph) -> Offsets {
+  var best: Offsets = List.filled(graph.widths.size, none)
+  place_in_lowest_gaps(graph, edit best)
+  while size_of(graph, best) > 0 {
+    var search = Search.new(graph, best, size_of(graph, best) - 1)
+    if not search.squeeze() { break }
+    best = search.offsets
+  }
+
+  best
+}
+
+// The number of bytes that a packing spans.
+pub fn size_of(graph: Graph, offsets: Offsets) -> Size {
+  var size: Size = 0
+  for id, offset in offsets {
+    if offset is some(start) { size = max(size, start + graph.widths[id]) }
+  }
+
+  size
+}
+
+// Places the attributes that have no offset yet, starting with those that have the most bytes
+// around them. In a plain tree that puts ancestors first, which wastes nothing.
+fn place_in_lowest_gaps(graph: Graph, edit offsets: Offsets) {
+  var unplaced = List<Size>()
+  for id, offset in offsets {
+    if offset is none and graph.widths[id] > 0 { unplaced.push(id) }
+  }
+
+  unplaced.sort_by_int(
+    id => -graph.widths[id] - graph.neighbors[id].sum(other => graph.widths[other])
+  )
+  for id in unplaced { offsets[id] = lowest_gap(graph, offsets, id) }
+}
+
+fn lowest_gap(graph: Graph, offsets: Offsets, id: Size) -> Size {
+  var taken = graph.neighbors[id].filter_map(other => (try offsets[other], graph.widths[other]))
+  taken.sort_by_int(((start, _)) => start)
+  var gap: Size = 0
+  for (start, width) in taken {
+    if gap + graph.widths[id] <= start { break }
+    gap = max(gap, start + width)
+  }
+
+  gap
+}
+
+// Fits a packing into `room` bytes. Each step puts a waiting attribute where it does least harm,
+// and evicts the neighbors that are in its way, so the placed attributes never overlap.
+type Search {
+  graph: read Graph,
+  room: Size,
+  offsets: Offsets,
+  waiting: List<Size> = [],
+  // An attribute costs more to evict each time, which keeps the search from going in circles.
+  evictions: List<Int>,
+  steps_left: Int,
+  rng: Rng = random.new(0),
+  // Scratch space for `cheapest_offset`.
+  edges: List<CostEdge> = [],
+}
+
+// The cost of a place changes by this much, from this offset on.
+data CostEdge { offset: Int, change: Int }
+
+const steps_per_attribute = 100
+
+fn Search.new(graph: Graph, take offsets: Offsets, room: Size) -> Search {
+  count = graph.widths.size
+  Search {
+    graph,
+    room,
+    offsets,
+    evictions: List.filled(count, 0),
+    steps_left: steps_per_attribute * count,
+  }
+}
+
+// Brings in the attributes that stick out of the room. Returns false if it finds no way to.
+fn Search.squeeze(edit self) -> Bool {
+  for id in 0..@offsets.size {
+    width = @graph.widths[id]
+    if width > @room { return false }
+    if @offsets[id] is some(start) and start + width > @room { @evict(id) }
+  }
+
+  @settle(@steps_left)
+}
+
+// Returns false if some attributes are still waiting after `max_steps`.
+fn Search.settle(edit self, max_steps: Int) -> Bool {
+  for _ in 0..max_steps {
+    widest = @waiting.find_max_by(id => @graph.widths[id]) else return true
+    id = @waiting.swap_remove(widest)
+    @place(id, @cheapest_offset(id))
+  }
+
+  @waiting.is_empty()
+}
+
+fn Search.place(edit self, id: Size, offset: Size) {
+  graph = @graph
+  for other in graph.neighbors[id] {
+    if @offsets[other] is some(start) and overlap(graph, id, offset, other, start) { @evict(other) }
+  }
+
+  @offsets[id] = offset
+  @steps_left -= 1
+}
+
+fn overlap(graph: Graph, id: Size, offset: Size, other: Size, other_offset: Size) -> Bool {
+  offset < other_offset + graph.widths[other] and other_offset < offset + graph.widths[id]
+}
+
+fn Search.evict(edit self, id: Size) {
+  @offsets[id] = none
+  @evictions[id] += 1
+  @waiting.push(id)
+}
+
+// A wide attribute with many neighbors is the hardest to find another place for.
+fn Search.eviction_cost(self, id: Size) -> Int {
+  (1 + @evictions[id]) * @graph.widths[id] * @graph.neighbors[id].size
+}
+
+// Sweeps over the stretches of offsets that have the same neighbors in their way, so its time
+// doesn't depend on the size of the record.
+fn Search.cheapest_offset(edit self, id: Size) -> Size {
+  width = @graph.widths[id]
+  end = @room - width + 1
+  @edges.clear()
+  @edges.push(CostEdge { offset: end, change: 0 })
+  for other in @graph.neighbors[id] {
+    start = @offsets[other] else continue
+    cost = @eviction_cost(other)
+    @edges.push(CostEdge { offset: max(0, start - width + 1), change: cost })
+    @edges.push(CostEdge { offset: start + @graph.widths[other], change: -cost })
+  }
+
+  @edges.sort_by_int(edge => edge.offset)
+  var from = 0, cost = 0, best = 0, best_cost = Int.max_value(), ties = 0
+  for edge in @edges {
+    if from == end { break }
+    if edge.offset > from and cost <= best_cost {
+      ties = if cost < best_cost { 1 } else { ties + 1 }
+      best_cost = cost
+
+      // Either end of a stretch is flush against something, and leaves the gap in one piece.
+      match @rng.below(2 * ties) {
+        0 => best = from
+        1 => best = edge.offset - 1
+        else => {}
+      }
+    }
+
+    from = edge.offset
+    cost += edge.change
+  }
+
+  best
+}

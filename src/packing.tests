@@ -1,0 +1,97 @@
+import ../bench/catalog
+import ./model
+import ./samples { random_tree }
+import ./schema { Schema }
+
+fn is_proper(graph: Graph, offsets: Offsets) -> Bool {
+  for id, width in graph.widths {
+    if width == 0 { continue }
+    offset = offsets[id] else return false
+    if not is_free(graph, offsets, id, offset) { return false }
+  }
+
+  true
+}
+
+fn is_free(graph: Graph, offsets: Offsets, id: Size, offset: Size) -> Bool {
+  graph.neighbors[id].all(other => {
+    start = offsets[other] else return true
+    start + graph.widths[other] <= offset or offset + graph.widths[id] <= start
+  })
+}
+
+// Small enough to try every packing.
+fn tiny_graph(edit rng: Rng) -> Graph {
+  count = 6
+  var graph = Graph {
+    widths: List.filled_by(count, _ => rng.between(1, 3)),
+    neighbors: List.filled(count, []),
+  }
+
+  add_edges(edit graph, edit rng, 9)
+  graph
+}
+
+fn add_edges(edit graph: Graph, edit rng: Rng, tries: Size) {
+  for _ in 0..tries {
+    (a, b) = (rng.below(graph.widths.size), rng.below(graph.widths.size))
+    if a == b { continue }
+    graph.neighbors[a].push_unique(b)
+    graph.neighbors[b].push_unique(a)
+  }
+}
+
+// Tries every offset for each attribute from `id` on.
+fn can_fit(graph: Graph, room: Int, edit offsets: Offsets, id: Size = 0) -> Bool {
+  if id == graph.widths.size { return true }
+  for offset in 0..=room - graph.widths[id] {
+    if not is_free(graph, offsets, id, offset) { continue }
+    offsets[id] = offset
+    if can_fit(graph, room, edit offsets, id + 1) { return true }
+    offsets[id] = none
+  }
+
+  false
+}
+
+test "neighbors never overlap" (seed: u64) {
+  var rng = random.new(seed)
+  graph = Graph.of(Schema.new(random_tree(edit rng)))
+  expect is_proper(graph, pack(graph))
+}
+
+test "a plain tree takes exactly the bytes of its largest listing" (seed: u64) {
+  var rng = random.new(seed)
+  var tree = random_tree(edit rng), seen = Set<Text>()
+  for edit category in tree.categories {
+    category.groups = []
+    category.attributes.retain(name => seen.add(name))
+  }
+
+  largest = model.possible_listings(tree)
+    .map(names => {
+      tree.attributes.sum(it => if names.has(it.name) { it.kind.width() } else { 0 })
+    })
+    .max()
+
+  graph = Graph.of(Schema.new(tree))
+  expect size_of(graph, pack(graph)) == largest
+}
+
+test "on 300 tiny graphs, trying every packing finds none that's smaller" {
+  var rng = random.new(each(0..300))
+  graph = tiny_graph(edit rng)
+  offsets = pack(graph)
+  var empty: Offsets = List.filled(graph.widths.size, none)
+  expect is_proper(graph, offsets)
+  expect not can_fit(graph, size_of(graph, offsets) - 1, edit empty)
+}
+
+test "700 attributes fit in less than a tenth of their total width" {
+  set_time_limit(120s)
+  var rng = random.new(1)
+  graph = Graph.of(Schema.new(catalog.large_tree(edit rng)))
+  offsets = pack(graph)
+  expect is_proper(graph, offsets)
+  expect size_of(graph, offsets) * 10 < graph.widths.sum()
+}
