@@ -1,0 +1,74 @@
+// A record ends with a bit for each attribute of its category, which says whether it has a value,
+// and one for each group, which says whether it's on.
+//
+// Each category numbers its own bits. They're counted from the record's last byte, so that adding
+// more of them shifts no attribute.
+import ./schema { Schema, Scope }
+
+// It names a group, and doesn't number it, so that it means the same in a later tree.
+pub type Flag = attribute(Size) | group(Text)
+
+pub data GroupBit { group: Size, bit: Size }
+
+pub type Flags {
+  // Each category's flags, in the order of their bits.
+  pub readonly by_category: List<List<Flag>>,
+  pub readonly group_bits: List<List<GroupBit>>,
+  // A row for each attribute and a column for each category, so that reading one attribute from
+  // many listings stays within a few cache lines.
+  attribute_bits: List<i32>,
+}
+
+const no_bit: i32 = -1
+
+pub fn Flags.first(schema: Schema) -> Flags {
+  Flags.of(schema, schema.scopes.map(scope => flags_needed(schema, scope)))
+}
+
+fn Flags.of(schema: Schema, take by_category: List<List<Flag>>) -> Flags {
+  count = by_category.size
+  var attribute_bits = List.filled(schema.attributes.size * count, no_bit)
+  var group_bits = List.filled(count, List<GroupBit>())
+  for category, flags in by_category {
+    for bit, flag in flags {
+      match flag {
+        :attribute(id) => attribute_bits[id * count + category] = i32(bit)
+        :group(name) => {
+          group = schema.group_id(name) catch _ { panic("a flag comes from the schema") }
+          group_bits[category].push(GroupBit { group, bit })
+        }
+      }
+    }
+  }
+
+  Flags { by_category, group_bits, attribute_bits }
+}
+
+fn flags_needed(schema: Schema, scope: Scope) -> List<Flag> {
+  scope.attributes.list().map(id => Flag.attribute(id))
+    + scope.groups.map(group => Flag.group(schema.groups[group].name))
+}
+
+// The bytes that every record sets aside for flags.
+pub fn Flags.byte_count(self) -> Size {
+  @by_category.map(flags => flags.size.ceil_div(8)).max() else 0
+}
+
+// Returns none if the category doesn't have the attribute.
+pub inline fn Flags.attribute_bit(self, category: Size, id: Size) -> Size? {
+  Size.of(@attribute_bits[id * @by_category.size + category])
+}
+
+pub inline fn is_set(record: [u8], bit: Size) -> Bool {
+  record[record.size - 1 - bit / 8] & mask(bit) != 0
+}
+
+pub inline fn set_bit(edit record: [u8], bit: Size) {
+  record[record.size - 1 - bit / 8] |= mask(bit)
+}
+
+pub inline fn clear_bit(edit record: [u8], bit: Size) {
+  record[record.size - 1 - bit / 8] &= ~mask(bit)
+}
+
+inline fn mask(bit: Size) -> u8 { u8(1) << (bit % 8) }

@@ -1,0 +1,98 @@
+// Where everything is in a record, for one version of the tree:
+//
+//   3 bytes     a tag, which gives the category (tags.stet)
+//   the middle  the attributes' values, each at its one offset (values.stet)
+//   the end     bits for which attributes have values, and which groups are on (flags.stet)
+import ./flags { Flags }
+import ./graph { Graph }
+import ./overlap
+import ./packing { Offsets }
+import ./schema { Schema }
+import ./tags { Tags, tag_size }
+import ./tree { Tree, TreeError }
+import ./values { Slot }
+
+pub type Layout {
+  pub readonly record_size: Size,
+  pub readonly sizing: Sizing,
+  schema: Schema,
+  // Indexed by attribute id. The slot of an attribute that's in no category is never used.
+  slots: List<Slot>,
+  flags: Flags,
+  tags: Tags,
+}
+  claim overlap.keeps_apart(@schema, @slots)
+
+// A flexible record starts as small as the search can make it. A fixed one has exactly this many
+// bytes.
+pub type Sizing = flexible | fixed(Size)
+
+// Stands for an attribute in the layout that it came from.
+pub type AttributeId { id: Size }
+
+pub AttributeId is Equal
+
+// `does_not_fit` has the smallest record size that the search found.
+pub type LayoutError = does_not_fit(Size) | out_of_tags
+
+LayoutError is Shown {
+  fn text(self) -> Text {
+    match self {
+      :does_not_fit(size) => "the smallest record that was found takes {size} bytes"
+      :out_of_tags => "all of the layout's category tags have been used"
+    }
+  }
+}
+
+pub fn Layout.new(tree: Tree, sizing: Sizing = :flexible) -> Layout fails TreeError | LayoutError {
+  schema = Schema.new(tree)
+  tags = Tags.first(schema.scopes.size) else fail LayoutError.out_of_tags
+  flags = Flags.first(schema)
+  graph = Graph.of(schema)
+  offsets = packing.pack(graph)
+  needed = tag_size + packing.size_of(graph, offsets) + flags.byte_count()
+  record_size = sizing.record_size_for(needed)
+  slots = checked_slots(schema, offsets)
+  Layout { record_size, sizing, schema, slots, flags, tags }
+}
+
+fn Sizing.record_size_for(self, needed: Size) -> Size fails LayoutError {
+  match self {
+    :flexible => needed
+    :fixed(size) => if needed <= size { size } else { fail :does_not_fit(needed) }
+  }
+}
+
+fn checked_slots(schema: Schema, offsets: Offsets) -> List<Slot> {
+  claim overlap.keeps_apart(schema, result)
+
+  slots = List.filled_by(offsets.size, id => Slot {
+    offset: tag_size + (offsets[id] else 0),
+    kind: schema.attributes[id].kind,
+  })
+
+  if not overlap.is_overlap_free(schema, slots) { panic("the search let two neighbors overlap") }
+  slots
+}
+
+pub fn Layout.tree(self) -> Tree { @schema.tree }
+
+// Look an attribute up once, and use its id for every listing.
+pub fn Layout.attribute(self, name: Str) -> AttributeId fails TreeError {
+  AttributeId { id: @schema.attribute_id(name) }
+}
+
+// Counts from the start of the record. It's none if no category has the attribute.
+pub fn Layout.offset_of(self, attribute: AttributeId) -> Size? {
+  is_used = @schema.scopes.any(scope => scope.attributes.has(attribute.id))
+  if is_used { @slots[attribute.id].offset } else { none }
+}
+
+// Whether some listing can have both attributes.
+pub fn Layout.can_appear_together(self, a: AttributeId, b: AttributeId) -> Bool {
+  @schema.scopes.any(scope => {
+    scope.attributes.has(a.id)
+      and scope.attributes.has(b.id)
+      and overlap.can_meet(@schema, scope, a.id, b.id)
+  })
+}

@@ -1,0 +1,11 @@
+test "a tag reads back" (tag: Tag) {
+  var record = [u8(7); tag_size]
+  write_tag(edit record, tag)
+  expect tag_of(record) == tag
+}
+
+test "a tag that's blank, repeated or not issued yet is refused" {
+  expect Tags.of([2, 1], 2)?.category(1) == 1
+  expect Tags.of([2, each(0, 2, 3)], 2) is none
+  expect Tags.first(max_tag + 1) is none
+}
