@@ -24,3 +24,4 @@ pub type Layout = layout.Layout
 pub type Sizing = layout.Sizing
 pub type AttributeId = layout.AttributeId
 pub type LayoutError = layout.LayoutError
+pub type ListingError = layout.ListingError

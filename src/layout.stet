@@ -3,6 +3,8 @@
 //   3 bytes     a tag, which gives the category (tags.stet)
 //   the middle  the attributes' values, each at its one offset (values.stet)
 //   the end     bits for which attributes have values, and which groups are on (flags.stet)
+part listing
+
 import ./flags { Flags }
 import ./graph { Graph }
 import ./overlap

@@ -1,0 +1,159 @@
+// Reads and edits one listing, in bytes that the caller owns.
+part of layout
+
+import ./flags { clear_bit, is_set, set_bit }
+import ./tags { blank, tag_of, write_tag }
+import ./values { Value }
+
+// A case that holds one name has an attribute's.
+pub type ListingError =
+  | wrong_size
+  | blank_record
+  | unknown_tag
+  | damaged_value(Text)
+  | not_in_category(Text)
+  | needs_group(Text)
+  | cannot_hold(Text)
+  | group_not_offered(Text, Text)
+  | rival_groups(Text, Text)
+
+ListingError is Shown {
+  fn text(self) -> Text {
+    match self {
+      :wrong_size => "the bytes don't match the layout's record size"
+      :blank_record => "the record holds no listing"
+      :unknown_tag => "the record is damaged, or is for another version of the layout"
+      :damaged_value(name) => "the bytes of '{name}' aren't a value of its kind"
+      :not_in_category(name) => "the listing's category doesn't have '{name}'"
+      :needs_group(name) => "'{name}' needs a group that the listing doesn't have"
+      :cannot_hold(name) => "the value is the wrong kind or too large for '{name}'"
+      :group_not_offered(group, category) => "category '{category}' doesn't offer group '{group}'"
+      :rival_groups(first, second) => "a listing can't have both '{first}' and '{second}'"
+    }
+  }
+}
+
+// Returns the record of a listing that has these groups on, and no values yet.
+pub fn Layout.new_listing(self, category: Str, groups: [Str] = []) -> List<u8>
+    fails TreeError | ListingError {
+  id = @schema.category_id(category)
+  @empty_record(id, @allowed_groups(id, groups))
+}
+
+// Returns none for a blank record, which is all zeros.
+pub fn Layout.category_of(self, record: [u8]) -> Str? fails ListingError {
+  @schema.scopes[try @category_in(record)].name
+}
+
+// Returns none if the attribute hasn't been set, or isn't in the listing's category and groups.
+pub inline fn Layout.get(self, record: [u8], attribute: AttributeId) -> Value? fails ListingError {
+  @value_in(record, try @category_in(record), attribute.id)
+}
+
+pub inline fn Layout.set(self, edit record: [u8], attribute: AttributeId, value: Value)
+    fails ListingError {
+  id = attribute.id
+  category = @category_in(record) else fail :blank_record
+  bit = @flags.attribute_bit(category, id) else fail :not_in_category(@name_of(id))
+  if not @has_room_for(record, category, id) { fail :needs_group(@name_of(id)) }
+  slot = @slots[id]
+  if not slot.kind.can_hold(value) { fail :cannot_hold(@name_of(id)) }
+  slot.store(edit record, value)
+  set_bit(edit record, bit)
+}
+
+// Removes the attribute's value, if it has one, and wipes its bytes.
+pub fn Layout.clear(self, edit record: [u8], attribute: AttributeId) fails ListingError {
+  if @category_in(record) is some(category) { @erase(edit record, category, attribute.id) }
+}
+
+// The names of the groups that are on, in alphabetical order.
+pub fn Layout.groups_of(self, record: [u8]) -> List<Str> fails ListingError {
+  category = @category_in(record) else return []
+  @groups_in(record, category).map(group => @schema.groups[group].name[..]).sorted()
+}
+
+// Turns these groups on and all others off, and clears the values that are left without a group.
+pub fn Layout.set_groups(self, edit record: [u8], groups: [Str]) fails TreeError | ListingError {
+  category = @category_in(record) else fail ListingError.blank_record
+  @write_groups(edit record, category, @allowed_groups(category, groups))
+  for id in @schema.scopes[category].attributes.iter() {
+    if not @has_room_for(record, category, id) { @erase(edit record, category, id) }
+  }
+}
+
+inline fn Layout.category_in(self, record: [u8]) -> Size? fails ListingError {
+  if record.size != @record_size { fail :wrong_size }
+  tag = tag_of(record)
+  category = @tags.category(tag)
+  if category is none and tag != blank { fail :unknown_tag }
+  category
+}
+
+inline fn Layout.value_in(self, record: [u8], category: Size, id: Size) -> Value?
+    fails ListingError {
+  if not is_set(record, try @flags.attribute_bit(category, id)) { return none }
+  @slots[id].load(record) else fail :damaged_value(@name_of(id))
+}
+
+// Whether the attribute is in the category's core, or in a group that's on.
+fn Layout.has_room_for(self, record: [u8], category: Size, id: Size) -> Bool {
+  @schema.scopes[category].core.has(id) or @flags.group_bits[category].any(flag => {
+    is_set(record, flag.bit) and @schema.groups[flag.group].attributes.has(id)
+  })
+}
+
+// The bytes of an attribute that has no value may belong to another, so they're left alone.
+fn Layout.erase(self, edit record: [u8], category: Size, id: Size) {
+  if @flags.attribute_bit(category, id) is some(bit) and is_set(record, bit) {
+    @slots[id].erase(edit record)
+    clear_bit(edit record, bit)
+  }
+}
+
+fn Layout.name_of(self, id: Size) -> Text { @schema.attributes[id].name }
+
+fn Layout.empty_record(self, category: Size, groups: [Size]) -> List<u8> {
+  var record = List.filled(@record_size, u8(0))
+  write_tag(edit record, @tags.by_category[category])
+  @write_groups(edit record, category, groups)
+  record
+}
+
+fn Layout.groups_in(self, record: [u8], category: Size) -> List<Size> {
+  @flags.group_bits[category].filter_map(flag => if is_set(record, flag.bit) {
+    flag.group
+  } else {
+    none
+  })
+}
+
+fn Layout.write_groups(self, edit record: [u8], category: Size, groups: [Size]) {
+  for flag in @flags.group_bits[category] {
+    if groups.has(flag.group) {
+      set_bit(edit record, flag.bit)
+    } else {
+      clear_bit(edit record, flag.bit)
+    }
+  }
+}
+
+fn Layout.allowed_groups(self, category: Size, names: [Str]) -> List<Size>
+    fails TreeError | ListingError {
+  scope = @schema.scopes[category]
+  groups = names.map(name => @schema.group_id(name))
+  for i, group in groups {
+    if not scope.groups.has(group) { fail ListingError.group_not_offered(names[i], scope.name) }
+  }
+
+  @refuse_rivals(groups)
+  groups
+}
+
+fn Layout.refuse_rivals(self, groups: [Size]) fails ListingError {
+  for group in groups {
+    if groups.first_where(other => @schema.are_rivals(group, other)) is some(rival) {
+      fail :rival_groups(@schema.groups[group].name, @schema.groups[rival].name)
+    }
+  }
+}
