@@ -34,7 +34,7 @@ fn Flags.of(schema: Schema, take by_category: List<List<Flag>>) -> Flags {
       match flag {
         :attribute(id) => attribute_bits[id * count + category] = i32(bit)
         :group(name) => {
-          group = schema.group_id(name) catch _ { panic("a flag comes from the schema") }
+          group = schema.find_group(name) else panic("a flag comes from the schema")
           group_bits[category].push(GroupBit { group, bit })
         }
       }

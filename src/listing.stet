@@ -47,7 +47,9 @@ pub fn Layout.category_of(self, record: [u8]) -> Str? fails ListingError {
 
 // Returns none if the attribute hasn't been set, or isn't in the listing's category and groups.
 pub inline fn Layout.get(self, record: [u8], attribute: AttributeId) -> Value? fails ListingError {
-  @value_in(record, try @category_in(record), attribute.id)
+  category = try @category_in(record)
+  bit = try @flags.attribute_bit(category, attribute.id)
+  if is_set(record, bit) { @load(record, attribute.id) } else { none }
 }
 
 pub inline fn Layout.set(self, edit record: [u8], attribute: AttributeId, value: Value)
@@ -56,10 +58,7 @@ pub inline fn Layout.set(self, edit record: [u8], attribute: AttributeId, value:
   category = @category_in(record) else fail :blank_record
   bit = @flags.attribute_bit(category, id) else fail :not_in_category(@name_of(id))
   if not @has_room_for(record, category, id) { fail :needs_group(@name_of(id)) }
-  slot = @slots[id]
-  if not slot.kind.can_hold(value) { fail :cannot_hold(@name_of(id)) }
-  slot.store(edit record, value)
-  set_bit(edit record, bit)
+  @put(edit record, id, bit, value)
 }
 
 // Removes the attribute's value, if it has one, and wipes its bytes.
@@ -90,10 +89,16 @@ inline fn Layout.category_in(self, record: [u8]) -> Size? fails ListingError {
   category
 }
 
-inline fn Layout.value_in(self, record: [u8], category: Size, id: Size) -> Value?
-    fails ListingError {
-  if not is_set(record, try @flags.attribute_bit(category, id)) { return none }
+inline fn Layout.load(self, record: [u8], id: Size) -> Value fails ListingError {
   @slots[id].load(record) else fail :damaged_value(@name_of(id))
+}
+
+inline fn Layout.put(self, edit record: [u8], id: Size, bit: Size, value: Value)
+    fails ListingError {
+  slot = @slots[id]
+  if not slot.kind.can_hold(value) { fail :cannot_hold(@name_of(id)) }
+  slot.store(edit record, value)
+  set_bit(edit record, bit)
 }
 
 // Whether the attribute is in the category's core, or in a group that's on.

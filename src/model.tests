@@ -41,3 +41,30 @@ pub fn possible_listings(tree: Tree) -> List<Set<Text>> {
       .map(groups => attributes_with(tree, category.name, groups))
   })
 }
+
+// Each value is kept as it prints.
+pub data Listing { category: Text, groups: Set<Text> = Set(), values: Map<Text, Text> = Map() }
+
+// What a listing becomes in a category of `tree`, or none if it has to be refused.
+pub fn Listing.moved_to(self, tree: Tree, category: Str, chosen: Set<Text> = Set()) -> Listing? {
+  offered = offered_groups(tree, category)
+  if not offered.has_all(chosen) { return none }
+  var kept = copy chosen
+  for group in @groups.intersection(offered) {
+    if not has_rivals(tree, chosen.union(Set.of([group]))) { kept.add(group) }
+  }
+
+  var moved = Listing { category, groups: kept, values: @values }
+  moved.values.retain((name, _) => attributes_with(tree, category, offered).has(name))
+  for name in Set.of(moved.values.keys()).difference(attributes_with(tree, category, kept)) {
+    options = offered.keys().filter(group => {
+      groups = kept.union(Set.of([group]))
+      attributes_with(tree, category, groups).has(name) and not has_rivals(tree, groups)
+    })
+
+    if options.size == 1 { moved.groups.extend(options) }
+  }
+
+  has_room = attributes_with(tree, category, moved.groups).has_all(Set.of(moved.values.keys()))
+  if has_room and not has_rivals(tree, moved.groups) { moved } else { none }
+}

@@ -50,8 +50,10 @@ pub fn Schema.attribute_id(self, name: Str) -> Size fails TreeError {
   @attribute_ids.get(name) else fail :undeclared(:attribute(name))
 }
 
+pub fn Schema.find_group(self, name: Str) -> Size? { @group_ids.get(name) }
+
 pub fn Schema.group_id(self, name: Str) -> Size fails TreeError {
-  @group_ids.get(name) else fail :undeclared(:group(name))
+  @find_group(name) else fail :undeclared(:group(name))
 }
 
 pub fn Schema.find_category(self, name: Str) -> Size? { @category_ids.get(name) }
@@ -64,6 +66,17 @@ pub fn Schema.are_rivals(self, group: Size, other: Size) -> Bool {
   group != other
     and @groups[group].choice is not none
     and @groups[group].choice == @groups[other].choice
+}
+
+pub fn Schema.can_join(self, group: Size, groups: [Size]) -> Bool {
+  not groups.any(other => @are_rivals(group, other))
+}
+
+// The category's groups that have the attribute, and could be turned on beside `groups`.
+pub fn Schema.groups_to_hold(self, attribute: Size, scope: Scope, groups: [Size]) -> List<Size> {
+  scope.groups.filter(
+    group => @groups[group].attributes.has(attribute) and @can_join(group, groups)
+  )
 }
 
 // The bytes that each attribute needs, which is 0 if it's in no category.

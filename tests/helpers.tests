@@ -1,0 +1,42 @@
+import random { Rng }
+import sharedslots { Kind, Layout, Value }
+import ../src/model { Listing }
+
+// Everything that can be read from a record.
+pub fn read_listing(layout: Layout, record: [u8]) -> Listing {
+  var listing = Listing { category: layout.category_of(record) else panic("the record is blank") }
+  for group in layout.groups_of(record) { listing.groups.add(group) }
+  for attribute in layout.tree().attributes {
+    if layout.get(record, layout.attribute(attribute.name)) is some(value) {
+      listing.values[attribute.name] = "{value}"
+    }
+  }
+
+  listing
+}
+
+pub fn listing_with(
+  layout: Layout,
+  category: Str,
+  groups: [Str],
+  numbers: [(Str, Int)],
+) -> List<u8> {
+  var record = layout.new_listing(category, groups)
+  for (name, n) in numbers { layout.set(edit record, layout.attribute(name), :integer(n)) }
+  record
+}
+
+const letters = "abcdefghijklmnopqrstuvwxyz"
+
+pub fn random_value(edit rng: Rng, kind: Kind) -> Value {
+  match kind {
+    :boolean => :boolean(rng.chance(0.5))
+    :uint8 => :integer(u8.wrap(rng.next()))
+    :uint16 => :integer(u16.wrap(rng.next()))
+    :uint32 => :integer(u32.wrap(rng.next()))
+    :int32 => :integer(i32.wrap(rng.next()))
+    :int64 => :integer(Int.wrap(rng.next()) >> rng.below(64))
+    :float64 => :float(rng.normal())
+    :text(capacity) => :text(letters[rng.below(9)..].first_bytes(rng.between(0, capacity)))
+  }
+}
