@@ -78,3 +78,21 @@ fn add_category(
   attributes = declare(edit tree, edit rng, own) + rng.sample(widespread, rng.below(4))
   tree.categories.push(Category { name, parent, attributes })
 }
+
+// Makes one ordinary change to a large tree.
+pub fn change(edit tree: Tree, edit rng: Rng) {
+  at = rng.between(1, tree.categories.size - 1)
+  existing = tree.attributes[rng.below(tree.attributes.size)].name
+  match rng.below(3) {
+    0 => tree.categories[at].attributes.push(existing)
+    1 => {
+      added = declare(edit tree, edit rng, 1)
+      tree.categories[at].attributes.extend(added)
+    }
+    else => {
+      parent = copy tree.categories[at].name
+      attributes = declare(edit tree, edit rng, 2) + [existing]
+      tree.categories.push(Category { name: "c{tree.categories.size}", parent, attributes })
+    }
+  }
+}

@@ -3,17 +3,23 @@
 // Finding the smallest such packing is NP-hard. So this starts from a greedy one, and then keeps
 // asking a local search to fit it into one byte less. The search is limited by a count of steps and
 // has a fixed seed, so the same graph always gets the same offsets.
+part repacking
+
 import random { Rng }
 import ./graph { Graph }
 
 // Indexed by attribute id. In a finished packing, only an attribute of width 0 has no offset.
 pub type Offsets = List<Size?>
 
+const steps_per_attribute = 100
+
 pub fn pack(graph: Graph) -> Offsets {
-  var best: Offsets = List.filled(graph.widths.size, none)
+  no_homes: Offsets = List.filled(graph.widths.size, none)
+  var best = copy no_homes
   place_in_lowest_gaps(graph, edit best)
   while size_of(graph, best) > 0 {
-    var search = Search.new(graph, best, size_of(graph, best) - 1)
+    var search =
+      Search.new(graph, no_homes, best, size_of(graph, best) - 1, steps_per_attribute * best.size)
     if not search.squeeze() { break }
     best = search.offsets
   }
@@ -61,13 +67,17 @@ fn lowest_gap(graph: Graph, offsets: Offsets, id: Size) -> Size {
 // and evicts the neighbors that are in its way, so the placed attributes never overlap.
 type Search {
   graph: read Graph,
+  // Where each attribute was before the tree changed.
+  homes: [Size?],
   room: Size,
   offsets: Offsets,
   waiting: List<Size> = [],
   // An attribute costs more to evict each time, which keeps the search from going in circles.
   evictions: List<Int>,
+  // What it costs, on top of that, to take an attribute from its home.
+  move_cost: Int,
   steps_left: Int,
-  rng: Rng = random.new(0),
+  rng: Rng,
   // Scratch space for `cheapest_offset`.
   edges: List<CostEdge> = [],
 }
@@ -75,16 +85,24 @@ type Search {
 // The cost of a place changes by this much, from this offset on.
 data CostEdge { offset: Int, change: Int }
 
-const steps_per_attribute = 100
-
-fn Search.new(graph: Graph, take offsets: Offsets, room: Size) -> Search {
-  count = graph.widths.size
+fn Search.new(
+  graph: Graph,
+  homes: [Size?],
+  take offsets: Offsets,
+  room: Size,
+  steps: Int,
+  move_cost: Int = 0,
+) -> Search {
+  evictions = List.filled(graph.widths.size, 0)
   Search {
     graph,
+    homes,
     room,
     offsets,
-    evictions: List.filled(count, 0),
-    steps_left: steps_per_attribute * count,
+    evictions,
+    move_cost,
+    steps_left: steps,
+    rng: random.new(move_cost),
   }
 }
 
@@ -131,8 +149,11 @@ fn Search.evict(edit self, id: Size) {
 }
 
 // A wide attribute with many neighbors is the hardest to find another place for.
+fn difficulty(graph: Graph, id: Size) -> Int { graph.widths[id] * graph.neighbors[id].size }
+
 fn Search.eviction_cost(self, id: Size) -> Int {
-  (1 + @evictions[id]) * @graph.widths[id] * @graph.neighbors[id].size
+  is_at_home = @offsets[id] == @homes[id]
+  (1 + @evictions[id]) * difficulty(@graph, id) + Int(is_at_home) * @move_cost
 }
 
 // Sweeps over the stretches of offsets that have the same neighbors in their way, so its time
@@ -151,8 +172,10 @@ fn Search.cheapest_offset(edit self, id: Size) -> Size {
 
   @edges.sort_by_int(edge => edge.offset)
   var from = 0, cost = 0, best = 0, best_cost = Int.max_value(), ties = 0
+  var home_cost = Int.max_value()
   for edge in @edges {
     if from == end { break }
+    if @homes[id] is some(home) and from <= home < edge.offset { home_cost = cost }
     if edge.offset > from and cost <= best_cost {
       ties = if cost < best_cost { 1 } else { ties + 1 }
       best_cost = cost
@@ -169,5 +192,5 @@ fn Search.cheapest_offset(edit self, id: Size) -> Size {
     cost += edge.change
   }
 
-  best
+  if @homes[id] is some(home) and home_cost - @move_cost < best_cost { home } else { best }
 }

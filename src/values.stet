@@ -5,8 +5,8 @@
 // UTF-8 never uses this byte, so text needs neither a length nor a forbidden character.
 const padding: u8 = 0xff
 
-// The most bytes that a text can have. The upper limit keeps sums of widths from overflowing.
-pub type Capacity = Int where 1 <= it <= 0xffff_ffff
+// The most bytes that a text can have. The upper limit keeps the search's costs from overflowing.
+pub type Capacity = Int where 1 <= it <= 1 << 24
 
 pub type Kind = boolean | uint8 | uint16 | uint32 | int32 | int64 | float64 | text(Capacity)
 
