@@ -25,3 +25,6 @@ pub type Sizing = layout.Sizing
 pub type AttributeId = layout.AttributeId
 pub type LayoutError = layout.LayoutError
 pub type ListingError = layout.ListingError
+
+pub type Migration = layout.Migration
+pub type Move = layout.Move

@@ -25,6 +25,26 @@ pub fn Flags.first(schema: Schema) -> Flags {
   Flags.of(schema, schema.scopes.map(scope => flags_needed(schema, scope)))
 }
 
+// The flags of the next layout. A category keeps its bits as far as it can without leaving gaps.
+pub fn Flags.following(self, old_schema: Schema, schema: Schema) -> Flags {
+  by_category = schema.scopes.map(scope => {
+    needed = flags_needed(schema, scope)
+    old_category = old_schema.find_category(scope.name) else return needed
+    arranged_like(@by_category[old_category], needed)
+  })
+
+  Flags.of(schema, by_category)
+}
+
+fn arranged_like(earlier: [Flag], needed: [Flag]) -> List<Flag> {
+  staying = Set.of(earlier.first_items(needed.size)).intersection(Set.of(needed))
+  var others = needed.filter(flag => not staying.has(flag))
+  List.filled_by(needed.size, bit => {
+    if earlier.get(bit) is some(flag) and staying.has(flag) { return flag }
+    others.pop() else panic("there's a flag for each bit")
+  })
+}
+
 fn Flags.of(schema: Schema, take by_category: List<List<Flag>>) -> Flags {
   count = by_category.size
   var attribute_bits = List.filled(schema.attributes.size * count, no_bit)

@@ -3,7 +3,7 @@
 //   3 bytes     a tag, which gives the category (tags.stet)
 //   the middle  the attributes' values, each at its one offset (values.stet)
 //   the end     bits for which attributes have values, and which groups are on (flags.stet)
-part listing, transfer
+part listing, transfer, evolve
 
 import ./flags { Flags }
 import ./graph { Graph }
@@ -29,7 +29,7 @@ pub type Layout {
 // bytes.
 pub type Sizing = flexible | fixed(Size)
 
-// Stands for an attribute in the layout that it came from.
+// Stands for an attribute in the layout that it came from, and in those that evolve from that one.
 pub type AttributeId { id: Size }
 
 pub AttributeId is Equal

@@ -1,4 +1,7 @@
 // A record begins with a tag, which says what its category is.
+//
+// A category gets a new tag whenever its listings need converting, and no tag is used twice. So a
+// listing that missed its conversion is refused and not misread, and none is converted twice.
 
 pub const tag_size = 3
 
@@ -16,9 +19,22 @@ pub type Tags {
 }
 
 // Returns none if there are more categories than tags.
-pub fn Tags.first(category_count: Size) -> Tags? {
-  last = try Tag.of(category_count)
-  Tags.of(List.filled_by(category_count, category => category + 1), last)
+pub fn Tags.first(category_count: Size) -> Tags? { issue(List.filled(category_count, none), blank) }
+
+// The tags of the next layout, given those that its categories keep. Returns none if they run out.
+pub fn Tags.following(self, kept: [Tag?]) -> Tags? { issue(kept, @last()) }
+
+// The highest tag that has ever been issued.
+pub fn Tags.last(self) -> Tag { @categories.size - 1 }
+
+fn issue(kept: [Tag?], last_issued: Tag) -> Tags? {
+  var by_category = List<Tag>(), last = last_issued
+  for tag in kept {
+    if tag is none { last = try Tag.of(last + 1) }
+    by_category.push(tag else last)
+  }
+
+  Tags.of(by_category, last)
 }
 
 // Returns none unless the tags are distinct, and from 1 to `last`.
