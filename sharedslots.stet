@@ -28,3 +28,4 @@ pub type ListingError = layout.ListingError
 
 pub type Migration = layout.Migration
 pub type Move = layout.Move
+pub type Unconvertible = layout.Unconvertible

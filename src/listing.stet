@@ -5,7 +5,7 @@ import ./flags { clear_bit, is_set, set_bit }
 import ./tags { blank, tag_of, write_tag }
 import ./values { Value }
 
-// A case that holds one name has an attribute's.
+// A case that holds one name has an attribute's, apart from `category_removed`.
 pub type ListingError =
   | wrong_size
   | blank_record
@@ -16,6 +16,7 @@ pub type ListingError =
   | cannot_hold(Text)
   | group_not_offered(Text, Text)
   | rival_groups(Text, Text)
+  | category_removed(Text)
 
 ListingError is Shown {
   fn text(self) -> Text {
@@ -29,6 +30,7 @@ ListingError is Shown {
       :cannot_hold(name) => "the value is the wrong kind or too large for '{name}'"
       :group_not_offered(group, category) => "category '{category}' doesn't offer group '{group}'"
       :rival_groups(first, second) => "a listing can't have both '{first}' and '{second}'"
+      :category_removed(name) => "category '{name}' was removed, and not merged into another"
     }
   }
 }

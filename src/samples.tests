@@ -65,3 +65,35 @@ pub fn random_tree(edit rng: Rng) -> Tree {
     }),
   }
 }
+
+// Makes one change of any sort to a tree from `random_tree`.
+pub fn mutate(edit tree: Tree, edit rng: Rng) {
+  attribute = pick(edit rng, tree.attributes).name
+  group = pick(edit rng, tree.groups).name
+  at = rng.below(tree.categories.size)
+  group_at = rng.below(tree.groups.size)
+  match rng.below(10) {
+    0 | 1 => toggle(edit tree.categories[at].attributes, attribute)
+    2 => toggle(edit tree.categories[at].groups, group)
+    3 => toggle(edit tree.groups[group_at].attributes, attribute)
+    4 => tree.groups[group_at].choice = "choice{rng.below(3)}"
+    5 => {
+      kind = random_kind(edit rng)
+      tree.attributes[rng.below(tree.attributes.size)].kind = kind
+    }
+    6 => if at > 0 {
+      tree.categories[at].parent = tree.categories[rng.below(at)].name
+    }
+    7 => {
+      name = "a{tree.attributes.size}"
+      tree.attributes.insert(0, Attribute { name, kind: random_kind(edit rng) })
+      tree.categories[at].attributes.push(name)
+    }
+    8 => tree.groups.reverse()
+    else => tree = random_tree(edit rng)
+  }
+}
+
+fn toggle(edit names: List<Text>, name: Str) {
+  if names.has(name) { names.retain(other => other != name) } else { names.push(name) }
+}

@@ -1,4 +1,4 @@
-// Carries a listing into another category.
+// Carries a listing into another category, or another layout.
 part of layout
 
 // Keeps the values and groups that the new category also has, and clears the rest. `groups` are

@@ -1,6 +1,7 @@
 import random { Rng }
 import sharedslots { Kind, Layout, Value }
 import ../src/model { Listing }
+import ../src/samples { pick }
 
 // Everything that can be read from a record.
 pub fn read_listing(layout: Layout, record: [u8]) -> Listing {
@@ -39,4 +40,35 @@ pub fn random_value(edit rng: Rng, kind: Kind) -> Value {
     :float64 => :float(rng.normal())
     :text(capacity) => :text(letters[rng.below(9)..].first_bytes(rng.between(0, capacity)))
   }
+}
+
+// A listing with random groups and values, and junk in every byte that it doesn't use.
+pub fn random_listing(edit rng: Rng, layout: Layout) -> List<u8> {
+  tree = layout.tree()
+  category = pick(edit rng, tree.categories).name
+  offered = model.offered_groups(tree, category)
+  var groups = Set<Text>()
+  for group in offered {
+    if rng.chance(0.6) and not model.has_rivals(tree, groups.union(Set.of([group]))) {
+      groups.add(group)
+    }
+  }
+
+  names = groups.keys()
+  var record = layout.new_listing(category, names.map(name => name[..]))
+  flag_count = model.attributes_with(tree, category, offered).size + offered.size
+  for at in 3..record.size - flag_count.ceil_div(8) { record[at] = u8.wrap(rng.next()) }
+
+  allowed = model.attributes_with(tree, category, groups)
+  for attribute in tree.attributes {
+    if allowed.has(attribute.name) and rng.chance(0.7) {
+      layout.set(
+        edit record,
+        layout.attribute(attribute.name),
+        random_value(edit rng, attribute.kind),
+      )
+    }
+  }
+
+  record
 }

@@ -1,0 +1,78 @@
+// Converts listings from one layout to the next.
+part of layout
+
+// `index` is the position of the first listing that can't be converted.
+pub data Unconvertible { index: Size, reason: ListingError }
+
+Unconvertible is Shown {
+  fn text(self) -> Text { "listing {@index} can't be converted: {@reason}" }
+}
+
+// Returns a listing's record in the new layout. It keeps the values and groups that its category
+// still has, by the rules of `change_category`. A record that's already converted is returned as it
+// is.
+pub fn Migration.convert(self, record: [u8]) -> List<u8> fails ListingError {
+  if @is_current(record) { return copy record }
+  var converted = List.filled(@layout.record_size, u8(0))
+  @write_converted(record, edit converted)
+  converted
+}
+
+// Converts records that are stored one after another, in place, and returns how many it rewrote.
+// If any of them can't be converted, none is changed.
+pub fn Migration.convert_all(self, edit records: List<u8>) -> Size fails Unconvertible {
+  old_size = @before.record_size
+  new_size = @layout.record_size
+  outdated = @check_all(records)
+  if outdated == 0 { return 0 }
+
+  count = records.size / old_size
+  records.grow_to(count * new_size, 0)
+  var record = List.filled(old_size, u8(0))
+  for step in 0..count {
+    // Records that grow are converted from the back, so that none is overwritten before its turn.
+    index = if new_size > old_size { count - 1 - step } else { step }
+    stored = records[index * old_size..(index + 1) * old_size]
+    if @is_current(stored) { continue }
+    record.copy_from(stored)
+    @write_converted(record, edit records[index * new_size..(index + 1) * new_size]) catch _ {
+      panic("every record has been checked")
+    }
+  }
+
+  records.truncate(count * new_size)
+  outdated
+}
+
+// Tries the conversions without keeping them, and returns how many are needed.
+fn Migration.check_all(self, records: [u8]) -> Size fails Unconvertible {
+  size = @before.record_size
+  count = records.size / size
+  if records.size % size != 0 { fail Unconvertible { index: count, reason: :wrong_size } }
+  var outdated: Size = 0, scratch = List.filled(@layout.record_size, u8(0))
+  for index in 0..count {
+    record = records[index * size..(index + 1) * size]
+    if @is_current(record) { continue }
+    outdated += 1
+    @write_converted(record, edit scratch) catch reason { fail Unconvertible { index, reason } }
+  }
+
+  outdated
+}
+
+// Whether the record is valid in the new layout as it stands.
+fn Migration.is_current(self, record: [u8]) -> Bool {
+  if record.size != @layout.record_size { return false }
+  tag = tag_of(record)
+  tag == blank or @layout.tags.category(tag) is not none
+}
+
+// Overwrites all of `out`.
+fn Migration.write_converted(self, record: [u8], edit out: [u8]) fails ListingError {
+  from = @before.category_in(record) else return out.fill(0)
+  match @plans[from] {
+    :unchanged => out.copy_from(record)
+    :removed => fail :category_removed(@before.schema.scopes[from].name)
+    :transfer(to) => out.copy_from(@before.transfer(record, from, @layout, to))
+  }
+}
