@@ -1,6 +1,6 @@
 // Times the package on a million listings in a tree of about 700 attributes.
 import random { Rng }
-import sharedslots { Layout, Sizing, Tree, Value }
+import sharedslots { Layout, ListingError, Sizing, Tree, Value }
 import ./catalog
 
 const listing_count = 1_000_000
@@ -44,8 +44,9 @@ fn fill_listings(layout: Layout, edit rng: Rng) -> List<u8> {
         else => :integer(rng.below(256))
       }
 
-      layout.set(edit record, layout.attribute(attribute.name), value) catch :not_in_category(_)
-        | :needs_group(_) {}
+      id = layout.attribute(attribute.name)
+      layout.set(edit record, id, value) catch ListingError.not_in_category(_)
+        | ListingError.needs_group(_) {}
     }
 
     record

@@ -44,7 +44,7 @@ pub fn Migration.convert_all(self, edit records: List<u8>) -> Size fails Unconve
   outdated
 }
 
-// Tries the conversions without keeping them, and returns how many are needed.
+// Tries the conversions that could fail, without keeping them. Returns how many records need one.
 fn Migration.check_all(self, records: [u8]) -> Size fails Unconvertible {
   size = @before.record_size
   count = records.size / size
@@ -54,10 +54,17 @@ fn Migration.check_all(self, records: [u8]) -> Size fails Unconvertible {
     record = records[index * size..(index + 1) * size]
     if @is_current(record) { continue }
     outdated += 1
+    if @is_sure_to_convert(tag_of(record)) { continue }
     @write_converted(record, edit scratch) catch reason { fail Unconvertible { index, reason } }
   }
 
   outdated
+}
+
+fn Migration.is_sure_to_convert(self, tag: tags.Tag) -> Bool {
+  @before.tags.category(tag) is some(from)
+    and @plans[from] is :patch(patch)
+    and patch.recasts.is_empty()
 }
 
 // Whether the record is valid in the new layout as it stands.
@@ -73,6 +80,7 @@ fn Migration.write_converted(self, record: [u8], edit out: [u8]) fails ListingEr
   match @plans[from] {
     :unchanged => out.copy_from(record)
     :removed => fail :category_removed(@before.schema.scopes[from].name)
+    :patch(patch) => @apply(patch, record, edit out)
     :transfer(to) => out.copy_from(@before.transfer(record, from, @layout, to))
   }
 }

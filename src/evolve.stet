@@ -13,7 +13,7 @@ pub type Migration {
 pub data Move { attribute: Text, from: Size, to: Size }
 
 // `transfer` holds the category that the listings go to.
-type Plan = unchanged | removed | transfer(Size)
+type Plan = unchanged | removed | patch(Patch) | transfer(Size)
 
 // Lays out a changed tree, with as few moves as the search can manage. Attributes, groups and
 // categories are matched with the present ones by name.
@@ -96,11 +96,8 @@ fn Layout.moves_to(self, after: Layout) -> List<Move> {
 }
 
 fn Layout.plan(self, from: Size, after: Layout, to: Size) -> Plan {
-  if @keeps_groups(from, after, to) and @keeps_bytes(from, after, to) {
-    :unchanged
-  } else {
-    :transfer(to)
-  }
+  if not @keeps_groups(from, after, to) { return :transfer(to) }
+  if @keeps_bytes(from, after, to) { :unchanged } else { :patch(Patch.new(self, from, after, to)) }
 }
 
 // Whether a record means the same in both layouts. New flags have to fit in the spare bits of the

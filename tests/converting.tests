@@ -37,6 +37,22 @@ test "an attribute can change its kind, unless a value wouldn't fit" {
   expect records == cheap + dear
 }
 
+test "a value that moves leaves no copy behind" {
+  var tree = classifieds()
+  layout = Layout.new(tree)
+  values: List<(Str, Int)> = [
+    ("price", 0x01020304),
+    ("mileage", 0x05060708),
+    ("battery_kwh", 0x090a),
+    ("doors", 5),
+  ]
+  car = listing_with(layout, "cars", ["electric"], values)
+  category_in(edit tree, "all").attributes.extend(["postcode", "engine_cc"])
+  migration = layout.evolve(tree)
+  expect migration.moves.any(move => move.attribute == "battery_kwh")
+  expect migration.convert(car) == listing_with(migration.layout, "cars", ["electric"], values)
+}
+
 test "the listings of a removed category need somewhere to go" {
   var tree = classifieds()
   layout = Layout.new(tree)
