@@ -24,6 +24,7 @@ pub type Layout = layout.Layout
 pub type Sizing = layout.Sizing
 pub type AttributeId = layout.AttributeId
 pub type LayoutError = layout.LayoutError
+pub type DamagedLayout = layout.DamagedLayout
 pub type ListingError = layout.ListingError
 
 pub type Migration = layout.Migration

@@ -61,7 +61,7 @@ fn Migration.check_all(self, records: [u8]) -> Size fails Unconvertible {
   outdated
 }
 
-fn Migration.is_sure_to_convert(self, tag: tags.Tag) -> Bool {
+fn Migration.is_sure_to_convert(self, tag: Tag) -> Bool {
   @before.tags.category(tag) is some(from)
     and @plans[from] is :patch(patch)
     and patch.recasts.is_empty()

@@ -45,6 +45,17 @@ fn arranged_like(earlier: [Flag], needed: [Flag]) -> List<Flag> {
   })
 }
 
+// Returns none unless each category has exactly the flags that it needs.
+pub fn Flags.restore(schema: Schema, take by_category: List<List<Flag>>) -> Flags? {
+  if by_category.size != schema.scopes.size { return none }
+  for category, flags in by_category {
+    needed = flags_needed(schema, schema.scopes[category])
+    if flags.size != needed.size or Set.of(flags) != Set.of(needed) { return none }
+  }
+
+  Flags.of(schema, by_category)
+}
+
 fn Flags.of(schema: Schema, take by_category: List<List<Flag>>) -> Flags {
   count = by_category.size
   var attribute_bits = List.filled(schema.attributes.size * count, no_bit)

@@ -145,6 +145,10 @@ test "through any series of changes to the tree, listings keep what the model sa
     sizing: Sizing = if rng.chance(0.3) { :fixed(Layout.new(tree).record_size) } else { :flexible }
     migration = layout.evolve(tree, sizing, merges)
     records = convert_and_compare(layout, migration, merges, records)
-    layout = migration.layout
+    layout = if rng.chance(0.5) {
+      migration.layout
+    } else {
+      Layout.from_json(migration.layout.to_json())
+    }
   }
 }
