@@ -21,6 +21,8 @@ pub fn Migration.convert(self, record: [u8]) -> List<u8> fails ListingError {
 // Converts records that are stored one after another, in place, and returns how many it rewrote.
 // If any of them can't be converted, none is changed.
 pub fn Migration.convert_all(self, edit records: List<u8>) -> Size fails Unconvertible {
+  claim if fails { records == old records }
+
   old_size = @before.record_size
   new_size = @layout.record_size
   outdated = @check_all(records)

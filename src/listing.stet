@@ -56,6 +56,8 @@ pub inline fn Layout.get(self, record: [u8], attribute: AttributeId) -> Value? f
 
 pub inline fn Layout.set(self, edit record: [u8], attribute: AttributeId, value: Value)
     fails ListingError {
+  claim if fails { record == old record }
+
   id = attribute.id
   category = @category_in(record) else fail :blank_record
   bit = @flags.attribute_bit(category, id) else fail :not_in_category(@name_of(id))
@@ -76,6 +78,8 @@ pub fn Layout.groups_of(self, record: [u8]) -> List<Str> fails ListingError {
 
 // Turns these groups on and all others off, and clears the values that are left without a group.
 pub fn Layout.set_groups(self, edit record: [u8], groups: [Str]) fails TreeError | ListingError {
+  claim if fails { record == old record }
+
   category = @category_in(record) else fail ListingError.blank_record
   @write_groups(edit record, category, @allowed_groups(category, groups))
   for id in @schema.scopes[category].attributes.iter() {

@@ -8,6 +8,8 @@ part of layout
 // the change is refused, so that no common value is lost and no group is guessed.
 pub fn Layout.change_category(self, edit record: [u8], category: Str, groups: [Str] = [])
     fails TreeError | ListingError {
+  claim if fails { record == old record }
+
   from = @category_in(record) else fail ListingError.blank_record
   to = @schema.category_id(category)
   changed = @transfer(record, from, self, to, @allowed_groups(to, groups))

@@ -62,6 +62,7 @@ pub inline fn Slot.load(self, record: [u8]) -> Value? {
 
 pub inline fn Slot.store(self, edit record: [u8], value: Value) {
   require @end() <= record.size, @kind.can_hold(value)
+  claim every i in 0..record.size { @offset <= i < @end() or record[i] == (old record)[i] }
 
   match value {
     :boolean(is_true) => record[@offset] = u8(Int(is_true))
