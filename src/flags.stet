@@ -16,17 +16,21 @@ pub type Flags {
   pub readonly group_bits: List<List<GroupBit>>,
   // A row for each attribute and a column for each category, so that reading one attribute from
   // many listings stays within a few cache lines.
-  attribute_bits: List<i32>,
+  attribute_bits: List<List<i32>>,
 }
 
 const no_bit: i32 = -1
 
 pub fn Flags.first(schema: Schema) -> Flags {
+  claim result.stay_within(schema)
+
   Flags.of(schema, schema.scopes.map(scope => flags_needed(schema, scope)))
 }
 
 // The flags of the next layout. A category keeps its bits as far as it can without leaving gaps.
 pub fn Flags.following(self, old_schema: Schema, schema: Schema) -> Flags {
+  claim result.stay_within(schema)
+
   by_category = schema.scopes.map(scope => {
     needed = flags_needed(schema, scope)
     old_category = old_schema.find_category(scope.name) else return needed
@@ -47,6 +51,8 @@ fn arranged_like(earlier: [Flag], needed: [Flag]) -> List<Flag> {
 
 // Returns none unless each category has exactly the flags that it needs.
 pub fn Flags.restore(schema: Schema, take by_category: List<List<Flag>>) -> Flags? {
+  claim if result is some(flags) { flags.stay_within(schema) }
+
   if by_category.size != schema.scopes.size { return none }
   for category, flags in by_category {
     needed = flags_needed(schema, schema.scopes[category])
@@ -57,13 +63,25 @@ pub fn Flags.restore(schema: Schema, take by_category: List<List<Flag>>) -> Flag
 }
 
 fn Flags.of(schema: Schema, take by_category: List<List<Flag>>) -> Flags {
-  count = by_category.size
-  var attribute_bits = List.filled(schema.attributes.size * count, no_bit)
+  claim result.stay_within(schema)
+
+  count = schema.scopes.size
+  var attribute_bits = List.filled(schema.attributes.size, List.filled(count, no_bit))
   var group_bits = List.filled(count, List<GroupBit>())
   for category, flags in by_category {
+    invariant bits_stay_within(attribute_bits, schema)
+
     for bit, flag in flags {
+      invariant bits_stay_within(attribute_bits, schema)
+
       match flag {
-        :attribute(id) => attribute_bits[id * count + category] = i32(bit)
+        :attribute(id) => {
+          if not schema.scopes[category].attributes.has(id) {
+            panic("a flag comes from the schema")
+          }
+
+          attribute_bits[id][category] = i32(bit)
+        }
         :group(name) => {
           group = schema.find_group(name) else panic("a flag comes from the schema")
           group_bits[category].push(GroupBit { group, bit })
@@ -73,6 +91,19 @@ fn Flags.of(schema: Schema, take by_category: List<List<Flag>>) -> Flags {
   }
 
   Flags { by_category, group_bits, attribute_bits }
+}
+
+// No category has a bit for an attribute that it doesn't have.
+pub spec fn Flags.stay_within(self, schema: Schema) -> Bool {
+  bits_stay_within(@attribute_bits, schema)
+}
+
+spec fn bits_stay_within(rows: [List<i32>], schema: Schema) -> Bool {
+  every id in 0..rows.size {
+    rows[id].size == schema.scopes.size and every category in 0..schema.scopes.size {
+      rows[id][category] == no_bit or schema.scopes[category].attributes.has(id)
+    }
+  }
 }
 
 fn flags_needed(schema: Schema, scope: Scope) -> List<Flag> {
@@ -87,7 +118,7 @@ pub fn Flags.byte_count(self) -> Size {
 
 // Returns none if the category doesn't have the attribute.
 pub inline fn Flags.attribute_bit(self, category: Size, id: Size) -> Size? {
-  Size.of(@attribute_bits[id * @by_category.size + category])
+  Size.of(@attribute_bits[id][category])
 }
 
 pub inline fn is_set(record: [u8], bit: Size) -> Bool {

@@ -49,9 +49,20 @@ pub fn Layout.category_of(self, record: [u8]) -> Str? fails ListingError {
 
 // Returns none if the attribute hasn't been set, or isn't in the listing's category and groups.
 pub inline fn Layout.get(self, record: [u8], attribute: AttributeId) -> Value? fails ListingError {
+  claim if @is_outside(record, attribute) { succeeds and result is none }
+
   category = try @category_in(record)
   bit = try @flags.attribute_bit(category, attribute.id)
   if is_set(record, bit) { @load(record, attribute.id) } else { none }
+}
+
+// Whether the record's tag is that of a category which doesn't have the attribute.
+pub spec fn Layout.is_outside(self, record: [u8], attribute: AttributeId) -> Bool {
+  record.size == @record_size
+    and record.size >= tag_size
+    and @tags.category(tag_of(record)) is some(category)
+    and @schema.scopes.get(category) is some(scope)
+    and not scope.attributes.has(attribute.id)
 }
 
 pub inline fn Layout.set(self, edit record: [u8], attribute: AttributeId, value: Value)
