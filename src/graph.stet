@@ -27,3 +27,23 @@ pub fn Graph.of(schema: Schema) -> Graph {
   for id, edit row in rows { row.remove(id) }
   Graph { widths: schema.widths(), neighbors: rows.map(row => row.list()) }
 }
+
+// No packing is smaller than this, since it's the width of some attributes that are all neighbors
+// of each other. They're gathered greedily, starting from each attribute in turn.
+pub fn Graph.lower_bound(self) -> Size {
+  rows = @neighbors.map(ids => BitSet.of(ids))
+  var bound: Size = 0
+  for id, neighbors in @neighbors {
+    var candidates = copy rows[id], total = @widths[id]
+    for other in neighbors.sorted_by(it => -@widths[it]) {
+      if candidates.has(other) {
+        candidates.retain_all(rows[other])
+        total += @widths[other]
+      }
+    }
+
+    bound = max(bound, total)
+  }
+
+  bound
+}

@@ -17,7 +17,8 @@ pub fn pack(graph: Graph) -> Offsets {
   no_homes: Offsets = List.filled(graph.widths.size, none)
   var best = copy no_homes
   place_in_lowest_gaps(graph, edit best)
-  while size_of(graph, best) > 0 {
+  bound = graph.lower_bound()
+  while size_of(graph, best) > bound {
     var search =
       Search.new(graph, no_homes, best, size_of(graph, best) - 1, steps_per_attribute * best.size)
     if not search.squeeze() { break }

@@ -85,6 +85,7 @@ test "on 300 tiny graphs, trying every packing finds none that's smaller" {
   var empty: Offsets = List.filled(graph.widths.size, none)
   expect is_proper(graph, offsets)
   expect not can_fit(graph, size_of(graph, offsets) - 1, edit empty)
+  expect graph.lower_bound() <= size_of(graph, offsets)
 }
 
 test "700 attributes fit in less than a tenth of their total width" {

@@ -18,8 +18,9 @@ pub data NoRoom { smallest: Size }
 pub fn repack_growing(graph: Graph, homes: Offsets, room: Size) -> Offsets {
   var best = with_fewest_moves(graph, homes)
 
-  // The present room is tried first, since any growth means converting every listing.
-  var low = room, attempt = room
+  // The least room is tried first, since any growth means converting every listing.
+  var low = max(room, graph.lower_bound())
+  var attempt = low
   while low < size_of(graph, best) {
     match fit(graph, homes, attempt, max_moves: moved(homes, best).size) {
       some(found) => best = found
