@@ -1,5 +1,6 @@
 import random
 import sharedslots { Attribute, Layout, Migration, Sizing, Unconvertible }
+import ../bench/catalog
 import ../src/model { Listing }
 import ../src/samples { category_in, classifieds, mutate, pick, random_tree }
 import ./helpers { listing_with, random_listing, read_listing }
@@ -151,4 +152,16 @@ test "through any series of changes to the tree, listings keep what the model sa
       Layout.from_json(migration.layout.to_json())
     }
   }
+}
+
+test "listings survive sixty changes to a tree of 700 attributes, which move few of them" {
+  set_time_limit(120s)
+  var rng = random.new(2)
+  var tree = catalog.large_tree(edit rng)
+  layout = Layout.new(tree, :fixed(224))
+  records = List.filled_by(300, _ => random_listing(edit rng, layout))
+  for _ in 0..60 { catalog.change(edit tree, edit rng) }
+  migration = layout.evolve(tree)
+  expect 0 < migration.moves.size <= 30
+  expect convert_and_compare(layout, migration, Map(), records).size == records.size
 }
