@@ -72,8 +72,6 @@ fn Flags.of(schema: Schema, take by_category: List<List<Flag>>) -> Flags {
     invariant bits_stay_within(attribute_bits, schema)
 
     for bit, flag in flags {
-      invariant bits_stay_within(attribute_bits, schema)
-
       match flag {
         :attribute(id) => {
           if not schema.scopes[category].attributes.has(id) {
