@@ -13,3 +13,14 @@
 5. When the tree changes, no attribute moves unless something is in its way or needs its room.
 6. A listing that missed its conversion is never misread.
 7. A call that's refused changes nothing.
+
+## Other rules
+- An attribute that hasn't been set is absent, which isn't the same as 0 or an empty text.
+- A tree may have several roots, and a listing may be in any category, not only a leaf.
+- Things in a changed tree are matched by name. So renaming an attribute or a group is removing one and adding another, and a removed attribute's values are cleared.
+- A conversion is refused for a listing whose value doesn't fit the attribute's new kind, whose groups have become rivals, or whose category was removed and not merged into another.
+- A record of zeros holds no listing. Everything in it is absent, and it stays blank when it's converted.
+- Reading a record whose size or tag is wrong, or a value whose bytes are damaged, is a failure and not an absence.
+- A fixed size stays in force for later changes, until the caller gives another sizing. A flexible record never shrinks.
+- A text's capacity counts bytes, and is at most 16 MiB.
+- A layout and its successors have 16,777,215 tags. Each new or affected category uses one up.
