@@ -1,9 +1,7 @@
 # Notes
 
 ## Open questions
-- **What is an optional group?** SPEC.md doesn't say. Here it's a named set of attributes that a category offers, and that each listing turns on or leaves off. Groups can be made rivals, such as petrol and electric, and then their attributes share bytes too.
-- **Which comes first when the tree changes: few moves, or a small record?** By default it's few moves, and the record grows if that saves one. A caller who fixes the record's size gets more moves instead, or a refusal.
-- **What if a common attribute is in an optional group of the new category?** It's kept, and the group is turned on. If that would take a guess between groups, or two rivals at once, the change is refused until the caller names a group or clears a value.
+None.
 
 ## Rules that must always hold
 1. Attributes that can appear together never share a byte, so setting one never changes another.
@@ -15,6 +13,9 @@
 7. A call that's refused changes nothing.
 
 ## Other rules
+- An optional group is a named set of attributes that a category offers, and that each listing turns on or leaves off. Groups can be made rivals, such as petrol and electric, and then their attributes share bytes too.
+- When the tree changes, few moves come before a small record, so the record grows if that saves a move. A caller who fixes the record's size gets more moves instead, or a refusal.
+- When a listing changes category, a common attribute that's in an optional group of the new category is kept, and the group is turned on. If that would take a guess between groups, or two rivals at once, the change is refused until the caller names a group or clears a value.
 - An attribute that hasn't been set is absent, which isn't the same as 0 or an empty text.
 - A tree may have several roots, and a listing may be in any category, not only a leaf.
 - Things in a changed tree are matched by name. So renaming an attribute or a group is removing one and adding another, and a removed attribute's values are cleared.
