@@ -1,0 +1,80 @@
+import sharedslots { Attribute, Category, Layout, Tree }
+import ../src/samples { category_in }
+import ./helpers { listing_with, read_listing }
+
+fn vehicles() -> Tree {
+  Tree {
+    attributes: [
+      Attribute { name: "seats", kind: :uint8 },
+      Attribute { name: "weight", kind: :uint32 },
+      Attribute { name: "serial", kind: :int64 },
+      Attribute { name: "payload", kind: :uint16 },
+      Attribute { name: "engine_cc", kind: :uint16 },
+      Attribute { name: "length", kind: :uint16 },
+    ],
+    categories: [
+      Category { name: "cars", attributes: ["seats", "engine_cc"] },
+      Category { name: "trucks", attributes: ["weight", "serial", "payload"] },
+      Category { name: "boats", attributes: ["seats", "weight", "serial", "length"] },
+    ],
+  }
+}
+
+// Mileage is declared first, though a layout that evolves to this tree meets it last.
+fn with_mileage() -> Tree {
+  var tree = vehicles()
+  tree.attributes.insert(0, Attribute { name: "mileage", kind: :uint32 })
+  for name in ["cars", "trucks"] { category_in(edit tree, name).attributes.push("mileage") }
+  tree
+}
+
+fn grown_layout() -> Layout { Layout.new(vehicles()).evolve(with_mileage()).layout }
+
+test "a layout that has grown compacts to the size that its tree gets afresh" {
+  expect Layout.new(vehicles()).record_size == 19
+  expect grown_layout().record_size == 23
+  expect Layout.new(with_mileage()).record_size == 22
+  expect grown_layout().evolve(with_mileage(), :fixed(22)).layout.record_size == 22
+}
+
+test "compacting keeps a listing's values, and adds none" {
+  layout = grown_layout()
+  cargo: List<(Str, Int)> = [
+    ("mileage", 82000),
+    ("weight", 7500),
+    ("serial", -1),
+    ("payload", 3000),
+  ]
+  truck = listing_with(layout, "trucks", [], cargo)
+  boat = listing_with(layout, "boats", [], [("seats", 6), ("length", 12)])
+  migration = layout.evolve(with_mileage(), :fixed(22))
+  compact = migration.layout
+  for record in [truck, boat] {
+    expect read_listing(compact, migration.convert(record)) == read_listing(layout, record)
+  }
+
+  for name in ["mileage", "weight", "serial"] {
+    expect compact.get(migration.convert(boat), compact.attribute(name)) is none
+  }
+}
+
+test "a layout that's been saved and loaded compacts too" {
+  loaded = Layout.from_json(grown_layout().to_json())
+  expect loaded.evolve(with_mileage(), :fixed(22)).layout.record_size == 22
+}
+
+test "a fixed record takes a change that would fit it afresh" {
+  expect Layout.new(vehicles(), :fixed(22)).evolve(with_mileage()).layout.record_size == 22
+}
+
+test "a refusal names the size that the tree gets afresh" {
+  // A truck needs 18 bytes of values, 3 of tag and 1 of flags.
+  expect Layout.new(vehicles()).evolve(with_mileage(), :fixed(21)) fails :does_not_fit(22)
+}
+
+test "an attribute that has been removed doesn't keep a tree from fitting" {
+  var tree = vehicles()
+  tree.attributes.insert(0, Attribute { name: "color", kind: :text(10) })
+  category_in(edit tree, "boats").attributes.push("color")
+  expect Layout.new(tree).evolve(with_mileage(), :fixed(22)).layout.record_size == 22
+}
