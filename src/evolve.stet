@@ -29,6 +29,11 @@ pub fn Layout.evolve(
   sizing: Sizing? = none,
   merges: Map<Text, Text> = Map(),
 ) -> Migration fails TreeError | LayoutError {
+  // Whatever this layout's history, only a size that's too small afresh is refused.
+  claim if fails LayoutError.does_not_fit(named) and Layout.new(tree) returns fresh {
+    (sizing else @sizing) is :fixed(size) and size < named <= fresh.record_size
+  }
+
   schema = Schema.new(tree, @schema.attributes)
   var targets = @schema.scopes.map(scope => schema.find_category(scope.name))
   for from, to in merges { targets[@schema.category_id(from)] = schema.category_id(to) }

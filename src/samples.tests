@@ -66,6 +66,27 @@ pub fn random_tree(edit rng: Rng) -> Tree {
   }
 }
 
+// A tree that's hard to pack, so that the size which the search finds often depends on the order of
+// the attributes. Two such trees have most of their attributes in common, in different orders.
+pub fn tangled_tree(edit rng: Rng) -> Tree {
+  var attributes = rng.sample(List.filled_by(36, i => "a{i}"), 30)
+  rng.shuffle(edit attributes)
+  groups = List.filled_by(4, i => "g{i}")
+  Tree {
+    attributes: attributes.map(name => Attribute { name, kind: :text(rng.between(1, 30)) }),
+    groups: groups.map(name => Group {
+      name,
+      attributes: rng.sample(attributes, 1),
+      choice: "one",
+    }),
+    categories: List.filled_by(40, i => Category {
+      name: "c{i}",
+      attributes: rng.sample(attributes, 3),
+      groups: if rng.chance(0.1) { rng.sample(groups, 2) } else { [] },
+    }),
+  }
+}
+
 // Makes one change of any sort to a tree from `random_tree`.
 pub fn mutate(edit tree: Tree, edit rng: Rng) {
   attribute = pick(edit rng, tree.attributes).name

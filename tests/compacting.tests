@@ -1,6 +1,7 @@
-import sharedslots { Attribute, Category, Layout, Tree }
-import ../src/samples { category_in }
-import ./helpers { listing_with, read_listing }
+import random { Rng }
+import sharedslots { Attribute, Category, Layout, LayoutError, Tree }
+import ../src/samples { category_in, tangled_tree }
+import ./helpers { expect_no_shared_bytes, listing_with, random_listing, read_listing }
 
 fn vehicles() -> Tree {
   Tree {
@@ -77,4 +78,49 @@ test "an attribute that has been removed doesn't keep a tree from fitting" {
   tree.attributes.insert(0, Attribute { name: "color", kind: :text(10) })
   category_in(edit tree, "boats").attributes.push("color")
   expect Layout.new(tree).evolve(with_mileage(), :fixed(22)).layout.record_size == 22
+}
+
+// A layout whose attributes have come, gone, and changed their order and size.
+fn layout_with_history(edit rng: Rng) -> Layout {
+  var layout = Layout.new(tangled_tree(edit rng))
+  for _ in 0..rng.below(2) { layout = layout.evolve(tangled_tree(edit rng)).layout }
+  if rng.chance(0.5) { layout } else { Layout.from_json(layout.to_json()) }
+}
+
+test "whatever its history, a layout takes any tree at the size that it gets afresh" (seed: u64) {
+  var rng = random.new(seed)
+  layout = layout_with_history(edit rng)
+  tree = tangled_tree(edit rng)
+  afresh = Layout.new(tree).record_size
+  evolved = layout.evolve(tree, :fixed(afresh)).layout
+  expect evolved.record_size == afresh
+  expect_no_shared_bytes(evolved)
+}
+
+test "a refusal names a size that's accepted, and that's no larger than afresh" (seed: u64) {
+  var rng = random.new(seed)
+  layout = layout_with_history(edit rng)
+  tree = tangled_tree(edit rng)
+  afresh = Layout.new(tree).record_size
+  asked = rng.below(afresh)
+  _ = layout.evolve(tree, :fixed(asked)) catch LayoutError.does_not_fit(named) {
+    expect asked < named <= afresh
+    expect layout.evolve(tree, :fixed(named)).layout.record_size == named
+    return
+  }
+}
+
+test "whatever its history, compacting a layout keeps every listing's values" (seed: u64) {
+  var rng = random.new(seed)
+  tree = tangled_tree(edit rng)
+  layout = layout_with_history(edit rng).evolve(tree).layout
+  listings = List.filled_by(40, _ => random_listing(edit rng, layout))
+  migration = layout.evolve(tree, :fixed(Layout.new(tree).record_size))
+  compact = migration.layout
+  var records = listings.flat_map(record => copy record)
+  _ = migration.convert_all(edit records)
+  expect records.chunks(compact.record_size).map(record => read_listing(compact, record))
+    == listings.map(record => read_listing(layout, record))
+
+  expect_no_shared_bytes(compact)
 }

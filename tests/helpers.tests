@@ -16,6 +16,21 @@ pub fn read_listing(layout: Layout, record: [u8]) -> Listing {
   listing
 }
 
+// Goes through every listing that the model allows, byte by byte.
+pub fn expect_no_shared_bytes(layout: Layout) {
+  tree = layout.tree()
+  for names in model.possible_listings(tree) {
+    var taken = Set<Int>()
+    for attribute in tree.attributes.filter(it => names.has(it.name)) {
+      offset = layout.offset_of(layout.attribute(attribute.name)) else panic("it has no offset")
+      for byte in offset..offset + attribute.kind.width() {
+        expect 3 <= byte < layout.record_size - 1
+        expect taken.add(byte)
+      }
+    }
+  }
+}
+
 pub fn listing_with(
   layout: Layout,
   category: Str,

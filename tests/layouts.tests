@@ -1,7 +1,7 @@
 import random
 import sharedslots { Attribute, Layout, Tree }
-import ../src/model
 import ../src/samples { classifieds, random_tree }
+import ./helpers { expect_no_shared_bytes }
 
 test "a record is as large as its largest listing, plus a tag and flags" {
   // A car and a home each take 12 bytes, of the 22 that are declared. A car has 9 flags.
@@ -24,18 +24,7 @@ test "an attribute that's in no category takes no room" {
 
 test "no two attributes of any possible listing share a byte" (seed: u64) {
   var rng = random.new(seed)
-  tree = random_tree(edit rng)
-  layout = Layout.new(tree)
-  for names in model.possible_listings(tree) {
-    var taken = Set<Int>()
-    for attribute in tree.attributes.filter(it => names.has(it.name)) {
-      offset = layout.offset_of(layout.attribute(attribute.name)) else panic("it has no offset")
-      for byte in offset..offset + attribute.kind.width() {
-        expect 3 <= byte < layout.record_size - 1
-        expect taken.add(byte)
-      }
-    }
-  }
+  expect_no_shared_bytes(Layout.new(random_tree(edit rng)))
 }
 
 test "a layout says which attributes can appear together" {
