@@ -64,20 +64,29 @@ pub fn Migration.affected_categories(self) -> List<Str> {
 }
 
 // The next layout, except that it still has this one's tags.
-fn Layout.rearranged(self, take schema: Schema, sizing: Sizing) -> Layout fails LayoutError {
+fn Layout.rearranged(self, take schema: Schema, sizing: Sizing) -> Layout
+    fails TreeError | LayoutError {
   flags = @flags.following(@schema, schema)
   graph = Graph.of(schema)
   homes = @homes_in(graph.widths)
   overhead = tag_size + flags.byte_count()
   offsets = match sizing {
     :flexible => packing.repack_growing(graph, homes, max(0, @record_size - overhead))
-    :fixed(size) => packing.repack_within(graph, homes, max(0, size - overhead)) catch no_room {
-      fail :does_not_fit(overhead + no_room.smallest)
+    :fixed(size) => packing.repack_within(graph, homes, size - overhead) catch no_room {
+      // What a search finds depends on the attributes' ids, and those depend on this layout's
+      // history. So a fresh layout, which has its own ids, may still fit.
+      fresh = Layout.new(schema.tree)
+      if fresh.record_size > size {
+        fail LayoutError.does_not_fit(min(overhead + no_room.smallest, fresh.record_size))
+      }
+
+      packing.repack_from(graph, homes, size - overhead, fresh.offsets_by_name(schema))
     }
   }
 
-  needed = sizing.record_size_for(overhead + packing.size_of(graph, offsets))
-  record_size = if sizing is :flexible { max(needed, @record_size) } else { needed }
+  needed = overhead + packing.size_of(graph, offsets)
+  record_size = if sizing is :fixed(size) { size } else { max(needed, @record_size) }
+  if needed > record_size { panic("the search went past its room") }
   slots = checked_slots(schema, offsets)
   Layout { record_size, sizing, schema, slots, flags, tags: @tags }
 }
@@ -88,6 +97,15 @@ fn Layout.homes_in(self, next_widths: [Size]) -> Offsets {
   List.filled_by(next_widths.size, id => {
     is_in_both = id < widths.size and widths[id] > 0 and next_widths[id] > 0
     if is_in_both { Size(@slots[id].offset - tag_size) } else { none }
+  })
+}
+
+// The present offsets, not counting the tag, under the ids of another schema of the same tree.
+fn Layout.offsets_by_name(self, other: Schema) -> Offsets fails TreeError {
+  widths = other.widths()
+  List.filled_by(widths.size, id => {
+    if widths[id] == 0 { return none }
+    Size(@slots[@schema.attribute_id(other.attributes[id].name)].offset - tag_size)
   })
 }
 

@@ -33,15 +33,20 @@ pub fn repack_growing(graph: Graph, homes: Offsets, room: Size) -> Offsets {
   best
 }
 
-// Makes as few moves as it can within `room`.
-pub fn repack_within(graph: Graph, homes: Offsets, room: Size) -> Offsets fails NoRoom {
-  if fit(graph, homes, room, max_moves: homes.size) is some(found) { return found }
+// Makes as few moves as it can within `room`. Nothing fits in a room that's negative.
+pub fn repack_within(graph: Graph, homes: Offsets, room: Int) -> Offsets fails NoRoom {
+  if room >= 0 and fit(graph, homes, room, max_moves: homes.size) is some(found) { return found }
 
-  // Starting afresh means that a tree's history doesn't keep it from fitting.
-  fresh = pack(graph)
-  if size_of(graph, fresh) > room { fail NoRoom { smallest: size_of(graph, fresh) } }
+  // The homes may be what led that search astray, so this one ignores them.
+  packed = pack(graph)
+  if size_of(graph, packed) > room { fail NoRoom { smallest: size_of(graph, packed) } }
+  repack_from(graph, homes, room, packed)
+}
+
+// Sends as many attributes home as it can, starting from a packing that already fits in `room`.
+pub fn repack_from(graph: Graph, homes: Offsets, room: Size, start: Offsets) -> Offsets {
   reachable = homes_within(graph, homes, room)
-  var search = short_search(graph, reachable, fresh, room, move_weights[0])
+  var search = short_search(graph, reachable, start, room, move_weights[0])
   search.reduce_moves(0)
   search.offsets
 }

@@ -80,6 +80,15 @@ test "an attribute that has been removed doesn't keep a tree from fitting" {
   expect Layout.new(tree).evolve(with_mileage(), :fixed(22)).layout.record_size == 22
 }
 
+test "a size that a layout's own history can reach isn't refused for being smaller than afresh" {
+  var tree = with_mileage()
+  layout = Layout.new(Tree { attributes: tree.attributes })
+  tree.attributes.push(tree.attributes.remove(0))
+  expect Layout.new(tree).record_size == 23
+  expect layout.evolve(tree, :fixed(22)).layout.record_size == 22
+  expect layout.evolve(tree, :fixed(21)) fails :does_not_fit(22)
+}
+
 // A layout whose attributes have come, gone, and changed their order and size.
 fn layout_with_history(edit rng: Rng) -> Layout {
   var layout = Layout.new(tangled_tree(edit rng))
