@@ -11,6 +11,9 @@ None.
 5. When the tree changes, no attribute moves unless something is in its way or needs its room.
 6. A listing that missed its conversion is never misread.
 7. A call that's refused changes nothing.
+8. If a tree fits a fixed size when it's laid out afresh, any layout can evolve to that tree at that size, whatever its history, while it has tags left.
+9. A refusal for lack of room never names a size larger than the one that the tree gets afresh.
+10. Compacting keeps every listing's values, and attributes that can appear together still never share a byte.
 
 ## Other rules
 - An optional group is a named set of attributes that a category offers, and that each listing turns on or leaves off. Groups can be made rivals, such as petrol and electric, and then their attributes share bytes too.

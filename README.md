@@ -64,15 +64,18 @@ A record is `layout.record_size` plain bytes, which you keep wherever you like. 
 
 **Save the layout with your records,** and save a new one before you store what it has converted. Offsets and tags depend on a layout's history. A listing that missed a conversion is refused, but one from an unrelated layout, or from another `evolve` of the same one, can be misread.
 
-A flexible record grows whenever that saves a move, and growing means converting every listing. A fixed size with some bytes to spare avoids that. To compact a layout, call `layout.evolve(tree, :fixed(Layout.new(tree).record_size))`.
+A flexible record grows whenever that saves a move, and growing means converting every listing. A fixed size with some bytes to spare avoids that. To compact a layout, call `layout.evolve(tree, :fixed(Layout.new(tree).record_size))`. That size always fits, whatever the layout's history, though reaching it may move most of the attributes.
 
 ## What's proved
 - Reading an attribute that the record's category doesn't have gives none, whatever follows the tag.
 - Storing a value writes only the bytes of its own slot.
 - A `set`, `set_groups`, `change_category` or `convert_all` that's refused changes nothing.
+- `evolve` refuses a fixed size for lack of room only if it's smaller than the size that the tree gets afresh. The size that the refusal names is larger than the fixed one, and no larger than the fresh one.
 
 ## What's checked at run time
 Every layout that's made, evolved or loaded is checked for attributes that can appear together and share a byte, and for a category that has a bit for an attribute from outside. It's proved that no layout escapes those checks, and the first proof above rests on the second of them.
+
+`evolve` also checks that the search's offsets fit in the record, and panics if they don't. That they always do is only tested.
 
 ## What's only tested
 These are compared with a plain model on random trees, edits and changes:
@@ -80,6 +83,8 @@ These are compared with a plain model on random trees, edits and changes:
 - Values read back, and setting one, with its bit, changes no other.
 - A change of category or a conversion keeps the common values and clears the rest.
 - A listing that missed its conversion is refused, and none is converted twice.
+
+On random histories of trees that are hard to pack, it's tested that compacting succeeds and keeps every value, and that the size which a refusal names is then accepted.
 
 The smallest record and the fewest moves are both NP-hard, so the searches are heuristic, with a fixed seed and a limit on their steps. They match an exhaustive search on several hundred tiny graphs, but they may miss the best answer, above all in a fixed record that's nearly full.
 
