@@ -19,12 +19,19 @@ pub fn Migration.convert(self, record: [u8]) -> List<u8> fails ListingError {
 }
 
 // Converts records that are stored one after another, in place, and returns how many it rewrote.
-// If any of them can't be converted, none is changed.
+// If any of them can't be converted, none is changed. If the record's size changes, listings that
+// have been converted already are refused.
 pub fn Migration.convert_all(self, edit records: List<u8>) -> Size fails Unconvertible {
   claim if fails { records == old records }
 
   old_size = @before.record_size
   new_size = @layout.record_size
+
+  // Cut at the old size, converted records can pass for blanks, or even for other listings.
+  if new_size != old_size and @are_converted(records) {
+    fail Unconvertible { index: 0, reason: :wrong_size }
+  }
+
   outdated = @check_all(records)
   if outdated == 0 { return 0 }
 
@@ -45,6 +52,20 @@ pub fn Migration.convert_all(self, edit records: List<u8>) -> Size fails Unconve
   records.truncate(count * new_size)
   outdated
 }
+
+// Whether these are records of the new layout, with at least one listing among them.
+fn Migration.are_converted(self, records: [u8]) -> Bool {
+  size = @layout.record_size
+  if records.size % size != 0 { return false }
+  for index in 0..records.size / size {
+    record = records[index * size..(index + 1) * size]
+    if @layout.tags.category(tag_of(record)) is none and not is_all_zeros(record) { return false }
+  }
+
+  not is_all_zeros(records)
+}
+
+fn is_all_zeros(bytes: [u8]) -> Bool { bytes.all(byte => byte == 0) }
 
 // Tries the conversions that could fail, without keeping them. Returns how many records need one.
 fn Migration.check_all(self, records: [u8]) -> Size fails Unconvertible {
@@ -78,7 +99,12 @@ fn Migration.is_current(self, record: [u8]) -> Bool {
 
 // Overwrites all of `out`.
 fn Migration.write_converted(self, record: [u8], edit out: [u8]) fails ListingError {
-  from = @before.category_in(record) else return out.fill(0)
+  from = @before.category_in(record) else {
+    // Whatever follows a blank tag would be lost, and it may be listings of another size.
+    if not is_all_zeros(record) { fail :unknown_tag }
+    return out.fill(0)
+  }
+
   match @plans[from] {
     :unchanged => out.copy_from(record)
     :removed => fail :category_removed(@before.schema.scopes[from].name)
