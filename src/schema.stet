@@ -1,6 +1,8 @@
 // A tree whose names have been resolved to numbers, and whose inheritance has been worked out.
+part resolving
+
 import bitset { BitSet }
-import ./tree { Attribute, Category, Name, Tree, TreeError }
+import ./tree { Attribute, Group, Name, Tree, TreeError, inherits_from_parent }
 
 pub data OptionalGroup { name: Text, attributes: BitSet, choice: Text? }
 
@@ -19,44 +21,61 @@ pub type Schema {
   // An attribute's position here is its id. Those of earlier trees stay, so that an id never comes
   // to mean another attribute.
   pub readonly attributes: List<Attribute>,
-  pub readonly groups: List<OptionalGroup> = [],
-  pub readonly scopes: List<Scope> = [],
-  attribute_ids: Map<Text, Size> = Map(),
-  group_ids: Map<Text, Size>,
-  category_ids: Map<Text, Size>,
+  pub readonly groups: List<OptionalGroup>,
+  pub readonly scopes: List<Scope>,
+  ids: Ids,
 }
+  claim @groups.size == @tree.groups.size and @scopes.size == @tree.categories.size
+  claim @ids.number(@tree, @attributes)
+  claim groups_follow(@tree, @attributes, @groups)
+  claim scopes_follow(@tree, @attributes, @groups, @scopes)
+
+// The number of each name that the tree declares.
+data Ids { attributes: Map<Text, Size>, groups: Map<Text, Size>, categories: Map<Text, Size> }
 
 // `earlier` is the attributes of the schema that this one replaces.
 pub fn Schema.new(tree: Tree, earlier: [Attribute] = []) -> Schema fails TreeError {
-  var schema = Schema {
-    tree,
-    attributes: copy earlier,
-    group_ids: number_names(tree.groups.map(group => group.name), name => :group(name)),
-    category_ids: number_names(tree.categories.map(each => each.name), name => :category(name)),
+  claim if succeeds {
+    result.tree == tree and keeps_ids(earlier, result.attributes)
   }
 
-  schema.declare_attributes(tree.attributes)
-  for group in tree.groups {
-    attributes = schema.attribute_set(group.attributes)
-    schema.groups.push(OptionalGroup { name: group.name, attributes, choice: group.choice })
-  }
-
-  schema.scopes = tree.categories.map(category => Scope { name: category.name })
-  for id in schema.parents_first() { schema.scopes[id] = schema.scope_of(tree.categories[id]) }
-  schema
+  group_ids = number_names(tree.groups.map(group => group.name), name => :group(name))
+  category_ids = number_names(tree.categories.map(each => each.name), name => :category(name))
+  (attributes, attribute_ids) = declare_attributes(earlier, tree.attributes)
+  ids = Ids { attributes: attribute_ids, groups: group_ids, categories: category_ids }
+  prove ids.number(tree, attributes)
+  groups = resolve_groups(tree, attributes, ids)
+  Schema { tree, attributes, groups, scopes: resolve_scopes(tree, attributes, groups, ids), ids }
 }
 
 pub fn Schema.attribute_id(self, name: Str) -> Size fails TreeError {
-  @attribute_ids.get(name) else fail :undeclared(:attribute(name))
+  claim succeeds == any it in @tree.attributes { it.name == name }
+  claim if succeeds {
+    result < @attributes.size
+      and @attributes[result].name == name
+      and @tree.attributes.has(@attributes[result])
+  }
+
+  @ids.attribute(name)
 }
 
-pub fn Schema.find_group(self, name: Str) -> Size? { @group_ids.get(name) }
+pub fn Schema.find_group(self, name: Str) -> Size? {
+  claim if result is some(id) { id < @groups.size }
+  claim every id, group in @groups { (result == id) == (group.name == name) }
+
+  @ids.groups.get(name)
+}
 
 pub fn Schema.group_id(self, name: Str) -> Size fails TreeError {
   @find_group(name) else fail :undeclared(:group(name))
 }
 
-pub fn Schema.find_category(self, name: Str) -> Size? { @category_ids.get(name) }
+pub fn Schema.find_category(self, name: Str) -> Size? {
+  claim if result is some(id) { id < @scopes.size }
+  claim every id, scope in @scopes { (result == id) == (scope.name == name) }
+
+  @ids.categories.get(name)
+}
 
 pub fn Schema.category_id(self, name: Str) -> Size fails TreeError {
   @find_category(name) else fail :undeclared(:category(name))
@@ -90,62 +109,28 @@ pub fn Schema.widths(self) -> List<Size> {
   })
 }
 
-fn number_names(names: [Text], describe: fn(Str) -> Name) -> Map<Text, Size> fails TreeError {
-  var ids = Map<Text, Size>()
-  for id, name in names {
-    if ids.has(name) { fail :declared_twice(describe(name)) }
-    ids[name] = id
+// Each earlier id still stands for the same name.
+pub spec fn keeps_ids(earlier: [Attribute], attributes: [Attribute]) -> Bool {
+  earlier.size <= attributes.size and every id, it in earlier { attributes[id].name == it.name }
+}
+
+// A scope has just the attributes and groups that the tree gives its category.
+pub proof fn scope_follows_tree(schema: Schema, category: Size) {
+  require category < schema.scopes.size
+
+  spec (tree, scope) = (schema.tree, schema.scopes[category])
+  claim scope.name == tree.categories[category].name
+  claim every id, it in schema.attributes { scope.core.has(id) == tree.gives(category, it.name) }
+  claim every id, it in schema.groups { scope.groups.has(id) == tree.offers(category, it.name) }
+  claim every id, it in schema.attributes {
+    scope.attributes.has(id) == tree.has(category, it.name)
   }
 
-  ids
-}
-
-fn Schema.declare_attributes(edit self, declared: [Attribute]) fails TreeError {
-  earlier_ids = number_names(@attributes.map(each => each.name), name => :attribute(name))
-  for attribute in declared {
-    if @attribute_ids.has(attribute.name) { fail :declared_twice(:attribute(attribute.name)) }
-    id = earlier_ids.get(attribute.name) else @attributes.size
-    if id < @attributes.size { @attributes[id] = attribute } else { @attributes.push(attribute) }
-    @attribute_ids[attribute.name] = id
-  }
-}
-
-fn Schema.attribute_set(self, names: [Text]) -> BitSet fails TreeError {
-  BitSet.of(names.map(name => @attribute_id(name)))
-}
-
-// Orders the categories so that each comes after its parent.
-fn Schema.parents_first(self) -> List<Size> fails TreeError {
-  var ordered = Set<Size>()
-  for start in 0..@tree.categories.size {
-    var path = Set<Size>(), id: Size = start
-    while not ordered.has(id) {
-      category = @tree.categories[id]
-      if not path.add(id) { fail :own_ancestor(category.name) }
-      parent = category.parent else break
-      id = @category_id(parent)
+  claim every name: Str {
+    if tree.has(category, name) {
+      any it in schema.attributes { it.name == name }
     }
-
-    ordered.extend(path.keys().reversed())
   }
 
-  ordered.keys()
-}
-
-// The parent's scope has to have been worked out already.
-fn Schema.scope_of(self, category: Category) -> Scope fails TreeError {
-  var scope = match category.parent {
-    some(parent) => Scope { ..@scopes[@category_id(parent)], name: category.name }
-    none => Scope { name: category.name }
-  }
-
-  scope.core.add_all(@attribute_set(category.attributes))
-  scope.attributes.add_all(scope.core)
-  for name in category.groups {
-    group = @group_id(name)
-    scope.groups.push_unique(group)
-    scope.attributes.add_all(@groups[group].attributes)
-  }
-
-  scope
+  claim scope.adds_up(schema.groups) and are_declared(scope.attributes, tree, schema.attributes)
 }

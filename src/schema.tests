@@ -1,4 +1,5 @@
 import ./samples { category_in, classifieds }
+import ./tree { Category }
 
 fn Schema.names(self, ids: BitSet) -> List<Text> { ids.list().map(id => @attributes[id].name) }
 

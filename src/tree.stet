@@ -1,5 +1,7 @@
 // The category tree, as the package's user declares it. Everything refers to everything else by
 // name, and may be declared in any order.
+part meaning
+
 import ./values { Kind }
 
 pub data Attribute { name: Text, kind: Kind }

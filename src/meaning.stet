@@ -1,0 +1,77 @@
+// What a tree says, in its own names. The proofs hold the package to these definitions, which use
+// none of its code. Categories and groups are given by their positions in the tree.
+part of tree
+
+// Whether the category, or one of its ancestors, lists the attribute.
+pub spec fn Tree.gives(self, category: Int, attribute: Str) -> Bool {
+  opaque
+  any at, ancestor in @categories {
+    @is_under(category, at) and ancestor.attributes.has(attribute)
+  }
+}
+
+// Whether the category, or one of its ancestors, lists the group.
+pub spec fn Tree.offers(self, category: Int, group: Str) -> Bool {
+  opaque
+  any at, ancestor in @categories { @is_under(category, at) and ancestor.groups.has(group) }
+}
+
+// Whether the category has the attribute, if only in a group.
+pub spec fn Tree.has(self, category: Int, attribute: Str) -> Bool {
+  @gives(category, attribute) or any group in @groups {
+    @offers(category, group.name) and group.attributes.has(attribute)
+  }
+}
+
+pub spec fn Tree.parent_of(self, category: Int) -> Int? {
+  parent = try (try @categories.get(category)).parent
+  @categories.find_where(it => it.name == parent)
+}
+
+spec data Generations { count: Int }
+
+// A category counts as being under itself.
+spec fn Tree.is_under(self, category: Int, ancestor: Int) -> Bool {
+  opaque
+  any generations: Generations { @above(category, generations) == ancestor }
+}
+
+spec fn Tree.above(self, category: Int, generations: Generations) -> Int? {
+  decreases generations.count
+
+  if generations.count <= 0 { return category }
+  @above(try @parent_of(category), Generations { count: generations.count - 1 })
+}
+
+proof fn is_under_by_parent(tree: Tree, category: Int, ancestor: Int) {
+  claim tree.is_under(category, ancestor)
+    == (category == ancestor
+      or (tree.parent_of(category) is some(parent) and tree.is_under(parent, ancestor)))
+
+  prove tree.above(category, Generations { count: 0 }) == category
+
+  if tree.parent_of(category) is some(parent) {
+    prove every it: Generations {
+      tree.above(parent, it) == tree.above(category, Generations { count: max(it.count, 0) + 1 })
+    }
+  }
+}
+
+// A category has what it lists itself, and what its parent has.
+pub proof fn inherits_from_parent(tree: Tree, category: Int, name: Str) {
+  require 0 <= category < tree.categories.size
+  claim tree.gives(category, name)
+    == (tree.categories[category].attributes.has(name)
+      or (tree.parent_of(category) is some(parent) and tree.gives(parent, name)))
+  claim tree.offers(category, name)
+    == (tree.categories[category].groups.has(name)
+      or (tree.parent_of(category) is some(parent) and tree.offers(parent, name)))
+
+  prove every at in 0..tree.categories.size {
+    tree.is_under(category, at)
+      == (category == at
+        or (tree.parent_of(category) is some(parent) and tree.is_under(parent, at)))
+  } by {
+    is_under_by_parent(tree, category, at)
+  }
+}
