@@ -82,7 +82,19 @@ pub fn Layout.tree(self) -> Tree { @schema.tree }
 
 // Look an attribute up once, and use its id for every listing.
 pub fn Layout.attribute(self, name: Str) -> AttributeId fails TreeError {
+  claim succeeds == any it in @tree().attributes { it.name == name }
+  claim if succeeds { @knows(result) and @name(result) == name }
+
   AttributeId { id: @schema.attribute_id(name) }
+}
+
+// Whether the id is one of this layout's, and not from a later one.
+pub spec fn Layout.knows(self, attribute: AttributeId) -> Bool {
+  attribute.id < @schema.attributes.size
+}
+
+pub spec fn Layout.name(self, attribute: AttributeId) -> Str {
+  if @knows(attribute) { @schema.attributes[attribute.id].name } else { "" }
 }
 
 // Counts from the start of the record. It's none if no category has the attribute.
@@ -93,6 +105,17 @@ pub fn Layout.offset_of(self, attribute: AttributeId) -> Size? {
 
 // Whether some listing can have both attributes.
 pub fn Layout.can_appear_together(self, a: AttributeId, b: AttributeId) -> Bool {
+  claim if @knows(a) and @knows(b) { result == @tree().can_appear_together(@name(a), @name(b)) }
+
+  prove every category, scope in @schema.scopes {
+    if @knows(a) and @knows(b) {
+      overlap.meet(@schema, scope, a.id, b.id)
+        == @tree().brings_together(category, @name(a), @name(b))
+    }
+  } by {
+    overlap.meets_as_tree_says(@schema, category, a.id, b.id)
+  }
+
   @schema.scopes.any(scope => {
     scope.attributes.has(a.id)
       and scope.attributes.has(b.id)

@@ -23,6 +23,38 @@ pub spec fn Tree.has(self, category: Int, attribute: Str) -> Bool {
   }
 }
 
+// Whether a listing in the category may have these groups on: all are offered, and none are rivals.
+pub spec fn Tree.allows(self, category: Int, on: [Size]) -> Bool {
+  every group in on {
+    group < @groups.size and @offers(category, @groups[group].name)
+  }
+    and every a in on {
+      every b in on {
+        a == b or @groups[a].choice is none or @groups[a].choice != @groups[b].choice
+      }
+    }
+}
+
+// Whether a listing in the category, with these groups on, has room for the attribute.
+pub spec fn Tree.holds(self, category: Int, on: [Size], attribute: Str) -> Bool {
+  @gives(category, attribute) or any group in on {
+    group < @groups.size and @groups[group].attributes.has(attribute)
+  }
+}
+
+// Whether some listing in the category can have both attributes.
+pub spec fn Tree.brings_together(self, category: Int, a: Str, b: Str) -> Bool {
+  opaque
+  any on: List<Size> {
+    @allows(category, on) and @holds(category, on, a) and @holds(category, on, b)
+  }
+}
+
+// Whether any listing at all can have both attributes.
+pub spec fn Tree.can_appear_together(self, a: Str, b: Str) -> Bool {
+  any category in 0..@categories.size { @brings_together(category, a, b) }
+}
+
 pub spec fn Tree.parent_of(self, category: Int) -> Int? {
   parent = try (try @categories.get(category)).parent
   @categories.find_where(it => it.name == parent)

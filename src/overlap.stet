@@ -1,12 +1,15 @@
 // The check that every layout has to pass. It reads the categories themselves, so it doesn't depend
 // on the graph or the search being right.
-import ./schema { Schema, Scope }
+import ./schema { Schema, Scope, scope_follows_tree }
+import ./tree { Tree }
 import ./values { Slot }
 
 pub fn is_overlap_free(schema: Schema, slots: [Slot]) -> Bool {
+  require slots.size == schema.attributes.size
   claim result == keeps_apart(schema, slots)
 
-  for scope in schema.scopes {
+  for category, scope in schema.scopes {
+    proof scope_follows_tree(schema, category)
     if not is_scope_overlap_free(schema, scope, slots) { return false }
   }
 
@@ -19,43 +22,131 @@ pub spec fn keeps_apart(schema: Schema, slots: [Slot]) -> Bool {
 }
 
 pub spec fn keeps_apart_in(schema: Schema, scope: Scope, slots: [Slot]) -> Bool {
+  opaque
   every a in 0..slots.size {
     every b in 0..slots.size {
-      if scope.attributes.has(a) and scope.attributes.has(b) {
-        not clash(schema, scope, slots, a, b)
-      }
+      if a != b and meet(schema, scope, a, b) { slots[a].is_clear_of(slots[b]) }
     }
   }
 }
 
 fn is_scope_overlap_free(schema: Schema, scope: Scope, slots: [Slot]) -> Bool {
+  proved require every id: Int {
+    if scope.attributes.has(id) { 0 <= id < slots.size }
+  }
+
   claim result == keeps_apart_in(schema, scope, slots)
 
   ids = scope.attributes.list()
-  for a in ids {
-    for b in ids {
+  for i, a in ids {
+    invariant every x in ids[..i] {
+      every b in ids {
+        x == b or not meet(schema, scope, x, b) or slots[x].is_clear_of(slots[b])
+      }
+    }
+
+    for j, b in ids {
+      invariant every y in ids[..j] {
+        a == y or not meet(schema, scope, a, y) or slots[a].is_clear_of(slots[y])
+      }
+
       if clash(schema, scope, slots, a, b) { return false }
     }
   }
 
   prove every a in ids {
-    every b in ids { not clash(schema, scope, slots, a, b) }
+    every b in ids {
+      a == b or not meet(schema, scope, a, b) or slots[a].is_clear_of(slots[b])
+    }
   }
 
   true
 }
 
 fn clash(schema: Schema, scope: Scope, slots: [Slot], a: Size, b: Size) -> Bool {
+  claim if scope.attributes.has(a) and scope.attributes.has(b) {
+    result == (a != b and meet(schema, scope, a, b) and not slots[a].is_clear_of(slots[b]))
+  }
+
   shares_a_byte = slots[a].offset < slots[b].end() and slots[b].offset < slots[a].end()
   a != b and shares_a_byte and can_meet(schema, scope, a, b)
 }
 
 // Whether one listing can have both of these attributes of its category.
 pub fn can_meet(schema: Schema, scope: Scope, a: Size, b: Size) -> Bool {
+  claim if scope.attributes.has(a) and scope.attributes.has(b) {
+    result == meet(schema, scope, a, b)
+  }
+
   if scope.core.has(a) or scope.core.has(b) { return true }
   scope.groups.any(first => {
     schema.groups[first].attributes.has(a) and scope.groups.any(second => {
       schema.groups[second].attributes.has(b) and not schema.are_rivals(first, second)
     })
   })
+}
+
+pub spec fn meet(schema: Schema, scope: Scope, a: Int, b: Int) -> Bool {
+  opaque
+  scope.attributes.has(a)
+    and scope.attributes.has(b)
+    and (scope.core.has(a) or scope.core.has(b) or any first in scope.groups {
+      any second in scope.groups {
+        schema.group_has(first, a)
+          and schema.group_has(second, b)
+          and not schema.rivals(first, second)
+      }
+    })
+}
+
+// Looking at pairs of groups gives the same answer as trying every listing that the tree allows.
+pub proof fn meets_as_tree_says(schema: Schema, category: Size, a: Size, b: Size) {
+  require category < schema.scopes.size, a < schema.attributes.size, b < schema.attributes.size
+
+  spec (tree, scope) = (schema.tree, schema.scopes[category])
+  spec (name, other) = (schema.attributes[a].name, schema.attributes[b].name)
+  claim meet(schema, scope, a, b) == tree.brings_together(category, name, other)
+
+  scope_follows_tree(schema, category)
+  prove every group in 0..schema.groups.size {
+    schema.group_has(group, a) == tree.groups[group].attributes.has(name)
+      and schema.group_has(group, b) == tree.groups[group].attributes.has(other)
+      and schema.groups[group].name == tree.groups[group].name
+      and schema.groups[group].choice == tree.groups[group].choice
+  }
+
+  prove if scope.core.has(a) and scope.core.has(b) {
+    tree.brings_together(category, name, other)
+  } by {
+    is_example(tree, category, [], name, other)
+  }
+
+  prove every first in scope.groups {
+    every second in scope.groups {
+      if (scope.core.has(a) or schema.group_has(first, a))
+          and (scope.core.has(b) or schema.group_has(second, b))
+          and not schema.rivals(first, second) {
+        tree.brings_together(category, name, other)
+      }
+    }
+  } by {
+    is_example(tree, category, [first, second], name, other)
+  }
+
+  prove every on: List<Size> {
+    if tree.allows(category, on)
+        and tree.holds(category, on, name)
+        and tree.holds(category, on, other) {
+      meet(schema, scope, a, b)
+    }
+  }
+}
+
+proof fn is_example(tree: Tree, category: Int, on: List<Size>, a: Str, b: Str) {
+  require on.size <= 2
+  claim if tree.allows(category, on)
+      and tree.holds(category, on, a)
+      and tree.holds(category, on, b) {
+    tree.brings_together(category, a, b)
+  }
 }

@@ -81,7 +81,21 @@ pub fn Schema.category_id(self, name: Str) -> Size fails TreeError {
   @find_category(name) else fail :undeclared(:category(name))
 }
 
+pub spec fn Schema.group_has(self, group: Int, attribute: Int) -> Bool {
+  0 <= group < @groups.size and @groups[group].attributes.has(attribute)
+}
+
+pub spec fn Schema.rivals(self, group: Int, other: Int) -> Bool {
+  group != other
+    and 0 <= group < @groups.size
+    and 0 <= other < @groups.size
+    and @groups[group].choice is not none
+    and @groups[group].choice == @groups[other].choice
+}
+
 pub fn Schema.are_rivals(self, group: Size, other: Size) -> Bool {
+  claim result == @rivals(group, other)
+
   group != other
     and @groups[group].choice is not none
     and @groups[group].choice == @groups[other].choice

@@ -41,6 +41,10 @@ pub data Slot { offset: Size, kind: Kind }
 
 pub fn Slot.end(self) -> Int { @offset + @kind.width() }
 
+pub spec fn Slot.is_clear_of(self, other: Slot) -> Bool {
+  @end() <= other.offset or other.end() <= @offset
+}
+
 // Returns none if the bytes aren't a value of the slot's kind.
 pub inline fn Slot.load(self, record: [u8]) -> Value? {
   require @end() <= record.size
