@@ -3,7 +3,7 @@
 //
 // Each category numbers its own bits. They're counted from the record's last byte, so that adding
 // more of them shifts no attribute.
-import ./schema { Schema, Scope }
+import ./schema { Schema, scope_follows_tree }
 
 // It names a group, and doesn't number it, so that it means the same in a later tree.
 pub type Flag = attribute(Size) | group(Text)
@@ -22,18 +22,19 @@ pub type Flags {
 const no_bit: i32 = -1
 
 pub fn Flags.first(schema: Schema) -> Flags {
-  claim result.stay_within(schema)
+  claim result.suit(schema)
 
-  Flags.of(schema, schema.scopes.map(scope => flags_needed(schema, scope)))
+  Flags.of(schema, List.filled_by(schema.scopes.size, category => flags_needed(schema, category)))
 }
 
 // The flags of the next layout. A category keeps its bits as far as it can without leaving gaps.
 pub fn Flags.following(self, old_schema: Schema, schema: Schema) -> Flags {
-  claim result.stay_within(schema)
+  proved require @suit(old_schema)
+  claim result.suit(schema)
 
-  by_category = schema.scopes.map(scope => {
-    needed = flags_needed(schema, scope)
-    old_category = old_schema.find_category(scope.name) else return needed
+  by_category = List.filled_by(schema.scopes.size, category => {
+    needed = flags_needed(schema, category)
+    old_category = old_schema.find_category(schema.scopes[category].name) else return needed
     arranged_like(@by_category[old_category], needed)
   })
 
@@ -41,76 +42,166 @@ pub fn Flags.following(self, old_schema: Schema, schema: Schema) -> Flags {
 }
 
 fn arranged_like(earlier: [Flag], needed: [Flag]) -> List<Flag> {
+  proved require are_distinct(earlier) and are_distinct(needed)
+  claim are_distinct(result)
+  claim every flag in result { needed.has(flag) } and every flag in needed { result.has(flag) }
+
   staying = Set.of(earlier.first_items(needed.size)).intersection(Set.of(needed))
-  var others = needed.filter(flag => not staying.has(flag))
-  List.filled_by(needed.size, bit => {
-    if earlier.get(bit) is some(flag) and staying.has(flag) { return flag }
-    others.pop() else panic("there's a flag for each bit")
-  })
+  var others = needed.filter(flag => not staying.has(flag)), arranged = List<Flag>()
+  for bit in 0..needed.size {
+    invariant arranged.size == bit and are_distinct(arranged) and are_distinct(others)
+    invariant every flag in others { needed.has(flag) and not staying.has(flag) }
+    invariant every at, flag in arranged {
+      needed.has(flag)
+        and if staying.has(flag) { earlier.get(at) == flag } else { not others.has(flag) }
+    }
+
+    if earlier.get(bit) is some(flag) and staying.has(flag) {
+      arranged.push(flag)
+    } else {
+      arranged.push(others.pop() else panic("there's a flag for each bit"))
+    }
+  }
+
+  proof pigeonhole(arranged, flag => flag, needed)
+  arranged
 }
 
 // Returns none unless each category has exactly the flags that it needs.
 pub fn Flags.restore(schema: Schema, take by_category: List<List<Flag>>) -> Flags? {
-  claim if result is some(flags) { flags.stay_within(schema) }
+  claim if result is some(flags) { flags.suit(schema) }
 
   if by_category.size != schema.scopes.size { return none }
   for category, flags in by_category {
-    needed = flags_needed(schema, schema.scopes[category])
+    invariant every done in 0..category { are_flags_of(by_category[done], schema, done) }
+
+    needed = flags_needed(schema, category)
     if flags.size != needed.size or Set.of(flags) != Set.of(needed) { return none }
+    proof pigeonhole(needed, flag => flag, flags)
   }
 
   Flags.of(schema, by_category)
 }
 
 fn Flags.of(schema: Schema, take by_category: List<List<Flag>>) -> Flags {
-  claim result.stay_within(schema)
+  proved require by_category.size == schema.scopes.size
+  proved require every category, flags in by_category { are_flags_of(flags, schema, category) }
+  claim result.suit(schema)
 
   count = schema.scopes.size
   var attribute_bits = List.filled(schema.attributes.size, List.filled(count, no_bit))
-  var group_bits = List.filled(count, List<GroupBit>())
   for category, flags in by_category {
-    invariant bits_stay_within(attribute_bits, schema)
+    invariant attribute_bits.size == schema.attributes.size
+    invariant every id, row in attribute_bits {
+      row.size == count and every at in 0..count {
+        if at < category { locates(row[at], by_category[at], id) } else { row[at] == no_bit }
+      }
+    }
 
     for bit, flag in flags {
-      match flag {
-        :attribute(id) => {
-          if not schema.scopes[category].attributes.has(id) {
-            panic("a flag comes from the schema")
+      invariant attribute_bits.size == schema.attributes.size
+      invariant every id, row in attribute_bits {
+        row.size == count and every at in 0..count {
+          if at < category {
+            locates(row[at], by_category[at], id)
+          } else if at == category {
+            locates(row[at], flags[..bit], id)
+          } else {
+            row[at] == no_bit
           }
-
-          attribute_bits[id][category] = i32(bit)
-        }
-        :group(name) => {
-          group = schema.find_group(name) else panic("a flag comes from the schema")
-          group_bits[category].push(GroupBit { group, bit })
         }
       }
+
+      if flag is :attribute(id) { attribute_bits[id][category] = i32(bit) }
     }
   }
 
+  group_bits = by_category.map(flags => group_bits_in(flags, schema))
   Flags { by_category, group_bits, attribute_bits }
 }
 
-// No category has a bit for an attribute that it doesn't have.
-pub spec fn Flags.stay_within(self, schema: Schema) -> Bool {
-  bits_stay_within(@attribute_bits, schema)
+fn group_bits_in(flags: [Flag], schema: Schema) -> List<GroupBit> {
+  claim lists_groups(result, flags, schema)
+
+  var found = List<GroupBit>()
+  for bit, flag in flags {
+    invariant lists_groups(found, flags[..bit], schema)
+
+    :group(name) = flag else continue
+    group = schema.find_group(name) else panic("a flag comes from the schema")
+    found.push(GroupBit { group, bit })
+  }
+
+  found
 }
 
-spec fn bits_stay_within(rows: [List<i32>], schema: Schema) -> Bool {
-  every id in 0..rows.size {
-    rows[id].size == schema.scopes.size and every category in 0..schema.scopes.size {
-      rows[id][category] == no_bit or schema.scopes[category].attributes.has(id)
+// Each category has one bit for each of its attributes and groups, and both tables agree with that.
+pub spec fn Flags.suit(self, schema: Schema) -> Bool {
+  opaque
+  @by_category.size == schema.scopes.size
+    and @group_bits.size == schema.scopes.size
+    and @attribute_bits.size == schema.attributes.size
+    and every category, flags in @by_category {
+      are_flags_of(flags, schema, category) and lists_groups(@group_bits[category], flags, schema)
     }
+    and every id, row in @attribute_bits {
+      row.size == schema.scopes.size
+        and every category, flags in @by_category { locates(row[category], flags, id) }
+    }
+}
+
+pub spec fn are_flags_of(flags: [Flag], schema: Schema, category: Int) -> Bool {
+  schema.scopes.get(category) is some(scope)
+    and are_distinct(flags)
+    and every flag in flags {
+      match flag {
+        :attribute(id) => scope.attributes.has(id)
+        :group(name) => any group in scope.groups { schema.groups.get(group)?.name == name }
+      }
+    }
+    and every id: Size {
+      if scope.attributes.has(id) { flags.has(:attribute(id)) }
+    }
+    and every group in scope.groups {
+      group < schema.groups.size and flags.has(:group(schema.groups[group].name))
+    }
+}
+
+pub spec fn are_distinct(flags: [Flag]) -> Bool { flags.all_distinct(flag => flag) }
+
+spec fn locates(bit: Int, flags: [Flag], id: Int) -> Bool {
+  if bit == no_bit {
+    every flag in flags { not (flag is :attribute(other) and other == id) }
+  } else {
+    0 <= bit < flags.size and flags[bit] is :attribute(other) and other == id
   }
 }
 
-fn flags_needed(schema: Schema, scope: Scope) -> List<Flag> {
+pub spec fn lists_groups(found: [GroupBit], flags: [Flag], schema: Schema) -> Bool {
+  every it in found {
+    it.group < schema.groups.size and flags.get(it.bit) == :group(schema.groups[it.group].name)
+  }
+    and every bit, flag in flags {
+      if flag is :group(_) {
+        any it in found { it.bit == bit }
+      }
+    }
+}
+
+fn flags_needed(schema: Schema, category: Size) -> List<Flag> {
+  claim are_flags_of(result, schema, category)
+
+  scope = schema.scopes[category]
+  proof scope_follows_tree(schema, category)
   scope.attributes.list().map(id => Flag.attribute(id))
     + scope.groups.map(group => Flag.group(schema.groups[group].name))
 }
 
 // The bytes that every record sets aside for flags.
 pub fn Flags.byte_count(self) -> Size {
+  claim every flags in @by_category { flags.size <= 8 * result }
+  claim result == 0 or any flags in @by_category { flags.size > 8 * (result - 1) }
+
   @by_category.map(flags => flags.size.ceil_div(8)).max() else 0
 }
 

@@ -24,7 +24,7 @@ pub type Layout {
   tags: Tags,
 }
   claim overlap.keeps_apart(@schema, @slots)
-  claim @flags.stay_within(@schema)
+  claim @flags.suit(@schema)
 
 // A flexible record starts as small as the search can make it. A fixed one has exactly this many
 // bytes.
