@@ -1,6 +1,9 @@
 // Works out the layout for a changed tree, and what that means for each category's listings.
 part of layout
 
+import ./flags { take_no_more_room }
+import ./schema { is_used_in_both }
+
 pub type Migration {
   // The layout to use once the listings have been converted.
   pub readonly layout: Layout,
@@ -32,6 +35,13 @@ pub fn Layout.evolve(
   // Whatever this layout's history, only a size that's too small afresh is refused.
   claim if fails LayoutError.does_not_fit(named) and Layout.new(tree) returns fresh {
     (sizing else @sizing) is :fixed(size) and size < named <= fresh.record_size
+  }
+
+  claim if succeeds {
+    result.layout.tree() == tree and match sizing else @sizing {
+      :fixed(size) => result.layout.sizing == :fixed(size) and result.layout.record_size == size
+      :flexible => result.layout.sizing == :flexible and result.layout.record_size >= @record_size
+    }
   }
 
   schema = Schema.new(tree, @schema.attributes)
@@ -69,7 +79,7 @@ fn Layout.rearranged(self, take schema: Schema, sizing: Sizing) -> Layout
   flags = @flags.following(@schema, schema)
   graph = Graph.of(schema)
   homes = @homes_in(graph.widths)
-  overhead = tag_size + flags.byte_count()
+  overhead = tag_size + flags.byte_count
   offsets = match sizing {
     :flexible => packing.repack_growing(graph, homes, max(0, @record_size - overhead))
     :fixed(size) => packing.repack_within(graph, homes, size - overhead) catch no_room {
@@ -80,13 +90,13 @@ fn Layout.rearranged(self, take schema: Schema, sizing: Sizing) -> Layout
         fail LayoutError.does_not_fit(min(overhead + no_room.smallest, fresh.record_size))
       }
 
+      proof take_no_more_room(flags, schema, fresh.flags, fresh.schema)
       packing.repack_from(graph, homes, size - overhead, fresh.offsets_by_name(schema))
     }
   }
 
   needed = overhead + packing.size_of(graph, offsets)
   record_size = if sizing is :fixed(size) { size } else { max(needed, @record_size) }
-  if needed > record_size { panic("the search went past its room") }
   slots = checked_slots(schema, offsets)
   Layout { record_size, sizing, schema, slots, flags, tags: @tags }
 }
@@ -102,9 +112,18 @@ fn Layout.homes_in(self, next_widths: [Size]) -> Offsets {
 
 // The present offsets, not counting the tag, under the ids of another schema of the same tree.
 fn Layout.offsets_by_name(self, other: Schema) -> Offsets fails TreeError {
+  proved require other.tree == @schema.tree
+  claim succeeds and result.size == other.attributes.size and every id, it in other.attributes {
+    match result[id] {
+      some(start) => tag_size + start + it.kind.width() <= @record_size - @flags.byte_count
+      none => not other.is_used(id)
+    }
+  }
+
   widths = other.widths()
   List.filled_by(widths.size, id => {
     if widths[id] == 0 { return none }
+    proof is_used_in_both(other, @schema, id)
     Size(@slots[@schema.attribute_id(other.attributes[id].name)].offset - tag_size)
   })
 }

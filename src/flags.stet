@@ -14,10 +14,14 @@ pub type Flags {
   // Each category's flags, in the order of their bits.
   pub readonly by_category: List<List<Flag>>,
   pub readonly group_bits: List<List<GroupBit>>,
+  // The bytes that every record sets aside for flags.
+  pub readonly byte_count: Size,
   // A row for each attribute and a column for each category, so that reading one attribute from
   // many listings stays within a few cache lines.
   attribute_bits: List<List<i32>>,
 }
+  claim every flags in @by_category { flags.size <= 8 * @byte_count }
+  claim @byte_count == 0 or any flags in @by_category { flags.size > 8 * (@byte_count - 1) }
 
 const no_bit: i32 = -1
 
@@ -117,7 +121,8 @@ fn Flags.of(schema: Schema, take by_category: List<List<Flag>>) -> Flags {
   }
 
   group_bits = by_category.map(flags => group_bits_in(flags, schema))
-  Flags { by_category, group_bits, attribute_bits }
+  byte_count = by_category.map(flags => flags.size.ceil_div(8)).max() else 0
+  Flags { by_category, group_bits, byte_count, attribute_bits }
 }
 
 fn group_bits_in(flags: [Flag], schema: Schema) -> List<GroupBit> {
@@ -197,12 +202,34 @@ fn flags_needed(schema: Schema, category: Size) -> List<Flag> {
     + scope.groups.map(group => Flag.group(schema.groups[group].name))
 }
 
-// The bytes that every record sets aside for flags.
-pub fn Flags.byte_count(self) -> Size {
-  claim every flags in @by_category { flags.size <= 8 * result }
-  claim result == 0 or any flags in @by_category { flags.size > 8 * (result - 1) }
+// However its attributes are numbered, a tree takes the same number of bytes for its flags.
+pub proof fn take_no_more_room(flags: Flags, schema: Schema, other_flags: Flags, other: Schema) {
+  require schema.tree == other.tree, flags.suit(schema), other_flags.suit(other)
+  claim flags.byte_count <= other_flags.byte_count
 
-  @by_category.map(flags => flags.size.ceil_div(8)).max() else 0
+  prove every category, these in flags.by_category {
+    these.size <= other_flags.by_category[category].size
+  } by {
+    are_no_more(these, schema, other_flags.by_category[category], other, category)
+  }
+}
+
+proof fn are_no_more(these: [Flag], schema: Schema, those: [Flag], other: Schema, category: Size) {
+  require schema.tree == other.tree
+  require are_flags_of(these, schema, category), are_flags_of(those, other, category)
+  claim these.size <= those.size
+
+  scope_follows_tree(schema, category)
+  scope_follows_tree(other, category)
+  prove every flag in these { those.has(renumbered(flag, schema, other)) }
+  pigeonhole(these, flag => renumbered(flag, schema, other), those)
+}
+
+spec fn renumbered(flag: Flag, schema: Schema, other: Schema) -> Flag {
+  :attribute(id) = flag else return flag
+  attribute = schema.attributes.get(id) else return flag
+  other_id = other.attributes.find_where(it => it.name == attribute.name) else return flag
+  :attribute(other_id)
 }
 
 // Returns none if the category doesn't have the attribute.

@@ -6,6 +6,8 @@ import ./schema { Schema }
 pub data Graph { widths: List<Size>, neighbors: List<List<Size>> }
 
 pub fn Graph.of(schema: Schema) -> Graph {
+  claim schema.has_widths(result.widths)
+
   var rows = List.filled(schema.attributes.size, BitSet.new())
   for scope in schema.scopes {
     for id in scope.core.iter() { rows[id].add_all(scope.attributes) }

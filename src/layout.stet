@@ -25,6 +25,16 @@ pub type Layout {
 }
   claim overlap.keeps_apart(@schema, @slots)
   claim @flags.suit(@schema)
+  claim lie_within(@schema, @slots, @record_size - @flags.byte_count)
+  claim if @sizing is :fixed(size) { @record_size == size }
+
+// Each attribute has a slot of its own kind, which is clear of the tag and the flags.
+spec fn lie_within(schema: Schema, slots: [Slot], flags_start: Int) -> Bool {
+  tag_size <= flags_start and slots.size == schema.attributes.size and every id, slot in slots {
+    slot.kind == schema.attributes[id].kind
+      and if schema.is_used(id) { tag_size <= slot.offset and slot.end() <= flags_start }
+  }
+}
 
 // A flexible record starts as small as the search can make it. A fixed one has exactly this many
 // bytes.
@@ -48,12 +58,14 @@ LayoutError is Shown {
 }
 
 pub fn Layout.new(tree: Tree, sizing: Sizing = :flexible) -> Layout fails TreeError | LayoutError {
+  claim if succeeds { result.tree() == tree and result.sizing == sizing }
+
   schema = Schema.new(tree)
   tags = Tags.first(schema.scopes.size) else fail LayoutError.out_of_tags
   flags = Flags.first(schema)
   graph = Graph.of(schema)
   offsets = packing.pack(graph)
-  needed = tag_size + packing.size_of(graph, offsets) + flags.byte_count()
+  needed = tag_size + packing.size_of(graph, offsets) + flags.byte_count
   record_size = sizing.record_size_for(needed)
   slots = checked_slots(schema, offsets)
   Layout { record_size, sizing, schema, slots, flags, tags }
@@ -68,6 +80,10 @@ fn Sizing.record_size_for(self, needed: Size) -> Size fails LayoutError {
 
 fn checked_slots(schema: Schema, offsets: Offsets) -> List<Slot> {
   claim overlap.keeps_apart(schema, result)
+  claim result.size == offsets.size
+  claim every id, slot in result {
+    slot.kind == schema.attributes[id].kind and slot.offset == tag_size + (offsets[id] else 0)
+  }
 
   slots = List.filled_by(offsets.size, id => Slot {
     offset: tag_size + (offsets[id] else 0),

@@ -13,12 +13,33 @@ pub type Offsets = List<Size?>
 
 const steps_per_attribute = 100
 
+// Every attribute that needs room has an offset.
+pub spec fn is_complete(graph: Graph, offsets: [Size?]) -> Bool {
+  offsets.size == graph.widths.size
+    and every id, width in graph.widths { width == 0 or offsets[id] is not none }
+}
+
+// No attribute that has an offset sticks out of the room.
+pub spec fn stay_within(graph: Graph, offsets: [Size?], room: Int) -> Bool {
+  offsets.size == graph.widths.size and every id, offset in offsets {
+    if offset is some(start) { start + graph.widths[id] <= room }
+  }
+}
+
+pub spec fn fits(graph: Graph, offsets: [Size?], room: Int) -> Bool {
+  is_complete(graph, offsets) and stay_within(graph, offsets, room)
+}
+
 pub fn pack(graph: Graph) -> Offsets {
+  claim is_complete(graph, result)
+
   no_homes: Offsets = List.filled(graph.widths.size, none)
   var best = copy no_homes
   place_in_lowest_gaps(graph, edit best)
   bound = graph.lower_bound()
   while size_of(graph, best) > bound {
+    invariant is_complete(graph, best)
+
     var search =
       Search.new(graph, no_homes, best, size_of(graph, best) - 1, steps_per_attribute * best.size)
     if not search.squeeze() { break }
@@ -30,6 +51,9 @@ pub fn pack(graph: Graph) -> Offsets {
 
 // The number of bytes that a packing spans.
 pub fn size_of(graph: Graph, offsets: Offsets) -> Size {
+  claim if offsets.size == graph.widths.size { stay_within(graph, offsets, result) }
+  claim result == 0 or not stay_within(graph, offsets, result - 1)
+
   var size: Size = 0
   for id, offset in offsets {
     if offset is some(start) { size = max(size, start + graph.widths[id]) }
@@ -41,15 +65,29 @@ pub fn size_of(graph: Graph, offsets: Offsets) -> Size {
 // Places the attributes that have no offset yet, starting with those that have the most bytes
 // around them. In a plain tree that puts ancestors first, which wastes nothing.
 fn place_in_lowest_gaps(graph: Graph, edit offsets: Offsets) {
+  proved require offsets.size == graph.widths.size
+  claim is_complete(graph, offsets)
+
   var unplaced = List<Size>()
   for id, offset in offsets {
+    invariant every it in 0..id {
+      graph.widths[it] == 0 or offsets[it] is not none or unplaced.has(it)
+    }
+
     if offset is none and graph.widths[id] > 0 { unplaced.push(id) }
   }
 
   unplaced.sort_by_int(
     id => -graph.widths[id] - graph.neighbors[id].sum(other => graph.widths[other])
   )
-  for id in unplaced { offsets[id] = lowest_gap(graph, offsets, id) }
+  for done, id in unplaced {
+    invariant offsets.size == graph.widths.size
+    invariant every it, width in graph.widths {
+      width == 0 or offsets[it] is not none or unplaced[done..].has(it)
+    }
+
+    offsets[id] = lowest_gap(graph, offsets, id)
+  }
 }
 
 fn lowest_gap(graph: Graph, offsets: Offsets, id: Size) -> Size {
@@ -83,6 +121,22 @@ type Search {
   edges: List<CostEdge> = [],
 }
 
+// Every attribute that needs room is placed or waiting, and could fit by itself.
+spec fn Search.is_under_way(self) -> Bool { @is_under_way_but_for(none) }
+
+spec fn Search.is_under_way_but_for(self, in_hand: Size?) -> Bool {
+  stay_within(@graph, @homes, @room)
+    and stay_within(@graph, @offsets, @room)
+    and every id in @waiting { id < @offsets.size and @graph.widths[id] <= @room }
+    and every id, width in @graph.widths {
+      width == 0 or @offsets[id] is not none or @waiting.has(id) or id == in_hand
+    }
+}
+
+spec fn Search.has_task_of(self, other: Search) -> Bool {
+  identical(@graph, other.graph) and @homes == other.homes and @room == other.room
+}
+
 // The cost of a place changes by this much, from this offset on.
 data CostEdge { offset: Int, change: Int }
 
@@ -109,7 +163,23 @@ fn Search.new(
 
 // Brings in the attributes that stick out of the room. Returns false if it finds no way to.
 fn Search.squeeze(edit self) -> Bool {
+  proved require stay_within(@graph, @homes, @room)
+    and is_complete(@graph, @offsets)
+    and @waiting == []
+  claim @has_task_of(old self)
+  claim if result { @is_under_way() and @waiting == [] }
+
   for id in 0..@offsets.size {
+    invariant @has_task_of(old self) and @offsets.size == @graph.widths.size
+    invariant every it in 0..id {
+      if @offsets[it] is some(start) { start + @graph.widths[it] <= @room }
+    }
+
+    invariant every it in @waiting { it < @offsets.size and @graph.widths[it] <= @room }
+    invariant every it, width in @graph.widths {
+      width == 0 or @offsets[it] is not none or @waiting.has(it)
+    }
+
     width = @graph.widths[id]
     if width > @room { return false }
     if @offsets[id] is some(start) and start + width > @room { @evict(id) }
@@ -120,7 +190,13 @@ fn Search.squeeze(edit self) -> Bool {
 
 // Returns false if some attributes are still waiting after `max_steps`.
 fn Search.settle(edit self, max_steps: Int) -> Bool {
+  proved require @is_under_way()
+  claim @has_task_of(old self) and @is_under_way()
+  claim if result { @waiting == [] }
+
   for _ in 0..max_steps {
+    invariant @has_task_of(old self) and @is_under_way()
+
     widest = @waiting.find_max_by(id => @graph.widths[id]) else return true
     id = @waiting.swap_remove(widest)
     @place(id, @cheapest_offset(id))
@@ -130,8 +206,15 @@ fn Search.settle(edit self, max_steps: Int) -> Bool {
 }
 
 fn Search.place(edit self, id: Size, offset: Size) {
+  proved require @is_under_way_but_for(id)
+    and id < @offsets.size
+    and offset + @graph.widths[id] <= @room
+  claim @has_task_of(old self) and @is_under_way()
+
   graph = @graph
   for other in graph.neighbors[id] {
+    invariant @has_task_of(old self) and @is_under_way_but_for(id)
+
     if @offsets[other] is some(start) and overlap(graph, id, offset, other, start) { @evict(other) }
   }
 
@@ -160,11 +243,19 @@ fn Search.eviction_cost(self, id: Size) -> Int {
 // Sweeps over the stretches of offsets that have the same neighbors in their way, so its time
 // doesn't depend on the size of the record.
 fn Search.cheapest_offset(edit self, id: Size) -> Size {
+  proved require stay_within(@graph, @homes, @room)
+    and id < @homes.size
+    and @graph.widths[id] <= @room
+  claim result + @graph.widths[id] <= @room
+  claim @has_task_of(old self) and @offsets == old @offsets and @waiting == old @waiting
+
   width = @graph.widths[id]
   end = @room - width + 1
   @edges.clear()
   @edges.push(CostEdge { offset: end, change: 0 })
   for other in @graph.neighbors[id] {
+    invariant any edge in @edges { edge.offset == end }
+
     start = @offsets[other] else continue
     cost = @eviction_cost(other)
     @edges.push(CostEdge { offset: max(0, start - width + 1), change: cost })
@@ -174,7 +265,10 @@ fn Search.cheapest_offset(edit self, id: Size) -> Size {
   @edges.sort_by_int(edge => edge.offset)
   var from = 0, cost = 0, best = 0, best_cost = Int.max_value(), ties = 0
   var home_cost = Int.max_value()
-  for edge in @edges {
+  for done, edge in @edges {
+    invariant best < end
+      and (from == end or any later in done..@edges.size { @edges[later].offset == end })
+
     if from == end { break }
     if @homes[id] is some(home) and from <= home < edge.offset { home_cost = cost }
     if edge.offset > from and cost <= best_cost {

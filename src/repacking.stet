@@ -16,12 +16,17 @@ pub data NoRoom { smallest: Size }
 
 // Makes the fewest moves, and then goes as little past `room` as it can without making more.
 pub fn repack_growing(graph: Graph, homes: Offsets, room: Size) -> Offsets {
+  proved require homes.size == graph.widths.size
+  claim is_complete(graph, result)
+
   var best = with_fewest_moves(graph, homes)
 
   // The least room is tried first, since any growth means converting every listing.
   var low = max(room, graph.lower_bound())
   var attempt = low
   while low < size_of(graph, best) {
+    invariant is_complete(graph, best)
+
     match fit(graph, homes, attempt, max_moves: moved(homes, best).size) {
       some(found) => best = found
       none => low = attempt + 1
@@ -35,6 +40,10 @@ pub fn repack_growing(graph: Graph, homes: Offsets, room: Size) -> Offsets {
 
 // Makes as few moves as it can within `room`. Nothing fits in a room that's negative.
 pub fn repack_within(graph: Graph, homes: Offsets, room: Int) -> Offsets fails NoRoom {
+  proved require homes.size == graph.widths.size
+  claim if succeeds { room >= 0 and fits(graph, result, room) }
+  claim if fails no_room { no_room.smallest > room }
+
   if room >= 0 and fit(graph, homes, room, max_moves: homes.size) is some(found) { return found }
 
   // The homes may be what led that search astray, so this one ignores them.
@@ -45,6 +54,9 @@ pub fn repack_within(graph: Graph, homes: Offsets, room: Int) -> Offsets fails N
 
 // Sends as many attributes home as it can, starting from a packing that already fits in `room`.
 pub fn repack_from(graph: Graph, homes: Offsets, room: Size, start: Offsets) -> Offsets {
+  proved require homes.size == graph.widths.size and fits(graph, start, room)
+  claim fits(graph, result, room)
+
   reachable = homes_within(graph, homes, room)
   var search = short_search(graph, reachable, start, room, move_weights[0])
   search.reduce_moves(0)
@@ -62,6 +74,9 @@ pub fn moved(homes: [Size?], offsets: Offsets) -> List<Size> {
 }
 
 fn fit(graph: Graph, homes: Offsets, room: Size, max_moves: Size) -> Offsets? {
+  proved require homes.size == graph.widths.size
+  claim if result is some(found) { fits(graph, found, room) }
+
   reachable = homes_within(graph, homes, room)
   start = with_fewest_moves(graph, reachable)
   fewest = moved(reachable, start).size
@@ -70,6 +85,8 @@ fn fit(graph: Graph, homes: Offsets, room: Size, max_moves: Size) -> Offsets? {
   var allowed = max_moves - moved(homes, reachable).size
   var best: Offsets? = none
   for weight in move_weights {
+    invariant if best is some(found) { fits(graph, found, room) }
+
     if allowed < fewest { break }
     var search = short_search(graph, reachable, start, room, weight)
     if not search.squeeze() { continue }
@@ -92,6 +109,9 @@ fn short_search(graph: Graph, homes: [Size?], start: Offsets, room: Size, weight
 
 // An attribute whose home sticks out of the room has to move anyway, so it's treated as new.
 fn homes_within(graph: Graph, homes: Offsets, room: Size) -> Offsets {
+  proved require homes.size == graph.widths.size
+  claim stay_within(graph, result, room)
+
   List.filled_by(homes.size, id => {
     if homes[id] is some(home) and home + graph.widths[id] <= room { home } else { none }
   })
@@ -99,6 +119,9 @@ fn homes_within(graph: Graph, homes: Offsets, room: Size) -> Offsets {
 
 // With unlimited room, an attribute only has to move to resolve a clash.
 fn with_fewest_moves(graph: Graph, homes: Offsets) -> Offsets {
+  proved require homes.size == graph.widths.size
+  claim is_complete(graph, result)
+
   var offsets = copy homes
   for id in cover.smallest_cover(homes.size, clashes(graph, homes)) { offsets[id] = none }
   place_in_lowest_gaps(graph, edit offsets)
@@ -125,8 +148,13 @@ fn clashes(graph: Graph, homes: Offsets) -> List<Clash> {
 // Sends one attribute home at a time, and finds new places for those in its way. A change that
 // saves nothing is kept too, since it may open the way for one that does.
 fn Search.reduce_moves(edit self, goal: Size) {
+  proved require @is_under_way() and @waiting == []
+  claim @has_task_of(old self) and fits(@graph, @offsets, @room)
+
   var away = moved(@homes, @offsets)
   while away.size > goal and @steps_left > 0 {
+    invariant @has_task_of(old self) and @is_under_way() and @waiting == []
+
     before = copy @offsets
     id = away[@rng.below(away.size)]
     @evictions.fill(0)
@@ -144,15 +172,27 @@ fn Search.reduce_moves(edit self, goal: Size) {
 
 // However early a search stopped, this leaves no attribute moved for nothing.
 fn return_to_vacant_homes(graph: Graph, homes: [Size?], edit offsets: Offsets) {
+  claim are_kept_or_home(old offsets, offsets, homes)
+
   var has_changed = true
   while has_changed {
+    invariant are_kept_or_home(old offsets, offsets, homes)
+
     has_changed = false
     for id in moved(homes, offsets) {
+      invariant are_kept_or_home(old offsets, offsets, homes)
+
       if homes[id] is some(home) and is_vacant(graph, offsets, id, home) {
         offsets[id] = home
         has_changed = true
       }
     }
+  }
+}
+
+spec fn are_kept_or_home(before: [Size?], after: [Size?], homes: [Size?]) -> Bool {
+  after.size == before.size and every id, offset in after {
+    offset == before[id] or (offset is not none and homes.get(id) == some(offset))
   }
 }
 

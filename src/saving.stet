@@ -54,7 +54,7 @@ pub fn Layout.from_json(source: [u8]) -> Layout fails DamagedLayout {
     kind: schema.attributes[id].kind,
   })
 
-  if not are_within(slots, schema.widths(), saved.record_size - flags.byte_count()) {
+  if not are_within(slots, schema.widths(), saved.record_size - flags.byte_count) {
     fail DamagedLayout { reason: "its attributes aren't all between the tag and the flags" }
   }
 

@@ -114,13 +114,32 @@ pub fn Schema.groups_to_hold(self, attribute: Size, scope: Scope, groups: [Size]
 
 // The bytes that each attribute needs, which is 0 if it's in no category.
 pub fn Schema.widths(self) -> List<Size> {
+  claim @has_widths(result)
+
   var used = BitSet.new()
-  for scope in @scopes { used.add_all(scope.attributes) }
+  for done, scope in @scopes {
+    invariant every id: Int {
+      used.has(id) == any it in @scopes[..done] { it.attributes.has(id) }
+    }
+
+    used.add_all(scope.attributes)
+  }
+
   List.filled_by(@attributes.size, id => if used.has(id) {
     @attributes[id].kind.width()
   } else {
     0
   })
+}
+
+pub spec fn Schema.has_widths(self, widths: [Size]) -> Bool {
+  widths.size == @attributes.size and every id, it in @attributes {
+    widths[id] == if @is_used(id) { it.kind.width() } else { 0 }
+  }
+}
+
+pub spec fn Schema.is_used(self, attribute: Int) -> Bool {
+  any scope in @scopes { scope.attributes.has(attribute) }
 }
 
 // Each earlier id still stands for the same name.
@@ -147,4 +166,17 @@ pub proof fn scope_follows_tree(schema: Schema, category: Size) {
   }
 
   claim scope.adds_up(schema.groups) and are_declared(scope.attributes, tree, schema.attributes)
+}
+
+// An attribute that's in some category has the same kind in any schema of the same tree.
+pub proof fn is_used_in_both(schema: Schema, other: Schema, id: Size) {
+  require schema.tree == other.tree, id < schema.attributes.size, schema.is_used(id)
+  claim other.attribute_id(schema.attributes[id].name) returns other_id
+    and other.is_used(other_id)
+    and other.attributes[other_id] == schema.attributes[id]
+
+  if schema.scopes.find_where(scope => scope.attributes.has(id)) is some(category) {
+    scope_follows_tree(schema, category)
+    scope_follows_tree(other, category)
+  }
 }
