@@ -45,9 +45,31 @@ pub spec fn Slot.is_clear_of(self, other: Slot) -> Bool {
   @end() <= other.offset or other.end() <= @offset
 }
 
+// The value in the slot's bytes, or none if they aren't one.
+pub spec fn Slot.value_in(self, record: [u8]) -> Value? {
+  if @end() <= record.size { decoded(@kind, record[@offset..@end()]) } else { none }
+}
+
+spec fn decoded(kind: Kind, bytes: [u8]) -> Value? {
+  opaque
+  if bytes.size != kind.width() { return none }
+  match kind {
+    :boolean => if bytes[0] <= 1 { :boolean(bytes[0] == 1) } else { none }
+    :uint8 => :integer(bytes[0])
+    :uint16 => :integer(bytes.load_le16(0))
+    :uint32 => :integer(bytes.load_le32(0))
+    :int32 => :integer(i32.wrap(bytes.load_le32(0)))
+    :int64 => :integer(Int.wrap(bytes.load_le64(0)))
+    :float64 => :float(F64.from_bits(bytes.load_le64(0)))
+    :text(_) => :text(try bytes[..bytes.find_or_end(padding)].utf8())
+  }
+}
+
 // Returns none if the bytes aren't a value of the slot's kind.
 pub inline fn Slot.load(self, record: [u8]) -> Value? {
   require @end() <= record.size
+  claim identical(result, @value_in(record))
+  claim if result is some(value) { @kind.can_hold(value) }
 
   match @kind {
     :boolean => if record[@offset] <= 1 { :boolean(record[@offset] == 1) } else { none }
@@ -67,6 +89,7 @@ pub inline fn Slot.load(self, record: [u8]) -> Value? {
 pub inline fn Slot.store(self, edit record: [u8], value: Value) {
   require @end() <= record.size, @kind.can_hold(value)
   claim every i in 0..record.size { @offset <= i < @end() or record[i] == (old record)[i] }
+  claim identical(@value_in(record), some(value))
 
   match value {
     :boolean(is_true) => record[@offset] = u8(Int(is_true))
@@ -84,4 +107,10 @@ pub inline fn Slot.store(self, edit record: [u8], value: Value) {
   }
 }
 
-pub fn Slot.erase(self, edit record: [u8]) { record[@offset..@end()].fill(0) }
+pub fn Slot.erase(self, edit record: [u8]) {
+  claim every i in 0..record.size {
+    record[i] == if @offset <= i < @end() { 0 } else { (old record)[i] }
+  }
+
+  record[@offset..@end()].fill(0)
+}
