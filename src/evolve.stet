@@ -3,6 +3,7 @@ part of layout
 
 import ./flags { take_no_more_room }
 import ./schema { is_used_in_both }
+import ./tags { max_tag }
 
 pub type Migration {
   // The layout to use once the listings have been converted.
@@ -37,6 +38,7 @@ pub fn Layout.evolve(
     (sizing else @sizing) is :fixed(size) and size < named <= fresh.record_size
   }
 
+  claim if fails LayoutError.out_of_tags { tree.categories.size > @tags_left() }
   claim if succeeds {
     result.layout.tree() == tree and match sizing else @sizing {
       :fixed(size) => result.layout.sizing == :fixed(size) and result.layout.record_size == size
@@ -63,6 +65,8 @@ pub fn Layout.evolve(
   Migration { moves: @moves_to(after), layout: after, before: self, plans }
 }
 
+pub spec fn Layout.tags_left(self) -> Int { max_tag - @tags.last() }
+
 // The present categories whose listings have to be converted. All others are valid as they are.
 pub fn Migration.affected_categories(self) -> List<Str> {
   var names = List<Str>()
@@ -73,7 +77,7 @@ pub fn Migration.affected_categories(self) -> List<Str> {
   names
 }
 
-// The next layout, except that it still has this one's tags.
+// The next layout, except that its tags are provisional.
 fn Layout.rearranged(self, take schema: Schema, sizing: Sizing) -> Layout
     fails TreeError | LayoutError {
   flags = @flags.following(@schema, schema)
@@ -98,7 +102,8 @@ fn Layout.rearranged(self, take schema: Schema, sizing: Sizing) -> Layout
   needed = overhead + packing.size_of(graph, offsets)
   record_size = if sizing is :fixed(size) { size } else { max(needed, @record_size) }
   slots = checked_slots(schema, offsets)
-  Layout { record_size, sizing, schema, slots, flags, tags: @tags }
+  tags = Tags.first(schema.scopes.size) else fail LayoutError.out_of_tags
+  Layout { record_size, sizing, schema, slots, flags, tags }
 }
 
 // The present offsets, not counting the tag, of the attributes that need room both now and next.

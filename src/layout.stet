@@ -26,6 +26,7 @@ pub type Layout {
   claim overlap.keeps_apart(@schema, @slots)
   claim @flags.suit(@schema)
   claim lie_within(@schema, @slots, @record_size - @flags.byte_count)
+  claim @tags.by_category.size == @schema.scopes.size
   claim if @sizing is :fixed(size) { @record_size == size }
 
 // Each attribute has a slot of its own kind, which is clear of the tag and the flags.

@@ -2,7 +2,7 @@
 part of layout
 
 import ./flags { clear_bit, is_set, set_bit }
-import ./tags { blank, tag_of, write_tag }
+import ./tags { blank, tag_in, tag_of, write_tag }
 import ./values { Value }
 
 // A case that holds one name has an attribute's, apart from `category_removed`.
@@ -60,7 +60,7 @@ pub inline fn Layout.get(self, record: [u8], attribute: AttributeId) -> Value? f
 pub spec fn Layout.is_outside(self, record: [u8], attribute: AttributeId) -> Bool {
   record.size == @record_size
     and record.size >= tag_size
-    and @tags.category(tag_of(record)) is some(category)
+    and @tags.category(tag_in(record)) is some(category)
     and @schema.scopes.get(category) is some(scope)
     and not scope.attributes.has(attribute.id)
 }
