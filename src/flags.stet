@@ -20,6 +20,10 @@ pub type Flags {
   // many listings stays within a few cache lines.
   attribute_bits: List<List<i32>>,
 }
+  claim every id, row in @attribute_bits {
+    row.size == @by_category.size
+      and every category, flags in @by_category { locates(row[category], flags, id) }
+  }
   claim every flags in @by_category { flags.size <= 8 * @byte_count }
   claim @byte_count == 0 or any flags in @by_category { flags.size > 8 * (@byte_count - 1) }
 
@@ -149,10 +153,6 @@ pub spec fn Flags.suit(self, schema: Schema) -> Bool {
     and every category, flags in @by_category {
       are_flags_of(flags, schema, category) and lists_groups(@group_bits[category], flags, schema)
     }
-    and every id, row in @attribute_bits {
-      row.size == schema.scopes.size
-        and every category, flags in @by_category { locates(row[category], flags, id) }
-    }
 }
 
 pub spec fn are_flags_of(flags: [Flag], schema: Schema, category: Int) -> Bool {
@@ -234,19 +234,48 @@ spec fn renumbered(flag: Flag, schema: Schema, other: Schema) -> Flag {
 
 // Returns none if the category doesn't have the attribute.
 pub inline fn Flags.attribute_bit(self, category: Size, id: Size) -> Size? {
+  claim category < @by_category.size and match result {
+    some(bit) => @by_category[category].get(bit) == :attribute(id)
+    none => not @by_category[category].has(:attribute(id))
+  }
+
   Size.of(@attribute_bits[id][category])
 }
 
+// Whether the flag is one of these, and its bit is set.
+pub spec fn is_raised(record: [u8], flags: [Flag], flag: Flag) -> Bool {
+  any bit, it in flags { it == flag and bit_in(record, bit) }
+}
+
+pub spec fn bit_in(record: [u8], bit: Int) -> Bool {
+  opaque
+  0 <= bit < 8 * record.size and record[record.size - 1 - bit / 8] & (u8(1) << (bit % 8)) != 0
+}
+
 pub inline fn is_set(record: [u8], bit: Size) -> Bool {
+  claim result == bit_in(record, bit)
+
   record[record.size - 1 - bit / 8] & mask(bit) != 0
 }
 
 pub inline fn set_bit(edit record: [u8], bit: Size) {
+  claim bit_in(record, bit) and differ_only_at(old record, record, bit)
+
   record[record.size - 1 - bit / 8] |= mask(bit)
 }
 
 pub inline fn clear_bit(edit record: [u8], bit: Size) {
+  claim not bit_in(record, bit) and differ_only_at(old record, record, bit)
+
   record[record.size - 1 - bit / 8] &= ~mask(bit)
+}
+
+pub spec fn differ_only_at(before: [u8], after: [u8], bit: Int) -> Bool {
+  after.size == before.size
+    and every i in 0..after.size { i == after.size - 1 - bit / 8 or after[i] == before[i] }
+    and every other in 0..8 * after.size {
+      other == bit or bit_in(after, other) == bit_in(before, other)
+    }
 }
 
 inline fn mask(bit: Size) -> u8 { u8(1) << (bit % 8) }

@@ -50,8 +50,12 @@ pub fn Layout.category_of(self, record: [u8]) -> Str? fails ListingError {
 // Returns none if the attribute hasn't been set, or isn't in the listing's category and groups.
 pub inline fn Layout.get(self, record: [u8], attribute: AttributeId) -> Value? fails ListingError {
   claim if @is_outside(record, attribute) { succeeds and result is none }
+  claim if @category_at(record) is some(category) and @is_sound(record, category) {
+    succeeds and identical(result, @value(record, category, attribute.id))
+  }
 
   category = try @category_in(record)
+  proof has_flags_of_scope(self, category)
   bit = try @flags.attribute_bit(category, attribute.id)
   if is_set(record, bit) { @load(record, attribute.id) } else { none }
 }
@@ -68,17 +72,51 @@ pub spec fn Layout.is_outside(self, record: [u8], attribute: AttributeId) -> Boo
 pub inline fn Layout.set(self, edit record: [u8], attribute: AttributeId, value: Value)
     fails ListingError {
   claim if fails { record == old record }
+  claim if @category_at(old record) is some(category) and @is_sound(old record, category) {
+    succeeds
+      == (@has_room(old record, category, attribute.id)
+        and @knows(attribute)
+        and @slots[attribute.id].kind.can_hold(value))
+  }
+
+  claim if succeeds
+      and @category_at(old record) is some(category)
+      and @is_sound(old record, category) {
+    identical(@value(record, category, attribute.id), some(value))
+      and @keeps_others(old record, record, category, attribute.id)
+      and @keeps_shape(old record, record, category)
+  }
 
   id = attribute.id
   category = @category_in(record) else fail :blank_record
+  proof has_flags_of_scope(self, category)
+  proof scope_follows_tree(@schema, category)
+  proof if @is_sound(record, category) { are_apart(self, record, category) }
   bit = @flags.attribute_bit(category, id) else fail :not_in_category(@name_of(id))
   if not @has_room_for(record, category, id) { fail :needs_group(@name_of(id)) }
   @put(edit record, id, bit, value)
+  prove every other in 0..@slots.size {
+    @has_value(record, category, other) == (other == id or @has_value(old record, category, other))
+  }
+
+  prove every group in 0..@schema.groups.size {
+    @is_on(record, category, group) == @is_on(old record, category, group)
+  }
 }
 
 // Removes the attribute's value, if it has one, and wipes its bytes.
 pub fn Layout.clear(self, edit record: [u8], attribute: AttributeId) fails ListingError {
-  if @category_in(record) is some(category) { @erase(edit record, category, attribute.id) }
+  claim if fails { record == old record }
+  claim if @category_at(old record) is some(category) and @is_sound(old record, category) {
+    succeeds
+      and not @has_value(record, category, attribute.id)
+      and @keeps_others(old record, record, category, attribute.id)
+      and @keeps_shape(old record, record, category)
+  }
+
+  category = @category_in(record) else return
+  proof if @is_sound(record, category) { are_apart(self, record, category) }
+  @erase(edit record, category, attribute.id)
 }
 
 // The names of the groups that are on, in alphabetical order.
@@ -99,6 +137,11 @@ pub fn Layout.set_groups(self, edit record: [u8], groups: [Str]) fails TreeError
 }
 
 inline fn Layout.category_in(self, record: [u8]) -> Size? fails ListingError {
+  claim fails
+    == (record.size != @record_size or (@category_at(record) is none and tag_in(record) != blank))
+  claim if succeeds { result == @category_at(record) }
+  claim if succeeds and result is some(category) { category < @schema.scopes.size }
+
   if record.size != @record_size { fail :wrong_size }
   tag = tag_of(record)
   category = @tags.category(tag)
@@ -107,19 +150,41 @@ inline fn Layout.category_in(self, record: [u8]) -> Size? fails ListingError {
 }
 
 inline fn Layout.load(self, record: [u8], id: Size) -> Value fails ListingError {
+  claim id < @slots.size and succeeds == (@slots[id].value_in(record) is not none)
+  claim if succeeds {
+    identical(some(result), @slots[id].value_in(record)) and @slots[id].kind.can_hold(result)
+  }
+
   @slots[id].load(record) else fail :damaged_value(@name_of(id))
 }
 
 inline fn Layout.put(self, edit record: [u8], id: Size, bit: Size, value: Value)
     fails ListingError {
+  claim id < @slots.size and succeeds == @slots[id].kind.can_hold(value)
+  claim if fails { record == old record }
+  claim if succeeds and @can_write(record, id, bit) {
+    identical(@slots[id].value_in(record), some(value))
+      and bit_in(record, bit)
+      and @spares_others(old record, record, id, bit)
+  }
+
   slot = @slots[id]
   if not slot.kind.can_hold(value) { fail :cannot_hold(@name_of(id)) }
   slot.store(edit record, value)
+  spec stored = record
   set_bit(edit record, bit)
+  proof if @can_write(record, id, bit) {
+    prove record[slot.offset..slot.end()] == stored[slot.offset..slot.end()]
+    spares_others(self, old record, stored, record, id, bit)
+  }
 }
 
 // Whether the attribute is in the category's core, or in a group that's on.
 fn Layout.has_room_for(self, record: [u8], category: Size, id: Size) -> Bool {
+  require category < @schema.scopes.size
+  claim result == @has_room(record, category, id)
+
+  proof has_flags_of_scope(self, category)
   @schema.scopes[category].core.has(id) or @flags.group_bits[category].any(flag => {
     is_set(record, flag.bit) and @schema.groups[flag.group].attributes.has(id)
   })
@@ -127,9 +192,23 @@ fn Layout.has_room_for(self, record: [u8], category: Size, id: Size) -> Bool {
 
 // The bytes of an attribute that has no value may belong to another, so they're left alone.
 fn Layout.erase(self, edit record: [u8], category: Size, id: Size) {
+  require record.size == @record_size, category < @schema.scopes.size
+  claim tag_in(record) == tag_in(old record) and @keeps_groups_on(old record, record, category)
+  claim if @has_no_stray_bits(old record, category) { @has_no_stray_bits(record, category) }
+  claim every other in 0..@slots.size {
+    @has_value(record, category, other) == (other != id and @has_value(old record, category, other))
+  }
+
+  claim if @has_values_apart(old record, category) {
+    @keeps_others(old record, record, category, id)
+  }
+
+  proof has_flags_of_scope(self, category)
   if @flags.attribute_bit(category, id) is some(bit) and is_set(record, bit) {
     @slots[id].erase(edit record)
+    spec erased = record
     clear_bit(edit record, bit)
+    proof spares_others(self, old record, erased, record, id, bit)
   }
 }
 

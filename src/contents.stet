@@ -1,0 +1,196 @@
+// What a record holds, for the claims about it. Attributes and groups are given by their ids.
+part of layout
+
+import ./flags { Flag, are_flags_of, bit_in, differ_only_at, is_raised, lists_groups }
+import ./schema { scope_follows_tree }
+import ./tags { tag_in }
+
+// It's none unless the record has this layout's size, and one of its tags.
+pub spec fn Layout.category_at(self, record: [u8]) -> Size? {
+  if record.size == @record_size { @tags.category(tag_in(record)) } else { none }
+}
+
+// Whether the record is an undamaged listing. Every call that makes or edits one leaves it so.
+pub spec fn Layout.is_listing(self, record: [u8]) -> Bool {
+  @category_at(record) is some(category) and @is_sound(record, category)
+}
+
+spec fn Layout.is_sound(self, record: [u8], category: Int) -> Bool {
+  @has_no_rivals(record, category)
+    and @has_no_stray_bits(record, category)
+    and every id in 0..@slots.size {
+      if @has_value(record, category, id) {
+        @has_room(record, category, id) and @slots[id].value_in(record) is not none
+      }
+    }
+}
+
+spec fn Layout.has_no_rivals(self, record: [u8], category: Int) -> Bool {
+  every a in 0..@schema.groups.size {
+    every b in 0..@schema.groups.size {
+      not (@is_on(record, category, a) and @is_on(record, category, b) and @schema.rivals(a, b))
+    }
+  }
+}
+
+// The rest of the category's last flag byte is kept clear, for the flags that it may gain.
+spec fn Layout.has_no_stray_bits(self, record: [u8], category: Int) -> Bool {
+  count = @flags_of(category).size
+  every bit in count..8 * count.ceil_div(8) { not bit_in(record, bit) }
+}
+
+spec fn Layout.value(self, record: [u8], category: Int, id: Int) -> Value? {
+  if @has_value(record, category, id) { @slots[id].value_in(record) } else { none }
+}
+
+spec fn Layout.has_value(self, record: [u8], category: Int, id: Int) -> Bool {
+  0 <= id < @slots.size and is_raised(record, @flags_of(category), :attribute(id))
+}
+
+spec fn Layout.is_on(self, record: [u8], category: Int, group: Int) -> Bool {
+  0 <= group < @schema.groups.size
+    and is_raised(record, @flags_of(category), :group(@schema.groups[group].name))
+}
+
+// Whether the attribute is in the category's core, or in a group that's on.
+spec fn Layout.has_room(self, record: [u8], category: Int, id: Int) -> Bool {
+  (@schema.scopes.get(category) is some(scope) and scope.core.has(id))
+    or any group in 0..@schema.groups.size {
+      @is_on(record, category, group) and @schema.group_has(group, id)
+    }
+}
+
+spec fn Layout.flags_of(self, category: Int) -> [Flag] { @flags.by_category.get(category) else [] }
+
+// The record is still a listing in the same category, with the same groups on.
+spec fn Layout.keeps_shape(self, before: [u8], after: [u8], category: Int) -> Bool {
+  @category_at(after) == category
+    and @is_sound(after, category)
+    and @keeps_groups_on(before, after, category)
+}
+
+spec fn Layout.keeps_groups_on(self, before: [u8], after: [u8], category: Int) -> Bool {
+  every group in 0..@schema.groups.size {
+    @is_on(after, category, group) == @is_on(before, category, group)
+  }
+}
+
+spec fn Layout.has_values_apart(self, record: [u8], category: Int) -> Bool {
+  every a, slot in @slots {
+    every b, other in @slots {
+      if a != b and @has_value(record, category, a) and @has_value(record, category, b) {
+        slot.is_clear_of(other)
+      }
+    }
+  }
+}
+
+spec fn Layout.can_write(self, record: [u8], id: Size, bit: Size) -> Bool {
+  record.size == @record_size
+    and id < @slots.size
+    and @schema.is_used(id)
+    and bit < 8 * @flags.byte_count
+}
+
+spec fn Layout.keeps_others(self, before: [u8], after: [u8], category: Int, id: Int) -> Bool {
+  every other in 0..@slots.size {
+    other == id or identical(@value(after, category, other), @value(before, category, other))
+  }
+}
+
+// A category's flags are those of its scope.
+proof fn has_flags_of_scope(layout: Layout, category: Size) {
+  require category < layout.schema.scopes.size
+
+  spec (scope, flags) = (layout.schema.scopes[category], layout.flags_of(category))
+  claim layout.flags.by_category.size == layout.schema.scopes.size
+    and layout.flags.group_bits.size == layout.schema.scopes.size
+  claim flags.size <= 8 * layout.flags.byte_count and flags.all_distinct(flag => flag)
+  claim every id: Size { flags.has(:attribute(id)) == scope.attributes.has(id) }
+  claim every id: Int {
+    if scope.attributes.has(id) { 0 <= id < layout.slots.size and layout.schema.is_used(id) }
+  }
+
+  claim every group, it in layout.schema.groups {
+    flags.has(:group(it.name)) == scope.groups.has(group)
+  }
+
+  claim lists_groups(layout.flags.group_bits[category], flags, layout.schema)
+
+  scope_follows_tree(layout.schema, category)
+  prove are_flags_of(flags, layout.schema, category)
+}
+
+// Attributes that a listing has room for are in its scope, and share no byte.
+proof fn are_apart(layout: Layout, record: [u8], category: Size) {
+  require category < layout.schema.scopes.size, layout.has_no_rivals(record, category)
+  claim every a, slot in layout.slots {
+    every b, other in layout.slots {
+      if a != b and layout.has_room(record, category, a) and layout.has_room(record, category, b) {
+        slot.is_clear_of(other)
+      }
+    }
+  }
+
+  spec scope = layout.schema.scopes[category]
+  has_flags_of_scope(layout, category)
+  scope_follows_tree(layout.schema, category)
+  prove every group in 0..layout.schema.groups.size {
+    if layout.is_on(record, category, group) { scope.groups.has(group) }
+  }
+
+  prove overlap.keeps_apart_in(layout.schema, scope, layout.slots)
+  prove every a in 0..layout.slots.size {
+    every b in 0..layout.slots.size {
+      if layout.has_room(record, category, a) and layout.has_room(record, category, b) {
+        overlap.meet(layout.schema, scope, a, b)
+      }
+    }
+  }
+}
+
+// The tag, the other flags, and the slots that are clear of this one are as they were.
+spec fn Layout.spares_others(self, before: [u8], after: [u8], id: Size, bit: Int) -> Bool {
+  after.size == before.size
+    and tag_in(after) == tag_in(before)
+    and every other in 0..8 * @flags.byte_count {
+      other == bit or bit_in(after, other) == bit_in(before, other)
+    }
+    and every other, slot in @slots {
+      if @schema.is_used(other) and id < @slots.size and slot.is_clear_of(@slots[id]) {
+        identical(slot.value_in(after), slot.value_in(before))
+      }
+    }
+}
+
+// An edit writes the bytes of one slot, and then its bit.
+proof fn spares_others(
+  layout: Layout,
+  before: [u8],
+  between: [u8],
+  after: [u8],
+  id: Size,
+  bit: Size,
+) {
+  require before.size == layout.record_size,
+    between.size == before.size,
+    bit < 8 * layout.flags.byte_count
+  require id < layout.slots.size, layout.schema.is_used(id), differ_only_at(between, after, bit)
+  require every i in 0..before.size {
+    layout.slots[id].offset <= i < layout.slots[id].end() or between[i] == before[i]
+  }
+
+  claim layout.spares_others(before, after, id, bit)
+
+  prove every other in 0..8 * layout.flags.byte_count {
+    bit_in(between, other) == bit_in(before, other)
+  }
+
+  prove every other, slot in layout.slots {
+    if layout.schema.is_used(other) and slot.is_clear_of(layout.slots[id]) {
+      identical(slot.value_in(after), slot.value_in(before))
+    }
+  } by {
+    prove after[slot.offset..slot.end()] == before[slot.offset..slot.end()]
+  }
+}
