@@ -75,6 +75,24 @@ spec fn Layout.keeps_groups_on(self, before: [u8], after: [u8], category: Int) -
   }
 }
 
+// The groups that are on are just those with these names.
+spec fn Layout.has_just(self, record: [u8], category: Int, names: [Str]) -> Bool {
+  every group, it in @schema.groups { @is_on(record, category, group) == names.has(it.name) }
+}
+
+// The groups that are on are just those of these that the category offers.
+spec fn Layout.has_on(self, record: [u8], category: Int, groups: [Size]) -> Bool {
+  @schema.scopes.get(category) is some(scope) and every group in 0..@schema.groups.size {
+    @is_on(record, category, group) == (groups.has(group) and scope.groups.has(group))
+  }
+}
+
+spec fn Layout.are_compatible(self, groups: [Size]) -> Bool {
+  every a in groups {
+    every b in groups { not @schema.rivals(a, b) }
+  }
+}
+
 spec fn Layout.has_values_apart(self, record: [u8], category: Int) -> Bool {
   every a, slot in @slots {
     every b, other in @slots {

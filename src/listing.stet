@@ -38,6 +38,14 @@ ListingError is Shown {
 // Returns the record of a listing that has these groups on, and no values yet.
 pub fn Layout.new_listing(self, category: Str, groups: [Str] = []) -> List<u8>
     fails TreeError | ListingError {
+  claim if succeeds {
+    @category_at(result) is some(id)
+      and @schema.scopes[id].name == category
+      and @is_sound(result, id)
+      and @has_just(result, id, groups)
+      and every attribute in 0..@slots.size { not @has_value(result, id, attribute) }
+  }
+
   id = @schema.category_id(category)
   @empty_record(id, @allowed_groups(id, groups))
 }
@@ -128,10 +136,44 @@ pub fn Layout.groups_of(self, record: [u8]) -> List<Str> fails ListingError {
 // Turns these groups on and all others off, and clears the values that are left without a group.
 pub fn Layout.set_groups(self, edit record: [u8], groups: [Str]) fails TreeError | ListingError {
   claim if fails { record == old record }
+  claim if succeeds
+      and @category_at(old record) is some(category)
+      and @is_sound(old record, category) {
+    @category_at(record) == category
+      and @is_sound(record, category)
+      and @has_just(record, category, groups)
+      and every id in 0..@slots.size {
+        identical(
+          @value(record, category, id),
+          if @has_room(record, category, id) { @value(old record, category, id) } else { none },
+        )
+      }
+  }
 
   category = @category_in(record) else fail ListingError.blank_record
+  spec was_sound = @is_sound(record, category)
+  proof has_flags_of_scope(self, category)
+  proof if was_sound { are_apart(self, record, category) }
   @write_groups(edit record, category, @allowed_groups(category, groups))
-  for id in @schema.scopes[category].attributes.iter() {
+  spec regrouped = record
+  ids = @schema.scopes[category].attributes.list()
+  for done, id in ids {
+    invariant @category_at(record) == category and @keeps_groups_on(regrouped, record, category)
+    invariant every it in 0..@slots.size {
+      @has_value(record, category, it)
+        == (@has_value(old record, category, it)
+          and (@has_room(regrouped, category, it) or not ids[..done].has(it)))
+    }
+
+    invariant if was_sound { @has_no_stray_bits(record, category) }
+    invariant if was_sound {
+      every it, slot in @slots {
+        if @has_value(record, category, it) {
+          identical(slot.value_in(record), slot.value_in(old record))
+        }
+      }
+    }
+
     if not @has_room_for(record, category, id) { @erase(edit record, category, id) }
   }
 }
@@ -215,13 +257,27 @@ fn Layout.erase(self, edit record: [u8], category: Size, id: Size) {
 fn Layout.name_of(self, id: Size) -> Text { @schema.attributes[id].name }
 
 fn Layout.empty_record(self, category: Size, groups: [Size]) -> List<u8> {
+  require category < @schema.scopes.size
+  claim @category_at(result) == category and @has_no_stray_bits(result, category)
+  claim @has_on(result, category, groups)
+  claim every id in 0..@slots.size { not @has_value(result, category, id) }
+
   var record = List.filled(@record_size, u8(0))
   write_tag(edit record, @tags.by_category[category])
+  proof has_flags_of_scope(self, category)
+  prove every bit in 0..8 * @flags.byte_count { not bit_in(record, bit) }
   @write_groups(edit record, category, groups)
   record
 }
 
 fn Layout.groups_in(self, record: [u8], category: Size) -> List<Size> {
+  require category < @schema.scopes.size
+  claim every group in result { @is_on(record, category, group) }
+  claim every group in 0..@schema.groups.size {
+    if @is_on(record, category, group) { result.has(group) }
+  }
+
+  proof has_flags_of_scope(self, category)
   @flags.group_bits[category].filter_map(flag => if is_set(record, flag.bit) {
     flag.group
   } else {
@@ -230,17 +286,50 @@ fn Layout.groups_in(self, record: [u8], category: Size) -> List<Size> {
 }
 
 fn Layout.write_groups(self, edit record: [u8], category: Size, groups: [Size]) {
-  for flag in @flags.group_bits[category] {
+  require record.size == @record_size, category < @schema.scopes.size
+  claim @has_on(record, category, groups) and tag_in(record) == tag_in(old record)
+  claim if @has_no_stray_bits(old record, category) { @has_no_stray_bits(record, category) }
+  claim every id, slot in @slots {
+    @has_value(record, category, id) == @has_value(old record, category, id)
+      and if @schema.is_used(id) { identical(slot.value_in(record), slot.value_in(old record)) }
+  }
+
+  spec (flags, group_bits) = (@flags_of(category), @flags.group_bits[category])
+  proof has_flags_of_scope(self, category)
+  for done, flag in @flags.group_bits[category] {
+    invariant every i in 0..@record_size - @flags.byte_count { record[i] == (old record)[i] }
+    invariant every bit in 0..8 * @flags.byte_count {
+      flags.get(bit) is some(:group(_)) or bit_in(record, bit) == bit_in(old record, bit)
+    }
+
+    invariant every it in group_bits[..done] { bit_in(record, it.bit) == groups.has(it.group) }
+
     if groups.has(flag.group) {
       set_bit(edit record, flag.bit)
     } else {
       clear_bit(edit record, flag.bit)
     }
   }
+
+  prove every id, slot in @slots {
+    if @schema.is_used(id) {
+      record[slot.offset..slot.end()] == (old record)[slot.offset..slot.end()]
+    }
+  }
 }
 
 fn Layout.allowed_groups(self, category: Size, names: [Str]) -> List<Size>
     fails TreeError | ListingError {
+  require category < @schema.scopes.size
+  claim if names.is_empty() { succeeds }
+  claim if succeeds {
+    @are_compatible(result)
+      and every group in result {
+        @schema.scopes[category].groups.has(group) and group < @schema.groups.size
+      }
+      and every group, it in @schema.groups { result.has(group) == names.has(it.name) }
+  }
+
   scope = @schema.scopes[category]
   groups = names.map(name => @schema.group_id(name))
   for i, group in groups {
@@ -252,6 +341,8 @@ fn Layout.allowed_groups(self, category: Size, names: [Str]) -> List<Size>
 }
 
 fn Layout.refuse_rivals(self, groups: [Size]) fails ListingError {
+  claim succeeds == @are_compatible(groups)
+
   for group in groups {
     if groups.first_where(other => @schema.are_rivals(group, other)) is some(rival) {
       fail :rival_groups(@schema.groups[group].name, @schema.groups[rival].name)
