@@ -212,3 +212,24 @@ proof fn spares_others(
     prove after[slot.offset..slot.end()] == before[slot.offset..slot.end()]
   }
 }
+
+// Setting an attribute's bit changes no other flag.
+proof fn raises_one(
+  layout: Layout,
+  before: [u8],
+  after: [u8],
+  category: Size,
+  id: Size,
+  bit: Size,
+) {
+  require category < layout.schema.scopes.size, layout.flags_of(category).get(bit) == :attribute(id)
+  require bit_in(after, bit), layout.spares_others(before, after, id, bit)
+  claim layout.keeps_groups_on(before, after, category)
+  claim layout.has_no_stray_bits(after, category) == layout.has_no_stray_bits(before, category)
+  claim every other in 0..layout.slots.size {
+    layout.has_value(after, category, other)
+      == (other == id or layout.has_value(before, category, other))
+  }
+
+  has_flags_of_scope(layout, category)
+}

@@ -103,13 +103,7 @@ pub inline fn Layout.set(self, edit record: [u8], attribute: AttributeId, value:
   bit = @flags.attribute_bit(category, id) else fail :not_in_category(@name_of(id))
   if not @has_room_for(record, category, id) { fail :needs_group(@name_of(id)) }
   @put(edit record, id, bit, value)
-  prove every other in 0..@slots.size {
-    @has_value(record, category, other) == (other == id or @has_value(old record, category, other))
-  }
-
-  prove every group in 0..@schema.groups.size {
-    @is_on(record, category, group) == @is_on(old record, category, group)
-  }
+  proof raises_one(self, old record, record, category, id, bit)
 }
 
 // Removes the attribute's value, if it has one, and wipes its bytes.

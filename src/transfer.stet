@@ -9,6 +9,36 @@ part of layout
 pub fn Layout.change_category(self, edit record: [u8], category: Str, groups: [Str] = [])
     fails TreeError | ListingError {
   claim if fails { record == old record }
+  claim if succeeds and @category_at(old record) is some(from) and @is_sound(old record, from) {
+    @category_at(record) is some(to)
+      and @schema.scopes[to].name == category
+      and @carries(old record, from, self, record, to)
+  }
+
+  // A group is on if it's named, or if it was on, is still offered and has no rival that's named.
+  claim if succeeds
+      and @category_at(old record) is some(from)
+      and @category_at(record) is some(to) {
+    every group, it in @schema.groups {
+      if groups.has(it.name)
+          or (@is_on(old record, from, group)
+            and @schema.scopes[to].groups.has(group)
+            and every other, named in @schema.groups {
+              not (groups.has(named.name) and @schema.rivals(group, other))
+            }) {
+        @is_on(record, to, group)
+      }
+    }
+  }
+
+  // Unless it would have to turn a group on, the change isn't refused.
+  claim if @category_at(old record) is some(from) and @is_sound(old record, from) {
+    if groups.is_empty()
+        and @schema.find_category(category) is some(to)
+        and @needs_no_new_group(old record, from, self, to, []) {
+      succeeds
+    }
+  }
 
   from = @category_in(record) else fail ListingError.blank_record
   to = @schema.category_id(category)
@@ -26,15 +56,62 @@ fn Layout.transfer(
   to: Size,
   chosen: [Size] = [],
 ) -> List<u8> fails ListingError {
-  scope = target.schema.scopes[to]
-  var groups = copy chosen
-  for old_group in @groups_in(record, from) {
-    group = target.schema.find_group(@schema.groups[old_group].name) else continue
-    if scope.groups.has(group) and target.schema.can_join(group, chosen) { groups.push(group) }
+  require from < @schema.scopes.size, to < target.schema.scopes.size
+  proved require every group in chosen { target.schema.scopes[to].groups.has(group) }
+  claim if succeeds { target.category_at(result) == to }
+  claim if succeeds { @carries(record, from, target, result, to) }
+  claim if succeeds { @carries_groups(record, from, target, result, to, chosen) }
+  claim if @is_sound(record, from)
+      and @values_fit(record, from, target, to)
+      and @needs_no_new_group(record, from, target, to, chosen)
+      and @keeps_no_rivals(record, from, target, to, chosen) {
+    succeeds
   }
 
+  scope = target.schema.scopes[to]
+  proof has_flags_of_scope(self, from)
+  proof has_flags_of_scope(target, to)
+  proof scope_follows_tree(target.schema, to)
+  var groups = @kept_groups(record, from, target, to, chosen)
   var moved = target.empty_record(to, groups), needed = List<Size>(), without_group = List<Size>()
+  spec empty = moved
+  spec are_carried_apart = every a, slot in target.slots {
+    every b, other in target.slots {
+      if a != b
+          and @is_carried(record, from, target, to, a)
+          and @is_carried(record, from, target, to, b) {
+        slot.is_clear_of(other)
+      }
+    }
+  }
+
   for bit, flag in @flags.by_category[from] {
+    invariant target.category_at(moved) == to and target.has_no_stray_bits(moved, to)
+    invariant target.keeps_groups_on(empty, moved, to)
+    invariant every id in 0..target.slots.size {
+      target.has_value(moved, to, id)
+        == (@is_carried(record, from, target, to, id)
+          and @flags_of(from)[..bit].has(:attribute(id)))
+    }
+
+    invariant every id in 0..target.slots.size {
+      if target.has_value(moved, to, id) {
+        @slots[id].value_in(record) is not none
+          and (target.has_room(empty, to, id) or without_group.has(id))
+          and if are_carried_apart {
+            identical(target.slots[id].value_in(moved), @slots[id].value_in(record))
+          }
+      }
+    }
+
+    invariant every id in without_group {
+      @is_carried(record, from, target, to, id) and not target.has_room(empty, to, id)
+    }
+
+    invariant every group in needed {
+      scope.groups.has(group) and any id in without_group { target.schema.group_has(group, id) }
+    }
+
     :attribute(id) = flag else continue
     if not is_set(record, bit) { continue }
     new_bit = target.flags.attribute_bit(to, id) else continue
@@ -43,7 +120,9 @@ fn Layout.transfer(
       if target.schema.groups_to_hold(id, scope, groups) is [only] { needed.push(only) }
     }
 
+    spec partial = moved
     target.put(edit moved, id, new_bit, @load(record, id))
+    proof raises_one(target, partial, moved, to, id, new_bit)
   }
 
   groups.extend(needed)
@@ -53,5 +132,166 @@ fn Layout.transfer(
     if not target.has_room_for(moved, to, id) { fail :needs_group(target.name_of(id)) }
   }
 
+  prove target.has_no_rivals(moved, to)
+  prove every id in 0..target.slots.size {
+    target.has_value(moved, to, id) == @is_carried(record, from, target, to, id)
+  }
+
+  prove every id in 0..target.slots.size {
+    if target.has_value(moved, to, id) { target.has_room(moved, to, id) }
+  }
+
+  prove are_carried_apart by { are_apart(target, moved, to) }
   moved
+}
+
+// The groups that are chosen, and those of the listing's that can stay on beside them.
+fn Layout.kept_groups(
+  self,
+  record: [u8],
+  from: Size,
+  target: Layout,
+  to: Size,
+  chosen: [Size],
+) -> List<Size> {
+  require from < @schema.scopes.size, to < target.schema.scopes.size
+  claim every group: Size {
+    result.has(group) == @stays_on(record, from, target, to, chosen, group)
+  }
+
+  var groups = copy chosen
+  on = @groups_in(record, from)
+  proof has_flags_of_scope(self, from)
+  for done, old_group in on {
+    invariant every group: Size {
+      groups.has(group)
+        == (chosen.has(group)
+          or (@stays_on(record, from, target, to, chosen, group) and any it in on[..done] {
+            @schema.groups[it].name == target.schema.groups[group].name
+          }))
+    }
+
+    group = target.schema.find_group(@schema.groups[old_group].name) else continue
+    if target.schema.scopes[to].groups.has(group) and target.schema.can_join(group, chosen) {
+      groups.push(group)
+    }
+  }
+
+  groups
+}
+
+// `moved` is a listing in category `to` of the target layout. It has each of the record's values
+// that its category has an attribute for, and no other.
+spec fn Layout.carries(
+  self,
+  record: [u8],
+  from: Size,
+  target: Layout,
+  moved: [u8],
+  to: Size,
+) -> Bool {
+  target.category_at(moved) == to
+    and target.is_sound(moved, to)
+    and every id in 0..target.slots.size {
+      identical(
+        target.value(moved, to, id),
+        if target.schema.scopes[to].attributes.has(id) { @value(record, from, id) } else { none },
+      )
+    }
+}
+
+// The groups that can stay on do, and any other that's on has a value in it.
+spec fn Layout.carries_groups(
+  self,
+  record: [u8],
+  from: Size,
+  target: Layout,
+  moved: [u8],
+  to: Size,
+  chosen: [Size],
+) -> Bool {
+  every group in 0..target.schema.groups.size {
+    if @stays_on(record, from, target, to, chosen, group) {
+      target.is_on(moved, to, group)
+    } else if target.is_on(moved, to, group) {
+      any id in 0..target.slots.size {
+        target.has_value(moved, to, id) and target.schema.group_has(group, id)
+      }
+    }
+  }
+}
+
+spec fn Layout.is_carried(
+  self,
+  record: [u8],
+  from: Size,
+  target: Layout,
+  to: Size,
+  id: Int,
+) -> Bool {
+  @has_value(record, from, id)
+    and target.schema.scopes.get(to) is some(scope)
+    and scope.attributes.has(id)
+}
+
+// Whether the target's group is chosen, or else is on already, still offered, and has no chosen
+// rival.
+spec fn Layout.stays_on(
+  self,
+  record: [u8],
+  from: Size,
+  target: Layout,
+  to: Size,
+  chosen: [Size],
+  group: Size,
+) -> Bool {
+  chosen.has(group)
+    or (target.schema.groups.get(group) is some(it)
+      and is_raised(record, @flags_of(from), :group(it.name))
+      and target.schema.scopes.get(to) is some(scope)
+      and scope.groups.has(group)
+      and every other in chosen { not target.schema.rivals(group, other) })
+}
+
+spec fn Layout.values_fit(self, record: [u8], from: Size, target: Layout, to: Size) -> Bool {
+  every id, slot in target.slots {
+    if @is_carried(record, from, target, to, id) {
+      @value(record, from, id) is some(value) and slot.kind.can_hold(value)
+    }
+  }
+}
+
+spec fn Layout.needs_no_new_group(
+  self,
+  record: [u8],
+  from: Size,
+  target: Layout,
+  to: Size,
+  chosen: [Size],
+) -> Bool {
+  every id in 0..target.slots.size {
+    if @is_carried(record, from, target, to, id) {
+      target.schema.scopes[to].core.has(id) or any group in 0..target.schema.groups.size {
+        @stays_on(record, from, target, to, chosen, group) and target.schema.group_has(group, id)
+      }
+    }
+  }
+}
+
+spec fn Layout.keeps_no_rivals(
+  self,
+  record: [u8],
+  from: Size,
+  target: Layout,
+  to: Size,
+  chosen: [Size],
+) -> Bool {
+  every a in 0..target.schema.groups.size {
+    every b in 0..target.schema.groups.size {
+      if target.schema.rivals(a, b) {
+        not (@stays_on(record, from, target, to, chosen, a)
+          and @stays_on(record, from, target, to, chosen, b))
+      }
+    }
+  }
 }
