@@ -15,6 +15,11 @@ pub spec fn Layout.is_listing(self, record: [u8]) -> Bool {
   @category_at(record) is some(category) and @is_sound(record, category)
 }
 
+// Whether the record has a tag that an earlier layout issued, and that has been retired since.
+pub spec fn Layout.is_outdated(self, record: [u8]) -> Bool {
+  blank < tag_in(record) <= @tags.last() and @tags.category(tag_in(record)) is none
+}
+
 spec fn Layout.is_sound(self, record: [u8], category: Int) -> Bool {
   @has_no_rivals(record, category)
     and @has_no_stray_bits(record, category)

@@ -8,6 +8,33 @@ Unconvertible is Shown {
   fn text(self) -> Text { "listing {@index} can't be converted: {@reason}" }
 }
 
+// `after` is what `record` has to become, if that's a listing of the old layout. It has each value
+// that its new category has an attribute for, and no other.
+pub spec fn Migration.converts(self, record: [u8], after: [u8]) -> Bool {
+  opaque
+  if @before.category_at(record) is some(from) and @before.is_sound(record, from) {
+    @targets[from] is some(to)
+      and @before.carries(record, from, @layout, after, to)
+      and @before.carries_groups(record, from, @layout, after, to, [])
+  }
+}
+
+// A listing that missed its conversion is refused, unless it reads just as it would have after one.
+pub proof fn is_never_misread(migration: Migration, record: [u8]) {
+  spec (before, after) = (migration.before, migration.layout)
+  claim if before.is_outdated(record) { after.is_outdated(record) }
+  claim if before.is_listing(record) {
+    after.is_outdated(record) or migration.converts(record, record)
+  }
+
+  if before.category_at(record) is some(from)
+      and before.is_sound(record, from)
+      and migration.plans[from] is :unchanged {
+    prove migration.targets[from] is not none
+    if migration.targets[from] is some(to) { needs_no_conversion(before, record, from, after, to) }
+  }
+}
+
 // Returns a listing's record in the new layout. It keeps the values and groups that its category
 // still has, by the rules of `change_category`. A record that's already converted is returned as it
 // is.

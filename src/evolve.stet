@@ -2,7 +2,7 @@
 part of layout
 
 import ./flags { take_no_more_room }
-import ./schema { is_used_in_both }
+import ./schema { is_used_in_both, keeps_ids }
 import ./tags { max_tag }
 
 pub type Migration {
@@ -12,12 +12,61 @@ pub type Migration {
   before: Layout,
   // Indexed by the categories of `before`.
   plans: List<Plan>,
+  // The category that each one's listings go to, or none if it's been removed.
+  targets: List<Size?>,
+}
+  claim @plans.size == @before.schema.scopes.size and @targets.size == @plans.size
+  claim keeps_ids(@before.schema.attributes, @layout.schema.attributes)
+  claim are_suitable(@plans, @before, @layout, @targets)
+  claim keeps_just_unchanged_tags(@plans, @before.tags, @layout.tags, @targets)
+
+spec fn are_suitable(plans: [Plan], before: Layout, after: Layout, targets: [Size?]) -> Bool {
+  opaque
+  targets.size == plans.size and every from, plan in plans {
+    match targets[from] {
+      some(to) => plan.suits(before, from, after, to)
+      none => plan is :removed
+    }
+  }
+}
+
+proof fn suit_any_tags(
+  plans: [Plan],
+  before: Layout,
+  draft: Layout,
+  after: Layout,
+  targets: [Size?],
+) {
+  require are_suitable(plans, before, draft, targets)
+  require identical(after.schema, draft.schema), identical(after.flags, draft.flags)
+  require after.slots == draft.slots, after.record_size == draft.record_size
+  claim are_suitable(plans, before, after, targets)
+
+  prove every from in 0..plans.size {
+    every to in 0..after.schema.scopes.size {
+      if before.has_same_groups(from, draft, to) { before.has_same_groups(from, after, to) }
+    }
+  }
+}
+
+// Of the tags that have been issued so far, only those of unchanged categories are still in use.
+spec fn keeps_just_unchanged_tags(
+  plans: [Plan],
+  before: Tags,
+  after: Tags,
+  targets: [Size?],
+) -> Bool {
+  after.last() >= before.last() and every tag in 0..=before.last() {
+    after.category(tag)
+      == if before.category(tag) is some(from) and plans.get(from) is some(:unchanged) {
+        targets.get(from) else none
+      } else {
+        none
+      }
+  }
 }
 
 pub data Move { attribute: Text, from: Size, to: Size }
-
-// `transfer` holds the category that the listings go to.
-type Plan = unchanged | removed | patch(Patch) | transfer(Size)
 
 // Lays out a changed tree, with as few moves as the search can manage. Attributes, groups and
 // categories are matched with the present ones by name.
@@ -46,9 +95,25 @@ pub fn Layout.evolve(
     }
   }
 
+  // A category's listings go to the one that `merges` names, or else to the one with its own name.
+  claim if succeeds {
+    identical(result.before, self) and every from, scope in @schema.scopes {
+      result.targets[from]
+        == result.layout.schema.find_category(merges.get(scope.name) else scope.name)
+    }
+  }
+
   schema = Schema.new(tree, @schema.attributes)
   var targets = @schema.scopes.map(scope => schema.find_category(scope.name))
-  for from, to in merges { targets[@schema.category_id(from)] = schema.category_id(to) }
+  for from, to in merges {
+    invariant targets.size == @schema.scopes.size and every category, scope in @schema.scopes {
+      targets[category] == schema.find_category(
+        if _rest.has(scope.name) { scope.name } else { merges.get(scope.name) else scope.name }
+      )
+    }
+
+    targets[@schema.category_id(from)] = schema.category_id(to)
+  }
 
   var after = @rearranged(schema, sizing else @sizing)
   plans = List.filled_by(targets.size, from => match targets[from] {
@@ -61,8 +126,11 @@ pub fn Layout.evolve(
     if plans[from] is :unchanged { some(@tags.by_category[from]) } else { none }
   })
 
+  spec draft = after
+  prove are_suitable(plans, self, draft, targets)
   after.tags = @tags.following(kept_tags) else fail LayoutError.out_of_tags
-  Migration { moves: @moves_to(after), layout: after, before: self, plans }
+  proof suit_any_tags(plans, self, draft, after, targets)
+  Migration { moves: @moves_to(after), layout: after, before: self, plans, targets }
 }
 
 pub spec fn Layout.tags_left(self) -> Int { max_tag - @tags.last() }
@@ -140,49 +208,4 @@ fn Layout.moves_to(self, after: Layout) -> List<Move> {
     from: @slots[id].offset,
     to: after.slots[id].offset,
   })
-}
-
-fn Layout.plan(self, from: Size, after: Layout, to: Size) -> Plan {
-  if not @keeps_groups(from, after, to) { return :transfer(to) }
-  if @keeps_bytes(from, after, to) { :unchanged } else { :patch(Patch.new(self, from, after, to)) }
-}
-
-// Whether a record means the same in both layouts. New flags have to fit in the spare bits of the
-// category's last flag byte, because nothing may depend on a byte that the category didn't use.
-fn Layout.keeps_bytes(self, from: Size, after: Layout, to: Size) -> Bool {
-  old_flags = @flags.by_category[from]
-  new_flags = after.flags.by_category[to]
-  scope = @schema.scopes[from]
-  @record_size == after.record_size
-    and scope.name == after.schema.scopes[to].name
-    and old_flags == new_flags.first_items(old_flags.size)
-    and old_flags.size.ceil_div(8) == new_flags.size.ceil_div(8)
-    and scope.attributes.iter().all(id => @slots[id] == after.slots[id])
-}
-
-// Whether it's certain that no listing will have two rival groups on, or need another group for a
-// value that it keeps.
-fn Layout.keeps_groups(self, from: Size, after: Layout, to: Size) -> Bool {
-  old_scope = @schema.scopes[from]
-  new_scope = after.schema.scopes[to]
-  var optional = copy new_scope.attributes
-  optional.remove_all(new_scope.core)
-  if optional.has_any(old_scope.core) { return false }
-
-  var kept = List<(Size, Size)>()
-  for old_group in old_scope.groups {
-    var stranded = copy @schema.groups[old_group].attributes
-    stranded.retain_all(optional)
-    name = @schema.groups[old_group].name
-    if after.schema.find_group(name) is some(new_group) and new_scope.groups.has(new_group) {
-      stranded.remove_all(after.schema.groups[new_group].attributes)
-      kept.push((old_group, new_group))
-    }
-
-    if not stranded.is_empty() { return false }
-  }
-
-  kept.all(
-    a => kept.all(b => @schema.are_rivals(a.0, b.0) or not after.schema.are_rivals(a.1, b.1))
-  )
 }

@@ -52,12 +52,18 @@ pub fn Layout.new_listing(self, category: Str, groups: [Str] = []) -> List<u8>
 
 // Returns none for a blank record, which is all zeros.
 pub fn Layout.category_of(self, record: [u8]) -> Str? fails ListingError {
+  claim if @is_outdated(record) { fails }
+  claim if @category_at(record) is some(category) {
+    succeeds and result == @schema.scopes[category].name
+  }
+
   @schema.scopes[try @category_in(record)].name
 }
 
 // Returns none if the attribute hasn't been set, or isn't in the listing's category and groups.
 pub inline fn Layout.get(self, record: [u8], attribute: AttributeId) -> Value? fails ListingError {
   claim if @is_outside(record, attribute) { succeeds and result is none }
+  claim if @is_outdated(record) { fails }
   claim if @category_at(record) is some(category) and @is_sound(record, category) {
     succeeds and identical(result, @value(record, category, attribute.id))
   }
@@ -80,6 +86,7 @@ pub spec fn Layout.is_outside(self, record: [u8], attribute: AttributeId) -> Boo
 pub inline fn Layout.set(self, edit record: [u8], attribute: AttributeId, value: Value)
     fails ListingError {
   claim if fails { record == old record }
+  claim if @is_outdated(old record) { fails }
   claim if @category_at(old record) is some(category) and @is_sound(old record, category) {
     succeeds
       == (@has_room(old record, category, attribute.id)
@@ -109,6 +116,7 @@ pub inline fn Layout.set(self, edit record: [u8], attribute: AttributeId, value:
 // Removes the attribute's value, if it has one, and wipes its bytes.
 pub fn Layout.clear(self, edit record: [u8], attribute: AttributeId) fails ListingError {
   claim if fails { record == old record }
+  claim if @is_outdated(old record) { fails }
   claim if @category_at(old record) is some(category) and @is_sound(old record, category) {
     succeeds
       and not @has_value(record, category, attribute.id)
@@ -123,6 +131,13 @@ pub fn Layout.clear(self, edit record: [u8], attribute: AttributeId) fails Listi
 
 // The names of the groups that are on, in alphabetical order.
 pub fn Layout.groups_of(self, record: [u8]) -> List<Str> fails ListingError {
+  claim if @is_outdated(record) { fails }
+  claim if @category_at(record) is some(category) {
+    succeeds and every group, it in @schema.groups {
+      result.has(it.name) == @is_on(record, category, group)
+    }
+  }
+
   category = @category_in(record) else return []
   @groups_in(record, category).map(group => @schema.groups[group].name[..]).sorted()
 }
@@ -130,6 +145,7 @@ pub fn Layout.groups_of(self, record: [u8]) -> List<Str> fails ListingError {
 // Turns these groups on and all others off, and clears the values that are left without a group.
 pub fn Layout.set_groups(self, edit record: [u8], groups: [Str]) fails TreeError | ListingError {
   claim if fails { record == old record }
+  claim if @is_outdated(old record) { fails }
   claim if succeeds
       and @category_at(old record) is some(category)
       and @is_sound(old record, category) {

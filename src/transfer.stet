@@ -9,6 +9,7 @@ part of layout
 pub fn Layout.change_category(self, edit record: [u8], category: Str, groups: [Str] = [])
     fails TreeError | ListingError {
   claim if fails { record == old record }
+  claim if @is_outdated(old record) { fails }
   claim if succeeds and @category_at(old record) is some(from) and @is_sound(old record, from) {
     @category_at(record) is some(to)
       and @schema.scopes[to].name == category
@@ -75,15 +76,7 @@ fn Layout.transfer(
   var groups = @kept_groups(record, from, target, to, chosen)
   var moved = target.empty_record(to, groups), needed = List<Size>(), without_group = List<Size>()
   spec empty = moved
-  spec are_carried_apart = every a, slot in target.slots {
-    every b, other in target.slots {
-      if a != b
-          and @is_carried(record, from, target, to, a)
-          and @is_carried(record, from, target, to, b) {
-        slot.is_clear_of(other)
-      }
-    }
-  }
+  spec are_carried_apart = @are_carried_apart(record, from, target, to)
 
   for bit, flag in @flags.by_category[from] {
     invariant target.category_at(moved) == to and target.has_no_stray_bits(moved, to)
@@ -253,6 +246,18 @@ spec fn Layout.stays_on(
       and every other in chosen { not target.schema.rivals(group, other) })
 }
 
+spec fn Layout.are_carried_apart(self, record: [u8], from: Size, target: Layout, to: Size) -> Bool {
+  every a, slot in target.slots {
+    every b, other in target.slots {
+      if a != b
+          and @is_carried(record, from, target, to, a)
+          and @is_carried(record, from, target, to, b) {
+        slot.is_clear_of(other)
+      }
+    }
+  }
+}
+
 spec fn Layout.values_fit(self, record: [u8], from: Size, target: Layout, to: Size) -> Bool {
   every id, slot in target.slots {
     if @is_carried(record, from, target, to, id) {
@@ -271,11 +276,24 @@ spec fn Layout.needs_no_new_group(
 ) -> Bool {
   every id in 0..target.slots.size {
     if @is_carried(record, from, target, to, id) {
-      target.schema.scopes[to].core.has(id) or any group in 0..target.schema.groups.size {
-        @stays_on(record, from, target, to, chosen, group) and target.schema.group_has(group, id)
-      }
+      @has_kept_room(record, from, target, to, chosen, id)
     }
   }
+}
+
+spec fn Layout.has_kept_room(
+  self,
+  record: [u8],
+  from: Size,
+  target: Layout,
+  to: Size,
+  chosen: [Size],
+  id: Int,
+) -> Bool {
+  (target.schema.scopes.get(to) is some(scope) and scope.core.has(id))
+    or any group in 0..target.schema.groups.size {
+      @stays_on(record, from, target, to, chosen, group) and target.schema.group_has(group, id)
+    }
 }
 
 spec fn Layout.keeps_no_rivals(

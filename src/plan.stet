@@ -1,0 +1,265 @@
+// Chooses the cheapest way to convert a category's listings that's sure to be right.
+part of layout
+
+// `transfer` holds the category that the listings go to.
+type Plan = unchanged | removed | patch(Patch) | transfer(Size)
+
+// The plan is a safe way to take the listings of category `from` to category `to`.
+spec fn Plan.suits(self, before: Layout, from: Size, after: Layout, to: Size) -> Bool {
+  to < after.schema.scopes.size and match self {
+    :unchanged => before.has_same_groups(from, after, to) and before.has_same_bytes(from, after, to)
+    :patch(patch) => before.has_same_groups(from, after, to) and patch.category == to
+    :transfer(it) => it == to
+    :removed => false
+  }
+}
+
+fn Layout.plan(self, from: Size, after: Layout, to: Size) -> Plan {
+  require from < @schema.scopes.size, to < after.schema.scopes.size
+  claim result.suits(self, from, after, to)
+
+  if not @keeps_groups(from, after, to) { return :transfer(to) }
+  if @keeps_bytes(from, after, to) { :unchanged } else { :patch(Patch.new(self, from, after, to)) }
+}
+
+// Whether a record means the same in both layouts. New flags have to fit in the spare bits of the
+// category's last flag byte, because nothing may depend on a byte that the category didn't use.
+fn Layout.keeps_bytes(self, from: Size, after: Layout, to: Size) -> Bool {
+  require from < @schema.scopes.size
+  claim if result { @has_same_bytes(from, after, to) }
+
+  proof has_flags_of_scope(self, from)
+  old_flags = @flags.by_category[from]
+  new_flags = after.flags.by_category[to]
+  scope = @schema.scopes[from]
+  @record_size == after.record_size
+    and scope.name == after.schema.scopes[to].name
+    and old_flags == new_flags.first_items(old_flags.size)
+    and old_flags.size.ceil_div(8) == new_flags.size.ceil_div(8)
+    and scope.attributes.list().all(id => @slots[id] == after.slots[id])
+}
+
+// Whether it's certain that no listing will have two rival groups on, or need another group for a
+// value that it keeps.
+fn Layout.keeps_groups(self, from: Size, after: Layout, to: Size) -> Bool {
+  claim if result { @has_same_groups(from, after, to) }
+
+  old_scope = @schema.scopes[from]
+  new_scope = after.schema.scopes[to]
+  var optional = copy new_scope.attributes
+  optional.remove_all(new_scope.core)
+  if optional.has_any(old_scope.core) { return false }
+
+  var kept = List<(Size, Size)>()
+  for done, old_group in old_scope.groups {
+    invariant every it in old_scope.groups[..done] { @strands_nothing(it, after, to) }
+    invariant every it in old_scope.groups[..done] {
+      every group in new_scope.groups {
+        if @is_same_group(it, after, group) { kept.has((it, group)) }
+      }
+    }
+
+    var stranded = copy @schema.groups[old_group].attributes
+    name = @schema.groups[old_group].name
+    if after.schema.find_group(name) is some(new_group) and new_scope.groups.has(new_group) {
+      stranded.remove_all(after.schema.groups[new_group].attributes)
+      kept.push((old_group, new_group))
+    }
+
+    if stranded.has_any(optional) { return false }
+  }
+
+  kept.all(
+    a => kept.all(b => @schema.are_rivals(a.0, b.0) or not after.schema.are_rivals(a.1, b.1))
+  )
+}
+
+spec fn Layout.has_same_bytes(self, from: Size, after: Layout, to: Size) -> Bool {
+  (old_flags, new_flags) = (@flags_of(from), after.flags_of(to))
+  @record_size == after.record_size
+    and @schema.scopes.get(from) is some(scope)
+    and after.schema.scopes.get(to)?.name == scope.name
+    and old_flags.is_prefix_of(new_flags)
+    and old_flags.size.ceil_div(8) == new_flags.size.ceil_div(8)
+    and every id, slot in @slots {
+      if scope.attributes.has(id) { after.slots.get(id) == slot }
+    }
+}
+
+spec fn Layout.has_same_groups(self, from: Size, after: Layout, to: Size) -> Bool {
+  @schema.scopes.get(from) is some(old_scope)
+    and after.schema.scopes.get(to) is some(new_scope)
+    and every id: Int {
+      if old_scope.core.has(id) and new_scope.attributes.has(id) { new_scope.core.has(id) }
+    }
+    and every group in old_scope.groups { @strands_nothing(group, after, to) }
+    and every old_a in old_scope.groups {
+      every old_b in old_scope.groups {
+        every a in new_scope.groups {
+          every b in new_scope.groups {
+            if @is_same_group(old_a, after, a)
+                and @is_same_group(old_b, after, b)
+                and after.schema.rivals(a, b) {
+              @schema.rivals(old_a, old_b)
+            }
+          }
+        }
+      }
+    }
+}
+
+// Each of the group's attributes that the new category has is in its core, or still in that group.
+spec fn Layout.strands_nothing(self, old_group: Size, after: Layout, to: Size) -> Bool {
+  after.schema.scopes.get(to) is some(scope) and every id: Int {
+    if @schema.group_has(old_group, id) and scope.attributes.has(id) and not scope.core.has(id) {
+      any group in scope.groups {
+        @is_same_group(old_group, after, group) and after.schema.group_has(group, id)
+      }
+    }
+  }
+}
+
+spec fn Layout.is_same_group(self, old_group: Size, after: Layout, group: Size) -> Bool {
+  @schema.groups.get(old_group) is some(it) and after.schema.groups.get(group)?.name == it.name
+}
+
+// If the groups are the same, a listing's groups can stay as they are, and its values stay apart.
+proof fn groups_can_stay(before: Layout, record: [u8], from: Size, after: Layout, to: Size) {
+  require before.has_same_groups(from, after, to), before.is_sound(record, from)
+  claim before.needs_no_new_group(record, from, after, to, [])
+  claim before.keeps_no_rivals(record, from, after, to, [])
+  claim before.are_carried_apart(record, from, after, to)
+
+  spec (old_scope, scope) = (before.schema.scopes[from], after.schema.scopes[to])
+  prove every id in 0..after.slots.size {
+    if before.is_carried(record, from, after, to, id) {
+      before.has_kept_room(record, from, after, to, [], id)
+    }
+  } by {
+    keeps_its_room(before, record, from, after, to, id)
+  }
+
+  prove before.keeps_no_rivals(record, from, after, to, []) by {
+    has_flags_of_scope(before, from)
+    prove are_flags_of(before.flags_of(from), before.schema, from)
+    prove every group in 0..after.schema.groups.size {
+      if before.stays_on(record, from, after, to, [], group) {
+        any it in old_scope.groups {
+          before.is_same_group(it, after, group) and before.is_on(record, from, it)
+        }
+      }
+    }
+  }
+
+  prove overlap.keeps_apart_in(after.schema, scope, after.slots)
+  prove every a in 0..after.slots.size {
+    every b in 0..after.slots.size {
+      if before.is_carried(record, from, after, to, a)
+          and before.is_carried(record, from, after, to, b) {
+        overlap.meet(after.schema, scope, a, b)
+      }
+    }
+  }
+}
+
+proof fn keeps_its_room(
+  before: Layout,
+  record: [u8],
+  from: Size,
+  after: Layout,
+  to: Size,
+  id: Size,
+) {
+  require before.has_same_groups(from, after, to), before.has_room(record, from, id)
+  require after.schema.scopes[to].attributes.has(id)
+  claim before.has_kept_room(record, from, after, to, [], id)
+
+  has_flags_of_scope(before, from)
+  prove every it in 0..before.schema.groups.size {
+    if before.is_on(record, from, it) and before.schema.group_has(it, id) {
+      before.has_kept_room(record, from, after, to, [], id)
+    }
+  } by {
+    prove before.schema.scopes[from].groups.has(it)
+    prove before.strands_nothing(it, after, to)
+    prove every group in after.schema.scopes[to].groups {
+      if before.is_same_group(it, after, group) {
+        before.stays_on(record, from, after, to, [], group)
+      }
+    }
+  }
+}
+
+// Each bit that's set in `out` is for a flag that's raised in the record, and has the same value.
+spec fn Layout.adds_nothing(
+  self,
+  record: [u8],
+  from: Size,
+  after: Layout,
+  out: [u8],
+  to: Size,
+) -> Bool {
+  after.category_at(out) == to
+    and after.has_no_stray_bits(out, to)
+    and every bit, flag in after.flags_of(to) {
+      if bit_in(out, bit) {
+        is_raised(record, @flags_of(from), flag)
+          and if flag is :attribute(id) {
+            id < @slots.size
+              and id < after.slots.size
+              and identical(after.slots[id].value_in(out), @slots[id].value_in(record))
+          }
+      }
+    }
+}
+
+spec fn Layout.loses_nothing(
+  self,
+  record: [u8],
+  from: Size,
+  after: Layout,
+  out: [u8],
+  to: Size,
+) -> Bool {
+  every bit, flag in after.flags_of(to) {
+    if is_raised(record, @flags_of(from), flag) { bit_in(out, bit) }
+  }
+}
+
+proof fn is_carried_whole(
+  before: Layout,
+  record: [u8],
+  from: Size,
+  after: Layout,
+  out: [u8],
+  to: Size,
+) {
+  require before.has_same_groups(from, after, to), before.is_sound(record, from)
+  require before.adds_nothing(record, from, after, out, to),
+    before.loses_nothing(record, from, after, out, to)
+  claim before.carries(record, from, after, out, to)
+  claim before.carries_groups(record, from, after, out, to, [])
+
+  groups_can_stay(before, record, from, after, to)
+  has_flags_of_scope(before, from)
+  has_flags_of_scope(after, to)
+  prove every group in 0..after.schema.groups.size {
+    after.is_on(out, to, group) == before.stays_on(record, from, after, to, [], group)
+  }
+
+  prove every id in 0..after.slots.size {
+    after.has_value(out, to, id) == before.is_carried(record, from, after, to, id)
+  }
+}
+
+// A listing whose category is unchanged means the same in the next layout.
+proof fn needs_no_conversion(before: Layout, record: [u8], from: Size, after: Layout, to: Size) {
+  require before.has_same_bytes(from, after, to), before.has_same_groups(from, after, to)
+  require before.is_sound(record, from), after.category_at(record) == to
+  claim before.carries(record, from, after, record, to)
+  claim before.carries_groups(record, from, after, record, to, [])
+
+  has_flags_of_scope(before, from)
+  has_flags_of_scope(after, to)
+  is_carried_whole(before, record, from, after, record, to)
+}
