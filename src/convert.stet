@@ -19,6 +19,17 @@ pub spec fn Migration.converts(self, record: [u8], after: [u8]) -> Bool {
   }
 }
 
+// Whether the record is a listing whose category is still there, whose values fit their new kinds,
+// and whose groups can stay as they are.
+pub spec fn Migration.is_plain_to_convert(self, record: [u8]) -> Bool {
+  @before.category_at(record) is some(from)
+    and @before.is_sound(record, from)
+    and @targets[from] is some(to)
+    and @before.values_fit(record, from, @layout, to)
+    and @before.needs_no_new_group(record, from, @layout, to, [])
+    and @before.keeps_no_rivals(record, from, @layout, to, [])
+}
+
 // A listing that missed its conversion is refused, unless it reads just as it would have after one.
 pub proof fn is_never_misread(migration: Migration, record: [u8]) {
   spec (before, after) = (migration.before, migration.layout)
@@ -39,6 +50,10 @@ pub proof fn is_never_misread(migration: Migration, record: [u8]) {
 // still has, by the rules of `change_category`. A record that's already converted is returned as it
 // is.
 pub fn Migration.convert(self, record: [u8]) -> List<u8> fails ListingError {
+  claim if succeeds { @converts(record, result) }
+  claim if @is_plain_to_convert(record) { succeeds }
+
+  proof is_never_misread(self, record)
   if @is_current(record) { return copy record }
   var converted = List.filled(@layout.record_size, u8(0))
   @write_converted(record, edit converted)
@@ -126,16 +141,30 @@ fn Migration.is_current(self, record: [u8]) -> Bool {
 
 // Overwrites all of `out`.
 fn Migration.write_converted(self, record: [u8], edit out: [u8]) fails ListingError {
+  require out.size == @layout.record_size
+  claim if succeeds { @converts(record, out) }
+  claim if @is_plain_to_convert(record) { succeeds }
+
   from = @before.category_in(record) else {
     // Whatever follows a blank tag would be lost, and it may be listings of another size.
     if not is_all_zeros(record) { fail :unknown_tag }
     return out.fill(0)
   }
 
+  spec is_sound = @before.is_sound(record, from)
   match @plans[from] {
-    :unchanged => out.copy_from(record)
+    :unchanged => {
+      out.copy_from(record)
+      proof is_never_misread(self, record)
+      prove out == record
+    }
     :removed => fail :category_removed(@before.schema.scopes[from].name)
-    :patch(patch) => @apply(patch, record, edit out)
+    :patch(patch) => {
+      @apply(patch, from, record, edit out)
+      proof if is_sound {
+        is_carried_whole(@before, record, from, @layout, out, patch.category)
+      }
+    }
     :transfer(to) => out.copy_from(@before.transfer(record, from, @layout, to))
   }
 }

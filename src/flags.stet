@@ -278,4 +278,20 @@ pub spec fn differ_only_at(before: [u8], after: [u8], bit: Int) -> Bool {
     }
 }
 
+// Masking a record's last bytes leaves just the bits that the mask has too.
+pub proof fn is_masked(record: [u8], mask: [u8], masked: [u8], bit: Int) {
+  require mask.size <= record.size, mask.size <= masked.size, 0 <= bit < 8 * masked.size
+  require every at in 0..mask.size {
+    masked[masked.size - mask.size + at] == record[record.size - mask.size + at] & mask[at]
+  }
+
+  require bit / 8 < mask.size or masked[masked.size - 1 - bit / 8] == 0
+  claim bit_in(masked, bit) == (bit_in(mask, bit) and bit_in(record, bit))
+
+  if bit / 8 < mask.size {
+    spec at = mask.size - 1 - bit / 8
+    prove masked[masked.size - mask.size + at] == record[record.size - mask.size + at] & mask[at]
+  }
+}
+
 inline fn mask(bit: Size) -> u8 { u8(1) << (bit % 8) }

@@ -2,7 +2,7 @@
 // It reads the same as `transfer` would make it, as long as no listing has to turn a group on.
 part of layout
 
-import ./flags { Flag }
+import ./flags { Flag, is_masked }
 
 data Patch {
   category: Size,
@@ -22,6 +22,12 @@ data Span { bit: Size, start: Size = 0, end: Size = 0 }
 data Recast { id: Size, old_bit: Size, new_bit: Size }
 
 fn Patch.new(before: Layout, from: Size, after: Layout, to: Size) -> Patch {
+  require from < before.schema.scopes.size, to < after.schema.scopes.size
+  claim result.suits(before, from, after, to)
+
+  proof has_flags_of_scope(before, from)
+  proof has_flags_of_scope(after, to)
+  spec (was, now) = (before.side(from), after.side(to))
   old_flags = before.flags.by_category[from]
   new_flags = after.flags.by_category[to]
   (old_bytes, new_bytes) = (old_flags.size.ceil_div(8), new_flags.size.ceil_div(8))
@@ -33,9 +39,24 @@ fn Patch.new(before: Layout, from: Size, after: Layout, to: Size) -> Patch {
   }
 
   var new_bits = Map<Flag, Size>()
-  for bit, flag in new_flags { new_bits[flag] = bit }
+  for bit, flag in new_flags {
+    invariant every it, at in new_bits { new_flags.get(at) == it }
+    invariant every at in 0..bit { new_bits.get(new_flags[at]) == at }
+
+    new_bits[flag] = bit
+  }
 
   for old_bit, flag in old_flags {
+    invariant patch.category == to and patch.has_sizes_for(was, now)
+    invariant every bit in 0..8 * patch.kept_flags.size {
+      bit_in(patch.kept_flags, bit) == (bit < old_bit and stays(was, now, bit))
+    }
+
+    invariant every wipe in patch.wipes { wipe.end <= prefix_size and is_wipe(wipe, was, now) }
+    invariant every it in patch.copies { is_copy(it.0, it.1, was, now) }
+    invariant every it in patch.recasts { is_recast(it, was, now) }
+    invariant every bit in 0..old_bit { patch.handles(was, now, bit) }
+
     source = before.span(flag, old_bit)
     if new_bits.get(flag) is some(new_bit) {
       target = after.span(flag, new_bit)
@@ -64,29 +85,318 @@ fn Layout.span(self, flag: Flag, bit: Size) -> Span {
 }
 
 // Overwrites all of `out`. Only a recast can fail.
-fn Migration.apply(self, patch: Patch, record: [u8], edit out: [u8]) fails ListingError {
+fn Migration.apply(self, patch: Patch, from: Size, record: [u8], edit out: [u8])
+    fails ListingError {
+  spec to = patch.category
+  spec is_sound = @before.is_sound(record, from)
+  proved require @can_apply(patch, from, record, out)
+  claim if succeeds { @layout.category_at(out) == to }
+  claim if succeeds and is_sound {
+    @before.adds_nothing(record, from, @layout, out, to)
+      and @before.loses_nothing(record, from, @layout, out, to)
+  }
+
+  claim if patch.recasts.is_empty()
+      or (is_sound and @before.values_fit(record, from, @layout, to)) {
+    succeeds
+  }
+
+  spec (was, now) = (@before.side(from), @layout.side(to))
+  proof has_flags_of_scope(@before, from)
+  proof has_flags_of_scope(@layout, to)
+  @copy_what_stays(patch, from, record, edit out)
+  for done, (source, target) in patch.copies {
+    invariant @layout.category_at(out) == to
+    invariant if is_sound { @before.adds_nothing(record, from, @layout, out, to) }
+    invariant every bit in 0..now.flags.size {
+      if stays(was, now, bit) and bit_in(record, bit) { bit_in(out, bit) }
+    }
+
+    invariant every it in patch.copies[..done] {
+      if bit_in(record, it.0.bit) { bit_in(out, it.1.bit) }
+    }
+
+    if is_set(record, source.bit) { @copy_span(patch, from, source, target, record, edit out) }
+  }
+
+  spec copied = out
+  for done, recast in patch.recasts {
+    invariant @layout.category_at(out) == to
+    invariant if is_sound { @before.adds_nothing(record, from, @layout, out, to) }
+    invariant every bit in 0..now.flags.size {
+      if bit_in(copied, bit) { bit_in(out, bit) }
+    }
+
+    invariant every it in patch.recasts[..done] {
+      if bit_in(record, it.old_bit) { bit_in(out, it.new_bit) }
+    }
+
+    if is_set(record, recast.old_bit) {
+      spec partial = out
+      @layout.put(edit out, recast.id, recast.new_bit, @before.load(record, recast.id))
+      proof if is_sound {
+        adds_a_value(@before, record, from, @layout, partial, out, to, recast.id, recast.new_bit)
+      }
+    }
+  }
+
+  prove every old_bit, flag in was.flags {
+    every bit, it in now.flags {
+      if it == flag and bit_in(record, old_bit) { bit_in(out, bit) }
+    }
+  } by {
+    prove patch.handles(was, now, old_bit)
+  }
+}
+
+// Copies the tag and the flags and values that stay where they are, and wipes the other values.
+inline fn Migration.copy_what_stays(self, patch: Patch, from: Size, record: [u8], edit out: [u8]) {
+  spec to = patch.category
+  spec was = @before.side(from)
+  spec now = @layout.side(to)
+  proved require @can_apply(patch, from, record, out)
+  claim @layout.category_at(out) == to
+  claim every bit in 0..8 * now.flags.size.ceil_div(8) {
+    bit_in(out, bit) == (stays(was, now, bit) and bit_in(record, bit))
+  }
+
+  claim if @before.is_sound(record, from) { @before.adds_nothing(record, from, @layout, out, to) }
+
+  proof has_flags_of_scope(@before, from)
+  proof has_flags_of_scope(@layout, to)
   out[..patch.prefix_size].copy_from(record[..patch.prefix_size])
   out[patch.prefix_size..].fill(0)
   write_tag(edit out, @layout.tags.by_category[patch.category])
   count = patch.kept_flags.size
+  spec tagged = out
+  prove patch.has_sizes_for(was, now) and tag_size <= patch.prefix_size <= out.size - count
+  prove @layout.category_at(tagged) == to
   for i, mask in patch.kept_flags {
+    invariant every at in 0..out.size - count { out[at] == tagged[at] }
+    invariant every at in 0..i {
+      out[out.size - count + at] == record[record.size - count + at] & patch.kept_flags[at]
+    }
+
     out[out.size - count + i] = record[record.size - count + i] & mask
   }
 
+  spec flagged = out
+  spec is_apart = @before.has_values_apart(record, from)
   for wipe in patch.wipes {
+    invariant every at in 0..out.size {
+      if at < tag_size or at >= patch.prefix_size { out[at] == flagged[at] }
+    }
+
+    invariant if is_apart {
+      every bit, flag in was.flags {
+        if flag is :attribute(id) and stays(was, now, bit) and bit_in(record, bit) {
+          every at in was.slots[id].offset..was.slots[id].end() { out[at] == record[at] }
+        }
+      }
+    }
+
     if is_set(record, wipe.bit) { out[wipe.start..wipe.end].fill(0) }
   }
 
-  for (source, target) in patch.copies {
-    if is_set(record, source.bit) {
-      out[target.start..target.end].copy_from(record[source.start..source.end])
-      set_bit(edit out, target.bit)
+  prove tag_in(out) == tag_in(tagged)
+  prove every bit in 0..8 * now.flags.size.ceil_div(8) {
+    bit_in(out, bit) == (bit_in(patch.kept_flags, bit) and bit_in(record, bit))
+  } by {
+    is_masked(record, patch.kept_flags, out, bit)
+  }
+
+  prove every bit in 0..8 * now.flags.size.ceil_div(8) {
+    bit_in(patch.kept_flags, bit) == stays(was, now, bit)
+  }
+
+  proof if @before.is_sound(record, from) {
+    prove is_apart by { are_apart(@before, record, from) }
+    keeps_what_stays(@before, record, from, @layout, out, to)
+  }
+}
+
+inline fn Migration.copy_span(
+  self,
+  patch: Patch,
+  from: Size,
+  source: Span,
+  target: Span,
+  record: [u8],
+  edit out: [u8],
+) {
+  spec to = patch.category
+  proved require @can_apply(patch, from, record, out) and bit_in(record, source.bit)
+  proved require is_copy(source, target, @before.side(from), @layout.side(to))
+  claim tag_in(out) == tag_in(old out)
+  claim every bit in 0..8 * @layout.flags.byte_count {
+    bit_in(out, bit) == (bit == target.bit or bit_in(old out, bit))
+  }
+
+  claim if @before.is_sound(record, from)
+      and @before.adds_nothing(record, from, @layout, old out, to) {
+    @before.adds_nothing(record, from, @layout, out, to)
+  }
+
+  proof has_flags_of_scope(@before, from)
+  proof has_flags_of_scope(@layout, to)
+  out[target.start..target.end].copy_from(record[source.start..source.end])
+  spec copied = out
+  set_bit(edit out, target.bit)
+  proof if @layout.flags_of(to)[target.bit] is :attribute(id) {
+    spares_others(@layout, old out, copied, out, id, target.bit)
+    prove out[target.start..target.end] == record[source.start..source.end]
+    if @before.is_sound(record, from) and @before.adds_nothing(record, from, @layout, old out, to) {
+      adds_a_value(@before, record, from, @layout, old out, out, to, id, target.bit)
+    }
+  } else {
+    prove copied == old out
+    prove every id, slot in @layout.slots {
+      if @layout.schema.is_used(id) {
+        out[slot.offset..slot.end()] == (old out)[slot.offset..slot.end()]
+      }
+    }
+  }
+}
+
+spec fn Migration.can_apply(self, patch: Patch, from: Size, record: [u8], out: [u8]) -> Bool {
+  record.size == @before.record_size
+    and out.size == @layout.record_size
+    and @before.has_same_groups(from, @layout, patch.category)
+    and patch.suits(@before, from, @layout, patch.category)
+}
+
+// One category's part of a layout.
+spec data Side { record_size: Size, flags: List<Flag>, slots: List<Slot> }
+
+spec fn Layout.side(self, category: Size) -> Side {
+  Side { record_size: @record_size, flags: @flags_of(category), slots: @slots }
+}
+
+// Every flag that both categories have stays, is copied or is recast, and nothing else is touched.
+spec fn Patch.suits(self, before: Layout, from: Size, after: Layout, to: Size) -> Bool {
+  @category == to and @leads(before.side(from), after.side(to))
+}
+
+spec fn Patch.leads(self, was: Side, now: Side) -> Bool {
+  opaque
+  @has_sizes_for(was, now)
+    and every bit in 0..8 * @kept_flags.size { bit_in(@kept_flags, bit) == stays(was, now, bit) }
+    and every wipe in @wipes { wipe.end <= @prefix_size and is_wipe(wipe, was, now) }
+    and every it in @copies { is_copy(it.0, it.1, was, now) }
+    and every it in @recasts { is_recast(it, was, now) }
+    and every bit in 0..was.flags.size { @handles(was, now, bit) }
+}
+
+spec fn Patch.has_sizes_for(self, was: Side, now: Side) -> Bool {
+  (old_bytes, new_bytes) = (was.flags.size.ceil_div(8), now.flags.size.ceil_div(8))
+  @prefix_size == min(was.record_size - old_bytes, now.record_size - new_bytes)
+    and @kept_flags.size == min(old_bytes, new_bytes)
+}
+
+spec fn Patch.handles(self, was: Side, now: Side, bit: Int) -> Bool {
+  if was.flags.get(bit) is some(flag) and now.flags.has(flag) {
+    stays(was, now, bit)
+      or any it in @copies { it.0.bit == bit }
+      or any it in @recasts { it.old_bit == bit }
+  }
+}
+
+// Whether the bit is for the same flag on both sides, and any value is in the same slot.
+spec fn stays(was: Side, now: Side, bit: Int) -> Bool {
+  was.flags.get(bit) is some(flag)
+    and now.flags.get(bit) == flag
+    and if flag is :attribute(id) {
+      was.slots.get(id) is some(slot) and now.slots.get(id) == slot
+    }
+}
+
+spec fn is_wipe(wipe: Span, was: Side, now: Side) -> Bool {
+  not stays(was, now, wipe.bit)
+    and was.flags.get(wipe.bit) is some(:attribute(id))
+    and was.slots.get(id) is some(slot)
+    and slot.offset <= wipe.start
+    and wipe.end <= slot.end()
+}
+
+spec fn is_copy(source: Span, target: Span, was: Side, now: Side) -> Bool {
+  was.flags.get(source.bit) is some(flag) and now.flags.get(target.bit) == flag and match flag {
+    :attribute(id) => was.slots.get(id) is some(old_slot)
+      and now.slots.get(id) is some(slot)
+      and slot.kind == old_slot.kind
+      and source.start == old_slot.offset
+      and source.end == old_slot.end()
+      and target.start == slot.offset
+      and target.end == slot.end()
+    :group(_) => target.start == target.end
+  }
+}
+
+spec fn is_recast(recast: Recast, was: Side, now: Side) -> Bool {
+  was.flags.get(recast.old_bit) == :attribute(recast.id)
+    and now.flags.get(recast.new_bit) == :attribute(recast.id)
+}
+
+// Writing one of the record's values disturbs none of those that have been written already.
+proof fn adds_a_value(
+  before: Layout,
+  record: [u8],
+  from: Size,
+  after: Layout,
+  partial: [u8],
+  out: [u8],
+  to: Size,
+  id: Size,
+  bit: Size,
+) {
+  require before.has_same_groups(from, after, to), before.is_sound(record, from)
+  require before.adds_nothing(record, from, after, partial, to),
+    after.spares_others(partial, out, id, bit)
+  require after.flags_of(to).get(bit) == :attribute(id), before.has_value(record, from, id)
+  require identical(after.slots[id].value_in(out), before.slots[id].value_in(record))
+  claim before.adds_nothing(record, from, after, out, to)
+
+  groups_can_stay(before, record, from, after, to)
+  has_flags_of_scope(after, to)
+}
+
+proof fn keeps_what_stays(
+  before: Layout,
+  record: [u8],
+  from: Size,
+  after: Layout,
+  out: [u8],
+  to: Size,
+) {
+  spec was = before.side(from)
+  spec now = after.side(to)
+
+  require record.size == before.record_size,
+    from < before.schema.scopes.size,
+    after.category_at(out) == to
+  require every bit in 0..8 * now.flags.size.ceil_div(8) {
+    bit_in(out, bit) == (stays(was, now, bit) and bit_in(record, bit))
+  }
+
+  require every bit, flag in was.flags {
+    if flag is :attribute(id) and stays(was, now, bit) and bit_in(record, bit) {
+      every at in was.slots[id].offset..was.slots[id].end() { out.get(at) == record.get(at) }
     }
   }
 
-  for recast in patch.recasts {
-    if is_set(record, recast.old_bit) {
-      @layout.put(edit out, recast.id, recast.new_bit, @before.load(record, recast.id))
+  claim before.adds_nothing(record, from, after, out, to)
+
+  has_flags_of_scope(before, from)
+  has_flags_of_scope(after, to)
+  prove every id, slot in before.slots {
+    every bit, flag in now.flags {
+      if flag == :attribute(id) and bit_in(out, bit) {
+        identical(slot.value_in(out), slot.value_in(record))
+      }
     }
+  } by {
+    prove stays(was, now, bit) and was.flags[bit] == :attribute(id)
+    prove before.schema.is_used(id) and after.schema.is_used(id)
+    prove every at in slot.offset..slot.end() { out[at] == record[at] }
+    prove out[slot.offset..slot.end()] == record[slot.offset..slot.end()]
   }
 }

@@ -8,7 +8,8 @@ type Plan = unchanged | removed | patch(Patch) | transfer(Size)
 spec fn Plan.suits(self, before: Layout, from: Size, after: Layout, to: Size) -> Bool {
   to < after.schema.scopes.size and match self {
     :unchanged => before.has_same_groups(from, after, to) and before.has_same_bytes(from, after, to)
-    :patch(patch) => before.has_same_groups(from, after, to) and patch.category == to
+    :patch(patch) =>
+      before.has_same_groups(from, after, to) and patch.suits(before, from, after, to)
     :transfer(it) => it == to
     :removed => false
   }
