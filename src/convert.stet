@@ -52,6 +52,9 @@ pub proof fn is_never_misread(migration: Migration, record: [u8]) {
 pub fn Migration.convert(self, record: [u8]) -> List<u8> fails ListingError {
   claim if succeeds { @converts(record, result) }
   claim if @is_plain_to_convert(record) { succeeds }
+  claim if @before.is_outdated(record) { fails }
+  claim if succeeds { @is_done(result) }
+  claim if @is_done(record) { succeeds and result == record }
 
   proof is_never_misread(self, record)
   if @is_current(record) { return copy record }
@@ -64,7 +67,23 @@ pub fn Migration.convert(self, record: [u8]) -> List<u8> fails ListingError {
 // If any of them can't be converted, none is changed. If the record's size changes, listings that
 // have been converted already are refused.
 pub fn Migration.convert_all(self, edit records: List<u8>) -> Size fails Unconvertible {
+  spec stored_count = (old records).size / @before.record_size
   claim if fails { records == old records }
+  claim if succeeds {
+    (old records).size == stored_count * @before.record_size
+      and records.size == stored_count * @layout.record_size
+      and every index in 0..stored_count { @converts_at(old records, records, index) }
+  }
+
+  // None is converted twice.
+  claim if succeeds { @are_done(records) }
+  claim if @are_done(old records) and not are_zeros(old records) { records == old records }
+
+  // Nothing else is refused.
+  claim if @are_plain_to_convert(old records)
+      and (@before.record_size == @layout.record_size or not @are_done(old records)) {
+    succeeds
+  }
 
   old_size = @before.record_size
   new_size = @layout.record_size
@@ -75,48 +94,103 @@ pub fn Migration.convert_all(self, edit records: List<u8>) -> Size fails Unconve
   }
 
   outdated = @check_all(records)
-  if outdated == 0 { return 0 }
+  if outdated == 0 {
+    prove every index in 0..stored_count { @converts_at(records, records, index) } by {
+      can_stay(self, record_at(records, old_size, index))
+    }
+
+    return 0
+  }
 
   count = records.size / old_size
   records.grow_to(count * new_size, 0)
   var record = List.filled(old_size, u8(0))
   for step in 0..count {
+    invariant records.size == count * max(old_size, new_size) and record.size == old_size
+    invariant every index in 0..count {
+      if is_done_by(step, index, count, new_size > old_size) {
+        @converts_at(old records, records, index)
+      } else {
+        record_at(records, old_size, index) == record_at(old records, old_size, index)
+      }
+    }
+
     // Records that grow are converted from the back, so that none is overwritten before its turn.
     index = if new_size > old_size { count - 1 - step } else { step }
     stored = records[index * old_size..(index + 1) * old_size]
-    if @is_current(stored) { continue }
+    prove stored == record_at(old records, old_size, index)
+    if @is_current(stored) {
+      proof can_stay(self, stored)
+      continue
+    }
+
+    spec earlier = records
     record.copy_from(stored)
     @write_converted(record, edit records[index * new_size..(index + 1) * new_size]) catch _ {
       panic("every record has been checked")
     }
+
+    prove record_at(records, new_size, index) == records[index * new_size..(index + 1) * new_size]
+    proof spares_other_records(earlier, records, old_size, new_size, count, index)
   }
 
+  spec full = records
   records.truncate(count * new_size)
+  prove every index in 0..count {
+    record_at(records, new_size, index) == record_at(full, new_size, index)
+  }
+
   outdated
 }
 
 // Whether these are records of the new layout, with at least one listing among them.
 fn Migration.are_converted(self, records: [u8]) -> Bool {
+  claim if @before.record_size != @layout.record_size {
+    result == (@are_done(records) and not are_zeros(records))
+  }
+
   size = @layout.record_size
   if records.size % size != 0 { return false }
   for index in 0..records.size / size {
+    invariant every done in 0..index { @is_done(record_at(records, size, done)) }
+
     record = records[index * size..(index + 1) * size]
-    if @layout.tags.category(tag_of(record)) is none and not is_all_zeros(record) { return false }
+    prove record == record_at(records, size, index)
+    if not @is_current(record) { return false }
   }
 
   not is_all_zeros(records)
 }
 
-fn is_all_zeros(bytes: [u8]) -> Bool { bytes.all(byte => byte == 0) }
+fn is_all_zeros(bytes: [u8]) -> Bool {
+  claim result == are_zeros(bytes)
+
+  bytes.all(byte => byte == 0)
+}
 
 // Tries the conversions that could fail, without keeping them. Returns how many records need one.
 fn Migration.check_all(self, records: [u8]) -> Size fails Unconvertible {
+  claim if succeeds { records.size % @before.record_size == 0 }
+  claim if succeeds and result == 0 {
+    records.is_empty() or (@before.record_size == @layout.record_size and @are_done(records))
+  }
+
+  claim if @before.record_size == @layout.record_size and @are_done(records) {
+    succeeds and result == 0
+  }
+
+  claim if @are_plain_to_convert(records) { succeeds }
+
   size = @before.record_size
   count = records.size / size
   if records.size % size != 0 { fail Unconvertible { index: count, reason: :wrong_size } }
   var outdated: Size = 0, scratch = List.filled(@layout.record_size, u8(0))
   for index in 0..count {
+    invariant scratch.size == @layout.record_size
+    invariant (outdated == 0) == every done in 0..index { @is_done(record_at(records, size, done)) }
+
     record = records[index * size..(index + 1) * size]
+    prove record == record_at(records, size, index)
     if @is_current(record) { continue }
     outdated += 1
     if @is_sure_to_convert(tag_of(record)) { continue }
@@ -134,16 +208,26 @@ fn Migration.is_sure_to_convert(self, tag: Tag) -> Bool {
 
 // Whether the record is valid in the new layout as it stands.
 fn Migration.is_current(self, record: [u8]) -> Bool {
+  claim result == @is_done(record)
+
   if record.size != @layout.record_size { return false }
   tag = tag_of(record)
-  tag == blank or @layout.tags.category(tag) is not none
+  if tag != blank { return @layout.tags.category(tag) is not none }
+  @before.record_size == @layout.record_size or is_all_zeros(record)
 }
 
 // Overwrites all of `out`.
 fn Migration.write_converted(self, record: [u8], edit out: [u8]) fails ListingError {
   require out.size == @layout.record_size
-  claim if succeeds { @converts(record, out) }
-  claim if @is_plain_to_convert(record) { succeeds }
+  claim if succeeds {
+    @converts(record, out) and @is_done(out) and not @before.is_outdated(record)
+  }
+
+  claim if succeeds and are_zeros(record) { are_zeros(out) }
+  claim if @is_plain_to_convert(record)
+      or (record.size == @before.record_size and are_zeros(record)) {
+    succeeds
+  }
 
   from = @before.category_in(record) else {
     // Whatever follows a blank tag would be lost, and it may be listings of another size.
@@ -166,5 +250,88 @@ fn Migration.write_converted(self, record: [u8], edit out: [u8]) fails ListingEr
       }
     }
     :transfer(to) => out.copy_from(@before.transfer(record, from, @layout, to))
+  }
+}
+
+// Whether the record is a listing of the new layout, or a blank.
+pub spec fn Migration.is_done(self, record: [u8]) -> Bool {
+  record.size == @layout.record_size
+    and if tag_in(record) == blank {
+      @before.record_size == @layout.record_size or are_zeros(record)
+    } else {
+      @layout.category_at(record) is not none
+    }
+}
+
+pub spec fn Migration.are_done(self, records: [u8]) -> Bool {
+  size = @layout.record_size
+  records.size % size == 0
+    and every index in 0..records.size / size { @is_done(record_at(records, size, index)) }
+}
+
+pub spec fn Migration.are_plain_to_convert(self, records: [u8]) -> Bool {
+  size = @before.record_size
+  records.size % size == 0 and every index in 0..records.size / size {
+    @is_plain_to_convert(record_at(records, size, index))
+      or are_zeros(record_at(records, size, index))
+  }
+}
+
+// The record at this position wasn't outdated, and has been converted. A blank is still blank.
+pub spec fn Migration.converts_at(self, before: [u8], after: [u8], index: Int) -> Bool {
+  record = record_at(before, @before.record_size, index)
+  converted = record_at(after, @layout.record_size, index)
+  @converts(record, converted)
+    and @is_done(converted)
+    and not @before.is_outdated(record)
+    and if are_zeros(record) { are_zeros(converted) }
+}
+
+pub spec fn record_at(records: [u8], size: Size, index: Int) -> [u8] {
+  opaque
+  if 0 <= index and (index + 1) * size <= records.size {
+    records[index * size..(index + 1) * size]
+  } else {
+    []
+  }
+}
+
+spec fn are_zeros(bytes: [u8]) -> Bool {
+  every byte in bytes { byte == 0 }
+}
+
+spec fn is_done_by(step: Int, index: Int, count: Int, is_from_back: Bool) -> Bool {
+  if is_from_back { index >= count - step } else { index < step }
+}
+
+proof fn can_stay(migration: Migration, record: [u8]) {
+  require migration.is_done(record)
+  claim migration.converts(record, record) and not migration.before.is_outdated(record)
+
+  is_never_misread(migration, record)
+}
+
+// Writing one new record spares those that have been written, and those that have yet to be read.
+proof fn spares_other_records(
+  before: [u8],
+  after: [u8],
+  old_size: Size,
+  new_size: Size,
+  count: Size,
+  index: Size,
+) {
+  require index < count, before.size == count * max(old_size, new_size), after.size == before.size
+  require every at in 0..after.size {
+    index * new_size <= at < (index + 1) * new_size or after[at] == before[at]
+  }
+
+  claim every other in 0..count {
+    other == index or record_at(after, new_size, other) == record_at(before, new_size, other)
+  }
+
+  claim every other in 0..count {
+    if if new_size > old_size { other < index } else { other > index } {
+      record_at(after, old_size, other) == record_at(before, old_size, other)
+    }
   }
 }
