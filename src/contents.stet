@@ -238,3 +238,45 @@ proof fn raises_one(
 
   has_flags_of_scope(layout, category)
 }
+
+// Ties the layout's scopes and slots to the tree, for the rules in proved.stet.
+pub proof fn reads_as_tree_says(layout: Layout) {
+  spec schema = layout.schema
+  claim every category, scope in schema.scopes {
+    scope.name == schema.tree.categories[category].name
+      and schema.find_category(scope.name) == category
+      and every id, it in schema.attributes {
+        scope.attributes.has(id) == schema.tree.has(category, it.name)
+      }
+  }
+
+  claim every a, first in schema.attributes {
+    every b, second in schema.attributes {
+      if a != b and schema.tree.can_appear_together(first.name, second.name) {
+        schema.is_used(a) and schema.is_used(b) and layout.slots[a].is_clear_of(layout.slots[b])
+      }
+    }
+  }
+
+  prove every category, scope in schema.scopes {
+    scope.name == schema.tree.categories[category].name and every id, it in schema.attributes {
+      scope.attributes.has(id) == schema.tree.has(category, it.name)
+    }
+  } by {
+    scope_follows_tree(schema, category)
+  }
+
+  prove every category, scope in schema.scopes {
+    every a, first in schema.attributes {
+      every b, second in schema.attributes {
+        if a != b and schema.tree.brings_together(category, first.name, second.name) {
+          scope.attributes.has(a)
+            and scope.attributes.has(b)
+            and layout.slots[a].is_clear_of(layout.slots[b])
+        }
+      }
+    }
+  } by {
+    overlap.meets_as_tree_says(schema, category, a, b)
+  }
+}

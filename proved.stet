@@ -1,0 +1,111 @@
+// The rules as a caller meets them. They speak only of the tree, the public calls and what `get`
+// returns, so they hold whatever the claims in src/ mean by a value or a bit.
+import ./sharedslots { AttributeId, Layout, Sizing, Tree, Value }
+import ./src/layout { reads_as_tree_says }
+
+// Attributes that can appear together never share a byte.
+pub proof fn never_share_a_byte(layout: Layout, first: Size, second: Size) {
+  spec tree = layout.tree()
+
+  require first < tree.attributes.size, second < tree.attributes.size
+
+  spec a = tree.attributes[first]
+  spec b = tree.attributes[second]
+
+  require a.name != b.name, tree.can_appear_together(a.name, b.name)
+
+  claim layout.offset_of(layout.attribute(a.name)) is some(a_start)
+    and layout.offset_of(layout.attribute(b.name)) is some(b_start)
+    and (a_start + a.kind.width() <= b_start or b_start + b.kind.width() <= a_start)
+
+  reads_as_tree_says(layout)
+}
+
+// An attribute outside its categories is absent, whatever follows the tag.
+pub proof fn outside_is_absent(layout: Layout, record: [u8], attribute: AttributeId) {
+  require layout.knows(attribute), layout.category_of(record) returns some(_)
+  claim if not category_has(layout, record, attribute) { layout.get(record, attribute) is none }
+
+  reads_as_tree_says(layout)
+}
+
+// Setting one attribute never changes another.
+pub fn setting_changes_one(
+  layout: Layout,
+  record: [u8],
+  attribute: AttributeId,
+  value: Value,
+  other: AttributeId,
+) -> ProofOnly<Bool> {
+  claim if succeeds and layout.is_listing(record) and layout.knows(other) { result }
+
+  var changed = copy record
+  layout.set(edit changed, attribute, value)
+  (before, after) = (layout.get(record, other), layout.get(changed, other))
+  proof_only(
+    layout.is_listing(changed)
+      and identical(after, if other == attribute { some(value) } else { before })
+  )
+}
+
+// Changing a listing's category keeps the common attributes and clears the rest.
+pub fn changing_category_keeps_common(
+  layout: Layout,
+  record: [u8],
+  category: Str,
+  groups: [Str],
+  attribute: AttributeId,
+) -> ProofOnly<Bool> {
+  claim if succeeds and layout.is_listing(record) and layout.knows(attribute) { result }
+
+  var changed = copy record
+  layout.change_category(edit changed, category, groups)
+  proof reads_as_tree_says(layout)
+  (before, after) = (layout.get(record, attribute), layout.get(changed, attribute))
+  proof_only(
+    layout.is_listing(changed)
+      and layout.category_of(changed) == category
+      and identical(after, if category_has(layout, changed, attribute) { before } else { none })
+  )
+}
+
+// When the tree changes, a listing keeps every value that its category still has, and gains none.
+pub proof fn converting_keeps_values(
+  layout: Layout,
+  tree: Tree,
+  sizing: Sizing?,
+  merges: Map<Text, Text>,
+  record: [u8],
+  attribute: AttributeId,
+) {
+  require layout.is_listing(record)
+  claim if layout.evolve(tree, sizing, merges) returns migration
+      and migration.convert(record) returns converted {
+    migration.layout.is_listing(converted)
+      and layout.category_of(record) is some(name)
+      and migration.layout.category_of(converted) == (merges.get(name) else name)
+      and if layout.knows(attribute) {
+        migration.layout.knows(attribute)
+          and migration.layout.name(attribute) == layout.name(attribute)
+      }
+      and if migration.layout.knows(attribute) {
+        identical(
+          migration.layout.get(converted, attribute),
+          if layout.knows(attribute) and category_has(migration.layout, converted, attribute) {
+            layout.get(record, attribute)
+          } else {
+            none
+          },
+        )
+      }
+  }
+
+  if layout.evolve(tree, sizing, merges) returns migration { reads_as_tree_says(migration.layout) }
+}
+
+// Whether the tree gives the attribute to the category that the record says it's in.
+spec fn category_has(layout: Layout, record: [u8], attribute: AttributeId) -> Bool {
+  layout.category_of(record) returns some(name) and any category, it in layout.tree().categories {
+    it.name == name and layout.tree().has(category, layout.name(attribute))
+  }
+}
