@@ -87,6 +87,12 @@ pub fn Layout.evolve(
     (sizing else @sizing) is :fixed(size) and size < named <= fresh.record_size
   }
 
+  claim if Layout.new(tree) returns fresh
+      and @can_merge(tree, merges)
+      and tree.categories.size <= @tags_left() {
+    succeeds or ((sizing else @sizing) is :fixed(size) and size < fresh.record_size)
+  }
+
   claim if fails LayoutError.out_of_tags { tree.categories.size > @tags_left() }
   claim if succeeds {
     result.layout.tree() == tree and match sizing else @sizing {
@@ -131,6 +137,13 @@ pub fn Layout.evolve(
   after.tags = @tags.following(kept_tags) else fail LayoutError.out_of_tags
   proof suit_any_tags(plans, self, draft, after, targets)
   Migration { moves: @moves_to(after), layout: after, before: self, plans, targets }
+}
+
+// Each merge is from a present category to one in the new tree.
+pub spec fn Layout.can_merge(self, tree: Tree, merges: Map<Text, Text>) -> Bool {
+  every from, to in merges {
+    @tree().categories.any(it => it.name == from) and tree.categories.any(it => it.name == to)
+  }
 }
 
 pub spec fn Layout.tags_left(self) -> Int { max_tag - @tags.last() }

@@ -59,6 +59,7 @@ LayoutError is Shown {
 }
 
 pub fn Layout.new(tree: Tree, sizing: Sizing = :flexible) -> Layout fails TreeError | LayoutError {
+  claim (fails TreeError(_)) == not tree.is_valid()
   claim if succeeds { result.tree() == tree and result.sizing == sizing }
 
   schema = Schema.new(tree)

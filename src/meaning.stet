@@ -55,6 +55,48 @@ pub spec fn Tree.can_appear_together(self, a: Str, b: Str) -> Bool {
   any category in 0..@categories.size { @brings_together(category, a, b) }
 }
 
+// No name is declared twice, each that's used is declared, and no category is its own ancestor.
+pub spec fn Tree.is_valid(self) -> Bool {
+  opaque
+  @attributes.all_distinct(it => it.name)
+    and @groups.all_distinct(it => it.name)
+    and @categories.all_distinct(it => it.name)
+    and every group in @groups { @declares_all(group.attributes) }
+    and every category in @categories { @declares_parts_of(category) }
+    and @has_valid_parents()
+}
+
+pub spec fn Tree.declares_all(self, attributes: [Text]) -> Bool {
+  every name in attributes {
+    any it in @attributes { it.name == name }
+  }
+}
+
+pub spec fn Tree.declares_parts_of(self, category: Category) -> Bool {
+  @declares_all(category.attributes) and every name in category.groups {
+    any it in @groups { it.name == name }
+  }
+}
+
+pub spec fn Tree.has_valid_parents(self) -> Bool {
+  every id, category in @categories { category.parent is none or @parent_of(id) is not none }
+    and any order: List<Size> { @is_ordered_by(order) }
+}
+
+// Every category is in the order, after its parent.
+pub spec fn Tree.is_ordered_by(self, order: [Size]) -> Bool {
+  @has_parents_first(order) and every id in 0..@categories.size { order.has(id) }
+}
+
+pub spec fn Tree.has_parents_first(self, order: [Size]) -> Bool {
+  every at, id in order {
+    id < @categories.size
+      and if @parent_of(id) is some(parent) {
+        any earlier in 0..at { order[earlier] == parent }
+      }
+  }
+}
+
 pub spec fn Tree.parent_of(self, category: Int) -> Int? {
   parent = try (try @categories.get(category)).parent
   @categories.find_where(it => it.name == parent)

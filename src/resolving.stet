@@ -91,6 +91,7 @@ pub spec fn Scope.adds_up(self, groups: [OptionalGroup]) -> Bool {
 }
 
 fn number_names(names: [Text], describe: fn(Str) -> Name) -> Map<Text, Size> fails TreeError {
+  claim succeeds == names.all_distinct(name => name)
   claim if succeeds {
     every name, id in result { id < names.size and names[id] == name }
       and every id, name in names { result.get(name) == id }
@@ -113,6 +114,7 @@ fn declare_attributes(
   earlier: [Attribute],
   declared: [Attribute],
 ) -> (List<Attribute>, Map<Text, Size>) fails TreeError {
+  claim succeeds == (have_distinct_names(earlier) and have_distinct_names(declared))
   claim if succeeds {
     numbers_attributes(result.1, declared, result.0) and keeps_ids(earlier, result.0)
   }
@@ -121,7 +123,11 @@ fn declare_attributes(
   prove every id, it in earlier { earlier_ids.get(it.name) == id }
   var all = copy earlier, ids = Map<Text, Size>()
   for done, attribute in declared {
-    invariant keeps_ids(earlier, all)
+    invariant keeps_ids(earlier, all) and have_distinct_names(declared[..done])
+    invariant every name, _ in ids {
+      any it in declared[..done] { it.name == name }
+    }
+
     invariant every id in earlier.size..all.size {
       ids.get(all[id].name) == id and not earlier_ids.has(all[id].name)
     }
@@ -148,6 +154,7 @@ fn Ids.attribute(self, name: Str) -> Size fails TreeError {
 fn attribute_set(tree: Tree, attributes: [Attribute], ids: Ids, names: [Text]) -> BitSet
     fails TreeError {
   proved require ids.number(tree, attributes)
+  claim succeeds == tree.declares_all(names)
   claim if succeeds {
     are_declared(result, tree, attributes)
       and every id, it in attributes { result.has(id) == names.has(it.name) }
@@ -162,6 +169,7 @@ fn attribute_set(tree: Tree, attributes: [Attribute], ids: Ids, names: [Text]) -
 fn resolve_groups(tree: Tree, attributes: [Attribute], ids: Ids) -> List<OptionalGroup>
     fails TreeError {
   proved require ids.number(tree, attributes)
+  claim succeeds == every group in tree.groups { tree.declares_all(group.attributes) }
   claim if succeeds {
     result.size == tree.groups.size and groups_follow(tree, attributes, result)
   }
@@ -180,6 +188,9 @@ fn resolve_scopes(
   ids: Ids,
 ) -> List<Scope> fails TreeError {
   proved require ids.number(tree, attributes) and groups_follow(tree, attributes, groups)
+  claim succeeds
+    == (tree.has_valid_parents()
+      and every category in tree.categories { tree.declares_parts_of(category) })
   claim if succeeds {
     result.size == tree.categories.size and scopes_follow(tree, attributes, groups, result)
   }
@@ -188,6 +199,7 @@ fn resolve_scopes(
   order = parents_first(tree, attributes, ids)
   for done, category in order {
     invariant scopes.size == tree.categories.size
+    invariant every at in 0..done { tree.declares_parts_of(tree.categories[order[at]]) }
     invariant every at in 0..done {
       scopes[order[at]].follows(tree, attributes, groups, order[at])
     }
@@ -206,6 +218,8 @@ fn resolve_scopes(
 fn parent_of(tree: Tree, attributes: [Attribute], ids: Ids, category: Size) -> Size?
     fails TreeError {
   proved require ids.number(tree, attributes)
+  claim succeeds
+    == (tree.categories[category].parent is none or tree.parent_of(category) is not none)
   claim if succeeds { result == tree.parent_of(category) }
   claim if succeeds and result is some(parent) { parent < tree.categories.size }
 
@@ -216,23 +230,34 @@ fn parent_of(tree: Tree, attributes: [Attribute], ids: Ids, category: Size) -> S
 // Orders the categories so that each comes after its parent.
 fn parents_first(tree: Tree, attributes: [Attribute], ids: Ids) -> List<Size> fails TreeError {
   proved require ids.number(tree, attributes)
-  claim if succeeds {
-    has_parents_first(tree, result) and every id in 0..tree.categories.size { result.has(id) }
-  }
+  claim succeeds == tree.has_valid_parents()
+  claim if succeeds { tree.is_ordered_by(result) }
 
   var ordered = List<Size>(), places: List<Size?> = List.filled(tree.categories.size, none)
   for start in 0..tree.categories.size {
-    invariant has_parents_first(tree, ordered) and places.size == tree.categories.size
+    invariant tree.has_parents_first(ordered) and places.size == tree.categories.size
     invariant every id, place in places {
       if place is some(at) { ordered.get(at) == id }
     }
 
     invariant every id in 0..start { places[id] is not none }
+    invariant every id in ordered {
+      tree.categories[id].parent is none or tree.parent_of(id) is not none
+    }
 
     // The ancestors that have no place yet, from the nearest up.
     var path = List<Size>(), seen = Set<Size>(), next: Size? = start
     while next is some(id) and places[id] is none {
-      invariant every it in path { it < places.size }
+      invariant every it in path {
+        it < places.size and (tree.categories[it].parent is none or tree.parent_of(it) is not none)
+      }
+
+      invariant every order: List<Size> {
+        if tree.is_ordered_by(order) and next is some(it) {
+          every below in seen { rank(order, it) < rank(order, below) }
+        }
+      }
+
       invariant if next is some(it) { it < places.size }
       invariant if path.is_empty() { next == start } else { path[0] == start }
       invariant every at, it in path {
@@ -241,16 +266,21 @@ fn parents_first(tree: Tree, attributes: [Attribute], ids: Ids) -> List<Size> fa
 
       if not seen.add(id) { fail :own_ancestor(tree.categories[id].name) }
       path.push(id)
+      proof ranks_below_parent(tree, id)
       next = parent_of(tree, attributes, ids, id)
     }
 
     for step, id in reverse path {
-      invariant has_parents_first(tree, ordered) and places.size == tree.categories.size
+      invariant tree.has_parents_first(ordered) and places.size == tree.categories.size
       invariant every it, place in places {
         if place is some(at) { ordered.get(at) == it }
       }
 
       invariant every it in 0..start { places[it] is not none }
+      invariant every it in ordered {
+        tree.categories[it].parent is none or tree.parent_of(it) is not none
+      }
+
       invariant if path.is_empty() { places[start] is not none }
       invariant if next is some(it) { places[it] is not none }
       invariant every at in step..path.size { places[path[at]] is not none }
@@ -263,12 +293,15 @@ fn parents_first(tree: Tree, attributes: [Attribute], ids: Ids) -> List<Size> fa
   ordered
 }
 
-spec fn has_parents_first(tree: Tree, order: [Size]) -> Bool {
-  every at, id in order {
-    id < tree.categories.size
-      and if tree.parent_of(id) is some(parent) {
-        any earlier in 0..at { order[earlier] == parent }
-      }
+// Where the category first comes in the order.
+spec fn rank(order: [Size], category: Size) -> Int { order.find(category) else order.size }
+
+proof fn ranks_below_parent(tree: Tree, category: Size) {
+  require category < tree.categories.size
+  claim every order: List<Size> {
+    if tree.is_ordered_by(order) and tree.parent_of(category) is some(parent) {
+      rank(order, parent) < rank(order, category)
+    }
   }
 }
 
@@ -288,6 +321,7 @@ fn scope_of(
       and every id: Int { not scope.core.has(id) and not scope.attributes.has(id) }
   }
 
+  claim succeeds == tree.declares_parts_of(tree.categories[category])
   claim if succeeds { result.follows(tree, attributes, groups, category) }
 
   declared = tree.categories[category]
@@ -296,6 +330,7 @@ fn scope_of(
   scope.attributes.add_all(scope.core)
   for done, name in declared.groups {
     invariant scope.adds_up(groups)
+    invariant every it in declared.groups[..done] { ids.groups.has(it) }
     invariant every id, group in groups {
       scope.groups.has(id)
         == ((old scope).groups.has(id) or declared.groups[..done].has(group.name))

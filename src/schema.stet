@@ -35,6 +35,7 @@ data Ids { attributes: Map<Text, Size>, groups: Map<Text, Size>, categories: Map
 
 // `earlier` is the attributes of the schema that this one replaces.
 pub fn Schema.new(tree: Tree, earlier: [Attribute] = []) -> Schema fails TreeError {
+  claim succeeds == (tree.is_valid() and have_distinct_names(earlier))
   claim if succeeds {
     result.tree == tree and keeps_ids(earlier, result.attributes)
   }
