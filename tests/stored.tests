@@ -1,0 +1,23 @@
+// A layout and a record as callers have stored them. The proofs would pass with another order of
+// bits or bytes, but such a change would misread every stored listing.
+import sharedslots { Layout }
+
+const saved_layout: [u8] = embed "stored-layout.json"
+
+// The tag 0x0102, a price of 0x1234, a padded plate, and bits for the group and the two values.
+const car: List<u8> = [0x02, 0x01, 0, 0x34, 0x12, 'A', 'B', 0xff, 0b10, 0b1000_0001]
+
+test "a stored layout reads a stored record" {
+  layout = Layout.from_json(saved_layout)
+  expect layout.category_of(car) == "cars" and layout.groups_of(car) == ["licensed"]
+  expect layout.get(car, layout.attribute("price")) == :integer(0x1234)
+  expect layout.get(car, layout.attribute("plate")) == :text("AB")
+}
+
+test "a stored layout writes the same bytes as it always has" {
+  layout = Layout.from_json(saved_layout)
+  var record = layout.new_listing("cars", ["licensed"])
+  layout.set(edit record, layout.attribute("price"), :integer(0x1234))
+  layout.set(edit record, layout.attribute("plate"), :text("AB"))
+  expect record == car
+}
