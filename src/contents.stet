@@ -140,7 +140,6 @@ proof fn has_flags_of_scope(layout: Layout, category: Size) {
 
   claim lists_groups(layout.flags.group_bits[category], flags, layout.schema)
 
-  scope_follows_tree(layout.schema, category)
   prove are_flags_of(flags, layout.schema, category)
 }
 
@@ -158,9 +157,6 @@ proof fn are_apart(layout: Layout, record: [u8], category: Size) {
   spec scope = layout.schema.scopes[category]
   has_flags_of_scope(layout, category)
   scope_follows_tree(layout.schema, category)
-  prove every group in 0..layout.schema.groups.size {
-    if layout.is_on(record, category, group) { scope.groups.has(group) }
-  }
 
   prove overlap.keeps_apart_in(layout.schema, scope, layout.slots)
   prove every a in 0..layout.slots.size {
@@ -204,18 +200,6 @@ proof fn spares_others(
   }
 
   claim layout.spares_others(before, after, id, bit)
-
-  prove every other in 0..8 * layout.flags.byte_count {
-    bit_in(between, other) == bit_in(before, other)
-  }
-
-  prove every other, slot in layout.slots {
-    if layout.schema.is_used(other) and slot.is_clear_of(layout.slots[id]) {
-      identical(slot.value_in(after), slot.value_in(before))
-    }
-  } by {
-    prove after[slot.offset..slot.end()] == before[slot.offset..slot.end()]
-  }
 }
 
 // Setting an attribute's bit changes no other flag.
@@ -235,8 +219,6 @@ proof fn raises_one(
     layout.has_value(after, category, other)
       == (other == id or layout.has_value(before, category, other))
   }
-
-  has_flags_of_scope(layout, category)
 }
 
 // Ties the layout's scopes and slots to the tree, for the rules in proved.stet.

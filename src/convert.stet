@@ -41,7 +41,6 @@ pub proof fn is_never_misread(migration: Migration, record: [u8]) {
   if before.category_at(record) is some(from)
       and before.is_sound(record, from)
       and migration.plans[from] is :unchanged {
-    prove migration.targets[from] is not none
     if migration.targets[from] is some(to) { needs_no_conversion(before, record, from, after, to) }
   }
 }
@@ -186,7 +185,6 @@ fn Migration.check_all(self, records: [u8]) -> Size fails Unconvertible {
   if records.size % size != 0 { fail Unconvertible { index: count, reason: :wrong_size } }
   var outdated: Size = 0, scratch = List.filled(@layout.record_size, u8(0))
   for index in 0..count {
-    invariant scratch.size == @layout.record_size
     invariant (outdated == 0) == every done in 0..index { @is_done(record_at(records, size, done)) }
 
     record = records[index * size..(index + 1) * size]

@@ -99,7 +99,6 @@ fn Flags.of(schema: Schema, take by_category: List<List<Flag>>) -> Flags {
   count = schema.scopes.size
   var attribute_bits = List.filled(schema.attributes.size, List.filled(count, no_bit))
   for category, flags in by_category {
-    invariant attribute_bits.size == schema.attributes.size
     invariant every id, row in attribute_bits {
       row.size == count and every at in 0..count {
         if at < category { locates(row[at], by_category[at], id) } else { row[at] == no_bit }
@@ -107,7 +106,6 @@ fn Flags.of(schema: Schema, take by_category: List<List<Flag>>) -> Flags {
     }
 
     for bit, flag in flags {
-      invariant attribute_bits.size == schema.attributes.size
       invariant every id, row in attribute_bits {
         row.size == count and every at in 0..count {
           if at < category {
@@ -134,8 +132,6 @@ fn group_bits_in(flags: [Flag], schema: Schema) -> List<GroupBit> {
 
   var found = List<GroupBit>()
   for bit, flag in flags {
-    invariant lists_groups(found, flags[..bit], schema)
-
     :group(name) = flag else continue
     group = schema.find_group(name) else panic("a flag comes from the schema")
     found.push(GroupBit { group, bit })
@@ -197,7 +193,6 @@ fn flags_needed(schema: Schema, category: Size) -> List<Flag> {
   claim are_flags_of(result, schema, category)
 
   scope = schema.scopes[category]
-  proof scope_follows_tree(schema, category)
   scope.attributes.list().map(id => Flag.attribute(id))
     + scope.groups.map(group => Flag.group(schema.groups[group].name))
 }
@@ -287,11 +282,6 @@ pub proof fn is_masked(record: [u8], mask: [u8], masked: [u8], bit: Int) {
 
   require bit / 8 < mask.size or masked[masked.size - 1 - bit / 8] == 0
   claim bit_in(masked, bit) == (bit_in(mask, bit) and bit_in(record, bit))
-
-  if bit / 8 < mask.size {
-    spec at = mask.size - 1 - bit / 8
-    prove masked[masked.size - mask.size + at] == record[record.size - mask.size + at] & mask[at]
-  }
 }
 
 inline fn mask(bit: Size) -> u8 { u8(1) << (bit % 8) }

@@ -274,7 +274,6 @@ fn Layout.empty_record(self, category: Size, groups: [Size]) -> List<u8> {
 
   var record = List.filled(@record_size, u8(0))
   write_tag(edit record, @tags.by_category[category])
-  proof has_flags_of_scope(self, category)
   prove every bit in 0..8 * @flags.byte_count { not bit_in(record, bit) }
   @write_groups(edit record, category, groups)
   record

@@ -122,8 +122,6 @@ proof fn is_under_by_parent(tree: Tree, category: Int, ancestor: Int) {
     == (category == ancestor
       or (tree.parent_of(category) is some(parent) and tree.is_under(parent, ancestor)))
 
-  prove tree.above(category, Generations { count: 0 }) == category
-
   if tree.parent_of(category) is some(parent) {
     prove every it: Generations {
       tree.above(parent, it) == tree.above(category, Generations { count: max(it.count, 0) + 1 })

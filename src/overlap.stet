@@ -8,8 +8,7 @@ pub fn is_overlap_free(schema: Schema, slots: [Slot]) -> Bool {
   require slots.size == schema.attributes.size
   claim result == keeps_apart(schema, slots)
 
-  for category, scope in schema.scopes {
-    proof scope_follows_tree(schema, category)
+  for scope in schema.scopes {
     if not is_scope_overlap_free(schema, scope, slots) { return false }
   }
 
@@ -51,12 +50,6 @@ fn is_scope_overlap_free(schema: Schema, scope: Scope, slots: [Slot]) -> Bool {
       }
 
       if clash(schema, scope, slots, a, b) { return false }
-    }
-  }
-
-  prove every a in ids {
-    every b in ids {
-      a == b or not meet(schema, scope, a, b) or slots[a].is_clear_of(slots[b])
     }
   }
 

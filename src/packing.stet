@@ -38,8 +38,6 @@ pub fn pack(graph: Graph) -> Offsets {
   place_in_lowest_gaps(graph, edit best)
   bound = graph.lower_bound()
   while size_of(graph, best) > bound {
-    invariant is_complete(graph, best)
-
     var search =
       Search.new(graph, no_homes, best, size_of(graph, best) - 1, steps_per_attribute * best.size)
     if not search.squeeze() { break }
@@ -70,10 +68,6 @@ fn place_in_lowest_gaps(graph: Graph, edit offsets: Offsets) {
 
   var unplaced = List<Size>()
   for id, offset in offsets {
-    invariant every it in 0..id {
-      graph.widths[it] == 0 or offsets[it] is not none or unplaced.has(it)
-    }
-
     if offset is none and graph.widths[id] > 0 { unplaced.push(id) }
   }
 
@@ -81,7 +75,6 @@ fn place_in_lowest_gaps(graph: Graph, edit offsets: Offsets) {
     id => -graph.widths[id] - graph.neighbors[id].sum(other => graph.widths[other])
   )
   for done, id in unplaced {
-    invariant offsets.size == graph.widths.size
     invariant every it, width in graph.widths {
       width == 0 or offsets[it] is not none or unplaced[done..].has(it)
     }
@@ -170,16 +163,6 @@ fn Search.squeeze(edit self) -> Bool {
   claim if result { @is_under_way() and @waiting == [] }
 
   for id in 0..@offsets.size {
-    invariant @has_task_of(old self) and @offsets.size == @graph.widths.size
-    invariant every it in 0..id {
-      if @offsets[it] is some(start) { start + @graph.widths[it] <= @room }
-    }
-
-    invariant every it in @waiting { it < @offsets.size and @graph.widths[it] <= @room }
-    invariant every it, width in @graph.widths {
-      width == 0 or @offsets[it] is not none or @waiting.has(it)
-    }
-
     width = @graph.widths[id]
     if width > @room { return false }
     if @offsets[id] is some(start) and start + width > @room { @evict(id) }
@@ -213,8 +196,6 @@ fn Search.place(edit self, id: Size, offset: Size) {
 
   graph = @graph
   for other in graph.neighbors[id] {
-    invariant @has_task_of(old self) and @is_under_way_but_for(id)
-
     if @offsets[other] is some(start) and overlap(graph, id, offset, other, start) { @evict(other) }
   }
 
@@ -254,8 +235,6 @@ fn Search.cheapest_offset(edit self, id: Size) -> Size {
   @edges.clear()
   @edges.push(CostEdge { offset: end, change: 0 })
   for other in @graph.neighbors[id] {
-    invariant any edge in @edges { edge.offset == end }
-
     start = @offsets[other] else continue
     cost = @eviction_cost(other)
     @edges.push(CostEdge { offset: max(0, start - width + 1), change: cost })

@@ -385,8 +385,6 @@ proof fn keeps_what_stays(
 
   claim before.adds_nothing(record, from, after, out, to)
 
-  has_flags_of_scope(before, from)
-  has_flags_of_scope(after, to)
   prove every id, slot in before.slots {
     every bit, flag in now.flags {
       if flag == :attribute(id) and bit_in(out, bit) {
@@ -394,9 +392,6 @@ proof fn keeps_what_stays(
       }
     }
   } by {
-    prove stays(was, now, bit) and was.flags[bit] == :attribute(id)
     prove before.schema.is_used(id) and after.schema.is_used(id)
-    prove every at in slot.offset..slot.end() { out[at] == record[at] }
-    prove out[slot.offset..slot.end()] == record[slot.offset..slot.end()]
   }
 }

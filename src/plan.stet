@@ -29,7 +29,6 @@ fn Layout.keeps_bytes(self, from: Size, after: Layout, to: Size) -> Bool {
   require from < @schema.scopes.size
   claim if result { @has_same_bytes(from, after, to) }
 
-  proof has_flags_of_scope(self, from)
   old_flags = @flags.by_category[from]
   new_flags = after.flags.by_category[to]
   scope = @schema.scopes[from]
@@ -181,13 +180,7 @@ proof fn keeps_its_room(
       before.has_kept_room(record, from, after, to, [], id)
     }
   } by {
-    prove before.schema.scopes[from].groups.has(it)
     prove before.strands_nothing(it, after, to)
-    prove every group in after.schema.scopes[to].groups {
-      if before.is_same_group(it, after, group) {
-        before.stays_on(record, from, after, to, [], group)
-      }
-    }
   }
 }
 
@@ -242,7 +235,6 @@ proof fn is_carried_whole(
   claim before.carries_groups(record, from, after, out, to, [])
 
   groups_can_stay(before, record, from, after, to)
-  has_flags_of_scope(before, from)
   has_flags_of_scope(after, to)
   prove every group in 0..after.schema.groups.size {
     after.is_on(out, to, group) == before.stays_on(record, from, after, to, [], group)

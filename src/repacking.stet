@@ -25,8 +25,6 @@ pub fn repack_growing(graph: Graph, homes: Offsets, room: Size) -> Offsets {
   var low = max(room, graph.lower_bound())
   var attempt = low
   while low < size_of(graph, best) {
-    invariant is_complete(graph, best)
-
     match fit(graph, homes, attempt, max_moves: moved(homes, best).size) {
       some(found) => best = found
       none => low = attempt + 1
@@ -85,8 +83,6 @@ fn fit(graph: Graph, homes: Offsets, room: Size, max_moves: Size) -> Offsets? {
   var allowed = max_moves - moved(homes, reachable).size
   var best: Offsets? = none
   for weight in move_weights {
-    invariant if best is some(found) { fits(graph, found, room) }
-
     if allowed < fewest { break }
     var search = short_search(graph, reachable, start, room, weight)
     if not search.squeeze() { continue }
@@ -176,12 +172,8 @@ fn return_to_vacant_homes(graph: Graph, homes: [Size?], edit offsets: Offsets) {
 
   var has_changed = true
   while has_changed {
-    invariant are_kept_or_home(old offsets, offsets, homes)
-
     has_changed = false
     for id in moved(homes, offsets) {
-      invariant are_kept_or_home(old offsets, offsets, homes)
-
       if homes[id] is some(home) and is_vacant(graph, offsets, id, home) {
         offsets[id] = home
         has_changed = true

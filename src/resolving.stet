@@ -120,7 +120,6 @@ fn declare_attributes(
   }
 
   earlier_ids = number_names(earlier.map(each => each.name), name => :attribute(name))
-  prove every id, it in earlier { earlier_ids.get(it.name) == id }
   var all = copy earlier, ids = Map<Text, Size>()
   for done, attribute in declared {
     invariant keeps_ids(earlier, all) and have_distinct_names(declared[..done])
@@ -133,7 +132,6 @@ fn declare_attributes(
     }
 
     invariant every name, id in ids { id < all.size and all[id].name == name }
-    invariant every _, id in ids { declared.has(all[id]) }
     invariant every at in 0..done {
       ids.get(declared[at].name) is some(id) and all.get(id) == declared[at]
     }
@@ -198,7 +196,6 @@ fn resolve_scopes(
   var scopes = tree.categories.map(category => Scope { name: category.name })
   order = parents_first(tree, attributes, ids)
   for done, category in order {
-    invariant scopes.size == tree.categories.size
     invariant every at in 0..done { tree.declares_parts_of(tree.categories[order[at]]) }
     invariant every at in 0..done {
       scopes[order[at]].follows(tree, attributes, groups, order[at])
@@ -236,9 +233,6 @@ fn parents_first(tree: Tree, attributes: [Attribute], ids: Ids) -> List<Size> fa
   var ordered = List<Size>(), places: List<Size?> = List.filled(tree.categories.size, none)
   for start in 0..tree.categories.size {
     invariant tree.has_parents_first(ordered) and places.size == tree.categories.size
-    invariant every id, place in places {
-      if place is some(at) { ordered.get(at) == id }
-    }
 
     invariant every id in 0..start { places[id] is not none }
     invariant every id in ordered {
@@ -258,7 +252,6 @@ fn parents_first(tree: Tree, attributes: [Attribute], ids: Ids) -> List<Size> fa
         }
       }
 
-      invariant if next is some(it) { it < places.size }
       invariant if path.is_empty() { next == start } else { path[0] == start }
       invariant every at, it in path {
         tree.parent_of(it) == if at + 1 < path.size { some(path[at + 1]) } else { next }
@@ -276,12 +269,6 @@ fn parents_first(tree: Tree, attributes: [Attribute], ids: Ids) -> List<Size> fa
         if place is some(at) { ordered.get(at) == it }
       }
 
-      invariant every it in 0..start { places[it] is not none }
-      invariant every it in ordered {
-        tree.categories[it].parent is none or tree.parent_of(it) is not none
-      }
-
-      invariant if path.is_empty() { places[start] is not none }
       invariant if next is some(it) { places[it] is not none }
       invariant every at in step..path.size { places[path[at]] is not none }
 
@@ -330,7 +317,6 @@ fn scope_of(
   scope.attributes.add_all(scope.core)
   for done, name in declared.groups {
     invariant scope.adds_up(groups)
-    invariant every it in declared.groups[..done] { ids.groups.has(it) }
     invariant every id, group in groups {
       scope.groups.has(id)
         == ((old scope).groups.has(id) or declared.groups[..done].has(group.name))

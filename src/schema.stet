@@ -44,7 +44,6 @@ pub fn Schema.new(tree: Tree, earlier: [Attribute] = []) -> Schema fails TreeErr
   category_ids = number_names(tree.categories.map(each => each.name), name => :category(name))
   (attributes, attribute_ids) = declare_attributes(earlier, tree.attributes)
   ids = Ids { attributes: attribute_ids, groups: group_ids, categories: category_ids }
-  prove ids.number(tree, attributes)
   groups = resolve_groups(tree, attributes, ids)
   Schema { tree, attributes, groups, scopes: resolve_scopes(tree, attributes, groups, ids), ids }
 }
@@ -118,13 +117,7 @@ pub fn Schema.widths(self) -> List<Size> {
   claim @has_widths(result)
 
   var used = BitSet.new()
-  for done, scope in @scopes {
-    invariant every id: Int {
-      used.has(id) == any it in @scopes[..done] { it.attributes.has(id) }
-    }
-
-    used.add_all(scope.attributes)
-  }
+  for scope in @scopes { used.add_all(scope.attributes) }
 
   List.filled_by(@attributes.size, id => if used.has(id) {
     @attributes[id].kind.width()

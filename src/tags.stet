@@ -76,7 +76,6 @@ fn issue(kept: [Tag?], last_issued: Tag) -> Tags? {
   for done, tag in kept {
     invariant last_issued <= last <= last_issued + done
       and are_issued(by_category, kept[..done], last_issued)
-    invariant if can_be_kept(kept, last_issued) { are_valid(by_category, last) }
 
     if tag is none { last = try Tag.of(last + 1) }
     by_category.push(tag else last)
@@ -92,12 +91,6 @@ pub fn Tags.of(take by_category: List<Tag>, last: Tag) -> Tags? {
 
   var categories: List<u32?> = List.filled(last + 1, none)
   for category, tag in by_category {
-    invariant categories.size == last + 1 and are_valid(by_category[..category], last)
-    invariant every done in 0..category { categories[by_category[done]] is some(it) and it == done }
-    invariant every at, found in categories {
-      if found is some(it) { it < category and by_category[it] == at }
-    }
-
     if tag == blank or tag > last or categories[tag] is not none { return none }
     categories[tag] = u32(category)
   }
