@@ -67,24 +67,40 @@ A record is `layout.record_size` plain bytes, which you keep wherever you like. 
 A flexible record grows whenever that saves a move, and growing means converting every listing. A fixed size with some bytes to spare avoids that. To compact a layout, call `layout.evolve(tree, :fixed(Layout.new(tree).record_size))`. That size always fits, whatever the layout's history, though reaching it may move most of the attributes.
 
 ## What's proved
-- Reading an attribute that the record's category doesn't have gives none, whatever follows the tag.
-- Storing a value writes only the bytes of its own slot.
-- A `set`, `set_groups`, `change_category` or `convert_all` that's refused changes nothing.
-- `evolve` refuses a fixed size for lack of room only if it's smaller than the size that the tree gets afresh. The size that the refusal names is larger than the fixed one, and no larger than the fresh one.
+The proofs are about calls that return or fail, so they don't rule out a panic. proved.stet has the main rules in a caller's words, and src/meaning.stet says what a tree means. A *listing* here is a record that's undamaged. `new_listing` is proved to make one, and every edit and conversion to leave one.
+
+**The tree and the record**
+- A category has just the attributes and groups that it and its ancestors list. `can_appear_together` is true just when some category, with some allowed set of groups, has both attributes.
+- A tree is refused as wrong just when it declares a name twice, uses one that's undeclared, or has a loop of parents.
+- Every attribute that's in use lies between the tag and the flags, and each attribute and group of a category has its own bit.
+
+**Reading and editing**
+- Reading an attribute that the tree doesn't give the record's category returns none, whatever follows the tag.
+- `set` accepts a value just when it fits the attribute's kind, and the listing's category or one of its groups has the attribute. That value then reads back, and no other value or group changes. Nor does one after `clear`.
+- `set_groups` turns on just the groups that it's given, and clears just the values that are left without one.
+- `change_category` keeps every value that the new category has an attribute for, and the rest are absent. Groups stay on if they're still offered and no rival is named. A change to a declared category that names no group, and has to turn none on, is accepted.
+- A `set`, `clear`, `set_groups`, `change_category` or `convert_all` that's refused changes nothing.
+
+**Evolving and converting**
+- `evolve` accepts any valid tree at the size that it gets afresh or more, given good merges and a tag left for each category. A refusal for lack of room names a size larger than the fixed one, and no larger than the fresh one.
+- An accepted record has exactly its fixed size, and the search's offsets fit in it. A flexible record never shrinks.
+- After `convert` or `convert_all`, a listing is in its own category or the one that `merges` names. It has every value that this category has an attribute for, and no other. That covers compacting too.
+- A listing is accepted if its category is still there, its values fit their new kinds and its groups can stay as they are. So are records of such listings and blanks, unless their size changes and they already read as converted.
+- A listing that missed its conversion either reads just as it would have after one, or is refused by every call that reads or edits it, in that layout and those that evolve from it. That's about a whole record, and not about bytes that you cut from a store at the wrong size.
+- None is converted twice: once records hold a converted listing, repeating that `convert_all` changes nothing, whether or not their size changed.
 
 ## What's checked at run time
-Every layout that's made, evolved or loaded is checked for attributes that can appear together and share a byte, and for a category that has a bit for an attribute from outside. It's proved that no layout escapes those checks, and the first proof above rests on the second of them.
-
-`evolve` also checks that the search's offsets fit in the record, and panics if they don't. That they always do is only tested.
+- Every layout that's made, evolved or loaded is checked for attributes that can appear together and share a byte. It's proved that the check is right and that no layout escapes it, and the proofs about values rest on that. A search that failed it would panic, and that none does is only tested.
+- A loaded layout is also checked for its flags, its tags and the bounds of its offsets.
+- `convert_all` tries the conversions that could fail before it changes anything, and would panic if one failed the second time.
 
 ## What's only tested
 These are compared with a plain model on random trees, edits and changes:
-- Which attributes a category inherits, and which can appear together. The proofs and checks take both as given.
-- Values read back, and setting one, with its bit, changes no other.
-- A change of category or a conversion keeps the common values and clears the rest.
-- A listing that missed its conversion is refused, and none is converted twice.
+- Which other calls are refused, and which group a change of category or a conversion turns on for a value that needs one.
+- No attribute moves from a place that's still free, and `moves` and `affected_categories()` are right.
+- A layout that's saved and loaded is the same layout, and remembers which tags it has retired.
 
-On random histories of trees that are hard to pack, it's tested that compacting succeeds and keeps every value, and that the size which a refusal names is then accepted.
+On random histories of trees that are hard to pack, it's tested that compacting refuses no listing, and that the size which a refusal names is then accepted. Examples test the range of each kind, the stored bytes, and that a value which is cleared or moved leaves none of its bytes behind.
 
 The smallest record and the fewest moves are both NP-hard, so the searches are heuristic, with a fixed seed and a limit on their steps. They match an exhaustive search on several hundred tiny graphs, but they may miss the best answer, above all in a fixed record that's nearly full.
 

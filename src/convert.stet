@@ -78,7 +78,7 @@ pub fn Migration.convert_all(self, edit records: List<u8>) -> Size fails Unconve
   claim if succeeds { @are_done(records) }
   claim if @are_done(old records) and not are_zeros(old records) { records == old records }
 
-  // Nothing else is refused.
+  // Blanks, and listings that are plain to convert, are accepted.
   claim if @are_plain_to_convert(old records)
       and (@before.record_size == @layout.record_size or not @are_done(old records)) {
     succeeds

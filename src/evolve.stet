@@ -87,6 +87,7 @@ pub fn Layout.evolve(
     (sizing else @sizing) is :fixed(size) and size < named <= fresh.record_size
   }
 
+  // Nothing else is refused, given good merges and enough tags.
   claim if Layout.new(tree) returns fresh
       and @can_merge(tree, merges)
       and tree.categories.size <= @tags_left() {

@@ -170,6 +170,7 @@ pub spec fn are_flags_of(flags: [Flag], schema: Schema, category: Int) -> Bool {
 
 pub spec fn are_distinct(flags: [Flag]) -> Bool { flags.all_distinct(flag => flag) }
 
+// `bit` is where the attribute is among the flags, or `no_bit` if it isn't there.
 spec fn locates(bit: Int, flags: [Flag], id: Int) -> Bool {
   if bit == no_bit {
     every flag in flags { not (flag is :attribute(other) and other == id) }
@@ -197,7 +198,8 @@ fn flags_needed(schema: Schema, category: Size) -> List<Flag> {
     + scope.groups.map(group => Flag.group(schema.groups[group].name))
 }
 
-// However its attributes are numbered, a tree takes the same number of bytes for its flags.
+// However its attributes are numbered, a tree's flags take no more bytes in one schema than
+// another.
 pub proof fn take_no_more_room(flags: Flags, schema: Schema, other_flags: Flags, other: Schema) {
   require schema.tree == other.tree, flags.suit(schema), other_flags.suit(other)
   claim flags.byte_count <= other_flags.byte_count

@@ -79,6 +79,7 @@ pub fn can_meet(schema: Schema, scope: Scope, a: Size, b: Size) -> Bool {
   })
 }
 
+// The same, for claims. It's false unless the category has both attributes.
 pub spec fn meet(schema: Schema, scope: Scope, a: Int, b: Int) -> Bool {
   opaque
   scope.attributes.has(a)

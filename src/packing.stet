@@ -126,6 +126,7 @@ spec fn Search.is_under_way_but_for(self, in_hand: Size?) -> Bool {
     }
 }
 
+// A search never changes what it was asked to do.
 spec fn Search.has_task_of(self, other: Search) -> Bool {
   identical(@graph, other.graph) and @homes == other.homes and @room == other.room
 }

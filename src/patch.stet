@@ -149,7 +149,7 @@ fn Migration.apply(self, patch: Patch, from: Size, record: [u8], edit out: [u8])
   }
 }
 
-// Copies the tag and the flags and values that stay where they are, and wipes the other values.
+// Writes the new tag, copies the flags and values that stay where they are, and wipes the rest.
 inline fn Migration.copy_what_stays(self, patch: Patch, from: Size, record: [u8], edit out: [u8]) {
   spec to = patch.category
   spec was = @before.side(from)

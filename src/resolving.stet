@@ -1,6 +1,7 @@
 // Works out a schema's parts from its tree, and proves that they say what the tree does.
 part of schema
 
+// Each declared name has the number of its position, and no other name has one.
 spec fn Ids.number(self, tree: Tree, attributes: [Attribute]) -> Bool {
   opaque
   numbers_attributes(@attributes, tree.attributes, attributes)
@@ -61,6 +62,7 @@ spec fn scopes_follow(
     and every category, scope in scopes { scope.follows(tree, attributes, groups, category) }
 }
 
+// The scope has just the attributes and groups that the tree gives this category.
 pub spec fn Scope.follows(
   self,
   tree: Tree,
