@@ -76,7 +76,7 @@ The proofs are about calls that return or fail, so they don't rule out a panic. 
 
 **Reading and editing**
 - Reading an attribute that the tree doesn't give the record's category returns none, whatever follows the tag.
-- `set` accepts a value just when it fits the attribute's kind, and the listing's category or one of its groups has the attribute. That value then reads back, and no other value or group changes. Nor does one after `clear`.
+- `set` accepts a value just when it fits the attribute's kind, and the listing's category or a group that's on has the attribute. That value then reads back, and no other value or group changes. `clear` removes just its own value.
 - `set_groups` turns on just the groups that it's given, and clears just the values that are left without one.
 - `change_category` keeps every value that the new category has an attribute for, and the rest are absent. Groups stay on if they're still offered and no rival is named. A change to a declared category that names no group, and has to turn none on, is accepted.
 - A `set`, `clear`, `set_groups`, `change_category` or `convert_all` that's refused changes nothing.
