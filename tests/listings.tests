@@ -1,6 +1,6 @@
 import random
-import sharedslots { Layout, Value }
-import ../src/samples { classifieds }
+import sharedslots { Attribute, Layout, Value }
+import ../src/samples { category_in, classifieds }
 
 test "a value is absent until it's set, and after it's cleared, and zero is a value" {
   layout = Layout.new(classifieds())
@@ -81,4 +81,18 @@ test "bytes that aren't a listing are refused" {
   expect layout.get(home, postcode) fails :damaged_value("postcode")
   home[2] = 1
   expect layout.get(home, postcode) fails :unknown_tag
+}
+
+test "an attribute that only a later layout has is absent, and can't be set" {
+  var tree = classifieds()
+  layout = Layout.new(tree)
+  tree.attributes.push(Attribute { name: "seats", kind: :uint8 })
+  category_in(edit tree, "cars").attributes.push("seats")
+  seats = layout.evolve(tree).layout.attribute("seats")
+  var car = layout.new_listing("cars")
+  expect layout.get(car, seats) is none and layout.offset_of(seats) is none
+  expect not layout.can_appear_together(layout.attribute("price"), seats)
+  expect layout.set(edit car, seats, :integer(5)) fails _
+  layout.clear(edit car, seats)
+  expect car == layout.new_listing("cars")
 }
