@@ -23,7 +23,7 @@ pub proof fn never_share_a_byte(layout: Layout, first: Size, second: Size) {
 
 // An attribute outside its categories is absent, whatever follows the tag.
 pub proof fn outside_is_absent(layout: Layout, record: [u8], attribute: AttributeId) {
-  require layout.knows(attribute), layout.category_of(record) returns some(_)
+  require layout.category_of(record) returns some(_)
   claim if not category_has(layout, record, attribute) { layout.get(record, attribute) is none }
 
   reads_as_tree_says(layout)

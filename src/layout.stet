@@ -117,12 +117,15 @@ pub spec fn Layout.name(self, attribute: AttributeId) -> Str {
 
 // Counts from the start of the record. It's none if no category has the attribute.
 pub fn Layout.offset_of(self, attribute: AttributeId) -> Size? {
+  claim never panics
+
   is_used = @schema.scopes.any(scope => scope.attributes.has(attribute.id))
   if is_used { @slots[attribute.id].offset } else { none }
 }
 
 // Whether some listing can have both attributes.
 pub fn Layout.can_appear_together(self, a: AttributeId, b: AttributeId) -> Bool {
+  claim never panics
   claim if @knows(a) and @knows(b) { result == @tree().can_appear_together(@name(a), @name(b)) }
 
   prove every category, scope in @schema.scopes {

@@ -62,6 +62,7 @@ pub fn Layout.category_of(self, record: [u8]) -> Str? fails ListingError {
 
 // Returns none if the attribute hasn't been set, or isn't in the listing's category and groups.
 pub inline fn Layout.get(self, record: [u8], attribute: AttributeId) -> Value? fails ListingError {
+  claim never panics
   claim if @is_outside(record, attribute) { succeeds and result is none }
   claim if @is_outdated(record) { fails }
   claim if @category_at(record) is some(category) and @is_sound(record, category) {
@@ -85,6 +86,7 @@ pub spec fn Layout.is_outside(self, record: [u8], attribute: AttributeId) -> Boo
 
 pub inline fn Layout.set(self, edit record: [u8], attribute: AttributeId, value: Value)
     fails ListingError {
+  claim never panics
   claim if fails { record == old record }
   claim if @is_outdated(old record) { fails }
   claim if @category_at(old record) is some(category) and @is_sound(old record, category) {
@@ -115,6 +117,7 @@ pub inline fn Layout.set(self, edit record: [u8], attribute: AttributeId, value:
 
 // Removes the attribute's value, if it has one, and wipes its bytes.
 pub fn Layout.clear(self, edit record: [u8], attribute: AttributeId) fails ListingError {
+  claim never panics
   claim if fails { record == old record }
   claim if @is_outdated(old record) { fails }
   claim if @category_at(old record) is some(category) and @is_sound(old record, category) {
