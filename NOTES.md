@@ -20,6 +20,7 @@ None.
 - When the tree changes, few moves come before a small record, so the record grows if that saves a move. A caller who fixes the record's size gets more moves instead, or a refusal.
 - When a listing changes category, a common attribute that's in an optional group of the new category is kept, and the group is turned on. If that would take a guess between groups, or two rivals at once, the change is refused until the caller names a group or clears a value.
 - An attribute that hasn't been set is absent, which isn't the same as 0 or an empty text.
+- An attribute that only a later layout has is absent in an earlier one. Clearing it there does nothing, and setting it is refused.
 - A tree may have several roots, and a listing may be in any category, not only a leaf.
 - Things in a changed tree are matched by name. So renaming an attribute or a group is removing one and adding another, and a removed attribute's values are cleared.
 - A conversion is refused for a listing whose value doesn't fit the attribute's new kind, whose groups have become rivals, or whose category was removed and not merged into another.

@@ -67,7 +67,7 @@ A record is `layout.record_size` plain bytes, which you keep wherever you like. 
 A flexible record grows whenever that saves a move, and growing means converting every listing. A fixed size with some bytes to spare avoids that. To compact a layout, call `layout.evolve(tree, :fixed(Layout.new(tree).record_size))`. That size always fits, whatever the layout's history, though reaching it may move most of the attributes.
 
 ## What's proved
-The proofs are about calls that return or fail, so they don't rule out a panic. proved.stet has the main rules in a caller's words, and src/meaning.stet says what a tree means. A *listing* here is a record that's undamaged. `new_listing` is proved to make one, and every edit and conversion to leave one.
+The proofs are about calls that return or fail, so they only rule out a panic where they say so. proved.stet has the main rules in a caller's words, and src/meaning.stet says what a tree means. A *listing* here is a record that's undamaged. `new_listing` is proved to make one, and every edit and conversion to leave one.
 
 **The tree and the record**
 - A category has just the attributes and groups that it and its ancestors list. `can_appear_together` is true just when some category, with some allowed set of groups, has both attributes.
@@ -76,6 +76,7 @@ The proofs are about calls that return or fail, so they don't rule out a panic. 
 
 **Reading and editing**
 - Reading an attribute that the tree doesn't give the record's category returns none, whatever follows the tag.
+- `get`, `set`, `clear`, `offset_of` and `can_appear_together` never panic, whatever the bytes and the id.
 - `set` accepts a value just when it fits the attribute's kind, and the listing's category or a group that's on has the attribute. That value then reads back, and no other value or group changes. `clear` removes just its own value.
 - `set_groups` turns on just the groups that it's given, and clears just the values that are left without one.
 - `change_category` keeps every value that the new category has an attribute for, and the rest are absent. Groups stay on if they're still offered and no rival is named. A change to a declared category that names no group, and has to turn none on, is accepted.

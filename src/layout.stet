@@ -42,6 +42,7 @@ spec fn lie_within(schema: Schema, slots: [Slot], flags_start: Int) -> Bool {
 pub type Sizing = flexible | fixed(Size)
 
 // Stands for an attribute in the layout that it came from, and in those that evolve from that one.
+// To an earlier layout that never had the attribute, it's one that's in no category.
 pub type AttributeId { id: Size }
 
 pub AttributeId is Equal

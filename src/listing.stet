@@ -17,6 +17,7 @@ pub type ListingError =
   | group_not_offered(Text, Text)
   | rival_groups(Text, Text)
   | category_removed(Text)
+  | unknown_attribute
 
 ListingError is Shown {
   fn text(self) -> Text {
@@ -31,6 +32,7 @@ ListingError is Shown {
       :group_not_offered(group, category) => "category '{category}' doesn't offer group '{group}'"
       :rival_groups(first, second) => "a listing can't have both '{first}' and '{second}'"
       :category_removed(name) => "category '{name}' was removed, and not merged into another"
+      :unknown_attribute => "the attribute is from a later version of the layout"
     }
   }
 }
@@ -70,6 +72,7 @@ pub inline fn Layout.get(self, record: [u8], attribute: AttributeId) -> Value? f
   }
 
   category = try @category_in(record)
+  if attribute.id >= @slots.size { return none }
   proof has_flags_of_scope(self, category)
   bit = try @flags.attribute_bit(category, attribute.id)
   if is_set(record, bit) { @load(record, attribute.id) } else { none }
@@ -106,6 +109,7 @@ pub inline fn Layout.set(self, edit record: [u8], attribute: AttributeId, value:
 
   id = attribute.id
   category = @category_in(record) else fail :blank_record
+  if id >= @slots.size { fail :unknown_attribute }
   proof has_flags_of_scope(self, category)
   proof scope_follows_tree(@schema, category)
   proof if @is_sound(record, category) { are_apart(self, record, category) }
@@ -128,6 +132,7 @@ pub fn Layout.clear(self, edit record: [u8], attribute: AttributeId) fails Listi
   }
 
   category = @category_in(record) else return
+  if attribute.id >= @slots.size { return }
   proof if @is_sound(record, category) { are_apart(self, record, category) }
   @erase(edit record, category, attribute.id)
 }

@@ -92,7 +92,7 @@ test "an attribute that only a later layout has is absent, and can't be set" {
   var car = layout.new_listing("cars")
   expect layout.get(car, seats) is none and layout.offset_of(seats) is none
   expect not layout.can_appear_together(layout.attribute("price"), seats)
-  expect layout.set(edit car, seats, :integer(5)) fails _
+  expect layout.set(edit car, seats, :integer(5)) fails :unknown_attribute
   layout.clear(edit car, seats)
   expect car == layout.new_listing("cars")
 }
