@@ -1,6 +1,7 @@
 import random
 import sharedslots { Attribute, Layout, Value }
 import ../src/samples { category_in, classifieds }
+import ./helpers { listing_with }
 
 test "a value is absent until it's set, and after it's cleared, and zero is a value" {
   layout = Layout.new(classifieds())
@@ -69,6 +70,19 @@ test "a record of zeros holds no listing" {
   var record = List.filled(layout.record_size, u8(0))
   expect layout.category_of(record) is none and layout.get(record, price) is none
   expect layout.set(edit record, price, :integer(1)) fails :blank_record
+}
+
+test "a listing whose tag has been wiped is refused, and doesn't pass for a blank" {
+  layout = Layout.new(classifieds())
+  price = layout.attribute("price")
+  var record = listing_with(layout, "all", [], [("price", 9)])
+  record[..3].fill(0)
+  expect layout.category_of(record) fails :unknown_tag
+  expect layout.get(record, price) fails :unknown_tag
+  expect layout.groups_of(record) fails :unknown_tag
+  expect layout.clear(edit record, price) fails :unknown_tag
+  expect layout.set(edit record, price, :integer(1)) fails :unknown_tag
+  expect layout.evolve(classifieds()).convert(record) fails :unknown_tag
 }
 
 test "bytes that aren't a listing are refused" {

@@ -38,16 +38,13 @@ test "a new tag that reads as an old one, a byte further on, isn't converted twi
   expect records == once
 }
 
-test "listings that missed a change of size aren't wiped as blanks by the next one" {
+test "listings that missed a change of size don't pass for blanks in the next change" {
   first = Layout.new(classifieds(), :fixed(20))
   second = first.evolve(classifieds(), :fixed(30)).layout
   stale = blanks(first, 2) + listing_with(first, "homes", [], [("price", 9)])
   var records = copy stale
-  expect second.evolve(classifieds(), :fixed(40)).convert_all(edit records) fails Unconvertible {
-    index: 1,
-    reason: :unknown_tag,
-  }
-
+  migration = second.evolve(classifieds(), :fixed(each(30, 40)))
+  expect migration.convert_all(edit records) fails Unconvertible { index: 1, reason: :unknown_tag }
   expect records == stale
 }
 
