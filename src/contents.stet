@@ -15,6 +15,15 @@ pub spec fn Layout.is_listing(self, record: [u8]) -> Bool {
   @category_at(record) is some(category) and @is_sound(record, category)
 }
 
+// Whether the record is neither in one of this layout's categories nor a blank, which is all zeros.
+pub spec fn Layout.is_unreadable(self, record: [u8]) -> Bool {
+  @category_at(record) is none and not (record.size == @record_size and are_zeros(record))
+}
+
+spec fn are_zeros(bytes: [u8]) -> Bool {
+  every byte in bytes { byte == 0 }
+}
+
 // Whether the record has a tag that an earlier layout issued, and that has been retired since.
 pub spec fn Layout.is_outdated(self, record: [u8]) -> Bool {
   blank < tag_in(record) <= @tags.last() and @tags.category(tag_in(record)) is none

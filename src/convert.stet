@@ -34,6 +34,7 @@ pub spec fn Migration.is_plain_to_convert(self, record: [u8]) -> Bool {
 pub proof fn is_never_misread(migration: Migration, record: [u8]) {
   spec (before, after) = (migration.before, migration.layout)
   claim if before.is_outdated(record) { after.is_outdated(record) }
+  claim if after.is_outdated(record) { after.is_unreadable(record) }
   claim if before.is_listing(record) {
     after.is_outdated(record) or migration.converts(record, record)
   }
@@ -52,6 +53,7 @@ pub fn Migration.convert(self, record: [u8]) -> List<u8> fails ListingError {
   claim if succeeds { @converts(record, result) }
   claim if @is_plain_to_convert(record) { succeeds }
   claim if @before.is_outdated(record) { fails }
+  claim if @before.is_unreadable(record) and @layout.is_unreadable(record) { fails }
   claim if succeeds { @is_done(result) }
   claim if @is_done(record) { succeeds and result == record }
 
@@ -252,14 +254,7 @@ fn Migration.write_converted(self, record: [u8], edit out: [u8]) fails ListingEr
 }
 
 // Whether the record is a listing of the new layout, or a blank.
-pub spec fn Migration.is_done(self, record: [u8]) -> Bool {
-  record.size == @layout.record_size
-    and if tag_in(record) == blank {
-      @before.record_size == @layout.record_size or are_zeros(record)
-    } else {
-      @layout.category_at(record) is not none
-    }
-}
+pub spec fn Migration.is_done(self, record: [u8]) -> Bool { not @layout.is_unreadable(record) }
 
 pub spec fn Migration.are_done(self, records: [u8]) -> Bool {
   size = @layout.record_size
@@ -292,10 +287,6 @@ pub spec fn record_at(records: [u8], size: Size, index: Int) -> [u8] {
   } else {
     []
   }
-}
-
-spec fn are_zeros(bytes: [u8]) -> Bool {
-  every byte in bytes { byte == 0 }
 }
 
 spec fn is_done_by(step: Int, index: Int, count: Int, is_from_back: Bool) -> Bool {

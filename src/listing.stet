@@ -54,7 +54,7 @@ pub fn Layout.new_listing(self, category: Str, groups: [Str] = []) -> List<u8>
 
 // Returns none for a blank record, which is all zeros.
 pub fn Layout.category_of(self, record: [u8]) -> Str? fails ListingError {
-  claim if @is_outdated(record) { fails }
+  claim if @is_unreadable(record) { fails }
   claim if @category_at(record) is some(category) {
     succeeds and result == @schema.scopes[category].name
   }
@@ -66,7 +66,7 @@ pub fn Layout.category_of(self, record: [u8]) -> Str? fails ListingError {
 pub inline fn Layout.get(self, record: [u8], attribute: AttributeId) -> Value? fails ListingError {
   claim never panics
   claim if @is_outside(record, attribute) { succeeds and result is none }
-  claim if @is_outdated(record) { fails }
+  claim if @is_unreadable(record) { fails }
   claim if @category_at(record) is some(category) and @is_sound(record, category) {
     succeeds and identical(result, @value(record, category, attribute.id))
   }
@@ -91,7 +91,7 @@ pub inline fn Layout.set(self, edit record: [u8], attribute: AttributeId, value:
     fails ListingError {
   claim never panics
   claim if fails { record == old record }
-  claim if @is_outdated(old record) { fails }
+  claim if @is_unreadable(old record) { fails }
   claim if @category_at(old record) is some(category) and @is_sound(old record, category) {
     succeeds
       == (@has_room(old record, category, attribute.id)
@@ -123,7 +123,7 @@ pub inline fn Layout.set(self, edit record: [u8], attribute: AttributeId, value:
 pub fn Layout.clear(self, edit record: [u8], attribute: AttributeId) fails ListingError {
   claim never panics
   claim if fails { record == old record }
-  claim if @is_outdated(old record) { fails }
+  claim if @is_unreadable(old record) { fails }
   claim if @category_at(old record) is some(category) and @is_sound(old record, category) {
     succeeds
       and not @has_value(record, category, attribute.id)
@@ -139,7 +139,7 @@ pub fn Layout.clear(self, edit record: [u8], attribute: AttributeId) fails Listi
 
 // The names of the groups that are on, in alphabetical order.
 pub fn Layout.groups_of(self, record: [u8]) -> List<Str> fails ListingError {
-  claim if @is_outdated(record) { fails }
+  claim if @is_unreadable(record) { fails }
   claim if @category_at(record) is some(category) {
     succeeds and every group, it in @schema.groups {
       result.has(it.name) == @is_on(record, category, group)
@@ -153,7 +153,7 @@ pub fn Layout.groups_of(self, record: [u8]) -> List<Str> fails ListingError {
 // Turns these groups on and all others off, and clears the values that are left without a group.
 pub fn Layout.set_groups(self, edit record: [u8], groups: [Str]) fails TreeError | ListingError {
   claim if fails { record == old record }
-  claim if @is_outdated(old record) { fails }
+  claim if @is_unreadable(old record) { fails }
   claim if succeeds
       and @category_at(old record) is some(category)
       and @is_sound(old record, category) {

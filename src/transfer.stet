@@ -9,7 +9,7 @@ part of layout
 pub fn Layout.change_category(self, edit record: [u8], category: Str, groups: [Str] = [])
     fails TreeError | ListingError {
   claim if fails { record == old record }
-  claim if @is_outdated(old record) { fails }
+  claim if @is_unreadable(old record) { fails }
   claim if succeeds and @category_at(old record) is some(from) and @is_sound(old record, from) {
     @category_at(record) is some(to)
       and @schema.scopes[to].name == category
