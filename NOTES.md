@@ -24,8 +24,8 @@ None.
 - A tree may have several roots, and a listing may be in any category, not only a leaf.
 - Things in a changed tree are matched by name. So renaming an attribute or a group is removing one and adding another, and a removed attribute's values are cleared.
 - A conversion is refused for a listing whose value doesn't fit the attribute's new kind, whose groups have become rivals, or whose category was removed and not merged into another.
-- A record of zeros holds no listing. Everything in it is absent, and it stays blank when it's converted.
-- When the record's size changes, a conversion refuses a record that has a blank tag and isn't all zeros. `convert_all` also refuses bytes that already read as listings of the new layout, even in the rare case that they could be old ones too. `convert` still takes those one at a time. Bytes that are all zeros always count as old blanks.
+- A record of zeros holds no listing. Everything in it is absent, and it stays blank when it's converted. A record that has a blank tag and isn't all zeros is damaged, and every call refuses it.
+- When the record's size changes, `convert_all` refuses bytes that already read as listings of the new layout, even in the rare case that they could be old ones too. `convert` still takes those one at a time. Bytes that are all zeros always count as old blanks.
 - Reading a record whose size or tag is wrong, or a value whose bytes are damaged, is a failure and not an absence.
 - A fixed size stays in force for later changes, until the caller gives another sizing. A flexible record never shrinks.
 - A text's capacity counts bytes, and is at most 16 MiB.

@@ -76,6 +76,7 @@ The proofs are about calls that return or fail, so they only rule out a panic wh
 
 **Reading and editing**
 - Reading an attribute that the tree doesn't give the record's category returns none, whatever follows the tag.
+- A record that has the wrong size, or has none of the layout's tags and isn't all zeros, is refused by every call that reads or edits one.
 - `get`, `set`, `clear`, `offset_of` and `can_appear_together` never panic, whatever the bytes and the id.
 - `set` accepts a value just when it fits the attribute's kind, and the listing's category or a group that's on has the attribute. That value then reads back, and no other value or group changes. `clear` removes just its own value.
 - `set_groups` turns on just the groups that it's given, and clears just the values that are left without one.

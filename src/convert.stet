@@ -163,12 +163,6 @@ fn Migration.are_converted(self, records: [u8]) -> Bool {
   not is_all_zeros(records)
 }
 
-fn is_all_zeros(bytes: [u8]) -> Bool {
-  claim result == are_zeros(bytes)
-
-  bytes.all(byte => byte == 0)
-}
-
 // Tries the conversions that could fail, without keeping them. Returns how many records need one.
 fn Migration.check_all(self, records: [u8]) -> Size fails Unconvertible {
   claim if succeeds { records.size % @before.record_size == 0 }
@@ -211,9 +205,7 @@ fn Migration.is_current(self, record: [u8]) -> Bool {
   claim result == @is_done(record)
 
   if record.size != @layout.record_size { return false }
-  tag = tag_of(record)
-  if tag != blank { return @layout.tags.category(tag) is not none }
-  @before.record_size == @layout.record_size or is_all_zeros(record)
+  @layout.tags.category(tag_of(record)) is not none or is_all_zeros(record)
 }
 
 // Overwrites all of `out`.
@@ -229,12 +221,7 @@ fn Migration.write_converted(self, record: [u8], edit out: [u8]) fails ListingEr
     succeeds
   }
 
-  from = @before.category_in(record) else {
-    // Whatever follows a blank tag would be lost, and it may be listings of another size.
-    if not is_all_zeros(record) { fail :unknown_tag }
-    return out.fill(0)
-  }
-
+  from = @before.category_in(record) else return out.fill(0)
   spec is_sound = @before.is_sound(record, from)
   match @plans[from] {
     :unchanged => {

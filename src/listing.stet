@@ -197,16 +197,20 @@ pub fn Layout.set_groups(self, edit record: [u8], groups: [Str]) fails TreeError
 }
 
 inline fn Layout.category_in(self, record: [u8]) -> Size? fails ListingError {
-  claim fails
-    == (record.size != @record_size or (@category_at(record) is none and tag_in(record) != blank))
+  claim fails == @is_unreadable(record)
   claim if succeeds { result == @category_at(record) }
   claim if succeeds and result is some(category) { category < @schema.scopes.size }
 
   if record.size != @record_size { fail :wrong_size }
-  tag = tag_of(record)
-  category = @tags.category(tag)
-  if category is none and tag != blank { fail :unknown_tag }
+  category = @tags.category(tag_of(record))
+  if category is none and not is_all_zeros(record) { fail :unknown_tag }
   category
+}
+
+fn is_all_zeros(bytes: [u8]) -> Bool {
+  claim result == are_zeros(bytes)
+
+  bytes.all(byte => byte == 0)
 }
 
 inline fn Layout.load(self, record: [u8], id: Size) -> Value fails ListingError {
