@@ -33,6 +33,21 @@ test "if two groups could hold a common value, the caller has to choose" {
   expect record == listing_with(layout, "cars", ["diesel"], [("engine_cc", 600)])
 }
 
+test "common values turn on the one group that can hold them all, in a change or a conversion" {
+  var tree = classifieds()
+  hybrid = Group { name: "hybrid", attributes: ["engine_cc", "battery_kwh"], choice: "power" }
+  tree.groups.push(hybrid)
+  category_in(edit tree, "cars").groups.push("hybrid")
+  category_in(edit tree, "motorbikes").attributes.push("battery_kwh")
+  layout = Layout.new(tree)
+  values: List<(Str, Int)> = [("engine_cc", 600), ("battery_kwh", 2)]
+  var record = listing_with(layout, "motorbikes", [], values)
+  migration = layout.evolve(tree, merges: Map.of_pairs([("motorbikes", "cars")]))
+  expect migration.convert(record) == listing_with(migration.layout, "cars", ["hybrid"], values)
+  layout.change_category(edit record, "cars")
+  expect record == listing_with(layout, "cars", ["hybrid"], values)
+}
+
 test "common values that would need two rival groups are refused" {
   var tree = classifieds()
   category_in(edit tree, "motorbikes").attributes.push("battery_kwh")
