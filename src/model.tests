@@ -28,17 +28,20 @@ pub fn attributes_with(tree: Tree, category: Str, groups: Set<Text>) -> Set<Text
   names
 }
 
+// Every combination of groups that a listing in the category may have on.
+fn allowed_groups(tree: Tree, category: Str) -> List<Set<Text>> {
+  var combinations: List<Set<Text>> = [Set()]
+  for group in offered_groups(tree, category) {
+    combinations += combinations.map(groups => groups.union(Set.of([group])))
+  }
+
+  combinations.filter(groups => not has_rivals(tree, groups))
+}
+
 // The attributes of a listing, for every category and every allowed combination of its groups.
 pub fn possible_listings(tree: Tree) -> List<Set<Text>> {
   tree.categories.flat_map(category => {
-    var combinations: List<Set<Text>> = [Set()]
-    for group in offered_groups(tree, category.name) {
-      combinations += combinations.map(groups => groups.union(Set.of([group])))
-    }
-
-    combinations
-      .filter(groups => not has_rivals(tree, groups))
-      .map(groups => attributes_with(tree, category.name, groups))
+    allowed_groups(tree, category.name).map(groups => attributes_with(tree, category.name, groups))
   })
 }
 
@@ -54,17 +57,13 @@ pub fn Listing.moved_to(self, tree: Tree, category: Str, chosen: Set<Text> = Set
     if not has_rivals(tree, chosen.union(Set.of([group]))) { kept.add(group) }
   }
 
-  var moved = Listing { category, groups: kept, values: @values }
-  moved.values.retain((name, _) => attributes_with(tree, category, offered).has(name))
-  for name in Set.of(moved.values.keys()).difference(attributes_with(tree, category, kept)) {
-    options = offered.keys().filter(group => {
-      groups = kept.union(Set.of([group]))
-      attributes_with(tree, category, groups).has(name) and not has_rivals(tree, groups)
-    })
+  var values = copy @values
+  values.retain((name, _) => attributes_with(tree, category, offered).has(name))
+  ways = allowed_groups(tree, category).filter(groups => {
+    groups.has_all(kept) and attributes_with(tree, category, groups).has_all(Set.of(values.keys()))
+  })
 
-    if options.size == 1 { moved.groups.extend(options) }
-  }
-
-  has_room = attributes_with(tree, category, moved.groups).has_all(Set.of(moved.values.keys()))
-  if has_room and not has_rivals(tree, moved.groups) { moved } else { none }
+  // It's no guess to turn on groups that every way of keeping the values has on.
+  least = try ways.first_where(way => ways.all(other => other.has_all(way)))
+  Listing { category, groups: least, values }
 }

@@ -1,5 +1,5 @@
 import random { Rng }
-import sharedslots { Group, Layout, Tree }
+import sharedslots { Attribute, Category, Group, Layout, Tree }
 import ../src/model { Listing }
 import ../src/samples { category_in, classifieds, pick, random_tree }
 import ./helpers { listing_with, random_value, read_listing }
@@ -54,6 +54,45 @@ test "common values that would need two rival groups are refused" {
   layout = Layout.new(tree)
   var record = listing_with(layout, "motorbikes", [], [("engine_cc", 600), ("battery_kwh", 2)])
   expect layout.change_category(edit record, "cars") fails :rival_groups("petrol", "electric")
+}
+
+// Category "plain" has all four attributes in its core, and "grouped" has them only in groups that
+// overlap, and are often rivals.
+fn crowded_groups(edit rng: Rng) -> Tree {
+  attributes = List.filled_by(4, i => "a{i}")
+  groups = List.filled_by(rng.between(2, 6), i => "g{i}")
+  Tree {
+    attributes: attributes.map(name => Attribute { name, kind: :uint8 }),
+    groups: groups.map(name => Group {
+      name,
+      attributes: rng.sample(attributes, rng.between(1, 3)),
+      choice: if rng.chance(0.8) { "choice{rng.below(2)}" } else { none },
+    }),
+    categories: [
+      Category { name: "plain", attributes, groups: rng.sample(groups, 1) },
+      Category { name: "grouped", groups },
+    ],
+  }
+}
+
+test "a change is refused just when the groups can't hold its values without a guess" (seed: u64) {
+  var rng = random.new(seed)
+  tree = crowded_groups(edit rng)
+  layout = Layout.new(tree)
+  migration = layout.evolve(tree, merges: Map.of_pairs([("plain", "grouped")]))
+  for _ in 0..20 {
+    groups = tree.categories[0].groups.first_items(rng.below(2)).map(name => name[..])
+    values = rng.sample(["a0", "a1", "a2", "a3"], rng.between(1, 4)).map(name => (name, 7))
+    var record = listing_with(layout, "plain", groups, values)
+    if read_listing(layout, record).moved_to(tree, "grouped") is some(expected) {
+      expect read_listing(migration.layout, migration.convert(record)) == expected
+      layout.change_category(edit record, "grouped")
+      expect read_listing(layout, record) == expected
+    } else {
+      expect migration.convert(record) fails _
+      expect layout.change_category(edit record, "grouped") fails _
+    }
+  }
 }
 
 type Edit = set | clear | set_groups | change_category
