@@ -18,12 +18,12 @@ None.
 ## Other rules
 - An optional group is a named set of attributes that a category offers, and that each listing turns on or leaves off. Groups can be made rivals, such as petrol and electric, and then their attributes share bytes too.
 - When the tree changes, few moves come before a small record, so the record grows if that saves a move. A caller who fixes the record's size gets more moves instead, or a refusal.
-- When a listing changes category, a common attribute that's in an optional group of the new category is kept, and the group is turned on. If that would take a guess between groups, or two rivals at once, the change is refused until the caller names a group or clears a value.
+- When a listing changes category, a common attribute that's in an optional group of the new category is kept, and the group is turned on. The values are taken together, so an engine and a battery turn on a hybrid group that has both. If that would take a guess between groups, or two rivals at once, the change is refused until the caller names a group or clears a value. So is one whose groups are too tangled to settle in 2,000 tries.
 - An attribute that hasn't been set is absent, which isn't the same as 0 or an empty text.
 - An attribute that only a later layout has is absent in an earlier one. Clearing it there does nothing, and setting it is refused.
 - A tree may have several roots, and a listing may be in any category, not only a leaf.
 - Things in a changed tree are matched by name. So renaming an attribute or a group is removing one and adding another, and a removed attribute's values are cleared.
-- A conversion is refused for a listing whose value doesn't fit the attribute's new kind, whose groups have become rivals, or whose category was removed and not merged into another.
+- A conversion is refused for a listing whose value doesn't fit the attribute's new kind, whose groups have become rivals, whose values would take a guess between groups or two rivals at once, or whose category was removed and not merged into another.
 - A record of zeros holds no listing. Everything in it is absent, and it stays blank when it's converted. A record that has a blank tag and isn't all zeros is damaged, and every call refuses it.
 - When the record's size changes, `convert_all` refuses bytes that already read as listings of the new layout, even in the rare case that they could be old ones too. `convert` still takes those one at a time. Bytes that are all zeros always count as old blanks.
 - Reading a record whose size or tag is wrong, or a value whose bytes are damaged, is a failure and not an absence.

@@ -1,11 +1,13 @@
 // Carries a listing into another category, or another layout.
 part of layout
 
+import ./grouping { needed_groups }
+
 // Keeps the values and groups that the new category also has, and clears the rest. `groups` are
 // turned on, in place of their rivals.
 //
-// If a kept value needs a group, and just one could hold it, that group is turned on too. Otherwise
-// the change is refused, so that no common value is lost and no group is guessed.
+// The groups that the kept values can't do without are turned on too. If those aren't enough, the
+// change is refused, so that no common value is lost and no group is guessed.
 pub fn Layout.change_category(self, edit record: [u8], category: Str, groups: [Str] = [])
     fails TreeError | ListingError {
   claim if fails { record == old record }
@@ -74,7 +76,7 @@ fn Layout.transfer(
   proof has_flags_of_scope(target, to)
   proof scope_follows_tree(target.schema, to)
   var groups = @kept_groups(record, from, target, to, chosen)
-  var moved = target.empty_record(to, groups), needed = List<Size>(), without_group = List<Size>()
+  var moved = target.empty_record(to, groups), without_group = List<Size>()
   spec empty = moved
   spec are_carried_apart = @are_carried_apart(record, from, target, to)
 
@@ -101,24 +103,16 @@ fn Layout.transfer(
       @is_carried(record, from, target, to, id) and not target.has_room(empty, to, id)
     }
 
-    invariant every group in needed {
-      scope.groups.has(group) and any id in without_group { target.schema.group_has(group, id) }
-    }
-
     :attribute(id) = flag else continue
     if not is_set(record, bit) { continue }
     new_bit = target.flags.attribute_bit(to, id) else continue
-    if not target.has_room_for(moved, to, id) {
-      without_group.push(id)
-      if target.schema.groups_to_hold(id, scope, groups) is [only] { needed.push(only) }
-    }
-
+    if not target.has_room_for(moved, to, id) { without_group.push(id) }
     spec partial = moved
     target.put(edit moved, id, new_bit, @load(record, id))
     proof raises_one(target, partial, moved, to, id, new_bit)
   }
 
-  groups.extend(needed)
+  groups.extend(needed_groups(target.schema, scope, groups, without_group))
   target.refuse_rivals(groups)
   target.write_groups(edit moved, to, groups)
   for id in without_group {
