@@ -1,5 +1,6 @@
 import random
 import sharedslots { Attribute, Layout, Tree }
+import ../bench/catalog
 import ../src/samples { classifieds, random_tree }
 import ./helpers { expect_no_shared_bytes }
 
@@ -25,6 +26,13 @@ test "an attribute that's in no category takes no room" {
 test "no two attributes of any possible listing share a byte" (seed: u64) {
   var rng = random.new(seed)
   expect_no_shared_bytes(Layout.new(random_tree(edit rng)))
+}
+
+test "a large tree with thirty texts of up to 16 MiB is laid out within a test's time limit" {
+  var rng = random.new(1)
+  var tree = catalog.large_tree(edit rng)
+  for i in 0..30 { tree.attributes[i].kind = :text(rng.between(1, 16_000_000)) }
+  expect Layout.new(tree).record_size < tree.attributes.sum(it => it.kind.width()) / 2
 }
 
 test "a layout says which attributes can appear together" {
