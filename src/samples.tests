@@ -1,7 +1,7 @@
 // Trees that the tests share.
 import random { Rng }
 import ./tree { Attribute, Category, Group, Tree }
-import ./values { Kind }
+import ./values { Capacity, Kind }
 
 pub fn classifieds() -> Tree {
   Tree {
@@ -68,12 +68,12 @@ pub fn random_tree(edit rng: Rng) -> Tree {
 
 // A tree that's hard to pack, so that the size which the search finds often depends on the order of
 // the attributes. Two such trees have most of their attributes in common, in different orders.
-pub fn tangled_tree(edit rng: Rng) -> Tree {
+pub fn tangled_tree(edit rng: Rng, widest: Capacity = 30) -> Tree {
   var attributes = rng.sample(List.filled_by(36, i => "a{i}"), 30)
   rng.shuffle(edit attributes)
   groups = List.filled_by(4, i => "g{i}")
   Tree {
-    attributes: attributes.map(name => Attribute { name, kind: :text(rng.between(1, 30)) }),
+    attributes: attributes.map(name => Attribute { name, kind: :text(rng.between(1, widest)) }),
     groups: groups.map(name => Group {
       name,
       attributes: rng.sample(attributes, 1),

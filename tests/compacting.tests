@@ -133,3 +133,15 @@ test "whatever its history, compacting a layout keeps every listing's values" (s
 
   expect_no_shared_bytes(compact)
 }
+
+// Work that's done for each byte of a record would take this test past its time limit.
+test "whatever its texts' capacities, a tree is laid out, evolved and compacted" (seed: u64) {
+  var rng = random.new(seed)
+  var layout = Layout.new(Tree {})
+  for bits in [24, 24, 24, rng.between(1, 24)] {
+    tree = tangled_tree(edit rng, widest: 1 << bits)
+    afresh = Layout.new(tree).record_size
+    layout = layout.evolve(tree).layout.evolve(tree, :fixed(afresh)).layout
+    expect layout.record_size == afresh
+  }
+}
