@@ -13,6 +13,9 @@ pub type Offsets = List<Size?>
 
 const steps_per_attribute = 100
 
+// A packing of up to this many bytes is soon searched a byte at a time.
+const max_small_size = 1 << 16
+
 // Every attribute that needs room has an offset.
 pub spec fn is_complete(graph: Graph, offsets: [Size?]) -> Bool {
   offsets.size == graph.widths.size
@@ -42,9 +45,22 @@ pub fn pack(graph: Graph) -> Offsets {
       Search.new(graph, no_homes, best, size_of(graph, best) - 1, steps_per_attribute * best.size)
     if not search.squeeze() { break }
     best = search.offsets
+    if size_of(graph, best) > max_small_size { slide_down(graph, edit best) }
   }
 
   best
+}
+
+// A search leaves attributes flush against the end of its room, though there may be a long gap
+// below them. Closing those gaps saves a search for each of their bytes.
+fn slide_down(graph: Graph, edit offsets: Offsets) {
+  proved require is_complete(graph, offsets)
+  claim is_complete(graph, offsets)
+
+  ids = List.filled_by(offsets.size, id => id).filter(id => offsets[id] is not none)
+  for id in ids.sorted_by(it => offsets[it] else panic("it has an offset")) {
+    offsets[id] = lowest_gap(graph, offsets, id)
+  }
 }
 
 // The number of bytes that a packing spans.

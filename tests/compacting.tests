@@ -141,7 +141,7 @@ test "whatever its texts' capacities, a tree is laid out, evolved and compacted"
   for bits in [24, 24, 24, rng.between(1, 24)] {
     tree = tangled_tree(edit rng, widest: 1 << bits)
     afresh = Layout.new(tree).record_size
-    layout = layout.evolve(tree).layout.evolve(tree, :fixed(afresh)).layout
+    layout = layout.evolve(tree, :flexible).layout.evolve(tree, :fixed(afresh)).layout
     expect layout.record_size == afresh
   }
 }
