@@ -71,7 +71,7 @@ The proofs are about calls that return or fail, so they only rule out a panic wh
 
 **The tree and the record**
 - A category has just the attributes and groups that it and its ancestors list. `can_appear_together` is true just when some category, with some allowed set of groups, has both attributes.
-- A tree is refused as wrong just when it declares a name twice, uses one that's undeclared, or has a loop of parents.
+- A tree is refused as wrong just when it declares a name twice, uses one that's undeclared, or has a loop of parents. `Layout.new` accepts any other, unless it has more categories than there are tags, or doesn't fit a fixed size.
 - Every attribute that's in use lies between the tag and the flags, and each attribute and group of a category has its own bit.
 
 **Reading and editing**
@@ -79,8 +79,8 @@ The proofs are about calls that return or fail, so they only rule out a panic wh
 - A record that has the wrong size, or has none of the layout's tags and isn't all zeros, is refused by every call that reads or edits one.
 - `get`, `set`, `clear`, `offset_of` and `can_appear_together` never panic, whatever the bytes and the id.
 - `set` accepts a value just when it fits the attribute's kind, and the listing's category or a group that's on has the attribute. That value then reads back, and no other value or group changes. `clear` removes just its own value.
-- `set_groups` turns on just the groups that it's given, and clears just the values that are left without one.
-- `change_category` keeps every value that the new category has an attribute for, and the rest are absent. Groups stay on if they're still offered and no rival is named. A change to a declared category that names no group, and has to turn none on, is accepted.
+- `new_listing` and `set_groups` accept groups just when the category offers them and no two are rivals. `set_groups` turns on just the groups that it's given, and clears just the values that are left without one.
+- `change_category` keeps every value that the new category has an attribute for, and the rest are absent. Groups stay on if they're still offered and no rival is named, and a group that isn't named is only turned on if one of the values is in it. A change to a declared category that names no group, and has to turn none on, is accepted.
 - A `set`, `clear`, `set_groups`, `change_category` or `convert_all` that's refused changes nothing.
 
 **Evolving and converting**

@@ -101,6 +101,19 @@ spec fn Layout.has_on(self, record: [u8], category: Int, groups: [Size]) -> Bool
   }
 }
 
+// Whether the category offers each of these groups, and no two of them are rivals.
+spec fn Layout.allows(self, category: Int, names: [Str]) -> Bool {
+  @schema.scopes.get(category) is some(scope)
+    and every name in names {
+      @schema.find_group(name) is some(group) and scope.groups.has(group)
+    }
+    and every a, first in @schema.groups {
+      every b, second in @schema.groups {
+        not (names.has(first.name) and names.has(second.name) and @schema.rivals(a, b))
+      }
+    }
+}
+
 spec fn Layout.are_compatible(self, groups: [Size]) -> Bool {
   every a in groups {
     every b in groups { not @schema.rivals(a, b) }

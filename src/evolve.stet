@@ -3,7 +3,6 @@ part of layout
 
 import ./flags { take_no_more_room }
 import ./schema { is_used_in_both, keeps_ids }
-import ./tags { max_tag }
 
 pub type Migration {
   // The layout to use once the listings have been converted.
@@ -94,6 +93,7 @@ pub fn Layout.evolve(
     succeeds or ((sizing else @sizing) is :fixed(size) and size < fresh.record_size)
   }
 
+  claim if not tree.is_valid() { fails TreeError(_) }
   claim if fails LayoutError.out_of_tags { tree.categories.size > @tags_left() }
   claim if succeeds {
     result.layout.tree() == tree and match sizing else @sizing {

@@ -10,7 +10,7 @@ import ./graph { Graph }
 import ./overlap
 import ./packing { Offsets }
 import ./schema { Schema }
-import ./tags { Tags, tag_size }
+import ./tags { Tags, max_tag, tag_size }
 import ./tree { Tree, TreeError }
 import ./values { Slot }
 
@@ -62,6 +62,11 @@ LayoutError is Shown {
 pub fn Layout.new(tree: Tree, sizing: Sizing = :flexible) -> Layout fails TreeError | LayoutError {
   claim (fails TreeError(_)) == not tree.is_valid()
   claim if succeeds { result.tree() == tree and result.sizing == sizing }
+
+  // The claims on `evolve` speak of the size that a tree gets afresh, so there has to be one.
+  claim if tree.is_valid() and tree.categories.size <= max_tag {
+    succeeds or (sizing is :fixed(size) and fails LayoutError.does_not_fit(named) and size < named)
+  }
 
   schema = Schema.new(tree)
   tags = Tags.first(schema.scopes.size) else fail LayoutError.out_of_tags

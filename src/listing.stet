@@ -40,6 +40,7 @@ ListingError is Shown {
 // Returns the record of a listing that has these groups on, and no values yet.
 pub fn Layout.new_listing(self, category: Str, groups: [Str] = []) -> List<u8>
     fails TreeError | ListingError {
+  claim succeeds == (@schema.find_category(category) is some(id) and @allows(id, groups))
   claim if succeeds {
     @category_at(result) is some(id)
       and @schema.scopes[id].name == category
@@ -153,7 +154,7 @@ pub fn Layout.groups_of(self, record: [u8]) -> List<Str> fails ListingError {
 // Turns these groups on and all others off, and clears the values that are left without a group.
 pub fn Layout.set_groups(self, edit record: [u8], groups: [Str]) fails TreeError | ListingError {
   claim if fails { record == old record }
-  claim if @is_unreadable(old record) { fails }
+  claim succeeds == (@category_at(old record) is some(category) and @allows(category, groups))
   claim if succeeds
       and @category_at(old record) is some(category)
       and @is_sound(old record, category) {
@@ -342,7 +343,7 @@ fn Layout.write_groups(self, edit record: [u8], category: Size, groups: [Size]) 
 fn Layout.allowed_groups(self, category: Size, names: [Str]) -> List<Size>
     fails TreeError | ListingError {
   require category < @schema.scopes.size
-  claim if names.is_empty() { succeeds }
+  claim succeeds == @allows(category, names)
   claim if succeeds {
     @are_compatible(result)
       and every group in result {

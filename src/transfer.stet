@@ -34,6 +34,19 @@ pub fn Layout.change_category(self, edit record: [u8], category: Str, groups: [S
     }
   }
 
+  // Any other group that's on has one of the listing's values.
+  claim if succeeds
+      and @category_at(old record) is some(from)
+      and @category_at(record) is some(to) {
+    every group, it in @schema.groups {
+      if @is_on(record, to, group)
+          and not groups.has(it.name)
+          and not @is_on(old record, from, group) {
+        any id in 0..@slots.size { @has_value(record, to, id) and @schema.group_has(group, id) }
+      }
+    }
+  }
+
   // Unless it would have to turn a group on, the change isn't refused.
   claim if @category_at(old record) is some(from) and @is_sound(old record, from) {
     if groups.is_empty()
