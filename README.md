@@ -89,7 +89,8 @@ The proofs are about calls that return or fail, so they only rule out a panic wh
 - After `convert` or `convert_all`, a listing is in its own category or the one that `merges` names. It has every value that this category has an attribute for, and no other. That covers compacting too.
 - A listing is accepted if its category is still there, its values fit their new kinds and its groups can stay as they are. So are records of such listings and blanks, unless their size changes and they already read as converted.
 - A listing that missed its conversion either reads just as it would have after one, or is refused by every call that reads or edits it, in that layout and those that evolve from it. That's about a whole record, and not about bytes that you cut from a store at the wrong size.
-- None is converted twice: once records hold a converted listing, repeating that `convert_all` changes nothing, whether or not their size changed.
+- None is converted twice: once records hold a converted listing, repeating that `convert_all` changes nothing, whether or not their size changed. If the size stays the same, it also leaves converted listings as they are among others that aren't.
+- A record that neither layout can read is refused by `convert` and `convert_all`, and is never turned into a blank or a listing.
 
 ## What's checked at run time
 - Every layout that's made, evolved or loaded is checked for attributes that can appear together and share a byte. It's proved that the check is right and that no layout escapes it, and the proofs about values rest on that. A search that failed it would panic, and that none does is only tested.

@@ -215,6 +215,7 @@ fn Migration.write_converted(self, record: [u8], edit out: [u8]) fails ListingEr
     @converts(record, out) and @is_done(out) and not @before.is_outdated(record)
   }
 
+  claim if @before.is_unreadable(record) { fails }
   claim if succeeds and are_zeros(record) { are_zeros(out) }
   claim if @is_plain_to_convert(record)
       or (record.size == @before.record_size and are_zeros(record)) {
@@ -257,13 +258,15 @@ pub spec fn Migration.are_plain_to_convert(self, records: [u8]) -> Bool {
   }
 }
 
-// The record at this position wasn't outdated, and has been converted. A blank is still blank.
+// The record at this position was readable, and has been converted. If it was a blank, or had been
+// converted already, it's as it was.
 pub spec fn Migration.converts_at(self, before: [u8], after: [u8], index: Int) -> Bool {
   record = record_at(before, @before.record_size, index)
   converted = record_at(after, @layout.record_size, index)
   @converts(record, converted)
     and @is_done(converted)
     and not @before.is_outdated(record)
+    and if @is_done(record) { converted == record } else { not @before.is_unreadable(record) }
     and if are_zeros(record) { are_zeros(converted) }
 }
 
