@@ -1,7 +1,9 @@
 # Notes
 
 ## Open questions
-None.
+1. **Should `convert_all` be told how many records there are?** Today it works that out from the bytes, which goes wrong in two ways when the record's size changes. A store of nothing but blanks is resized again by a repeated call, so 4 blanks that shrink from 40 bytes to 20 then become 2. And a nearly empty store can be refused because it happens to read as converted. Neither loses a listing. A count would end both, but every caller would have to keep one.
+2. **Should a layout refuse records and ids that aren't from its own past?** Today two `evolve` calls on one layout issue the same tags and ids, so a boat that's stored under one can read as a job under the other. An earlier layout also accepts a later listing of an unaffected category, and can lose its newer values if it edits it. That matters after a rollback, or while two versions run at once. Refusing them would take a longer tag, and converting every category that gains an attribute.
+3. **Should a conversion let the caller name groups?** Today, if a plain attribute becomes part of both petrol and diesel, each listing with that value is refused, and one is enough to stop `convert_all`. The caller has to change the tree in two steps, as README.md says. The alternative is a default group for each category, or a function that chooses one for each listing.
 
 ## Rules that must always hold
 1. Attributes that can appear together never share a byte, so setting one never changes another.

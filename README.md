@@ -62,7 +62,11 @@ A record is `layout.record_size` plain bytes, which you keep wherever you like. 
 | `migration.convert_all(edit records)` | Converts records that are stored end to end, in place: all of them, or none. |
 | `to_json()`, `Layout.from_json(text)` | Save and load a layout. |
 
-**Save the layout with your records,** and save a new one before you store what it has converted. Offsets and tags depend on a layout's history. A listing that missed a conversion is refused, but one from an unrelated layout, or from another `evolve` of the same one, can be misread.
+**Save the layout with your records,** and save a new one before you store what it has converted. Offsets and tags depend on a layout's history. **Keep the old layout too, until every listing is converted.** A migration isn't saved, and only the same `evolve` of the old layout makes it again.
+
+A listing that missed a conversion is refused. But a listing or an id from an unrelated layout, or from another `evolve` of the same one, can be misread. Nor should an earlier layout edit a listing that a later one has written.
+
+A conversion never guesses between groups. To move an attribute into several, first offer the groups while the category keeps the attribute, and call `set_groups` on each listing. Then take the attribute out of the category.
 
 A flexible record grows whenever that saves a move, and growing means converting every listing. A fixed size with some bytes to spare avoids that. To compact a layout, call `layout.evolve(tree, :fixed(Layout.new(tree).record_size))`. That size always fits, whatever the layout's history, though reaching it may move most of the attributes.
 
@@ -103,7 +107,7 @@ These are compared with a plain model on random trees, edits and changes:
 - No attribute moves from a place that's still free, and `moves` and `affected_categories()` are right.
 - A layout that's saved and loaded is the same layout, and remembers which tags it has retired.
 
-On random histories of trees that are hard to pack, it's tested that compacting refuses no listing, and that the size which a refusal names is then accepted. Examples test the range of each kind, the stored bytes, and that a value which is cleared or moved leaves none of its bytes behind.
+On random histories of trees that are hard to pack, it's tested that compacting refuses no listing, and that the size which a refusal names is then accepted. It's also tested that the searches end in good time with texts of any capacity. Examples test the range of each kind, the stored bytes, and that a value which is cleared or moved leaves none of its bytes behind.
 
 The smallest record and the fewest moves are both NP-hard, so the searches are heuristic, with a fixed seed and a limit on their steps. They match an exhaustive search on several hundred tiny graphs, but they may miss the best answer, above all in a fixed record that's nearly full.
 

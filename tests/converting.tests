@@ -1,5 +1,5 @@
 import random
-import sharedslots { Attribute, Layout, Migration, Sizing, Unconvertible }
+import sharedslots { Attribute, Group, Layout, Migration, Sizing, Unconvertible }
 import ../bench/catalog
 import ../src/model { Listing }
 import ../src/samples { category_in, classifieds, mutate, pick, random_tree }
@@ -62,6 +62,23 @@ test "the listings of a removed category need somewhere to go" {
   expect layout.evolve(tree).convert(bike) fails :category_removed("motorbikes")
   migration = layout.evolve(tree, merges: Map.of_pairs([("motorbikes", "vehicles")]))
   expect migration.convert(bike) == listing_with(migration.layout, "vehicles", [], [("mileage", 7)])
+}
+
+test "an attribute moves into rival groups in two steps, since a conversion can't guess" {
+  var tree = classifieds()
+  layout = Layout.new(tree)
+  bike = listing_with(layout, "motorbikes", [], [("engine_cc", 600)])
+  tree.groups.push(Group { name: "diesel", attributes: ["engine_cc"], choice: "power" })
+  category_in(edit tree, "motorbikes").groups = ["petrol", "diesel"]
+  offered = layout.evolve(tree)
+  category_in(edit tree, "motorbikes").attributes = []
+  expect layout.evolve(tree).convert(bike) fails :needs_group("engine_cc")
+
+  var record = offered.convert(bike)
+  offered.layout.set_groups(edit record, ["diesel"])
+  moved = offered.layout.evolve(tree)
+  expect moved.convert(record)
+    == listing_with(moved.layout, "motorbikes", ["diesel"], [("engine_cc", 600)])
 }
 
 test "blank records stay blank at a new size, and a partial record is refused" {
