@@ -1,9 +1,7 @@
 # Notes
 
 ## Open questions
-1. **Should `convert_all` be told how many records there are?** Today it works that out from the bytes, which goes wrong in two ways when the record's size changes. A store of nothing but blanks is resized again by a repeated call, so 4 blanks that shrink from 40 bytes to 20 then become 2. And a nearly empty store can be refused because it happens to read as converted. Neither loses a listing. A count would end both, but every caller would have to keep one.
-2. **Should a layout refuse records and ids that aren't from its own past?** Today two `evolve` calls on one layout issue the same tags and ids, so a boat that's stored under one can read as a job under the other. An earlier layout also accepts a later listing of an unaffected category, and can lose its newer values if it edits it. That matters after a rollback, or while two versions run at once. Refusing them would take a longer tag, and converting every category that gains an attribute.
-3. **Should a conversion let the caller name groups?** Today, if a plain attribute becomes part of both petrol and diesel, each listing with that value is refused, and one is enough to stop `convert_all`. The caller has to change the tree in two steps, as README.md says. The alternative is a default group for each category, or a function that chooses one for each listing.
+None.
 
 ## Rules that must always hold
 1. Attributes that can appear together never share a byte, so setting one never changes another.
@@ -16,6 +14,8 @@
 8. If a tree fits a fixed size when it's laid out afresh, any layout can evolve to that tree at that size, whatever its history, while it has tags left.
 9. A refusal for lack of room never names a size larger than the one that the tree gets afresh.
 10. Compacting keeps every listing's values, and attributes that can appear together still never share a byte.
+11. A listing ends up the same whether it's converted at every change or brought up to date later, however the history was saved and loaded in between.
+12. Within one history, a listing of any age is never misread, and none is converted twice.
 
 ## Other rules
 - An optional group is a named set of attributes that a category offers, and that each listing turns on or leaves off. Groups can be made rivals, such as petrol and electric, and then their attributes share bytes too.
@@ -32,3 +32,8 @@
 - A fixed size stays in force for later changes, until the caller gives another sizing. A flexible record never shrinks.
 - A text's capacity counts bytes, and is at most 16 MiB.
 - A layout and its successors have 16,777,215 tags. Each new or affected category uses one up.
+- A version accepts a record that has its size and one of its tags, or that's a blank of its size. So a blank has a version too, and one whose size only forgotten versions had is refused.
+- A history refuses a whole store whose bytes read as listings at another of its sizes, and names that size. That's what a repeated call gets once the size has changed, even if the history has changed again since.
+- Bytes that are left over at the end of a store are refused as one more record, of the wrong size. An empty store is accepted at any size.
+- Forgetting versions that are already forgotten does nothing. The oldest version that's left keeps its layout, but not the moves and affected categories that led to it.
+- A saved history has a checksum of its text, so one that has been edited or reformatted counts as damaged.

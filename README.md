@@ -66,6 +66,8 @@ A record is `layout.record_size` plain bytes, which you keep wherever you like. 
 
 A listing that missed a conversion is refused. But a listing or an id from an unrelated layout, or from another `evolve` of the same one, can be misread. Nor should an earlier layout edit a listing that a later one has written.
 
+Converting a store takes no count of its records, which has two limits when the record's size changes. A store of nothing but blanks is resized again by a repeated call, so 4 blanks that shrink from 40 bytes to 20 then become 2. And a nearly empty store can be refused because it happens to read as listings at another size, in which case convert its records one at a time. Neither loses a listing.
+
 A conversion never guesses between groups. To move an attribute into several, first offer the groups while the category keeps the attribute, and call `set_groups` on each listing. Then take the attribute out of the category.
 
 A flexible record grows whenever that saves a move, and growing means converting every listing. A fixed size with some bytes to spare avoids that. To compact a layout, call `layout.evolve(tree, :fixed(Layout.new(tree).record_size))`. That size always fits, whatever the layout's history, though reaching it may move most of the attributes.
