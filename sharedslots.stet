@@ -30,3 +30,6 @@ pub type ListingError = layout.ListingError
 pub type Migration = layout.Migration
 pub type Move = layout.Move
 pub type Unconvertible = layout.Unconvertible
+
+pub type History = layout.History
+pub type Version = layout.Version
