@@ -111,6 +111,19 @@ pub fn Layout.evolve(
   }
 
   schema = Schema.new(tree, @schema.attributes)
+  targets = @targets_in(schema, merges)
+  @migration_to(@rearranged(schema, sizing else @sizing), targets)
+}
+
+// The category of the next schema that each present one's listings go to.
+fn Layout.targets_in(self, schema: Schema, merges: Map<Text, Text>) -> List<Size?> fails TreeError {
+  claim if @can_merge(schema.tree, merges) { succeeds }
+  claim if succeeds {
+    result.size == @schema.scopes.size and every from, scope in @schema.scopes {
+      result[from] == schema.find_category(merges.get(scope.name) else scope.name)
+    }
+  }
+
   var targets = @schema.scopes.map(scope => schema.find_category(scope.name))
   for from, to in merges {
     invariant targets.size == @schema.scopes.size and every category, scope in @schema.scopes {
@@ -122,7 +135,17 @@ pub fn Layout.evolve(
     targets[@schema.category_id(from)] = schema.category_id(to)
   }
 
-  var after = @rearranged(schema, sizing else @sizing)
+  targets
+}
+
+// The part of a change that takes no search: it plans the conversions, and gives `after` its tags.
+fn Layout.migration_to(self, take after: Layout, take targets: List<Size?>) -> Migration
+    fails LayoutError {
+  proved require keeps_ids(@schema.attributes, after.schema.attributes)
+  proved require targets.size == @schema.scopes.size and every target in targets {
+    if target is some(to) { to < after.schema.scopes.size }
+  }
+
   plans = List.filled_by(targets.size, from => match targets[from] {
     some(to) => @plan(from, after, to)
     none => Plan.removed
