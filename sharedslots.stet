@@ -33,3 +33,4 @@ pub type Unconvertible = layout.Unconvertible
 
 pub type History = layout.History
 pub type Version = layout.Version
+pub type DamagedHistory = layout.DamagedHistory

@@ -27,8 +27,10 @@ DamagedLayout is Shown {
   fn text(self) -> Text { "the saved layout is damaged: {@reason}" }
 }
 
-pub fn Layout.to_json(self) -> Text {
-  json.encode(SavedLayout {
+pub fn Layout.to_json(self) -> Text { json.encode(@saved()) }
+
+fn Layout.saved(self) -> SavedLayout {
+  SavedLayout {
     tree: @schema.tree,
     record_size: @record_size,
     sizing: @sizing,
@@ -37,12 +39,16 @@ pub fn Layout.to_json(self) -> Text {
     flags: @flags.by_category,
     tags: @tags.by_category,
     last_tag: @tags.last(),
-  })
+  }
 }
 
 // Checks the layout as thoroughly as a new one, since a bad one would corrupt listings.
 pub fn Layout.from_json(source: [u8]) -> Layout fails DamagedLayout {
   saved = json.decode_saved<SavedLayout>(source) catch e { fail DamagedLayout { reason: "{e}" } }
+  Layout.restore(saved)
+}
+
+fn Layout.restore(saved: SavedLayout) -> Layout fails DamagedLayout {
   schema = Schema.new(saved.tree, saved.attributes) catch e { fail DamagedLayout { reason: "{e}" } }
   mismatch = DamagedLayout { reason: "its parts don't match its tree" }
   flags = Flags.restore(schema, saved.flags) else fail mismatch

@@ -1,5 +1,5 @@
 // A small site with four versions of its tree, which the tests of a history share.
-import sharedslots { Attribute, Category, History, Layout, Tree }
+import sharedslots { Attribute, Category, History, Layout, Sizing, Tree }
 
 pub fn first_tree() -> Tree {
   Tree {
@@ -17,18 +17,37 @@ pub fn first_tree() -> Tree {
   }
 }
 
+// Whether the site saves its history and loads it again after every step.
+pub type Saving = in_memory | reloaded
+
+pub fn Saving.after_step(self, edit history: History) {
+  if self is :reloaded { history = History.from_json(history.to_json()) }
+}
+
+pub fn Saving.change(
+  self,
+  edit history: History,
+  tree: Tree,
+  sizing: Sizing? = none,
+  merges: Map<Text, Text> = Map(),
+) {
+  _ = history.change(tree, sizing, merges)
+  @after_step(edit history)
+}
+
 // Cars lose their doors. Then they get them back, and vans are merged into them. Then the record
 // grows from 16 bytes to 24, and a new category takes the name of vans.
-pub fn four_versions() -> History {
+pub fn four_versions(saving: Saving) -> History {
   var tree = first_tree()
   var history = History.new(Layout.new(tree, :fixed(16)))
+  saving.after_step(edit history)
   tree.categories[0].attributes = ["price", "mileage"]
-  _ = history.change(tree)
+  saving.change(edit history, tree)
   tree = first_tree()
   tree.categories.retain(category => category.name != "vans")
-  _ = history.change(tree, merges: Map.of_pairs([("vans", "cars")]))
+  saving.change(edit history, tree, merges: Map.of_pairs([("vans", "cars")]))
   tree.categories.push(Category { name: "vans", attributes: ["price"] })
-  _ = history.change(tree, :fixed(24))
+  saving.change(edit history, tree, :fixed(24))
   history
 }
 

@@ -1,6 +1,6 @@
-import sharedslots { History, Layout, LayoutError, TreeError }
+import sharedslots { DamagedHistory, History, Layout, LayoutError, TreeError }
 import ../src/samples { category_in, classifieds }
-import ./site { first_tree, four_versions, layout_in }
+import ./site { Saving, first_tree, four_versions, layout_in }
 
 test "a history starts from any layout, as version 1" {
   saved = Layout.new(first_tree()).evolve(classifieds()).layout.to_json()
@@ -18,6 +18,7 @@ test "a change adds a version with the layout, moves and affected categories of 
   merges = Map<Text, Text>.of_pairs([("motorbikes", "vehicles")])
   evolved = first.evolve(tree, :fixed(32), merges)
   returned = history.change(tree, :fixed(32), merges)
+  each(Saving.all).after_step(edit history)
   expect history.current_version() == 2 and not evolved.moves.is_empty()
   for migration in [returned, try history.migration_to(2)] {
     expect migration.layout.to_json() == evolved.layout.to_json()
@@ -30,7 +31,7 @@ test "a change adds a version with the layout, moves and affected categories of 
 }
 
 test "a refused change adds nothing" {
-  var history = four_versions()
+  var history = four_versions(each(Saving.all))
   expect history.change(first_tree(), :fixed(4)) fails LayoutError.does_not_fit(_)
   merges = Map<Text, Text>.of_pairs([("boats", "cars")])
   expect history.change(first_tree(), merges: merges) fails TreeError.undeclared(_)
@@ -38,7 +39,7 @@ test "a refused change adds nothing" {
 }
 
 test "going back to an earlier tree is one more version" {
-  var history = four_versions()
+  var history = four_versions(each(Saving.all))
   first = layout_in(history, 1)
   _ = history.change(first_tree(), :fixed(16))
   expect history.current_version() == 5 and history.layout.tree() == first.tree()
@@ -47,7 +48,29 @@ test "going back to an earlier tree is one more version" {
 }
 
 test "a version that the history doesn't have has no layout and no migration" {
-  history = four_versions()
+  history = four_versions(each(Saving.all))
   version = each(Int.min_value(), 0, 5, Int.max_value())
   expect history.layout_of(version) is none and history.migration_to(version) is none
+}
+
+test "a history that's saved and loaded has the very same layouts" {
+  (kept, loaded) = (four_versions(:in_memory), four_versions(:reloaded))
+  expect loaded.to_json() == kept.to_json()
+  for version in 1..=4 {
+    expect layout_in(loaded, version).to_json() == layout_in(kept, version).to_json()
+  }
+}
+
+test "a saved history is refused if any byte is changed, or it's cut short" {
+  saved = four_versions(:in_memory).to_json()
+  for at in 0..saved.size {
+    var damaged = copy saved.bytes
+    damaged[at] ^= 1
+    expect History.from_json(damaged) fails DamagedHistory { .. }
+    expect History.from_json(saved.bytes[..at]) fails DamagedHistory { .. }
+  }
+
+  expect History.from_json(saved.replace(`"vans":"cars"`, `"vans":"homes"`)) fails DamagedHistory {
+    reason: "its checksum doesn't match",
+  }
 }
