@@ -34,3 +34,5 @@ pub type Unconvertible = layout.Unconvertible
 pub type History = layout.History
 pub type Version = layout.Version
 pub type DamagedHistory = layout.DamagedHistory
+pub type Refusal = layout.Refusal
+pub type Reached = layout.Reached

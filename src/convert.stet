@@ -204,8 +204,7 @@ fn Migration.is_sure_to_convert(self, tag: Tag) -> Bool {
 fn Migration.is_current(self, record: [u8]) -> Bool {
   claim result == @is_done(record)
 
-  if record.size != @layout.record_size { return false }
-  @layout.tags.category(tag_of(record)) is not none or is_all_zeros(record)
+  @layout.accepts(record)
 }
 
 // Overwrites all of `out`.

@@ -3,7 +3,17 @@
 //   3 bytes     a tag, which gives the category (tags.stet)
 //   the middle  the attributes' values, each at its one offset (values.stet)
 //   the end     bits for which attributes have values, and which groups are on (flags.stet)
-part contents, listing, transfer, evolve, plan, convert, patch, saving, history, history_saving
+part contents
+part listing
+part transfer
+part evolve
+part plan
+part convert
+part patch
+part saving
+part history
+part updating
+part history_saving
 
 import ./flags { Flags }
 import ./graph { Graph }

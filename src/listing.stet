@@ -208,6 +208,14 @@ inline fn Layout.category_in(self, record: [u8]) -> Size? fails ListingError {
   category
 }
 
+// Whether the record is in one of this layout's categories, or is a blank of its size.
+inline fn Layout.accepts(self, record: [u8]) -> Bool {
+  claim result == not @is_unreadable(record)
+
+  if record.size != @record_size { return false }
+  @tags.category(tag_of(record)) is not none or is_all_zeros(record)
+}
+
 fn is_all_zeros(bytes: [u8]) -> Bool {
   claim result == are_zeros(bytes)
 

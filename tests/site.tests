@@ -1,5 +1,6 @@
 // A small site with four versions of its tree, which the tests of a history share.
 import sharedslots { Attribute, Category, History, Layout, Sizing, Tree }
+import ./helpers { listing_with }
 
 pub fn first_tree() -> Tree {
   Tree {
@@ -53,4 +54,49 @@ pub fn four_versions(saving: Saving) -> History {
 
 pub fn layout_in(history: History, version: Int) -> Layout {
   history.layout_of(version) else panic("no such version")
+}
+
+pub fn zeros(count: Size) -> List<u8> { List.filled(count, 0) }
+
+pub fn stored_under(
+  history: History,
+  version: Int,
+  category: Str,
+  numbers: [(Str, Int)],
+) -> List<u8> {
+  listing_with(layout_in(history, version), category, [], numbers)
+}
+
+pub data Listings { old_car: List<u8>, van: List<u8>, home: List<u8>, newer_car: List<u8> }
+
+// The site's listings, as they were stored.
+pub fn stored_listings(history: History) -> Listings {
+  Listings {
+    old_car: stored_under(history, 1, "cars", [("price", 4500), ("mileage", 82_000), ("doors", 5)]),
+    van: stored_under(history, 1, "vans", [("price", 7000), ("mileage", 60_000)]),
+    home: stored_under(history, 1, "homes", [("price", 250_000), ("rooms", 4)]),
+    newer_car: stored_under(history, 3, "cars", [("price", 900), ("doors", 3)]),
+  }
+}
+
+// What each of them has to become, written afresh under the current version.
+pub fn current_listings(history: History) -> Listings {
+  now = history.current_version()
+  Listings {
+    old_car: stored_under(history, now, "cars", [("price", 4500), ("mileage", 82_000)]),
+    van: stored_under(history, now, "cars", [("price", 7000), ("mileage", 60_000)]),
+    home: stored_under(history, now, "homes", [("price", 250_000), ("rooms", 4)]),
+    newer_car: stored_under(history, now, "cars", [("price", 900), ("doors", 3)]),
+  }
+}
+
+// Version 5 makes the mileage 16 bits, and version 6 makes it 32 again.
+pub fn with_narrowed_mileage(saving: Saving) -> History {
+  var history = four_versions(saving)
+  var tree = history.layout.tree()
+  tree.attributes[1].kind = :uint16
+  saving.change(edit history, tree)
+  tree.attributes[1].kind = :uint32
+  saving.change(edit history, tree)
+  history
 }
