@@ -36,3 +36,5 @@ pub type Version = layout.Version
 pub type DamagedHistory = layout.DamagedHistory
 pub type Refusal = layout.Refusal
 pub type Reached = layout.Reached
+pub type StoreError = layout.StoreError
+pub type RefusedRecord = layout.RefusedRecord

@@ -150,17 +150,23 @@ fn Migration.are_converted(self, records: [u8]) -> Bool {
     result == (@are_done(records) and not are_zeros(records))
   }
 
-  size = @layout.record_size
+  @layout.accepts_all(records) and not is_all_zeros(records)
+}
+
+fn Layout.accepts_all(self, records: [u8]) -> Bool {
+  claim result == @reads_all(records)
+
+  size = @record_size
   if records.size % size != 0 { return false }
   for index in 0..records.size / size {
-    invariant every done in 0..index { @is_done(record_at(records, size, done)) }
+    invariant every done in 0..index { not @is_unreadable(record_at(records, size, done)) }
 
     record = records[index * size..(index + 1) * size]
     prove record == record_at(records, size, index)
-    if not @is_current(record) { return false }
+    if not @accepts(record) { return false }
   }
 
-  not is_all_zeros(records)
+  true
 }
 
 // Tries the conversions that could fail, without keeping them. Returns how many records need one.
@@ -243,10 +249,13 @@ fn Migration.write_converted(self, record: [u8], edit out: [u8]) fails ListingEr
 // Whether the record is a listing of the new layout, or a blank.
 pub spec fn Migration.is_done(self, record: [u8]) -> Bool { not @layout.is_unreadable(record) }
 
-pub spec fn Migration.are_done(self, records: [u8]) -> Bool {
-  size = @layout.record_size
-  records.size % size == 0
-    and every index in 0..records.size / size { @is_done(record_at(records, size, index)) }
+pub spec fn Migration.are_done(self, records: [u8]) -> Bool { @layout.reads_all(records) }
+
+pub spec fn Layout.reads_all(self, records: [u8]) -> Bool {
+  size = @record_size
+  records.size % size == 0 and every index in 0..records.size / size {
+    not @is_unreadable(record_at(records, size, index))
+  }
 }
 
 pub spec fn Migration.are_plain_to_convert(self, records: [u8]) -> Bool {

@@ -17,6 +17,21 @@ Refusal is Shown {
   }
 }
 
+// `refused` has every refusal, in order. `reads_at_size` means that the bytes are listings at
+// another of the history's sizes, as they are once a call has resized them.
+pub type StoreError = refused(List<RefusedRecord>) | reads_at_size(Size)
+
+pub data RefusedRecord { index: Size, refusal: Refusal }
+
+StoreError is Shown {
+  fn text(self) -> Text {
+    match self {
+      :refused(records) => records.map(it => "record {it.index}: {it.refusal}").join("; ")
+      :reads_at_size(size) => "the store already reads as records of {size} bytes"
+    }
+  }
+}
+
 // The newest version that accepts the record as it stands.
 pub fn History.version_of(self, record: [u8]) -> Version fails ListingError {
   at = @newest_to_accept(record) else fail @why_unreadable(record)
@@ -36,6 +51,57 @@ pub fn History.update(self, record: [u8]) -> List<u8> fails Refusal {
   }
 
   updated
+}
+
+// Brings records that are stored one after another up to date, and returns how many it changed. If
+// any of them is refused, none is changed.
+pub fn History.update_all(self, edit records: List<u8>, stored_size: Size) -> Size
+    fails StoreError {
+  if stored_size == @layout.record_size and @layout.accepts_all(records) { return 0 }
+
+  // Cut at the wrong size, listings can pass for blanks, or even for other listings. The history
+  // may have changed since the call that resized them, so it isn't enough to try the current size.
+  if @other_size_of(records, stored_size) is some(size) { fail :reads_at_size(size) }
+
+  count = if stored_size == 0 { 0 } else { records.size / stored_size }
+  var updated = List<u8>(), refused = List<RefusedRecord>(), changed: Size = 0
+  for index in 0..count {
+    stored = records[index * stored_size..(index + 1) * stored_size]
+    record = @update(stored) catch refusal {
+      refused.push(RefusedRecord { index, refusal })
+      continue
+    }
+
+    if record != stored { changed += 1 }
+    updated.extend(record)
+  }
+
+  if count * stored_size < records.size {
+    refused.push(RefusedRecord { index: count, refusal: Refusal { reason: :wrong_size } })
+  }
+
+  if not refused.is_empty() { fail :refused(refused) }
+  records = updated
+  changed
+}
+
+// Another size at which the history accepts every record, with at least one listing among them.
+fn History.other_size_of(self, records: [u8], stored_size: Size) -> Size? {
+  if is_all_zeros(records) { return none }
+  for size in Set.of(@record_sizes()) {
+    if size != stored_size and @accepts_all(records, size) { return size }
+  }
+
+  none
+}
+
+fn History.accepts_all(self, records: [u8], size: Size) -> Bool {
+  if records.size % size != 0 { return false }
+  for index in 0..records.size / size {
+    if @newest_to_accept(records[index * size..(index + 1) * size]) is none { return false }
+  }
+
+  true
 }
 
 // It starts from the current version, so a current listing costs the same in any history.

@@ -1,0 +1,114 @@
+// Records of different ages that are stored end to end.
+import sharedslots { Attribute, Category, History, Layout, RefusedRecord, StoreError, Tree }
+import ./site {
+  Listings, Saving, current_listings, four_versions, stored_listings, stored_under,
+  with_narrowed_mileage, zeros,
+}
+
+fn store_of(it: Listings) -> List<u8> {
+  it.old_car + zeros(it.van.size) + it.newer_car + it.van + it.home
+}
+
+// Also expects that a refused store is left as it was.
+fn refusals_of(history: History, stored: [u8], size: Size) -> List<RefusedRecord> {
+  var records = copy stored
+  _ = history.update_all(edit records, size) catch StoreError.refused(refused) {
+    expect records == stored
+    return refused
+  }
+
+  []
+}
+
+test "a store of different ages is brought up to date, and another call leaves it so" {
+  history = four_versions(each(Saving.all))
+  var records = store_of(stored_listings(history))
+  current = store_of(current_listings(history))
+  expect history.update_all(edit records, 16) == 5
+  expect records.size == 120 and records == current
+  expect history.update_all(edit records, 16) fails :reads_at_size(24)
+  expect history.update_all(edit records, 24) == 0
+  expect records == current
+}
+
+test "a store that keeps its size has just its outdated listings changed" {
+  history = with_narrowed_mileage(each(Saving.all))
+  current = current_listings(history)
+  van = stored_under(history, 4, "cars", [("price", 7000), ("mileage", 60_000)])
+  var records = current.home + van + zeros(24) + current.old_car
+  expect history.update_all(edit records, 24) == 1
+  expect records == current.home + current.van + zeros(24) + current.old_car
+}
+
+test "every refusal comes with its position, and nothing changes" {
+  history = with_narrowed_mileage(each(Saving.all))
+  stored = stored_listings(history)
+  refused = refusals_of(history, stored.old_car + stored.home + stored.old_car, 16)
+  expect refused.map(it => it.index) == [0, 2]
+  for it in refused {
+    expect history.update(stored.old_car) fails it.refusal
+    expect it.refusal.reason == :cannot_hold("mileage") and it.refusal.reached?.version == 4
+  }
+}
+
+test "bytes that are left over are refused, even if they're a record of another version" {
+  history = four_versions(:in_memory)
+  home = current_listings(history).home
+  refused = refusals_of(history, zeros(3) + home[3..] + home + stored_listings(history).van, 24)
+  expect "{StoreError.refused(refused)}"
+    == "record 0: no version accepts the record: the record is damaged, or is for another version"
+      + " of the layout; record 2: no version accepts the record: the bytes don't match the"
+      + " layout's record size"
+}
+
+test "a size that no version has is refused, unless the store is empty" {
+  history = four_versions(:in_memory)
+  expect refusals_of(history, zeros(40), 20).map(it => it.index) == [0, 1]
+  expect refusals_of(history, zeros(40), 0).map(it => it.index) == [0]
+  expect refusals_of(history, zeros(40), 1 << 56).map(it => it.index) == [0]
+  var records = zeros(0)
+  expect history.update_all(edit records, each(0, 16, 20, 24)) == 0 and records.is_empty()
+}
+
+test "a store of nothing but blanks is resized by every call" {
+  history = four_versions(:in_memory)
+  var records = zeros(4 * 16)
+  expect history.update_all(edit records, 16) == 4 and records == zeros(4 * 24)
+  expect history.update_all(edit records, 16) == 6 and records == zeros(6 * 24)
+}
+
+// Each resize issues 255 tags, so c0 has the tag 1 in version 1, and 256 in version 2.
+fn shrunk_from_9_to_8() -> History {
+  tree = Tree {
+    attributes: [Attribute { name: "price", kind: :uint8 }],
+    categories: List.filled_by(255, i => Category { name: "c{i}", attributes: ["price"] }),
+  }
+
+  var history = History.new(Layout.new(tree, :fixed(9)))
+  _ = history.change(tree, :fixed(8))
+  history
+}
+
+test "a repeated call doesn't misread a new tag as an old one, even after later changes" {
+  var history = shrunk_from_9_to_8()
+  var records = zeros(9) + stored_under(history, 1, "c0", [("price", 0)]) + zeros(7 * 9)
+  _ = history.update_all(edit records, 9)
+  once = copy records
+
+  // Cut at the old size, these are a blank, a listing with the tag 1, and more blanks.
+  expect once.chunks(9).all(record => (history.version_of(record) catch _ { 0 }) == 1)
+  for size in [9, 10, 8] {
+    expect history.update_all(edit records, 9) fails :reads_at_size(8)
+    expect records == once
+    _ = history.change(history.layout.tree(), :fixed(size))
+  }
+
+  // That's also the nearly empty store which can't be told from one of 9 bytes.
+  expect history.update_all(edit records, 8) fails :reads_at_size(9)
+}
+
+test "a current store is accepted, though it also reads as listings at an old size" {
+  history = shrunk_from_9_to_8()
+  var records = zeros(8) + stored_under(history, 2, "c0", [("price", 0)]) + zeros(7 * 8)
+  expect history.update_all(edit records, 8) == 0
+}
