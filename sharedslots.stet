@@ -34,6 +34,7 @@ pub type Unconvertible = layout.Unconvertible
 pub type History = layout.History
 pub type Version = layout.Version
 pub type DamagedHistory = layout.DamagedHistory
+pub type CannotForget = layout.CannotForget
 pub type Refusal = layout.Refusal
 pub type Reached = layout.Reached
 pub type StoreError = layout.StoreError

@@ -35,6 +35,23 @@ fn History.add(edit self, take migration: Migration) {
   @migrations.push(migration)
 }
 
+pub data CannotForget { current_version: Version }
+
+CannotForget is Shown {
+  fn text(self) -> Text {
+    "version {@current_version} is current, and can't be forgotten"
+  }
+}
+
+// The versions that are left keep their numbers. The current layout remembers which tags have been
+// used, so a listing that only forgotten versions accept is refused from then on.
+pub fn History.forget_before(edit self, version: Int) fails CannotForget {
+  if version > @current_version() { fail CannotForget { current_version: @current_version() } }
+  if version <= @oldest_version { return }
+  @migrations.remove_range(0, version - @oldest_version)
+  @oldest_version = version
+}
+
 // Returns none if the history doesn't have this version.
 pub fn History.layout_of(self, version: Int) -> read Layout? {
   if not (@oldest_version <= version <= @current_version()) { return none }
