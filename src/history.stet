@@ -10,6 +10,13 @@ pub type History {
   // The layout of the current version.
   pub readonly layout: Layout,
 }
+  claim every at, migration in @migrations {
+    identical(migration.layout, layout_among(@migrations, @layout, at + 1))
+  }
+
+spec fn layout_among(migrations: [Migration], current: Layout, at: Int) -> Layout {
+  if 0 <= at < migrations.size { migrations[at].before } else { current }
+}
 
 // The layout becomes version 1.
 pub fn History.new(take layout: Layout) -> History {
@@ -25,12 +32,31 @@ pub fn History.change(
   sizing: Sizing? = none,
   merges: Map<Text, Text> = Map(),
 ) -> Migration fails TreeError | LayoutError {
+  claim if fails { identical(self, old self) }
+  claim if (old @layout).evolve(tree, sizing, merges) returns evolved {
+    succeeds and identical(result, evolved)
+  }
+
+  claim if succeeds {
+    (old @layout).evolve(tree, sizing, merges) returns _ and @extends(old self, result)
+  }
+
   migration = @layout.evolve(tree, sizing, merges)
   @add(migration)
   migration
 }
 
+// This history is the earlier one, with the migration as one more version.
+pub spec fn History.extends(self, earlier: History, migration: Migration) -> Bool {
+  @oldest_version == earlier.oldest_version
+    and identical(@migrations, earlier.migrations + [migration])
+    and identical(migration.before, earlier.layout)
+    and identical(@layout, migration.layout)
+}
+
 fn History.add(edit self, take migration: Migration) {
+  proved require identical(migration.before, @layout)
+
   @layout = migration.layout
   @migrations.push(migration)
 }
@@ -46,10 +72,24 @@ CannotForget is Shown {
 // The versions that are left keep their numbers. The current layout remembers which tags have been
 // used, so a listing that only forgotten versions accept is refused from then on.
 pub fn History.forget_before(edit self, version: Int) fails CannotForget {
+  claim fails == (version > (old self).current_version())
+  claim if fails { identical(self, old self) }
+  claim if succeeds {
+    @oldest_version == max(version, old @oldest_version) and @is_end_of(old self)
+  }
+
   if version > @current_version() { fail CannotForget { current_version: @current_version() } }
   if version <= @oldest_version { return }
   @migrations.remove_range(0, version - @oldest_version)
   @oldest_version = version
+}
+
+// This history has the last versions of the whole one, under the same numbers.
+pub spec fn History.is_end_of(self, whole: History) -> Bool {
+  forgotten = @oldest_version - whole.oldest_version
+  0 <= forgotten <= whole.migrations.size
+    and identical(@migrations, whole.migrations[forgotten..])
+    and identical(@layout, whole.layout)
 }
 
 // Returns none if the history doesn't have this version.
