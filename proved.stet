@@ -1,7 +1,7 @@
 // The rules as a caller meets them. They speak only of the tree, the public calls and what `get`
 // returns, so they hold whatever the claims in src/ mean by a value or a bit.
-import ./sharedslots { AttributeId, Layout, Sizing, Tree, Value }
-import ./src/layout { reads_as_tree_says }
+import ./sharedslots { AttributeId, History, Layout, Sizing, Tree, Value }
+import ./src/layout { reads_as_tree_says, replay_alike }
 
 // Attributes that can appear together never share a byte.
 pub proof fn never_share_a_byte(layout: Layout, first: Size, second: Size) {
@@ -101,6 +101,41 @@ pub proof fn converting_keeps_values(
   }
 
   if layout.evolve(tree, sizing, merges) returns migration { reads_as_tree_says(migration.layout) }
+}
+
+// A listing ends up the same whether it's converted at a change or brought up to date afterwards.
+pub fn updating_later_is_the_same(
+  history: History,
+  tree: Tree,
+  sizing: Sizing?,
+  merges: Map<Text, Text>,
+  record: [u8],
+) -> ProofOnly<Bool> {
+  claim if succeeds { result }
+
+  var later = copy history
+  migration = later.change(tree, sizing, merges)
+  version = history.version_of(record)
+  proof replay_alike(history, later, record, version, history.current_version())
+  at_the_change = migration.convert(history.update(record))
+  afterwards = later.update(record) catch _ { return proof_only(false) }
+  proof_only(afterwards == at_the_change)
+}
+
+// Forgetting refuses the listings that only forgotten versions accept, and spares the others.
+pub fn forgetting_spares_the_rest(history: History, oldest: Int, record: [u8]) -> ProofOnly<Bool> {
+  claim if succeeds { result }
+
+  var shorter = copy history
+  shorter.forget_before(oldest)
+  version = history.version_of(record)
+  before = history.update(record)
+  proof if version >= oldest {
+    replay_alike(history, shorter, record, version, history.current_version())
+  }
+
+  after = shorter.update(record) catch _ { return proof_only(version < oldest) }
+  proof_only(version >= oldest and after == before)
 }
 
 // Whether the tree gives the attribute to the category that the record says it's in.

@@ -56,6 +56,9 @@ pub fn Migration.convert(self, record: [u8]) -> List<u8> fails ListingError {
   claim if @before.is_unreadable(record) and @layout.is_unreadable(record) { fails }
   claim if succeeds { @is_done(result) }
   claim if @is_done(record) { succeeds and result == record }
+  claim if are_zeros(record) and record.size == @before.record_size {
+    succeeds and are_zeros(result)
+  }
 
   proof is_never_misread(self, record)
   if @is_current(record) { return copy record }

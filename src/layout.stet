@@ -13,6 +13,7 @@ part patch
 part saving
 part history
 part updating
+part replaying
 part history_saving
 
 import ./flags { Flags }
