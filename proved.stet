@@ -138,6 +138,17 @@ pub fn forgetting_spares_the_rest(history: History, oldest: Int, record: [u8]) -
   proof_only(version >= oldest and after == before)
 }
 
+// Repeating a call that brought a store up to date changes no listing.
+pub fn updating_again_changes_nothing(history: History, stored: [u8], size: Size) -> Bool {
+  claim if succeeds { result }
+
+  var once = copy stored
+  _ = history.update_all(edit once, size)
+  var twice = copy once
+  _ = history.update_all(edit twice, size) catch _ { 0 }
+  twice == once or once.all(byte => byte == 0)
+}
+
 // Whether the tree gives the attribute to the category that the record says it's in.
 spec fn category_has(layout: Layout, record: [u8], attribute: AttributeId) -> Bool {
   layout.category_of(record) returns some(name) and any category, it in layout.tree().categories {

@@ -94,6 +94,13 @@ pub spec fn History.is_end_of(self, whole: History) -> Bool {
 
 // Returns none if the history doesn't have this version.
 pub fn History.layout_of(self, version: Int) -> read Layout? {
+  spec at = version - @oldest_version
+  claim match result {
+    some(layout) =>
+      0 <= at <= @migrations.size and identical(layout, layout_among(@migrations, @layout, at))
+    none => at < 0 or at > @migrations.size
+  }
+
   if not (@oldest_version <= version <= @current_version()) { return none }
   @layout_at(version - @oldest_version)
 }
