@@ -162,8 +162,6 @@ fn Layout.accepts_all(self, records: [u8]) -> Bool {
   size = @record_size
   if records.size % size != 0 { return false }
   for index in 0..records.size / size {
-    invariant every done in 0..index { not @is_unreadable(record_at(records, size, done)) }
-
     record = records[index * size..(index + 1) * size]
     prove record == record_at(records, size, index)
     if not @accepts(record) { return false }

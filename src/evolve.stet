@@ -157,7 +157,6 @@ fn Layout.migration_to(self, take after: Layout, take targets: List<Size?>) -> M
   })
 
   spec draft = after
-  prove are_suitable(plans, self, draft, targets)
   after.tags = @tags.following(kept_tags) else fail LayoutError.out_of_tags
   proof suit_any_tags(plans, self, draft, after, targets)
   Migration { moves: @moves_to(after), layout: after, before: self, plans, targets }

@@ -246,10 +246,7 @@ inline fn Layout.put(self, edit record: [u8], id: Size, bit: Size, value: Value)
   slot.store(edit record, value)
   spec stored = record
   set_bit(edit record, bit)
-  proof if @can_write(record, id, bit) {
-    prove record[slot.offset..slot.end()] == stored[slot.offset..slot.end()]
-    spares_others(self, old record, stored, record, id, bit)
-  }
+  proof if @can_write(record, id, bit) { spares_others(self, old record, stored, record, id, bit) }
 }
 
 // Whether the attribute is in the category's core, or in a group that's on.

@@ -391,7 +391,5 @@ proof fn keeps_what_stays(
         identical(slot.value_in(out), slot.value_in(record))
       }
     }
-  } by {
-    prove before.schema.is_used(id) and after.schema.is_used(id)
   }
 }

@@ -133,7 +133,6 @@ fn declare_attributes(
       ids.get(all[id].name) == id and not earlier_ids.has(all[id].name)
     }
 
-    invariant every name, id in ids { id < all.size and all[id].name == name }
     invariant every at in 0..done {
       ids.get(declared[at].name) is some(id) and all.get(id) == declared[at]
     }
@@ -234,8 +233,6 @@ fn parents_first(tree: Tree, attributes: [Attribute], ids: Ids) -> List<Size> fa
 
   var ordered = List<Size>(), places: List<Size?> = List.filled(tree.categories.size, none)
   for start in 0..tree.categories.size {
-    invariant tree.has_parents_first(ordered) and places.size == tree.categories.size
-
     invariant every id in 0..start { places[id] is not none }
     invariant every id in ordered {
       tree.categories[id].parent is none or tree.parent_of(id) is not none

@@ -224,8 +224,6 @@ fn History.accepts_all(self, records: [u8], size: Size) -> Bool {
 
   if records.size % size != 0 { return false }
   for index in 0..records.size / size {
-    invariant every done in 0..index { not @is_unreadable(record_at(records, size, done)) }
-
     record = records[index * size..(index + 1) * size]
     prove record == record_at(records, size, index)
     if @newest_to_accept(record) is none { return false }
