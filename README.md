@@ -1,5 +1,5 @@
 # sharedslots
-A Stet package that lets attributes which never occur together share bytes in one fixed-size record. No listing needs both an engine size and a number of bedrooms, so they can have the same offset. You declare a tree of categories, and the package lays out the record. When the tree changes, it moves as few attributes as its search can manage, and converts the listings that are affected.
+A Stet package that lets attributes which never occur together share bytes in one fixed-size record. No listing needs both an engine size and a number of bedrooms, so they can have the same offset. You declare a tree of categories, and the package lays out the record. When the tree changes, it moves as few attributes as its search can manage, and converts the listings that are affected. A history remembers the changes, so that each listing can wait until it's next met.
 
 Add it with `stet add DIR listings/sharedslots`, where DIR is this folder.
 
@@ -62,15 +62,75 @@ A record is `layout.record_size` plain bytes, which you keep wherever you like. 
 | `migration.convert_all(edit records)` | Converts records that are stored end to end, in place: all of them, or none. |
 | `to_json()`, `Layout.from_json(text)` | Save and load a layout. |
 
-**Save the layout with your records,** and save a new one before you store what it has converted. Offsets and tags depend on a layout's history. **Keep the old layout too, until every listing is converted.** A migration isn't saved, and only the same `evolve` of the old layout makes it again.
+**Save the layout with your records,** and save a new one before you store what it has converted. Offsets and tags depend on a layout's history. **Keep the old layout too, until every listing is converted.** A migration isn't saved, and only the same `evolve` of the old layout makes it again. A history keeps all of that for you.
 
-A listing that missed a conversion is refused. But a listing or an id from an unrelated layout, or from another `evolve` of the same one, can be misread. Nor should an earlier layout edit a listing that a later one has written.
+A listing that missed a conversion is refused. But a listing or an id from an unrelated layout, or from another `evolve` of the same one, can be misread. Nor should an earlier layout edit a listing that a later one has written. One history is the safe way to roll back.
 
-Converting a store takes no count of its records, which has two limits when the record's size changes. A store of nothing but blanks is resized again by a repeated call, so 4 blanks that shrink from 40 bytes to 20 then become 2. And a nearly empty store can be refused because it happens to read as listings at another size, in which case convert its records one at a time. Neither loses a listing.
+Converting a store, by `convert_all` or by a history's `update_all`, takes no count of its records. That has two limits once the record's size has changed, and neither loses a listing:
+- A store of nothing but blanks is resized again by a repeated call, so 4 blanks that shrink from 40 bytes to 20 then become 2.
+- A nearly empty store can be refused because it happens to read as listings at another size. Convert its records one at a time.
 
-A conversion never guesses between groups. To move an attribute into several, first offer the groups while the category keeps the attribute, and call `set_groups` on each listing. Then take the attribute out of the category.
+A conversion never guesses between groups. To move an attribute into several, first offer the groups while the category keeps the attribute, and call `set_groups` on each listing. Then take the attribute out of the category. With a history, make the two changes one after the other, and choose the group when a listing is refused.
 
 A flexible record grows whenever that saves a move, and growing means converting every listing. A fixed size with some bytes to spare avoids that. To compact a layout, call `layout.evolve(tree, :fixed(Layout.new(tree).record_size))`. That size always fits, whatever the layout's history, though reaching it may move most of the attributes.
+
+## A history
+A history keeps every version of a layout and the changes between them. So a live site can change its tree without converting anything, and bring each listing up to date when it next meets it, even from an old backup.
+
+```stet
+import io
+import listings/sharedslots { History, Layout, Tree }
+
+// Do this once, with the layout that the site has today.
+fn start_history(layout: Layout) { io.save("history.json", History.new(layout).to_json()) }
+
+fn load_history() -> History { History.from_json(io.read("history.json")) }
+
+// The site only starts to use the new version once it's saved.
+fn change_tree(edit history: History, tree: Tree) {
+  var next = copy history
+  _ = next.change(tree)
+  io.save("history.json", next.to_json())
+  history = next
+}
+
+// Read and edit the result with `history.layout`.
+fn load_listing(history: History, path: Path) -> List<u8> {
+  stored = io.read(path)
+  record = history.update(stored)
+  if record != stored { io.save(path, record) }
+  record
+}
+
+// For a listing that was refused, once its owner has said which groups it has.
+fn update_with_groups(history: History, stored: [u8], groups: [Str]) -> List<u8> {
+  history.update(stored) catch refusal {
+    var reached = refusal.reached else fail refusal
+    layout = history.layout_of(reached.version) else panic("a refusal names one of its versions")
+    layout.set_groups(edit reached.record, groups)
+    history.update(reached.record)
+  }
+}
+```
+
+| Call | What it does |
+|-|-|
+| `History.new(layout)` | Starts a history, with any layout as version 1. |
+| `change(tree, sizing, merges)` | Adds the next version, and returns its migration, as `evolve` does. To roll back, change to an earlier version's tree. |
+| `layout`, `current_version()`, `oldest_version` | The current layout, and the versions that the history has. |
+| `layout_of(version)`, `migration_to(version)` | Return a version's layout, or the migration that has its moves and affected categories. |
+| `version_of(record)` | Returns the newest version that accepts the record as it stands. |
+| `update(record)` | Returns the record in the current version. A `Refusal` has the `reason`, and the version and record that the listing `reached`, if any version accepts it. |
+| `update_all(edit records, stored_size)` | Updates records of any ages that are stored end to end: all of them, or none. It fails with `:refused`, which has every refusal and its position, or with `:reads_at_size` if the store has been resized already. It needs memory for a second copy of the store. |
+| `forget_before(version)` | Drops the earlier versions. A listing that only they accept is refused from then on. |
+| `to_json()`, `History.from_json(text)` | Save and load the whole history. Store the text exactly, since it has a checksum. |
+
+So that a crash loses nothing, save in this order:
+1. **After a change, save the history first,** before you store any listing that the new version has written or updated. Listings can then be saved in any order, or never.
+2. **Replace a store and its record size in one write.** `update_all` leaves it at `history.layout.record_size`. A mended record may have another size than its store. If so, save it elsewhere, blank its place, and put it back once the store is updated.
+3. **Before you forget, save the listings first.** Update and save every one that you want to keep, in archives, queues and backups too. Only then save the shorter history.
+
+Keep one history, and let one process change it. Never go back to an older copy of it: a change to that would issue the same tags again, and its layout shouldn't edit what a newer one has written. For the same reason, have every process load a new version before any writes with it.
 
 ## What's proved
 The proofs are about calls that return or fail, so they only rule out a panic where they say so. proved.stet has the main rules in a caller's words, and src/meaning.stet says what a tree means. A *listing* here is a record that's undamaged. `new_listing` is proved to make one, and every edit and conversion to leave one.
@@ -98,9 +158,20 @@ The proofs are about calls that return or fail, so they only rule out a panic wh
 - None is converted twice: once records hold a converted listing, repeating that `convert_all` changes nothing, whether or not their size changed. If the size stays the same, it also leaves converted listings as they are among others that aren't.
 - A record that neither layout can read is refused by `convert` and `convert_all`, and is never turned into a blank or a listing.
 
+**A history**
+- A change succeeds just when `evolve` does, and adds that migration after the earlier ones. In every history, even a loaded one, each migration starts from the layout that the one before made, and keeps a listing's values as above.
+- `version_of` is the newest version that accepts the record. A record that none accepts is refused.
+- `update` gives just what converting a listing through each later change would, starting from any version that accepts it, and refuses it just when one of those changes would. The refusal has that change's reason, and the version and record before it.
+- A current record comes back as it is, and a blank of any version's size becomes a current blank.
+- `update_all` makes of each record what `update` does. Unless the store reads as listings at another size, it's only refused for the records that `update` refuses, all of which it names, or for bytes that are left over.
+- A store of current records is never changed, whatever size is given, and nor is one of an earlier version's records that's given a wrong size. The exception is a store of nothing but blanks.
+- Forgetting keeps the later versions and their numbers, and is refused just when it would drop the current one. A record that could be updated before gives the same result if its version is kept, and is refused if it isn't.
+- A `change`, `update_all` or `forget_before` that's refused changes nothing.
+
 ## What's checked at run time
 - Every layout that's made, evolved or loaded is checked for attributes that can appear together and share a byte. It's proved that the check is right and that no layout escapes it, and the proofs about values rest on that. A search that failed it would panic, and that none does is only tested.
 - A loaded layout is also checked for its flags, its tags and the bounds of its offsets.
+- A loaded history is checked against its checksum, and each of its layouts as above. Each version must also have the attribute ids, flags and tags that evolving would have given it, and a flexible record mustn't have shrunk.
 - `convert_all` tries the conversions that could fail before it changes anything, and would panic if one failed the second time.
 
 ## What's only tested
@@ -108,8 +179,9 @@ These are compared with a plain model on random trees, edits and changes:
 - Which other calls are refused, and which group a change of category or a conversion turns on for a value that needs one.
 - No attribute moves from a place that's still free, and `moves` and `affected_categories()` are right.
 - A layout that's saved and loaded is the same layout, and remembers which tags it has retired.
+- A history that's saved and loaded has the same layouts and changes, and so gives the same answers. Refusals are the same after forgetting, and `update_all` gives them in order and counts the records that it changed.
 
-On random histories of trees that are hard to pack, it's tested that compacting refuses no listing, and that the size which a refusal names is then accepted. It's also tested that the searches end in good time with texts of any capacity. Examples test the range of each kind, the stored bytes, and that a value which is cleared or moved leaves none of its bytes behind.
+On random histories of trees that are hard to pack, it's tested that compacting refuses no listing, and that the size which a refusal names is then accepted. It's also tested that the searches end in good time with texts of any capacity. Examples test that a damaged history is refused, the range of each kind, the stored bytes, and that a value which is cleared or moved leaves none of its bytes behind.
 
 The smallest record and the fewest moves are both NP-hard, so the searches are heuristic, with a fixed seed and a limit on their steps. They match an exhaustive search on several hundred tiny graphs, but they may miss the best answer, above all in a fixed record that's nearly full.
 
@@ -123,3 +195,12 @@ bench/main.stet has a million listings, in 517 categories with 702 attributes. S
 | Reading or setting one attribute of every listing | 30 to 50 ms |
 | Changing every listing's category | 0.6 s |
 | Converting every listing | 0.1 to 0.2 s |
+
+bench/history.stet takes that tree through 200 versions, of which every tenth affects every listing. Each version takes about 0.5 MB when it's saved, and 7 MB in memory, until it's forgotten.
+
+| Job | Time |
+|-|-|
+| Saving the history | 0.6 s |
+| Loading it | 5 s |
+| `update` on a million current listings, with 2 versions or 200 | 20 ms |
+| `update_all` on a million listings of all ages | 3 s |
