@@ -1,7 +1,7 @@
 # Notes
 
 ## Open questions
-None.
+- **Should a rename be able to take the name of an attribute that the old tree still declares?** Say cars have `milage` and vans have `mileage`. Renaming the first to the second would wipe every van's mileage, though vans have it in both trees, which breaks rule 4. So it's refused, unless the same change renames the other attribute too. To replace one, remove it in one change and rename in the next. There's no way to merge two attributes.
 
 ## Rules that must always hold
 1. Attributes that can appear together never share a byte, so setting one never changes another.
@@ -16,6 +16,9 @@ None.
 10. Compacting keeps every listing's values, and attributes that can appear together still never share a byte.
 11. A listing ends up the same whether it's converted at every change or brought up to date later, however the history was saved and loaded in between.
 12. Within one history, a listing of any age is never misread, and none is converted twice.
+13. A listing has the same value under an attribute's new name as it would have had under the old one, had the name stayed.
+14. A rename in itself moves nothing and affects no category, and an id that was looked up before it goes on working.
+15. Renames are never guessed: a change that gives none matches attributes by name alone.
 
 ## Other rules
 - An optional group is a named set of attributes that a category offers, and that each listing turns on or leaves off. Groups can be made rivals, such as petrol and electric, and then their attributes share bytes too.
@@ -24,7 +27,11 @@ None.
 - An attribute that hasn't been set is absent, which isn't the same as 0 or an empty text.
 - An attribute that only a later layout has is absent in an earlier one. Clearing it there does nothing, and setting it is refused.
 - A tree may have several roots, and a listing may be in any category, not only a leaf.
-- Things in a changed tree are matched by name. So renaming an attribute or a group is removing one and adding another, and a removed attribute's values are cleared.
+- Things in a changed tree are matched by name, apart from the renames and merges that the change gives. So renaming a group, or an attribute without giving the rename, is removing one and adding another, and a removed attribute's values are cleared.
+- A change's renames happen at once, so two attributes can swap names. If the new tree still declares a name that was renamed away, that's a new attribute, with a new id and no values.
+- A rename is refused if the old tree doesn't declare its old name or the new tree its new one, even if they're the same name. So is one that would give two attributes one name.
+- A removed attribute gets its id back if it's declared again, unless a rename has taken its name in between. Then its id stays absent for good.
+- A conversion's refusal names an attribute as the layout that it converts to does. In a history that's the version which the listing couldn't reach, even if a later one renames the attribute again.
 - A conversion is refused for a listing whose value doesn't fit the attribute's new kind, whose groups have become rivals, whose values would take a guess between groups or two rivals at once, or whose category was removed and not merged into another.
 - A record of zeros holds no listing. Everything in it is absent, and it stays blank when it's converted. A record that has a blank tag and isn't all zeros is damaged, and every call refuses it.
 - When the record's size changes, `convert_all` refuses bytes that already read as listings of the new layout, even in the rare case that they could be old ones too. `convert` still takes those one at a time. Bytes that are all zeros always count as old blanks.
