@@ -13,9 +13,10 @@ pub type Migration {
   plans: List<Plan>,
   // The category that each one's listings go to, or none if it's been removed.
   targets: List<Size?>,
+  renames: Map<Text, Text>,
 }
   claim @plans.size == @before.schema.scopes.size and @targets.size == @plans.size
-  claim keeps_ids(@before.schema.attributes, @layout.schema.attributes)
+  claim keeps_ids(@before.schema.attributes, @layout.schema.attributes, @renames)
   claim are_suitable(@plans, @before, @layout, @targets)
   claim keeps_just_unchanged_tags(@plans, @before.tags, @layout.tags, @targets)
 
@@ -74,21 +75,24 @@ pub data Move { attribute: Text, from: Size, to: Size }
 // instead. Without `sizing`, the present one applies.
 //
 // `merges` sends all the listings of a present category to another in the new tree, as for one
-// that's renamed or removed.
+// that's renamed or removed. `renames` gives a present attribute its name in the new tree, and it
+// keeps its id and its values.
 pub fn Layout.evolve(
   self,
   tree: Tree,
   sizing: Sizing? = none,
   merges: Map<Text, Text> = Map(),
+  renames: Map<Text, Text> = Map(),
 ) -> Migration fails TreeError | LayoutError {
   // Whatever this layout's history, only a size that's too small afresh is refused.
   claim if fails LayoutError.does_not_fit(named) and Layout.new(tree) returns fresh {
     (sizing else @sizing) is :fixed(size) and size < named <= fresh.record_size
   }
 
-  // Nothing else is refused, given good merges and enough tags.
+  // Nothing else is refused, given good merges and renames, and enough tags.
   claim if Layout.new(tree) returns fresh
       and @can_merge(tree, merges)
+      and @tree().can_rename(tree, renames)
       and tree.categories.size <= @tags_left() {
     succeeds or ((sizing else @sizing) is :fixed(size) and size < fresh.record_size)
   }
@@ -110,9 +114,9 @@ pub fn Layout.evolve(
     }
   }
 
-  schema = Schema.new(tree, @schema.attributes)
+  schema = @schema.following(tree, renames)
   targets = @targets_in(schema, merges)
-  @migration_to(@rearranged(schema, sizing else @sizing), targets)
+  @migration_to(@rearranged(schema, sizing else @sizing), targets, renames)
 }
 
 // The category of the next schema that each present one's listings go to.
@@ -139,9 +143,13 @@ fn Layout.targets_in(self, schema: Schema, merges: Map<Text, Text>) -> List<Size
 }
 
 // The part of a change that takes no search: it plans the conversions, and gives `after` its tags.
-fn Layout.migration_to(self, take after: Layout, take targets: List<Size?>) -> Migration
-    fails LayoutError {
-  proved require keeps_ids(@schema.attributes, after.schema.attributes)
+fn Layout.migration_to(
+  self,
+  take after: Layout,
+  take targets: List<Size?>,
+  take renames: Map<Text, Text>,
+) -> Migration fails LayoutError {
+  proved require keeps_ids(@schema.attributes, after.schema.attributes, renames)
   proved require targets.size == @schema.scopes.size and every target in targets {
     if target is some(to) { to < after.schema.scopes.size }
   }
@@ -159,7 +167,7 @@ fn Layout.migration_to(self, take after: Layout, take targets: List<Size?>) -> M
   spec draft = after
   after.tags = @tags.following(kept_tags) else fail LayoutError.out_of_tags
   proof suit_any_tags(plans, self, draft, after, targets)
-  Migration { moves: @moves_to(after), layout: after, before: self, plans, targets }
+  Migration { moves: @moves_to(after), layout: after, before: self, plans, targets, renames }
 }
 
 // Each merge is from a present category to one in the new tree.
@@ -240,7 +248,7 @@ fn Layout.offsets_by_name(self, other: Schema) -> Offsets fails TreeError {
 fn Layout.moves_to(self, after: Layout) -> List<Move> {
   widths = after.schema.widths()
   packing.moved(@homes_in(widths), after.homes_in(widths)).map(id => Move {
-    attribute: @name_of(id),
+    attribute: after.name_of(id),
     from: @slots[id].offset,
     to: after.slots[id].offset,
   })

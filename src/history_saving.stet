@@ -87,7 +87,7 @@ fn Layout.evolution_into(self, after: Layout, merges: Map<Text, Text>) -> Migrat
   if @flags.following(@schema, schema).by_category != after.flags.by_category { return none }
   if after.sizing is :flexible and after.record_size < @record_size { return none }
 
-  migration = @migration_to(after, @targets_in(after.schema, merges)) catch _ { return none }
+  migration = @migration_to(after, @targets_in(after.schema, merges), Map()) catch _ { return none }
   tags = migration.layout.tags
   if tags.by_category != after.tags.by_category or tags.last() != after.tags.last() { return none }
   migration

@@ -66,6 +66,19 @@ pub spec fn Tree.is_valid(self) -> Bool {
     and @has_valid_parents()
 }
 
+// Each rename is from one of this tree's attributes to one of the next tree's, and no two of this
+// tree's end up with one name.
+pub spec fn Tree.can_rename(self, next: Tree, renames: Map<Text, Text>) -> Bool {
+  every from, to in renames {
+    @attributes.any(it => it.name == from) and next.attributes.any(it => it.name == to)
+  }
+    and every a in @attributes {
+      every b in @attributes {
+        a.name == b.name or (renames.get(a.name) else a.name) != (renames.get(b.name) else b.name)
+      }
+    }
+}
+
 pub spec fn Tree.declares_all(self, attributes: [Text]) -> Bool {
   every name in attributes {
     any it in @attributes { it.name == name }

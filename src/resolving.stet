@@ -118,13 +118,13 @@ fn declare_attributes(
 ) -> (List<Attribute>, Map<Text, Size>) fails TreeError {
   claim succeeds == (have_distinct_names(earlier) and have_distinct_names(declared))
   claim if succeeds {
-    numbers_attributes(result.1, declared, result.0) and keeps_ids(earlier, result.0)
+    numbers_attributes(result.1, declared, result.0) and keeps_ids(earlier, result.0, Map())
   }
 
   earlier_ids = number_names(earlier.map(each => each.name), name => :attribute(name))
   var all = copy earlier, ids = Map<Text, Size>()
   for done, attribute in declared {
-    invariant keeps_ids(earlier, all) and have_distinct_names(declared[..done])
+    invariant keeps_ids(earlier, all, Map()) and have_distinct_names(declared[..done])
     invariant every name, _ in ids {
       any it in declared[..done] { it.name == name }
     }

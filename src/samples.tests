@@ -39,6 +39,18 @@ pub fn category_in(tree: Tree, name: Str) -> edit Category {
   tree.categories.first_where(category => category.name == name) else panic("no such category")
 }
 
+// The same tree, with these attributes under their new names wherever they appear.
+pub fn renamed(take tree: Tree, renames: Map<Text, Text>) -> Tree {
+  for edit it in tree.attributes { it.name = renames.get(it.name) else it.name }
+  for edit it in tree.groups { it.attributes = new_names(it.attributes, renames) }
+  for edit it in tree.categories { it.attributes = new_names(it.attributes, renames) }
+  tree
+}
+
+fn new_names(names: [Text], renames: Map<Text, Text>) -> List<Text> {
+  names.map(name => renames.get(name) else name)
+}
+
 pub fn pick<T: Copy>(edit rng: Rng, items: [T]) -> T { items[rng.below(items.size)] }
 
 fn random_kind(edit rng: Rng) -> Kind {

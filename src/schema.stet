@@ -37,7 +37,7 @@ data Ids { attributes: Map<Text, Size>, groups: Map<Text, Size>, categories: Map
 pub fn Schema.new(tree: Tree, earlier: [Attribute] = []) -> Schema fails TreeError {
   claim succeeds == (tree.is_valid() and have_distinct_names(earlier))
   claim if succeeds {
-    result.tree == tree and keeps_ids(earlier, result.attributes)
+    result.tree == tree and keeps_ids(earlier, result.attributes, Map())
   }
 
   group_ids = number_names(tree.groups.map(group => group.name), name => :group(name))
@@ -46,6 +46,30 @@ pub fn Schema.new(tree: Tree, earlier: [Attribute] = []) -> Schema fails TreeErr
   ids = Ids { attributes: attribute_ids, groups: group_ids, categories: category_ids }
   groups = resolve_groups(tree, attributes, ids)
   Schema { tree, attributes, groups, scopes: resolve_scopes(tree, attributes, groups, ids), ids }
+}
+
+// The schema that replaces this one. A renamed attribute keeps its id.
+pub fn Schema.following(self, tree: Tree, renames: Map<Text, Text>) -> Schema fails TreeError {
+  @check_renames(tree, renames)
+  Schema.new(tree, @attributes.map(it => Attribute {
+    ..it,
+    name: renames.get(it.name) else it.name,
+  }))
+}
+
+fn Schema.check_renames(self, tree: Tree, renames: Map<Text, Text>) fails TreeError {
+  declared = Set.of(tree.attributes.map(it => it.name))
+  for from, to in renames {
+    if not @ids.attributes.has(from) { fail :undeclared(:attribute(from)) }
+    if not declared.has(to) { fail :undeclared(:attribute(to)) }
+  }
+
+  // If two attributes came to have one name, one of them would lose its values.
+  var taken = Set<Text>()
+  for _, to in renames {
+    stays = @ids.attributes.has(to) and not renames.has(to)
+    if stays or not taken.add(to) { fail :name_taken(to) }
+  }
 }
 
 pub fn Schema.attribute_id(self, name: Str) -> Size fails TreeError {
@@ -136,9 +160,14 @@ pub spec fn Schema.is_used(self, attribute: Int) -> Bool {
   any scope in @scopes { scope.attributes.has(attribute) }
 }
 
-// Each earlier id still stands for the same name.
-pub spec fn keeps_ids(earlier: [Attribute], attributes: [Attribute]) -> Bool {
-  earlier.size <= attributes.size and every id, it in earlier { attributes[id].name == it.name }
+// Each earlier id still stands for the same name, or for the one that it's renamed to.
+pub spec fn keeps_ids(
+  earlier: [Attribute],
+  attributes: [Attribute],
+  renames: Map<Text, Text>,
+) -> Bool {
+  earlier.size <= attributes.size
+    and every id, it in earlier { attributes[id].name == (renames.get(it.name) else it.name) }
 }
 
 // A scope has just the attributes and groups that the tree gives its category.

@@ -37,7 +37,8 @@ Name is Shown {
   }
 }
 
-pub type TreeError = undeclared(Name) | declared_twice(Name) | own_ancestor(Text)
+// `name_taken` has a name that a change's renames would give to two attributes.
+pub type TreeError = undeclared(Name) | declared_twice(Name) | own_ancestor(Text) | name_taken(Text)
 
 TreeError is Shown {
   fn text(self) -> Text {
@@ -45,6 +46,7 @@ TreeError is Shown {
       :undeclared(name) => "the tree has no {name}"
       :declared_twice(name) => "{name} is declared twice"
       :own_ancestor(name) => "category '{name}' is its own ancestor"
+      :name_taken(name) => "renaming would give two attributes the name '{name}'"
     }
   }
 }

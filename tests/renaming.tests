@@ -1,0 +1,153 @@
+import sharedslots { Attribute, Category, Layout, Migration, Move, Tree }
+import ../src/samples { category_in, renamed }
+import ./helpers { listing_with, read_listing }
+
+fn misspelled() -> Tree {
+  Tree {
+    attributes: [
+      Attribute { name: "price", kind: :uint32 },
+      Attribute { name: "milage", kind: :uint32 },
+      Attribute { name: "rooms", kind: :uint8 },
+    ],
+    categories: [
+      Category { name: "cars", attributes: ["price", "milage"] },
+      Category { name: "vans", attributes: ["price", "milage"] },
+      Category { name: "homes", attributes: ["price", "rooms"] },
+    ],
+  }
+}
+
+fn rename(from: Str, to: Str) -> Map<Text, Text> { Map.of_pairs([(from, to)]) }
+
+fn corrected() -> Tree { renamed(misspelled(), rename("milage", "mileage")) }
+
+data Site { layout: Layout, car: List<u8>, van: List<u8>, home: List<u8> }
+
+fn new_site() -> Site {
+  layout = Layout.new(misspelled(), :fixed(16))
+  Site {
+    layout,
+    car: listing_with(layout, "cars", [], [("price", 4500), ("milage", 82_000)]),
+    van: listing_with(layout, "vans", [], [("price", 7000), ("milage", 60_000)]),
+    home: listing_with(layout, "homes", [], [("price", 250_000), ("rooms", 4)]),
+  }
+}
+
+// Whether the record has just these values.
+fn reads_as(layout: Layout, record: [u8], numbers: [(Str, Int)]) -> Bool {
+  category = layout.category_of(record) else return false
+  read_listing(layout, record) == read_listing(layout, listing_with(layout, category, [], numbers))
+}
+
+fn converts_to(migration: Migration, record: [u8], numbers: [(Str, Int)]) -> Bool {
+  reads_as(migration.layout, migration.convert(record), numbers)
+}
+
+test "a renamed attribute keeps its offset, its values and its id" {
+  Site { layout, car, home, .. } = new_site()
+  milage = layout.attribute("milage")
+  migration = layout.evolve(corrected(), renames: rename("milage", "mileage"))
+  after = migration.layout
+  expect migration.moves == [] and migration.affected_categories() == []
+  expect after.offset_of(after.attribute("mileage")) == layout.offset_of(milage)
+  expect reads_as(after, car, [("price", 4500), ("mileage", 82_000)])
+  expect after.get(home, after.attribute("mileage")) is none
+  expect after.get(car, milage) == :integer(82_000)
+  expect after.attribute("milage") fails :undeclared(:attribute("milage"))
+}
+
+test "a rename that isn't given isn't guessed" {
+  Site { layout, car, .. } = new_site()
+  migration = layout.evolve(corrected())
+  expect migration.affected_categories() == ["cars", "vans"]
+  expect converts_to(migration, car, [("price", 4500)])
+}
+
+test "one change renames two attributes, and takes one of them out of a category" {
+  Site { layout, car, van, home } = new_site()
+  renames = Map<Text, Text>.of_pairs([("milage", "mileage"), ("rooms", "bedrooms")])
+  var tree = renamed(misspelled(), renames)
+  category_in(edit tree, "vans").attributes = ["price"]
+  migration = layout.evolve(tree, renames: renames)
+  expect migration.affected_categories() == ["vans"]
+  expect reads_as(migration.layout, car, [("price", 4500), ("mileage", 82_000)])
+  expect reads_as(migration.layout, home, [("price", 250_000), ("bedrooms", 4)])
+  expect converts_to(migration, van, [("price", 7000)])
+}
+
+test "one change renames an attribute and narrows it" {
+  Site { layout, car, van, .. } = new_site()
+  var tree = corrected()
+  tree.attributes[1].kind = :uint16
+  migration = layout.evolve(tree, renames: rename("milage", "mileage"))
+  expect converts_to(migration, van, [("price", 7000), ("mileage", 60_000)])
+  expect migration.convert(car) fails :cannot_hold("mileage")
+}
+
+test "a rename is refused for the name that's missing" {
+  layout = new_site().layout
+  (from, to, missing) = each(
+    ("miles", "mileage", "miles"),
+    ("milage", "odometer", "odometer"),
+    ("milage", "milage", "milage"),
+    ("mileage", "mileage", "mileage"),
+  )
+
+  expect layout.evolve(corrected(), renames: rename(from, to)) fails :undeclared(
+    :attribute(missing)
+  )
+}
+
+test "an attribute that has been removed can't be renamed" {
+  layout = new_site().layout.evolve(corrected()).layout
+  expect layout.evolve(corrected(), renames: rename("milage", "mileage")) fails :undeclared(
+    :attribute("milage")
+  )
+}
+
+test "renaming an attribute to its own name does nothing" {
+  layout = new_site().layout
+  migration = layout.evolve(misspelled(), renames: rename("price", "price"))
+  expect migration.moves == [] and migration.affected_categories() == []
+  expect migration.layout.to_json() == layout.to_json()
+}
+
+test "a move and a refused edit use the new name" {
+  Site { layout, car, .. } = new_site()
+  var tree = misspelled()
+  category_in(edit tree, "homes").attributes.push("milage")
+  expect layout.evolve(tree).moves == [Move { attribute: "milage", from: 7, to: 8 }]
+
+  renames = rename("milage", "mileage")
+  migration = layout.evolve(renamed(tree, renames), renames: renames)
+  expect migration.moves == [Move { attribute: "mileage", from: 7, to: 8 }]
+  var record = migration.convert(car)
+  milage = layout.attribute("milage")
+  expect migration.layout.set(edit record, milage, :integer(-1)) fails :cannot_hold("mileage")
+}
+
+test "two attributes can swap names" {
+  Site { layout, car, .. } = new_site()
+  renames = Map<Text, Text>.of_pairs([("price", "milage"), ("milage", "price")])
+  migration = layout.evolve(misspelled(), renames: renames)
+  expect converts_to(migration, car, [("milage", 4500), ("price", 82_000)])
+}
+
+test "a name that was renamed away is free for a new attribute, which has no values" {
+  Site { layout, car, .. } = new_site()
+  var tree = corrected()
+  tree.attributes.push(Attribute { name: "milage", kind: :uint32 })
+  category_in(edit tree, "cars").attributes.push("milage")
+  migration = layout.evolve(tree, renames: rename("milage", "mileage"))
+  expect migration.layout.attribute("milage") != layout.attribute("milage")
+  expect converts_to(migration, car, [("price", 4500), ("mileage", 82_000)])
+}
+
+test "renames that would give two attributes one name are refused" {
+  layout = new_site().layout
+  var renames = rename("milage", "price")
+  if each(false, true) { renames["price"] = "price" }
+  expect layout.evolve(misspelled(), renames: renames) fails :name_taken("price")
+  renames = Map.of_pairs([("milage", "mileage"), ("rooms", "mileage")])
+  expect layout.evolve(corrected(), renames: renames) fails :name_taken("mileage")
+}
