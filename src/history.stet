@@ -31,17 +31,18 @@ pub fn History.change(
   tree: Tree,
   sizing: Sizing? = none,
   merges: Map<Text, Text> = Map(),
+  renames: Map<Text, Text> = Map(),
 ) -> Migration fails TreeError | LayoutError {
   claim if fails { identical(self, old self) }
-  claim if (old @layout).evolve(tree, sizing, merges) returns evolved {
+  claim if (old @layout).evolve(tree, sizing, merges, renames) returns evolved {
     succeeds and identical(result, evolved)
   }
 
   claim if succeeds {
-    (old @layout).evolve(tree, sizing, merges) returns _ and @extends(old self, result)
+    (old @layout).evolve(tree, sizing, merges, renames) returns _ and @extends(old self, result)
   }
 
-  migration = @layout.evolve(tree, sizing, merges)
+  migration = @layout.evolve(tree, sizing, merges, renames)
   @add(migration)
   migration
 }

@@ -9,10 +9,11 @@ import json { Json, RawJson }
 data CheckedHistory { checksum: u32, history: RawJson }
 
 data SavedHistory { oldest_version: Size, oldest: SavedLayout, changes: List<SavedChange> }
-data SavedChange { merges: Map<Text, Text>, layout: SavedLayout }
+data SavedChange { merges: Map<Text, Text>, renames: Map<Text, Text> = Map(), layout: SavedLayout }
 
 CheckedHistory is Json { is_saved = true }
 SavedHistory is Json { is_saved = true }
+SavedChange is Json { omits_defaults = true }
 
 pub data DamagedHistory { reason: Text }
 
@@ -26,8 +27,14 @@ fn History.saved(self) -> SavedHistory {
   SavedHistory {
     oldest_version: @oldest_version,
     oldest: @layout_at(0).saved(),
-    changes: @migrations.map(it => SavedChange { merges: it.merges(), layout: it.layout.saved() }),
+    changes: @migrations.map(it => it.saved()),
   }
+}
+
+fn Migration.saved(self) -> SavedChange {
+  var renames = copy @renames
+  renames.retain((from, to) => from != to)
+  SavedChange { merges: @merges(), renames, layout: @layout.saved() }
 }
 
 fn SavedHistory.with_checksum(self) -> Text {
@@ -56,7 +63,7 @@ pub fn History.from_json(source: [u8]) -> History fails DamagedHistory {
   for change in saved.changes {
     version = history.current_version() + 1
     after = restore_version(change.layout, version)
-    migration = history.layout.evolution_into(after, change.merges)
+    migration = history.layout.evolution_into(after, change.merges, change.renames)
       else fail DamagedHistory { reason: "version {version} can't follow the one before" }
     history.add(migration)
   }
@@ -81,13 +88,21 @@ fn restore_version(saved: SavedLayout, version: Version) -> Layout fails Damaged
 
 // Rebuilds the migration that led to `after`. Returns none unless `evolve` would have made that
 // layout, had its search found the same offsets.
-fn Layout.evolution_into(self, after: Layout, merges: Map<Text, Text>) -> Migration? {
-  schema = Schema.new(after.schema.tree, @schema.attributes) catch _ { return none }
+fn Layout.evolution_into(
+  self,
+  after: Layout,
+  merges: Map<Text, Text>,
+  renames: Map<Text, Text>,
+) -> Migration? {
+  schema = @schema.following(after.schema.tree, renames) catch _ { return none }
   if schema.attributes != after.schema.attributes { return none }
   if @flags.following(@schema, schema).by_category != after.flags.by_category { return none }
   if after.sizing is :flexible and after.record_size < @record_size { return none }
 
-  migration = @migration_to(after, @targets_in(after.schema, merges), Map()) catch _ { return none }
+  migration = @migration_to(after, @targets_in(after.schema, merges), renames) catch _ {
+    return none
+  }
+
   tags = migration.layout.tags
   if tags.by_category != after.tags.by_category or tags.last() != after.tags.last() { return none }
   migration

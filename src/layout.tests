@@ -1,5 +1,5 @@
 import random
-import ./samples { category_in, classifieds, mutate, random_tree }
+import ./samples { category_in, classifieds, mutate, random_tree, renamed }
 
 test "a layout that's been saved and loaded evolves just as the original does" (seed: u64) {
   var rng = random.new(seed)
@@ -106,6 +106,24 @@ test "a saved change that evolving couldn't have made is refused" {
   })
 
   expect reason == "version 2 can't follow the one before"
+}
+
+test "a saved change whose renames don't match its layouts is refused" {
+  renames = Map<Text, Text>.of_pairs([("doors", "hatches")])
+  var history = History.new(Layout.new(classifieds()))
+  _ = history.change(renamed(classifieds(), renames), renames: renames)
+  var saved = history.saved()
+  edit change = saved.changes[0]
+  match each(0..4) {
+    0 => change.renames.clear()
+    1 => change.renames["doors"] = "price"
+    2 => change.renames["sails"] = "hatches"
+    else => change.renames = Map.of_pairs([("bedrooms", "hatches")])
+  }
+
+  expect History.from_json(saved.with_checksum()) fails DamagedHistory {
+    reason: "version 2 can't follow the one before",
+  }
 }
 
 test "a saved history in which a flexible record shrinks is refused" {

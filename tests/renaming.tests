@@ -1,6 +1,7 @@
-import sharedslots { Attribute, Category, Layout, Migration, Move, Tree }
+import sharedslots { Attribute, Category, History, Layout, Migration, Move, Reached, Refusal, Tree }
 import ../src/samples { category_in, renamed }
 import ./helpers { listing_with, read_listing }
+import ./site { Saving, layout_in }
 
 fn misspelled() -> Tree {
   Tree {
@@ -150,4 +151,61 @@ test "renames that would give two attributes one name are refused" {
   expect layout.evolve(misspelled(), renames: renames) fails :name_taken("price")
   renames = Map.of_pairs([("milage", "mileage"), ("rooms", "mileage")])
   expect layout.evolve(corrected(), renames: renames) fails :name_taken("mileage")
+}
+
+test "a listing is brought up to date through two renames, and old versions keep their names" {
+  Site { layout, car, .. } = new_site()
+  saving = each(Saving.all)
+  var history = History.new(layout)
+  saving.change(edit history, corrected(), renames: rename("milage", "mileage"))
+  saving.change(edit history, corrected(), :fixed(24))
+  renames = rename("mileage", "odometer")
+  saving.change(edit history, renamed(corrected(), renames), renames: renames)
+
+  updated = history.update(car)
+  expect updated.size == 24
+  expect reads_as(history.layout, updated, [("price", 4500), ("odometer", 82_000)])
+  expect history.layout.get(updated, layout.attribute("milage")) == :integer(82_000)
+  expect reads_as(layout_in(history, 1), car, [("price", 4500), ("milage", 82_000)])
+  expect reads_as(layout_in(history, 2), car, [("price", 4500), ("mileage", 82_000)])
+}
+
+test "a refused rename adds no version, and one to the same name is no rename at all" {
+  var history = History.new(new_site().layout)
+  expect history.change(corrected(), renames: rename("miles", "mileage")) fails :undeclared(
+    :attribute("miles")
+  )
+  expect history.change(corrected(), renames: rename("milage", "odometer")) fails :undeclared(
+    :attribute("odometer")
+  )
+  expect history.current_version() == 1
+
+  var plain = copy history
+  _ = plain.change(misspelled())
+  migration = history.change(misspelled(), renames: rename("price", "price"))
+  expect migration.moves == [] and migration.affected_categories() == []
+  expect history.to_json() == plain.to_json()
+}
+
+test "a refusal in a history has the name from the version that the listing couldn't reach" {
+  Site { layout, car, .. } = new_site()
+  saving = each(Saving.all)
+  var history = History.new(layout), tree = corrected()
+  tree.attributes[1].kind = :uint16
+  saving.change(edit history, tree, renames: rename("milage", "mileage"))
+  renames = rename("mileage", "odometer")
+  saving.change(edit history, renamed(tree, renames), renames: renames)
+  expect history.update(car) fails Refusal {
+    reason: :cannot_hold("mileage"),
+    reached: some(Reached { version: 1, .. }),
+  }
+}
+
+test "rolling a rename back keeps the values if it gives the opposite rename" {
+  Site { layout, car, .. } = new_site()
+  saving = each(Saving.all)
+  var history = History.new(layout)
+  saving.change(edit history, corrected(), renames: rename("milage", "mileage"))
+  saving.change(edit history, misspelled(), renames: rename("mileage", "milage"))
+  expect history.update(car) == car and history.layout.to_json() == layout.to_json()
 }

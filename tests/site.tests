@@ -31,8 +31,9 @@ pub fn Saving.change(
   tree: Tree,
   sizing: Sizing? = none,
   merges: Map<Text, Text> = Map(),
+  renames: Map<Text, Text> = Map(),
 ) {
-  _ = history.change(tree, sizing, merges)
+  _ = history.change(tree, sizing, merges, renames)
   @after_step(edit history)
 }
 
