@@ -151,7 +151,9 @@ pub fn updating_again_changes_nothing(history: History, stored: [u8], size: Size
 
 // Whether the tree gives the attribute to the category that the record says it's in.
 spec fn category_has(layout: Layout, record: [u8], attribute: AttributeId) -> Bool {
-  layout.category_of(record) returns some(name) and any category, it in layout.tree().categories {
-    it.name == name and layout.tree().has(category, layout.name(attribute))
-  }
+  not layout.is_superseded(attribute)
+    and layout.category_of(record) returns some(name)
+    and any category, it in layout.tree().categories {
+      it.name == name and layout.tree().has(category, layout.name(attribute))
+    }
 }

@@ -250,13 +250,16 @@ pub proof fn reads_as_tree_says(layout: Layout) {
     scope.name == schema.tree.categories[category].name
       and schema.find_category(scope.name) == category
       and every id, it in schema.attributes {
-        scope.attributes.has(id) == schema.tree.has(category, it.name)
+        scope.attributes.has(id) == (not it.is_superseded and schema.tree.has(category, it.name))
       }
   }
 
   claim every a, first in schema.attributes {
     every b, second in schema.attributes {
-      if a != b and schema.tree.can_appear_together(first.name, second.name) {
+      if a != b
+          and not first.is_superseded
+          and not second.is_superseded
+          and schema.tree.can_appear_together(first.name, second.name) {
         schema.is_used(a) and schema.is_used(b) and layout.slots[a].is_clear_of(layout.slots[b])
       }
     }
@@ -264,7 +267,7 @@ pub proof fn reads_as_tree_says(layout: Layout) {
 
   prove every category, scope in schema.scopes {
     scope.name == schema.tree.categories[category].name and every id, it in schema.attributes {
-      scope.attributes.has(id) == schema.tree.has(category, it.name)
+      scope.attributes.has(id) == (not it.is_superseded and schema.tree.has(category, it.name))
     }
   } by {
     scope_follows_tree(schema, category)
@@ -273,7 +276,10 @@ pub proof fn reads_as_tree_says(layout: Layout) {
   prove every category, scope in schema.scopes {
     every a, first in schema.attributes {
       every b, second in schema.attributes {
-        if a != b and schema.tree.brings_together(category, first.name, second.name) {
+        if a != b
+            and not first.is_superseded
+            and not second.is_superseded
+            and schema.tree.brings_together(category, first.name, second.name) {
           scope.attributes.has(a)
             and scope.attributes.has(b)
             and layout.slots[a].is_clear_of(layout.slots[b])

@@ -225,7 +225,7 @@ proof fn are_no_more(these: [Flag], schema: Schema, those: [Flag], other: Schema
 spec fn renumbered(flag: Flag, schema: Schema, other: Schema) -> Flag {
   :attribute(id) = flag else return flag
   attribute = schema.attributes.get(id) else return flag
-  other_id = other.attributes.find_where(it => it.name == attribute.name) else return flag
+  other_id = other.attributes.find_where(it => it.is_named(attribute.name)) else return flag
   :attribute(other_id)
 }
 

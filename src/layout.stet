@@ -118,7 +118,9 @@ pub fn Layout.tree(self) -> Tree { @schema.tree }
 // Look an attribute up once, and use its id for every listing.
 pub fn Layout.attribute(self, name: Str) -> AttributeId fails TreeError {
   claim succeeds == any it in @tree().attributes { it.name == name }
-  claim if succeeds { @knows(result) and @name(result) == name }
+  claim if succeeds {
+    @knows(result) and @name(result) == name and not @is_superseded(result)
+  }
 
   AttributeId { id: @schema.attribute_id(name) }
 }
@@ -132,6 +134,11 @@ pub spec fn Layout.name(self, attribute: AttributeId) -> Str {
   if @knows(attribute) { @schema.attributes[attribute.id].name } else { "" }
 }
 
+// Whether the attribute was removed, and a rename then gave its name to another.
+pub spec fn Layout.is_superseded(self, attribute: AttributeId) -> Bool {
+  @knows(attribute) and @schema.attributes[attribute.id].is_superseded
+}
+
 // Counts from the start of the record. It's none if no category has the attribute.
 pub fn Layout.offset_of(self, attribute: AttributeId) -> Size? {
   claim never panics
@@ -143,10 +150,15 @@ pub fn Layout.offset_of(self, attribute: AttributeId) -> Size? {
 // Whether some listing can have both attributes.
 pub fn Layout.can_appear_together(self, a: AttributeId, b: AttributeId) -> Bool {
   claim never panics
-  claim if @knows(a) and @knows(b) { result == @tree().can_appear_together(@name(a), @name(b)) }
+  claim if @knows(a) and @knows(b) {
+    result
+      == (not @is_superseded(a)
+        and not @is_superseded(b)
+        and @tree().can_appear_together(@name(a), @name(b)))
+  }
 
   prove every category, scope in @schema.scopes {
-    if @knows(a) and @knows(b) {
+    if @knows(a) and @knows(b) and not @is_superseded(a) and not @is_superseded(b) {
       overlap.meet(@schema, scope, a.id, b.id)
         == @tree().brings_together(category, @name(a), @name(b))
     }

@@ -30,7 +30,7 @@ test "a saved layout whose attributes overlap the tag or the flags is refused" {
 }
 
 test "a saved layout with a part that's missing or wrong is refused" {
-  reason = refusal_after((edit saved) => match each(0..9) {
+  reason = refusal_after((edit saved) => match each(0..10) {
     0 => saved.offsets.clear()
     1 => saved.attributes.clear()
     2 => saved.tags.clear()
@@ -39,6 +39,7 @@ test "a saved layout with a part that's missing or wrong is refused" {
     5 => saved.flags[0].push(:attribute(0))
     6 => saved.tags[0] = saved.tags[1]
     7 => saved.last_tag = 1
+    8 => saved.attributes[0].is_superseded = true
     else => saved.sizing = :fixed(99)
   })
 

@@ -96,6 +96,7 @@ pub spec fn meet(schema: Schema, scope: Scope, a: Int, b: Int) -> Bool {
 // Looking at pairs of groups gives the same answer as trying every listing that the tree allows.
 pub proof fn meets_as_tree_says(schema: Schema, category: Size, a: Size, b: Size) {
   require category < schema.scopes.size, a < schema.attributes.size, b < schema.attributes.size
+  require not schema.attributes[a].is_superseded, not schema.attributes[b].is_superseded
 
   spec (tree, scope) = (schema.tree, schema.scopes[category])
   spec (name, other) = (schema.attributes[a].name, schema.attributes[b].name)

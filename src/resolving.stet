@@ -2,7 +2,7 @@
 part of schema
 
 // Each declared name has the number of its position, and no other name has one.
-spec fn Ids.number(self, tree: Tree, attributes: [Attribute]) -> Bool {
+spec fn Ids.number(self, tree: Tree, attributes: [KnownAttribute]) -> Bool {
   opaque
   numbers_attributes(@attributes, tree.attributes, attributes)
     and every name, id in @groups { id < tree.groups.size and tree.groups[id].name == name }
@@ -13,47 +13,60 @@ spec fn Ids.number(self, tree: Tree, attributes: [Attribute]) -> Bool {
     and every id, category in tree.categories { @categories.get(category.name) == id }
 }
 
-spec fn numbers_attributes(ids: Map<Text, Size>, declared: [Attribute], all: [Attribute]) -> Bool {
+spec fn numbers_attributes(
+  ids: Map<Text, Size>,
+  declared: [Attribute],
+  all: [KnownAttribute],
+) -> Bool {
   have_distinct_names(all)
     and every name, id in ids {
-      id < all.size and all[id].name == name and declared.has(all[id])
+      id < all.size and all[id].is_named(name) and all[id].is_among(declared)
     }
-    and every it in declared { ids.get(it.name) is some(id) and all.get(id) == it }
+    and every it in declared {
+      ids.get(it.name) is some(id) and id < all.size and all[id].is_declared_as(it)
+    }
 }
 
-pub spec fn have_distinct_names(attributes: [Attribute]) -> Bool {
+pub spec fn have_distinct_names(attributes: [KnownAttribute]) -> Bool {
   every i, a in attributes {
-    every j, b in attributes { i == j or a.name != b.name }
+    every j, b in attributes { i == j or a.is_superseded or not b.is_named(a.name) }
   }
 }
 
-spec fn groups_follow(tree: Tree, attributes: [Attribute], groups: [OptionalGroup]) -> Bool {
+spec fn groups_follow(tree: Tree, attributes: [KnownAttribute], groups: [OptionalGroup]) -> Bool {
   opaque
   groups.size == tree.groups.size
     and every id, group in groups { group.follows(tree, attributes, tree.groups[id]) }
 }
 
-pub spec fn OptionalGroup.follows(self, tree: Tree, attributes: [Attribute], group: Group) -> Bool {
+pub spec fn OptionalGroup.follows(
+  self,
+  tree: Tree,
+  attributes: [KnownAttribute],
+  group: Group,
+) -> Bool {
   @name == group.name
     and @choice == group.choice
     and are_declared(@attributes, tree, attributes)
-    and every id, it in attributes { @attributes.has(id) == group.attributes.has(it.name) }
+    and every id, it in attributes {
+      @attributes.has(id) == (not it.is_superseded and group.attributes.has(it.name))
+    }
     and every name in group.attributes {
-      any it in attributes { it.name == name }
+      any it in attributes { it.is_named(name) }
     }
 }
 
-pub spec fn are_declared(ids: BitSet, tree: Tree, attributes: [Attribute]) -> Bool {
+pub spec fn are_declared(ids: BitSet, tree: Tree, attributes: [KnownAttribute]) -> Bool {
   every id: Int {
     if ids.has(id) {
-      0 <= id < attributes.size and tree.attributes.has(attributes[id])
+      0 <= id < attributes.size and attributes[id].is_among(tree.attributes)
     }
   }
 }
 
 spec fn scopes_follow(
   tree: Tree,
-  attributes: [Attribute],
+  attributes: [KnownAttribute],
   groups: [OptionalGroup],
   scopes: [Scope],
 ) -> Bool {
@@ -66,17 +79,19 @@ spec fn scopes_follow(
 pub spec fn Scope.follows(
   self,
   tree: Tree,
-  attributes: [Attribute],
+  attributes: [KnownAttribute],
   groups: [OptionalGroup],
   category: Int,
 ) -> Bool {
   opaque
   tree.categories.get(category)?.name == @name
     and are_declared(@core, tree, attributes)
-    and every id, it in attributes { @core.has(id) == tree.gives(category, it.name) }
+    and every id, it in attributes {
+      @core.has(id) == (not it.is_superseded and tree.gives(category, it.name))
+    }
     and every name: Str {
       if tree.gives(category, name) {
-        any it in attributes { it.name == name }
+        any it in attributes { it.is_named(name) }
       }
     }
     and @adds_up(groups)
@@ -111,35 +126,61 @@ fn number_names(names: [Text], describe: fn(Str) -> Name) -> Map<Text, Size> fai
   ids
 }
 
+// The id that each name would get if it were declared.
+fn number_known(known: [KnownAttribute]) -> Map<Text, Size> fails TreeError {
+  claim succeeds == have_distinct_names(known)
+  claim if succeeds {
+    every name, id in result { id < known.size and known[id].is_named(name) }
+      and every id, it in known { it.is_superseded or result.get(it.name) == id }
+  }
+
+  var ids = Map<Text, Size>()
+  for id, it in known {
+    invariant every name, at in ids { at < id and known[at].is_named(name) }
+    invariant every at in 0..id { known[at].is_superseded or ids.get(known[at].name) == at }
+
+    if it.is_superseded { continue }
+    if ids.has(it.name) { fail :declared_twice(:attribute(it.name)) }
+    ids[it.name] = id
+  }
+
+  ids
+}
+
 // Returns all the attributes, by id, and the ids of those that are declared.
 fn declare_attributes(
-  earlier: [Attribute],
+  earlier: [KnownAttribute],
   declared: [Attribute],
-) -> (List<Attribute>, Map<Text, Size>) fails TreeError {
-  claim succeeds == (have_distinct_names(earlier) and have_distinct_names(declared))
+) -> (List<KnownAttribute>, Map<Text, Size>) fails TreeError {
+  claim succeeds == (have_distinct_names(earlier) and declared.all_distinct(it => it.name))
   claim if succeeds {
     numbers_attributes(result.1, declared, result.0) and keeps_ids(earlier, result.0, Map())
   }
 
-  earlier_ids = number_names(earlier.map(each => each.name), name => :attribute(name))
+  earlier_ids = number_known(earlier)
   var all = copy earlier, ids = Map<Text, Size>()
   for done, attribute in declared {
-    invariant keeps_ids(earlier, all, Map()) and have_distinct_names(declared[..done])
+    invariant keeps_ids(earlier, all, Map()) and declared[..done].all_distinct(it => it.name)
     invariant every name, _ in ids {
       any it in declared[..done] { it.name == name }
     }
 
     invariant every id in earlier.size..all.size {
-      ids.get(all[id].name) == id and not earlier_ids.has(all[id].name)
+      ids.get(all[id].name) == id
+        and not all[id].is_superseded
+        and not earlier_ids.has(all[id].name)
     }
 
     invariant every at in 0..done {
-      ids.get(declared[at].name) is some(id) and all.get(id) == declared[at]
+      ids.get(declared[at].name) is some(id)
+        and id < all.size
+        and all[id].is_declared_as(declared[at])
     }
 
     if ids.has(attribute.name) { fail :declared_twice(:attribute(attribute.name)) }
     id = earlier_ids.get(attribute.name) else all.size
-    if id < all.size { all[id] = attribute } else { all.push(attribute) }
+    known = KnownAttribute { name: attribute.name, kind: attribute.kind }
+    if id < all.size { all[id] = known } else { all.push(known) }
     ids[attribute.name] = id
   }
 
@@ -150,22 +191,24 @@ fn Ids.attribute(self, name: Str) -> Size fails TreeError {
   @attributes.get(name) else fail :undeclared(:attribute(name))
 }
 
-fn attribute_set(tree: Tree, attributes: [Attribute], ids: Ids, names: [Text]) -> BitSet
+fn attribute_set(tree: Tree, attributes: [KnownAttribute], ids: Ids, names: [Text]) -> BitSet
     fails TreeError {
   proved require ids.number(tree, attributes)
   claim succeeds == tree.declares_all(names)
   claim if succeeds {
     are_declared(result, tree, attributes)
-      and every id, it in attributes { result.has(id) == names.has(it.name) }
+      and every id, it in attributes {
+        result.has(id) == (not it.is_superseded and names.has(it.name))
+      }
       and every name in names {
-        any it in attributes { it.name == name }
+        any it in attributes { it.is_named(name) }
       }
   }
 
   BitSet.of(names.map(name => ids.attribute(name)))
 }
 
-fn resolve_groups(tree: Tree, attributes: [Attribute], ids: Ids) -> List<OptionalGroup>
+fn resolve_groups(tree: Tree, attributes: [KnownAttribute], ids: Ids) -> List<OptionalGroup>
     fails TreeError {
   proved require ids.number(tree, attributes)
   claim succeeds == every group in tree.groups { tree.declares_all(group.attributes) }
@@ -182,7 +225,7 @@ fn resolve_groups(tree: Tree, attributes: [Attribute], ids: Ids) -> List<Optiona
 
 fn resolve_scopes(
   tree: Tree,
-  attributes: [Attribute],
+  attributes: [KnownAttribute],
   groups: [OptionalGroup],
   ids: Ids,
 ) -> List<Scope> fails TreeError {
@@ -213,7 +256,7 @@ fn resolve_scopes(
   scopes
 }
 
-fn parent_of(tree: Tree, attributes: [Attribute], ids: Ids, category: Size) -> Size?
+fn parent_of(tree: Tree, attributes: [KnownAttribute], ids: Ids, category: Size) -> Size?
     fails TreeError {
   proved require ids.number(tree, attributes)
   claim succeeds
@@ -226,7 +269,7 @@ fn parent_of(tree: Tree, attributes: [Attribute], ids: Ids, category: Size) -> S
 }
 
 // Orders the categories so that each comes after its parent.
-fn parents_first(tree: Tree, attributes: [Attribute], ids: Ids) -> List<Size> fails TreeError {
+fn parents_first(tree: Tree, attributes: [KnownAttribute], ids: Ids) -> List<Size> fails TreeError {
   proved require ids.number(tree, attributes)
   claim succeeds == tree.has_valid_parents()
   claim if succeeds { tree.is_ordered_by(result) }
@@ -294,7 +337,7 @@ proof fn ranks_below_parent(tree: Tree, category: Size) {
 // `scope` is what the category inherits.
 fn scope_of(
   tree: Tree,
-  attributes: [Attribute],
+  attributes: [KnownAttribute],
   groups: [OptionalGroup],
   ids: Ids,
   category: Size,

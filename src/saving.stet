@@ -3,15 +3,15 @@
 part of layout
 
 import json { Json }
+import ./schema { KnownAttribute }
 import ./tags { Tag }
-import ./tree { Attribute }
 
 data SavedLayout {
   tree: Tree,
   record_size: Size,
   sizing: Sizing,
   // These two are indexed by attribute id.
-  attributes: List<Attribute>,
+  attributes: List<KnownAttribute>,
   offsets: List<Size>,
   // These two are in the order of the tree's categories.
   flags: List<List<Flag>>,

@@ -2,7 +2,28 @@
 part resolving
 
 import bitset { BitSet }
+import json { Json }
 import ./tree { Attribute, Group, Name, Tree, TreeError, inherits_from_parent }
+import ./values { Kind }
+
+// An attribute of this tree or an earlier one. One that's been removed comes back if its name is
+// declared again, unless it's superseded, which means that a rename has given its name to another.
+pub data KnownAttribute { name: Text, kind: Kind, is_superseded: Bool = false }
+
+pub KnownAttribute is Json { omits_defaults = true }
+
+// Whether a tree that uses the name means this attribute.
+pub spec fn KnownAttribute.is_named(self, name: Str) -> Bool {
+  not @is_superseded and @name == name
+}
+
+pub spec fn KnownAttribute.is_declared_as(self, attribute: Attribute) -> Bool {
+  @is_named(attribute.name) and @kind == attribute.kind
+}
+
+pub spec fn KnownAttribute.is_among(self, declared: [Attribute]) -> Bool {
+  any it in declared { @is_declared_as(it) }
+}
 
 pub data OptionalGroup { name: Text, attributes: BitSet, choice: Text? }
 
@@ -20,7 +41,7 @@ pub type Schema {
   pub readonly tree: Tree,
   // An attribute's position here is its id. Those of earlier trees stay, so that an id never comes
   // to mean another attribute.
-  pub readonly attributes: List<Attribute>,
+  pub readonly attributes: List<KnownAttribute>,
   pub readonly groups: List<OptionalGroup>,
   pub readonly scopes: List<Scope>,
   ids: Ids,
@@ -34,7 +55,7 @@ pub type Schema {
 data Ids { attributes: Map<Text, Size>, groups: Map<Text, Size>, categories: Map<Text, Size> }
 
 // `earlier` is the attributes of the schema that this one replaces.
-pub fn Schema.new(tree: Tree, earlier: [Attribute] = []) -> Schema fails TreeError {
+pub fn Schema.new(tree: Tree, earlier: [KnownAttribute] = []) -> Schema fails TreeError {
   claim succeeds == (tree.is_valid() and have_distinct_names(earlier))
   claim if succeeds {
     result.tree == tree and keeps_ids(earlier, result.attributes, Map())
@@ -51,9 +72,13 @@ pub fn Schema.new(tree: Tree, earlier: [Attribute] = []) -> Schema fails TreeErr
 // The schema that replaces this one. A renamed attribute keeps its id.
 pub fn Schema.following(self, tree: Tree, renames: Map<Text, Text>) -> Schema fails TreeError {
   @check_renames(tree, renames)
-  Schema.new(tree, @attributes.map(it => Attribute {
-    ..it,
-    name: renames.get(it.name) else it.name,
+  new_names = Set.of(renames.values())
+  Schema.new(tree, @attributes.map(it => {
+    if not it.is_superseded and renames.get(it.name) is some(name) {
+      KnownAttribute { ..it, name }
+    } else {
+      KnownAttribute { ..it, is_superseded: it.is_superseded or new_names.has(it.name) }
+    }
   }))
 }
 
@@ -76,8 +101,8 @@ pub fn Schema.attribute_id(self, name: Str) -> Size fails TreeError {
   claim succeeds == any it in @tree.attributes { it.name == name }
   claim if succeeds {
     result < @attributes.size
-      and @attributes[result].name == name
-      and @tree.attributes.has(@attributes[result])
+      and @attributes[result].is_named(name)
+      and @attributes[result].is_among(@tree.attributes)
   }
 
   @ids.attribute(name)
@@ -160,14 +185,22 @@ pub spec fn Schema.is_used(self, attribute: Int) -> Bool {
   any scope in @scopes { scope.attributes.has(attribute) }
 }
 
-// Each earlier id still stands for the same name, or for the one that it's renamed to.
+// Each earlier id still stands for the same name, or for the one that it's renamed to. It's only
+// superseded when another is renamed to its name.
 pub spec fn keeps_ids(
-  earlier: [Attribute],
-  attributes: [Attribute],
+  earlier: [KnownAttribute],
+  attributes: [KnownAttribute],
   renames: Map<Text, Text>,
 ) -> Bool {
-  earlier.size <= attributes.size
-    and every id, it in earlier { attributes[id].name == (renames.get(it.name) else it.name) }
+  earlier.size <= attributes.size and every id, it in earlier {
+    if not it.is_superseded and renames.get(it.name) is some(name) {
+      attributes[id].is_named(name)
+    } else {
+      attributes[id].name == it.name
+        and attributes[id].is_superseded
+          == (it.is_superseded or any _, to in renames { to == it.name })
+    }
+  }
 }
 
 // A scope has just the attributes and groups that the tree gives its category.
@@ -176,15 +209,18 @@ pub proof fn scope_follows_tree(schema: Schema, category: Size) {
 
   spec (tree, scope) = (schema.tree, schema.scopes[category])
   claim scope.name == tree.categories[category].name
-  claim every id, it in schema.attributes { scope.core.has(id) == tree.gives(category, it.name) }
+  claim every id, it in schema.attributes {
+    scope.core.has(id) == (not it.is_superseded and tree.gives(category, it.name))
+  }
+
   claim every id, it in schema.groups { scope.groups.has(id) == tree.offers(category, it.name) }
   claim every id, it in schema.attributes {
-    scope.attributes.has(id) == tree.has(category, it.name)
+    scope.attributes.has(id) == (not it.is_superseded and tree.has(category, it.name))
   }
 
   claim every name: Str {
     if tree.has(category, name) {
-      any it in schema.attributes { it.name == name }
+      any it in schema.attributes { it.is_named(name) }
     }
   }
 

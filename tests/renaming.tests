@@ -209,3 +209,25 @@ test "rolling a rename back keeps the values if it gives the opposite rename" {
   saving.change(edit history, misspelled(), renames: rename("mileage", "milage"))
   expect history.update(car) == car and history.layout.to_json() == layout.to_json()
 }
+
+test "a rename can take a removed attribute's name, and that one's id stays absent for good" {
+  Site { layout, car, .. } = new_site()
+  saving = each(Saving.all)
+  (price, milage) = (layout.attribute("price"), layout.attribute("milage"))
+  var history = History.new(layout), tree = misspelled()
+  tree.attributes.retain(it => it.name != "price")
+  for edit it in tree.categories { it.attributes.retain(name => name != "price") }
+  saving.change(edit history, tree)
+  renames = rename("milage", "price")
+  saving.change(edit history, renamed(tree, renames), renames: renames)
+  var record = history.update(car)
+  expect history.layout.attribute("price") == milage
+  expect reads_as(history.layout, record, [("price", 82_000)])
+  expect history.layout.get(record, price) is none and history.layout.offset_of(price) is none
+  expect history.layout.set(edit record, price, :integer(1)) fails :not_in_category("price")
+
+  // The name is free again, and both names are declared.
+  saving.change(edit history, misspelled(), renames: rename("price", "milage"))
+  expect reads_as(history.layout, history.update(car), [("milage", 82_000)])
+  expect history.layout.attribute("milage") == milage and history.layout.attribute("price") != price
+}
