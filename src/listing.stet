@@ -76,7 +76,7 @@ pub inline fn Layout.get(self, record: [u8], attribute: AttributeId) -> Value? f
   if attribute.id >= @slots.size { return none }
   proof has_flags_of_scope(self, category)
   bit = try @flags.attribute_bit(category, attribute.id)
-  if is_set(record, bit) { @load(record, attribute.id) } else { none }
+  if is_set(record, bit) { @load(record, attribute.id, self) } else { none }
 }
 
 // Whether the record's tag is that of a category which doesn't have the attribute.
@@ -222,13 +222,14 @@ fn is_all_zeros(bytes: [u8]) -> Bool {
   bytes.all(byte => byte == 0)
 }
 
-inline fn Layout.load(self, record: [u8], id: Size) -> Value fails ListingError {
+// A failure names the attribute as `target` does, which is the layout that the value is for.
+inline fn Layout.load(self, record: [u8], id: Size, target: Layout) -> Value fails ListingError {
   claim id < @slots.size and succeeds == (@slots[id].value_in(record) is not none)
   claim if succeeds {
     identical(some(result), @slots[id].value_in(record)) and @slots[id].kind.can_hold(result)
   }
 
-  @slots[id].load(record) else fail :damaged_value(@name_of(id))
+  @slots[id].load(record) else fail :damaged_value(target.name_of(id))
 }
 
 inline fn Layout.put(self, edit record: [u8], id: Size, bit: Size, value: Value)

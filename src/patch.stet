@@ -133,7 +133,7 @@ fn Migration.apply(self, patch: Patch, from: Size, record: [u8], edit out: [u8])
 
     if is_set(record, recast.old_bit) {
       spec partial = out
-      @layout.put(edit out, recast.id, recast.new_bit, @before.load(record, recast.id))
+      @layout.put(edit out, recast.id, recast.new_bit, @before.load(record, recast.id, @layout))
       proof if is_sound {
         adds_a_value(@before, record, from, @layout, partial, out, to, recast.id, recast.new_bit)
       }

@@ -121,7 +121,7 @@ fn Layout.transfer(
     new_bit = target.flags.attribute_bit(to, id) else continue
     if not target.has_room_for(moved, to, id) { without_group.push(id) }
     spec partial = moved
-    target.put(edit moved, id, new_bit, @load(record, id))
+    target.put(edit moved, id, new_bit, @load(record, id, target))
     proof raises_one(target, partial, moved, to, id, new_bit)
   }
 

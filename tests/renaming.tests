@@ -1,4 +1,6 @@
-import sharedslots { Attribute, Category, History, Layout, Migration, Move, Reached, Refusal, Tree }
+import sharedslots {
+  Attribute, Category, Group, History, Layout, Migration, Move, Reached, Refusal, Tree,
+}
 import ../src/samples { category_in, renamed }
 import ./helpers { listing_with, read_listing }
 import ./site { Saving, layout_in }
@@ -125,6 +127,29 @@ test "a move and a refused edit use the new name" {
   var record = migration.convert(car)
   milage = layout.attribute("milage")
   expect migration.layout.set(edit record, milage, :integer(-1)) fails :cannot_hold("mileage")
+}
+
+test "a conversion that meets a damaged value uses the new name" {
+  var tree = misspelled()
+  tree.attributes[2].kind = :boolean
+  layout = Layout.new(tree)
+  rooms = layout.attribute("rooms")
+  var home = layout.new_listing("homes")
+  layout.set(edit home, rooms, :boolean(true))
+  home[try layout.offset_of(rooms)] = 2
+
+  // A conversion reads the value if its kind changes, or if it may need a group.
+  if each(false, true) {
+    tree.attributes[2].kind = :uint8
+  } else {
+    tree.groups.push(Group { name: "built", attributes: ["rooms"] })
+    tree.categories[2] = Category { name: "homes", groups: ["built"] }
+  }
+
+  renames = rename("rooms", "has_rooms")
+  migration = layout.evolve(renamed(tree, renames), renames: renames)
+  expect migration.convert(home) fails :damaged_value("has_rooms")
+  expect layout.get(home, rooms) fails :damaged_value("rooms")
 }
 
 test "two attributes can swap names" {
