@@ -48,6 +48,12 @@ pub fn possible_listings(tree: Tree) -> List<Set<Text>> {
 // Each value is kept as it prints.
 pub data Listing { category: Text, groups: Set<Text> = Set(), values: Map<Text, Text> = Map() }
 
+// The same listing, with its values under their new names.
+pub fn Listing.renamed(self, renames: Map<Text, Text>) -> Listing {
+  values = Map.of_pairs(@values.map((name, value) => (renames.get(name) else name, value)))
+  Listing { ..self, values }
+}
+
 // What a listing becomes in a category of `tree`, or none if it has to be refused.
 pub fn Listing.moved_to(self, tree: Tree, category: Str, chosen: Set<Text> = Set()) -> Listing? {
   offered = offered_groups(tree, category)

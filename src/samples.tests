@@ -127,6 +127,17 @@ pub fn mutate(edit tree: Tree, edit rng: Rng) {
   }
 }
 
+// Renames some of the attributes that both trees have. They take each other's names, new ones, and
+// those of attributes that earlier trees had, but never one that `mutate` is yet to add.
+pub fn random_renames(edit rng: Rng, before: Tree, after: Tree) -> Map<Text, Text> {
+  (old_names, names) = (before.attributes.map(it => it.name), after.attributes.map(it => it.name))
+  chosen = rng.sample(names.filter(name => old_names.has(name)), rng.below(4))
+  spare = List.filled_by(names.size, i => "a{i}") + List.filled_by(4, i => "b{i}")
+  var free = chosen + spare.filter(name => not old_names.has(name) and not names.has(name))
+  rng.shuffle(edit free)
+  Map.of_pairs(List.filled_by(chosen.size, i => (chosen[i], free[i])))
+}
+
 fn toggle(edit names: List<Text>, name: Str) {
   if names.has(name) { names.retain(other => other != name) } else { names.push(name) }
 }

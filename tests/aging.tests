@@ -1,7 +1,7 @@
 // Compares a history with a site that keeps none, and converts every listing at every change.
 import random { Rng }
 import sharedslots { History, Layout, Migration, Reached, Refusal, RefusedRecord, Sizing, Tree }
-import ../src/samples { mutate, pick, random_tree }
+import ../src/samples { mutate, pick, random_renames, random_tree, renamed }
 import ./helpers { random_listing }
 
 // A record that's never converted, and what the site without a history has made of it.
@@ -98,16 +98,19 @@ test "a listing ends up as if it had been converted at every change" (seed: u64)
 
     merged = pick(edit rng, tree.categories).name
     if rng.chance(0.2) { tree = pick(edit rng, trees) } else { mutate(edit tree, edit rng) }
+    var renames = Map<Text, Text>()
+    if rng.chance(0.5) { renames = random_renames(edit rng, layout.tree(), tree) }
+    tree = renamed(tree, renames)
     trees.push(tree)
     var merges = Map<Text, Text>()
     if rng.chance(0.3) { merges[merged] = pick(edit rng, tree.categories).name }
     sizing = random_sizing(edit rng, Layout.new(tree).record_size)
 
-    migration = layout.evolve(tree, sizing, merges)
+    migration = layout.evolve(tree, sizing, merges, renames)
     layout = migration.layout
     for edit it in tracked { it.follow(migration, version + 1) }
 
-    _ = history.change(tree, sizing, merges)
+    _ = history.change(tree, sizing, merges, renames)
     if rng.chance(0.1) { history.forget_before(rng.between(1, version + 1)) }
     if rng.chance(0.5) { history = History.from_json(history.to_json()) }
     if history.migration_to(version + 1) is some(kept) {
