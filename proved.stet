@@ -1,7 +1,7 @@
 // The rules as a caller meets them. They speak only of the tree, the public calls and what `get`
 // returns, so they hold whatever the claims in src/ mean by a value or a bit.
 import ./sharedslots { AttributeId, History, Layout, Sizing, Tree, Value }
-import ./src/layout { reads_as_tree_says, replay_alike }
+import ./src/layout { gives_each_name_one_id, reads_as_tree_says, replay_alike }
 
 // Attributes that can appear together never share a byte.
 pub proof fn never_share_a_byte(layout: Layout, first: Size, second: Size) {
@@ -75,18 +75,21 @@ pub proof fn converting_keeps_values(
   tree: Tree,
   sizing: Sizing?,
   merges: Map<Text, Text>,
+  renames: Map<Text, Text>,
   record: [u8],
   attribute: AttributeId,
 ) {
   require layout.is_listing(record)
-  claim if layout.evolve(tree, sizing, merges) returns migration
+  claim if layout.evolve(tree, sizing, merges, renames) returns migration
       and migration.convert(record) returns converted {
     migration.layout.is_listing(converted)
       and layout.category_of(record) is some(name)
       and migration.layout.category_of(converted) == (merges.get(name) else name)
       and if layout.knows(attribute) {
         migration.layout.knows(attribute)
-          and migration.layout.name(attribute) == layout.name(attribute)
+          and migration.layout.name(attribute) == new_name(layout, attribute, renames)
+          and migration.layout.is_superseded(attribute)
+            == (layout.is_superseded(attribute) or loses_its_name(layout, attribute, renames))
       }
       and if migration.layout.knows(attribute) {
         identical(
@@ -100,7 +103,30 @@ pub proof fn converting_keeps_values(
       }
   }
 
-  if layout.evolve(tree, sizing, merges) returns migration { reads_as_tree_says(migration.layout) }
+  if layout.evolve(tree, sizing, merges, renames) returns migration {
+    reads_as_tree_says(migration.layout)
+  }
+}
+
+// An attribute that's in both trees keeps its id, whether it's renamed or not. So by the rule
+// above, a rename costs neither it nor any other attribute a value.
+pub proof fn renaming_keeps_ids(
+  layout: Layout,
+  tree: Tree,
+  sizing: Sizing?,
+  merges: Map<Text, Text>,
+  renames: Map<Text, Text>,
+  name: Str,
+) {
+  claim if layout.evolve(tree, sizing, merges, renames) returns migration
+      and layout.attribute(name) returns before
+      and migration.layout.attribute(renames.get(name) else name) returns after {
+    after == before
+  }
+
+  if layout.evolve(tree, sizing, merges, renames) returns migration {
+    gives_each_name_one_id(migration.layout)
+  }
 }
 
 // A listing ends up the same whether it's converted at a change or brought up to date afterwards.
@@ -109,12 +135,13 @@ pub fn updating_later_is_the_same(
   tree: Tree,
   sizing: Sizing?,
   merges: Map<Text, Text>,
+  renames: Map<Text, Text>,
   record: [u8],
 ) -> ProofOnly<Bool> {
   claim if succeeds { result }
 
   var later = copy history
-  migration = later.change(tree, sizing, merges)
+  migration = later.change(tree, sizing, merges, renames)
   version = history.version_of(record)
   proof replay_alike(history, later, record, version, history.current_version())
   at_the_change = migration.convert(history.update(record))
@@ -156,4 +183,16 @@ spec fn category_has(layout: Layout, record: [u8], attribute: AttributeId) -> Bo
     and any category, it in layout.tree().categories {
       it.name == name and layout.tree().has(category, layout.name(attribute))
     }
+}
+
+spec fn new_name(layout: Layout, attribute: AttributeId, renames: Map<Text, Text>) -> Str {
+  name = layout.name(attribute)
+  if not layout.is_superseded(attribute) and renames.get(name) is some(it) { it } else { name }
+}
+
+// Whether a rename gives the attribute's name to another. By `renaming_keeps_ids`, that only
+// happens to one that has been removed.
+spec fn loses_its_name(layout: Layout, attribute: AttributeId, renames: Map<Text, Text>) -> Bool {
+  name = layout.name(attribute)
+  not renames.has(name) and any _, to in renames { to == name }
 }

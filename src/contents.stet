@@ -2,7 +2,7 @@
 part of layout
 
 import ./flags { Flag, are_flags_of, bit_in, differ_only_at, is_raised, lists_groups }
-import ./schema { scope_follows_tree }
+import ./schema { have_distinct_names, scope_follows_tree }
 import ./tags { tag_in }
 
 // It's none unless the record has this layout's size, and one of its tags.
@@ -289,4 +289,8 @@ pub proof fn reads_as_tree_says(layout: Layout) {
   } by {
     overlap.meets_as_tree_says(schema, category, a, b)
   }
+}
+
+pub proof fn gives_each_name_one_id(layout: Layout) {
+  claim have_distinct_names(layout.schema.attributes)
 }

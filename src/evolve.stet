@@ -97,7 +97,7 @@ pub fn Layout.evolve(
     succeeds or ((sizing else @sizing) is :fixed(size) and size < fresh.record_size)
   }
 
-  claim if not tree.is_valid() { fails TreeError(_) }
+  claim if not tree.is_valid() or not @tree().can_rename(tree, renames) { fails TreeError(_) }
   claim if fails LayoutError.out_of_tags { tree.categories.size > @tags_left() }
   claim if succeeds {
     result.layout.tree() == tree and match sizing else @sizing {
@@ -108,10 +108,12 @@ pub fn Layout.evolve(
 
   // A category's listings go to the one that `merges` names, or else to the one with its own name.
   claim if succeeds {
-    identical(result.before, self) and every from, scope in @schema.scopes {
-      result.targets[from]
-        == result.layout.schema.find_category(merges.get(scope.name) else scope.name)
-    }
+    identical(result.before, self)
+      and identical(result.renames, renames)
+      and every from, scope in @schema.scopes {
+        result.targets[from]
+          == result.layout.schema.find_category(merges.get(scope.name) else scope.name)
+      }
   }
 
   schema = @schema.following(tree, renames)

@@ -71,6 +71,11 @@ pub fn Schema.new(tree: Tree, earlier: [KnownAttribute] = []) -> Schema fails Tr
 
 // The schema that replaces this one. A renamed attribute keeps its id.
 pub fn Schema.following(self, tree: Tree, renames: Map<Text, Text>) -> Schema fails TreeError {
+  claim succeeds == (tree.is_valid() and @tree.can_rename(tree, renames))
+  claim if succeeds {
+    result.tree == tree and keeps_ids(@attributes, result.attributes, renames)
+  }
+
   @check_renames(tree, renames)
   new_names = Set.of(renames.values())
   Schema.new(tree, @attributes.map(it => {
@@ -83,8 +88,14 @@ pub fn Schema.following(self, tree: Tree, renames: Map<Text, Text>) -> Schema fa
 }
 
 fn Schema.check_renames(self, tree: Tree, renames: Map<Text, Text>) fails TreeError {
+  claim succeeds == @tree.can_rename(tree, renames)
+
   declared = Set.of(tree.attributes.map(it => it.name))
   for from, to in renames {
+    invariant every old_name, name in renames {
+      _rest.has(old_name) or (@ids.attributes.has(old_name) and declared.has(name))
+    }
+
     if not @ids.attributes.has(from) { fail :undeclared(:attribute(from)) }
     if not declared.has(to) { fail :undeclared(:attribute(to)) }
   }
@@ -92,6 +103,18 @@ fn Schema.check_renames(self, tree: Tree, renames: Map<Text, Text>) fails TreeEr
   // If two attributes came to have one name, one of them would lose its values.
   var taken = Set<Text>()
   for _, to in renames {
+    invariant every name in taken {
+      any from, it in renames { it == name and not _rest.has(from) }
+    }
+
+    invariant every from, name in renames {
+      _rest.has(from) or (taken.has(name) and (renames.has(name) or not @ids.attributes.has(name)))
+    }
+
+    invariant every a, first in renames {
+      every b, second in renames { a == b or first != second or _rest.has(a) or _rest.has(b) }
+    }
+
     stays = @ids.attributes.has(to) and not renames.has(to)
     if stays or not taken.add(to) { fail :name_taken(to) }
   }
