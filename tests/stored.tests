@@ -4,6 +4,7 @@ import sharedslots { History, Layout }
 
 const saved_layout: [u8] = embed "stored-layout.json"
 const saved_history: Str = embed "stored-history.json"
+const saved_renames: Str = embed "stored-renames.json"
 
 // The tag 0x0102, a price of 0x1234, a padded plate, and bits for the group and the two values.
 const car: List<u8> = [0x02, 0x01, 0, 0x34, 0x12, 'A', 'B', 0xff, 0b10, 0b1000_0001]
@@ -29,4 +30,12 @@ test "a stored history loads, and is saved as it was" {
   history = History.from_json(saved_history)
   expect (try history.migration_to(2)).affected_categories() == ["cars", "vans"]
   expect history.to_json() == saved_history.trim()
+}
+
+// The first "doors" is removed, and then "dors" is renamed to that.
+test "a stored history with a rename loads, and is saved as it was" {
+  history = History.from_json(saved_renames)
+  record = history.update([1, 0, 0, 2, 5, 0b11])
+  expect history.layout.get(record, history.layout.attribute("doors")) == :integer(5)
+  expect history.to_json() == saved_renames.trim()
 }
