@@ -51,13 +51,13 @@ A record is `layout.record_size` plain bytes, which you keep wherever you like. 
 | Call | What it does |
 |-|-|
 | `Layout.new(tree, sizing)` | Lays out a record. `sizing` is `:flexible`, the default, or `:fixed(bytes)`. |
-| `attribute(name)` | Returns an attribute's id, which stays valid as the layout evolves. |
+| `attribute(name)` | Returns an attribute's id, which stays valid as the layout evolves, even if the attribute is renamed. |
 | `offset_of(id)`, `can_appear_together(a, b)`, `tree()` | Describe the layout. |
 | `new_listing(category, groups)` | Returns a record with no values. |
 | `get`, `set`, `clear` | Read and write one value. `get` returns none if it's absent. |
 | `category_of`, `groups_of`, `set_groups` | Read a listing's category, and read or replace its groups. |
 | `change_category(edit record, category, groups)` | Keeps the common values and groups, and clears the rest. |
-| `evolve(tree, sizing, merges)` | Returns a migration, with the new `layout`, its `moves` and its `affected_categories()`. `merges` maps a removed or renamed category to the one that gets its listings. |
+| `evolve(tree, sizing, merges, renames)` | Returns a migration, with the new `layout`, its `moves` and its `affected_categories()`. `merges` maps a removed or renamed category to the one that gets its listings, and `renames` maps an attribute's old name to its new one. |
 | `migration.convert(record)` | Returns one listing's new record. |
 | `migration.convert_all(edit records)` | Converts records that are stored end to end, in place: all of them, or none. |
 | `to_json()`, `Layout.from_json(text)` | Save and load a layout. |
@@ -73,6 +73,41 @@ Converting a store, by `convert_all` or by a history's `update_all`, takes no co
 A conversion never guesses between groups. To move an attribute into several, first offer the groups while the category keeps the attribute, and call `set_groups` on each listing. Then take the attribute out of the category. With a history, make the two changes one after the other, and choose the group when a listing is refused.
 
 A flexible record grows whenever that saves a move, and growing means converting every listing. A fixed size with some bytes to spare avoids that. To compact a layout, call `layout.evolve(tree, :fixed(Layout.new(tree).record_size))`. That size always fits, whatever the layout's history, though reaching it may move most of the attributes.
+
+## Renaming an attribute
+Give `evolve`, or a history's `change`, the new tree and the renames. Without them, a new name is a new attribute, and converting clears the old one's values.
+
+```stet
+import listings/sharedslots { Attribute, Category, Layout, Tree }
+
+fn cars_with(name: Str) -> Tree {
+  Tree {
+    attributes: [Attribute { name, kind: :uint32 }],
+    categories: [Category { name: "cars", attributes: [name] }],
+  }
+}
+
+fn main() {
+  var layout = Layout.new(cars_with("milage"))
+  id = layout.attribute("milage")
+  var car = layout.new_listing("cars")
+  layout.set(edit car, id, :integer(82_000))
+
+  migration = layout.evolve(cars_with("mileage"), renames: Map.of_pairs([("milage", "mileage")]))
+  layout = migration.layout
+
+  // It's the same attribute, so there's nothing to convert.
+  Console.print("{migration.affected_categories().size}")  // 0
+  Console.print("{layout.attribute("mileage") == id}")  // true
+  if layout.get(car, id) is some(:integer(miles)) { Console.print("{miles}") }  // 82000
+}
+```
+
+- The same change may alter the attribute's kind, categories and groups, which works as it would without the rename.
+- The new layout's lookups, moves and refusals use the new name. Earlier versions keep the old one.
+- A rename fails with `:undeclared(:attribute(name))` if the old tree lacks its old name, or the new tree its new one.
+- A change's renames happen at once, so attributes can swap names. If two would end up with one name, it fails with `:name_taken(name)`. To replace an attribute with another, remove it in one change and rename in the next.
+- **Rolling back takes the opposite rename,** here from `mileage` to `milage`. The earlier tree alone would clear the values.
 
 ## A history
 A history keeps every version of a layout and the changes between them. So a live site can change its tree without converting anything, and bring each listing up to date when it next meets it, even from an old backup.
@@ -116,7 +151,7 @@ fn update_with_groups(history: History, stored: [u8], groups: [Str]) -> List<u8>
 | Call | What it does |
 |-|-|
 | `History.new(layout)` | Starts a history, with any layout as version 1. |
-| `change(tree, sizing, merges)` | Adds the next version, and returns its migration, as `evolve` does. To roll back, change to an earlier version's tree. |
+| `change(tree, sizing, merges, renames)` | Adds the next version, and returns its migration, as `evolve` does. To roll back, change to an earlier version's tree, and reverse any renames since then. |
 | `layout`, `current_version()`, `oldest_version` | The current layout, and the versions that the history has. |
 | `layout_of(version)`, `migration_to(version)` | Return a version's layout, or the migration that has its moves and affected categories. |
 | `version_of(record)` | Returns the newest version that accepts the record as it stands. |
@@ -150,9 +185,11 @@ The proofs are about calls that return or fail, so they only rule out a panic wh
 - A `set`, `clear`, `set_groups`, `change_category` or `convert_all` that's refused changes nothing.
 
 **Evolving and converting**
-- `evolve` accepts any valid tree at the size that it gets afresh or more, given good merges and a tag left for each category. A refusal for lack of room names a size larger than the fixed one, and no larger than the fresh one.
+- `evolve` accepts any valid tree at the size that it gets afresh or more, given good merges and renames, and a tag left for each category. A refusal for lack of room names a size larger than the fixed one, and no larger than the fresh one.
 - An accepted record has exactly its fixed size, and the search's offsets fit in it. A flexible record never shrinks.
-- After `convert` or `convert_all`, a listing is in its own category or the one that `merges` names. It has every value that this category has an attribute for, and no other. That covers compacting too.
+- After `convert` or `convert_all`, a listing is in its own category or the one that `merges` names. It has every value that this category has an attribute for, and no other. That covers compacting and renaming too.
+- An attribute that's in both trees keeps its id, under its own name or the one that `renames` gives it. No other id changes its name, and one whose name a rename has taken is absent from then on.
+- Renames are refused if either tree lacks its name, or two attributes would get one name.
 - A listing is accepted if its category is still there, its values fit their new kinds and its groups can stay as they are. So are records of such listings and blanks, unless their size changes and they already read as converted.
 - A listing that missed its conversion either reads just as it would have after one, or is refused by every call that reads or edits it, in that layout and those that evolve from it. That's about a whole record, and not about bytes that you cut from a store at the wrong size.
 - None is converted twice: once records hold a converted listing, repeating that `convert_all` changes nothing, whether or not their size changed. If the size stays the same, it also leaves converted listings as they are among others that aren't.
@@ -171,17 +208,18 @@ The proofs are about calls that return or fail, so they only rule out a panic wh
 ## What's checked at run time
 - Every layout that's made, evolved or loaded is checked for attributes that can appear together and share a byte. It's proved that the check is right and that no layout escapes it, and the proofs about values rest on that. A search that failed it would panic, and that none does is only tested.
 - A loaded layout is also checked for its flags, its tags and the bounds of its offsets.
-- A loaded history is checked against its checksum, and each of its layouts as above. Each version must also have the attribute ids, flags and tags that evolving would have given it, and a flexible record mustn't have shrunk.
+- A loaded history is checked against its checksum, and each of its layouts as above. Each version must also have the attribute ids, flags and tags that evolving with its merges and renames would have given it, and a flexible record mustn't have shrunk.
 - `convert_all` tries the conversions that could fail before it changes anything, and would panic if one failed the second time.
 
 ## What's only tested
 These are compared with a plain model on random trees, edits and changes:
 - Which other calls are refused, and which group a change of category or a conversion turns on for a value that needs one.
 - No attribute moves from a place that's still free, and `moves` and `affected_categories()` are right.
+- A change with renames has the same moves, affected categories, converted bytes and refusals as if the names had stayed, under the new names. Renames alone move nothing and affect no category.
 - A layout that's saved and loaded is the same layout, and remembers which tags it has retired.
 - A history that's saved and loaded has the same layouts and changes, and so gives the same answers. Refusals are the same after forgetting, and `update_all` gives them in order and counts the records that it changed.
 
-On random histories of trees that are hard to pack, it's tested that compacting refuses no listing, and that the size which a refusal names is then accepted. It's also tested that the searches end in good time with texts of any capacity. Examples test that a damaged history is refused, the range of each kind, the stored bytes, and that a value which is cleared or moved leaves none of its bytes behind.
+On random histories of trees that are hard to pack, it's tested that compacting refuses no listing, and that the size which a refusal names is then accepted. It's also tested that the searches end in good time with texts of any capacity. Examples test that a damaged history is refused, which name a refused rename gives, the range of each kind, the stored bytes, and that a value which is cleared or moved leaves none of its bytes behind.
 
 The smallest record and the fewest moves are both NP-hard, so the searches are heuristic, with a fixed seed and a limit on their steps. They match an exhaustive search on several hundred tiny graphs, but they may miss the best answer, above all in a fixed record that's nearly full.
 
