@@ -168,11 +168,15 @@ So that a crash loses nothing, save in this order:
 Keep one history, and let one process change it. Never go back to an older copy of it: a change to that would issue the same tags again, and its layout shouldn't edit what a newer one has written. For the same reason, have every process load a new version before any writes with it.
 
 ## What's proved
-The proofs are about calls that return or fail, so they only rule out a panic where they say so. proved.stet has the main rules in a caller's words, and src/meaning.stet says what a tree means. A *listing* here is a record that's undamaged. `new_listing` is proved to make one, and every edit and conversion to leave one.
+proved.stet has the main rules in a caller's words, and src/meaning.stet says what a tree means. The rules below share four limits:
+- A *listing* is a record that's undamaged. `new_listing` is proved to make one, and every edit and conversion to leave one. Damage after a record's tag may go unnoticed, and give wrong values.
+- Nothing is proved about how small a record is, or how few attributes move. Both are only tested.
+- That a layout or a history is the same after it's saved and loaded is only tested.
+- A panic is only ruled out where a rule says so.
 
 **The tree and the record**
 - A category has just the attributes and groups that it and its ancestors list. `can_appear_together` is true just when some category, with some allowed set of groups, has both attributes.
-- A tree is refused as wrong just when it declares a name twice, uses one that's undeclared, or has a loop of parents. `Layout.new` accepts any other, unless it has more categories than there are tags, or doesn't fit a fixed size.
+- A tree is refused as wrong just when it declares a name twice, uses one that's undeclared, or has a loop of parents. With a flexible size, `Layout.new` accepts any other that has no more categories than there are tags. That it accepts a fixed size which is large enough is only tested.
 - Every attribute that's in use lies between the tag and the flags, and each attribute and group of a category has its own bit.
 
 **Reading and editing**
@@ -181,27 +185,29 @@ The proofs are about calls that return or fail, so they only rule out a panic wh
 - `get`, `set`, `clear`, `offset_of` and `can_appear_together` never panic, whatever the bytes and the id.
 - `set` accepts a value just when it fits the attribute's kind, and the listing's category or a group that's on has the attribute. That value then reads back, and no other value or group changes. `clear` removes just its own value.
 - `new_listing` and `set_groups` accept groups just when the category offers them and no two are rivals. `set_groups` turns on just the groups that it's given, and clears just the values that are left without one.
-- `change_category` keeps every value that the new category has an attribute for, and the rest are absent. Groups stay on if they're still offered and no rival is named, and a group that isn't named is only turned on if one of the values is in it. A change to a declared category that names no group, and has to turn none on, is accepted.
+- `change_category` keeps every value that the new category has an attribute for, and the rest are absent. It's accepted if the category is declared, you name no group, and no value needs one turned on.
+- After `change_category`, the groups that you name are on. So are those that were on, if they're still offered and you name no rival. Any other is only turned on if it has one of the listing's values.
 - A `set`, `clear`, `set_groups`, `change_category` or `convert_all` that's refused changes nothing.
 
 **Evolving and converting**
-- `evolve` accepts any valid tree at the size that it gets afresh or more, given good merges and renames, and a tag left for each category. A refusal for lack of room names a size larger than the fixed one, and no larger than the fresh one.
-- An accepted record has exactly its fixed size, and the search's offsets fit in it. A flexible record never shrinks.
+- `evolve` accepts any valid tree at a flexible size, or at a fixed one that's at least what `Layout.new(tree)` gives it. That takes valid merges and renames, and a tag left for each category.
+- When `evolve` refuses a fixed size, it names a larger one, which is at most what `Layout.new(tree)` gives.
+- A record has exactly its fixed size, if it has one. A flexible record never shrinks.
 - After `convert` or `convert_all`, a listing is in its own category or the one that `merges` names. It has every value that this category has an attribute for, and no other. That covers compacting and renaming too.
-- An attribute that's in both trees keeps its id, under its own name or the one that `renames` gives it. No other id changes its name, and one whose name a rename has taken is absent from then on.
-- Renames are refused if either tree lacks its name, or two attributes would get one name.
-- A listing is accepted if its category is still there, its values fit their new kinds and its groups can stay as they are. So are records of such listings and blanks, unless their size changes and they already read as converted.
-- A listing that missed its conversion either reads just as it would have after one, or is refused by every call that reads or edits it, in that layout and those that evolve from it. That's about a whole record, and not about bytes that you cut from a store at the wrong size.
-- None is converted twice: once records hold a converted listing, repeating that `convert_all` changes nothing, whether or not their size changed. If the size stays the same, it also leaves converted listings as they are among others that aren't.
-- A record that neither layout can read is refused by `convert` and `convert_all`, and is never turned into a blank or a listing.
+- An attribute that's in both trees keeps its id, under its own name or the one that `renames` gives it. If a rename takes the name of one that was removed, the removed one's id reads as absent from then on.
+- A rename is refused if the old tree lacks its old name, the new tree lacks its new name, or two attributes would get one name.
+- `convert` accepts a listing if its category is still there, its values fit their new kinds and its groups can stay as they are. `convert_all` accepts a store of such listings and blanks, unless the size changes and the store already reads as converted.
+- A listing that missed its conversion either reads just as it would have after one, or is refused by every call that reads or edits it, in that layout and later ones. **That's only proved for one record at a time.** If a store has missed a change of size, the next `convert_all` cuts it in the wrong places, and can mistake the pieces for listings.
+- None is converted twice: repeating a `convert_all` that succeeded changes nothing, unless the store is all blanks. If the size stays the same, a store can also mix old listings with converted ones, which are left as they are.
+- `convert` and `convert_all` refuse a record that's not a blank, unless it has the size and a tag of the old layout or of the new one.
 
 **A history**
-- A change succeeds just when `evolve` does, and adds that migration after the earlier ones. In every history, even a loaded one, each migration starts from the layout that the one before made, and keeps a listing's values as above.
+- A change succeeds just when `evolve` does, and adds that migration after the earlier ones. Each migration starts from the layout that the one before made, and keeps a listing's values as above.
 - `version_of` is the newest version that accepts the record. A record that none accepts is refused.
-- `update` gives just what converting a listing through each later change would, starting from any version that accepts it, and refuses it just when one of those changes would. The refusal has that change's reason, and the version and record before it.
+- `update` gives the same result as converting the listing through each change, starting from any version that accepts it. If one of those changes refuses it, the refusal has that change's reason, and the version and record before it.
 - A current record comes back as it is, and a blank of any version's size becomes a current blank.
-- `update_all` makes of each record what `update` does. Unless the store reads as listings at another size, it's only refused for the records that `update` refuses, all of which it names, or for bytes that are left over.
-- A store of current records is never changed, whatever size is given, and nor is one of an earlier version's records that's given a wrong size. The exception is a store of nothing but blanks.
+- `update_all` does to each record what `update` does. It only refuses a store that reads as listings at another size, has bytes left over, or has records that `update` refuses. In the last case it names them all.
+- Whatever size you give it, `update_all` never changes a store that's already current. Given a wrong size, it never changes a store whose records are all of one version that the history still has. Neither holds for a store of nothing but blanks.
 - Forgetting keeps the later versions and their numbers, and is refused just when it would drop the current one. A record that could be updated before gives the same result if its version is kept, and is refused if it isn't.
 - A `change`, `update_all` or `forget_before` that's refused changes nothing.
 
