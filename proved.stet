@@ -1,7 +1,9 @@
 // The rules as a caller meets them. They speak only of the tree, the public calls and what `get`
 // returns, so they hold whatever the claims in src/ mean by a value or a bit.
 import ./sharedslots { AttributeId, History, Layout, Sizing, Tree, Value }
-import ./src/layout { gives_each_name_one_id, reads_as_tree_says, replay_alike }
+import ./src/layout {
+  gives_each_name_one_id, groups_are_as_tree_says, reads_as_tree_says, replay_alike,
+}
 
 // Attributes that can appear together never share a byte.
 pub proof fn never_share_a_byte(layout: Layout, first: Size, second: Size) {
@@ -106,6 +108,56 @@ pub proof fn converting_keeps_values(
   if layout.evolve(tree, sizing, merges, renames) returns migration {
     reads_as_tree_says(migration.layout)
   }
+}
+
+// A listing never swaps a group for its rival, unless the caller names that.
+pub fn changing_category_swaps_no_group(
+  layout: Layout,
+  record: [u8],
+  category: Str,
+  groups: [Str],
+  had: Size,
+  rival: Size,
+) -> ProofOnly<Bool> {
+  spec tree = layout.tree()
+  proved require tree.are_rivals(had, rival)
+  claim if succeeds and layout.is_listing(record) { result }
+
+  var changed = copy record
+  layout.change_category(edit changed, category, groups)
+  (before, after) = (layout.groups_of(record), layout.groups_of(changed))
+  proof groups_are_as_tree_says(layout)
+  proof_only(
+    if before.has(tree.groups[had].name) and after.has(tree.groups[rival].name) {
+      groups.has(tree.groups[rival].name)
+    } else {
+      true
+    }
+  )
+}
+
+// Nor does a conversion turn on what the old tree calls a rival of one of the listing's groups.
+pub proof fn converting_swaps_no_group(
+  layout: Layout,
+  tree: Tree,
+  sizing: Sizing?,
+  merges: Map<Text, Text>,
+  renames: Map<Text, Text>,
+  record: [u8],
+  had: Size,
+  rival: Size,
+) {
+  spec groups = layout.tree().groups
+
+  require layout.is_listing(record), layout.tree().are_rivals(had, rival)
+
+  claim if layout.evolve(tree, sizing, merges, renames) returns migration
+      and migration.convert(record) returns converted
+      and layout.groups_of(record).has(groups[had].name) {
+    not migration.layout.groups_of(converted).has(groups[rival].name)
+  }
+
+  groups_are_as_tree_says(layout)
 }
 
 // An attribute that's in both trees keeps its id, whether it's renamed or not. So by the rule

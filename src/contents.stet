@@ -66,6 +66,13 @@ spec fn Layout.is_on(self, record: [u8], category: Int, group: Int) -> Bool {
     and is_raised(record, @flags_of(category), :group(@schema.groups[group].name))
 }
 
+// Whether this layout has a group of this name, and one of its rivals is on.
+spec fn Layout.has_rival_on(self, record: [u8], category: Int, name: Str) -> Bool {
+  @schema.find_group(name) is some(group) and any other in 0..@schema.groups.size {
+    @is_on(record, category, other) and @schema.rivals(group, other)
+  }
+}
+
 // Whether the attribute is in the category's core, or in a group that's on.
 spec fn Layout.has_room(self, record: [u8], category: Int, id: Int) -> Bool {
   (@schema.scopes.get(category) is some(scope) and scope.core.has(id))
@@ -288,6 +295,12 @@ pub proof fn reads_as_tree_says(layout: Layout) {
     }
   } by {
     overlap.meets_as_tree_says(schema, category, a, b)
+  }
+}
+
+pub proof fn groups_are_as_tree_says(layout: Layout) {
+  claim every id, it in layout.schema.groups {
+    it.name == layout.tree().groups[id].name and it.choice == layout.tree().groups[id].choice
   }
 }
 

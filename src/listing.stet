@@ -147,6 +147,10 @@ pub fn Layout.groups_of(self, record: [u8]) -> List<Str> fails ListingError {
     }
   }
 
+  claim if succeeds {
+    every name in result { @schema.find_group(name) is not none }
+  }
+
   category = @category_in(record) else return []
   @groups_in(record, category).map(group => @schema.groups[group].name[..]).sorted()
 }

@@ -23,6 +23,14 @@ pub spec fn Tree.has(self, category: Int, attribute: Str) -> Bool {
   }
 }
 
+pub spec fn Tree.are_rivals(self, a: Size, b: Size) -> Bool {
+  a != b
+    and a < @groups.size
+    and b < @groups.size
+    and @groups[a].choice is not none
+    and @groups[a].choice == @groups[b].choice
+}
+
 // Whether a listing in the category may have these groups on: all are offered, and none are rivals.
 pub spec fn Tree.allows(self, category: Int, on: [Size]) -> Bool {
   every group in on {

@@ -54,8 +54,14 @@ pub fn Listing.renamed(self, renames: Map<Text, Text>) -> Listing {
   Listing { ..self, values }
 }
 
-// What a listing becomes in a category of `tree`, or none if it has to be refused.
-pub fn Listing.moved_to(self, tree: Tree, category: Str, chosen: Set<Text> = Set()) -> Listing? {
+// What a listing of `before` becomes in a category of `tree`, or none if it has to be refused.
+pub fn Listing.moved(
+  self,
+  before: Tree,
+  tree: Tree,
+  category: Str,
+  chosen: Set<Text> = Set(),
+) -> Listing? {
   offered = offered_groups(tree, category)
   if not offered.has_all(chosen) { return none }
   var kept = copy chosen
@@ -71,5 +77,9 @@ pub fn Listing.moved_to(self, tree: Tree, category: Str, chosen: Set<Text> = Set
 
   // It's no guess to turn on groups that every way of keeping the values has on.
   least = try ways.first_where(way => ways.all(other => other.has_all(way)))
+
+  // But it takes the caller to turn on what was a rival of one of the listing's groups.
+  unasked = before.groups.filter(it => least.has(it.name) and not kept.has(it.name))
+  if unasked.any(it => has_rivals(before, @groups.union(Set.of([it.name])))) { return none }
   Listing { category, groups: least, values }
 }

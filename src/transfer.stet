@@ -34,7 +34,7 @@ pub fn Layout.change_category(self, edit record: [u8], category: Str, groups: [S
     }
   }
 
-  // Any other group that's on has one of the listing's values.
+  // Any other group that's on has one of the listing's values, and is no rival of one that it had.
   claim if succeeds
       and @category_at(old record) is some(from)
       and @category_at(record) is some(to) {
@@ -42,7 +42,9 @@ pub fn Layout.change_category(self, edit record: [u8], category: Str, groups: [S
       if @is_on(record, to, group)
           and not groups.has(it.name)
           and not @is_on(old record, from, group) {
-        any id in 0..@slots.size { @has_value(record, to, id) and @schema.group_has(group, id) }
+        not @has_rival_on(old record, from, it.name) and any id in 0..@slots.size {
+          @has_value(record, to, id) and @schema.group_has(group, id)
+        }
       }
     }
   }
@@ -200,7 +202,8 @@ spec fn Layout.carries(
     }
 }
 
-// The groups that can stay on do, and any other that's on has a value in it.
+// The groups that can stay on do. Any other that's on has a value in it, and wasn't a rival of one
+// that the listing had.
 spec fn Layout.carries_groups(
   self,
   record: [u8],
@@ -214,9 +217,10 @@ spec fn Layout.carries_groups(
     if @stays_on(record, from, target, to, chosen, group) {
       target.is_on(moved, to, group)
     } else if target.is_on(moved, to, group) {
-      any id in 0..target.slots.size {
-        target.has_value(moved, to, id) and target.schema.group_has(group, id)
-      }
+      not @has_rival_on(record, from, target.schema.groups[group].name)
+        and any id in 0..target.slots.size {
+          target.has_value(moved, to, id) and target.schema.group_has(group, id)
+        }
     }
   }
 }

@@ -2,7 +2,7 @@ import random { Rng }
 import sharedslots { Attribute, Category, Group, Layout, Tree }
 import ../src/model { Listing }
 import ../src/samples { category_in, classifieds, pick, random_tree }
-import ./helpers { listing_with, random_value, read_listing }
+import ./helpers { listing_with, random_listing, random_value, read_listing }
 
 test "a car that becomes a home keeps its price, and not a byte of the rest" {
   layout = Layout.new(classifieds())
@@ -84,13 +84,31 @@ test "a change is refused just when the groups can't hold its values without a g
     groups = tree.categories[0].groups.first_items(rng.below(2)).map(name => name[..])
     values = rng.sample(["a0", "a1", "a2", "a3"], rng.between(1, 4)).map(name => (name, 7))
     var record = listing_with(layout, "plain", groups, values)
-    if read_listing(layout, record).moved_to(tree, "grouped") is some(expected) {
+    if read_listing(layout, record).moved(tree, tree, "grouped") is some(expected) {
       expect read_listing(migration.layout, migration.convert(record)) == expected
       layout.change_category(edit record, "grouped")
       expect read_listing(layout, record) == expected
     } else {
       expect migration.convert(record) fails _
       expect layout.change_category(edit record, "grouped") fails _
+    }
+  }
+}
+
+test "a listing whose groups are withdrawn or altered never gets a rival of one" (seed: u64) {
+  var rng = random.new(seed)
+  tree = crowded_groups(edit rng)
+  var next = if rng.chance(0.5) { copy tree } else { crowded_groups(edit rng) }
+  next.categories[1].groups = rng.sample(next.categories[1].groups, rng.between(1, 3))
+  layout = Layout.new(tree)
+  migration = layout.evolve(next)
+  for _ in 0..20 {
+    record = random_listing(edit rng, layout)
+    listing = read_listing(layout, record)
+    if listing.moved(tree, next, listing.category) is some(expected) {
+      expect read_listing(migration.layout, migration.convert(record)) == expected
+    } else {
+      expect migration.convert(record) fails _
     }
   }
 }
@@ -131,7 +149,7 @@ fn edit_both(edit rng: Rng, tree: Tree, layout: Layout, edit record: [u8], edit 
     :change_category => {
       category = pick(edit rng, tree.categories).name
       layout.change_category(edit record, category, names) catch _ { is_refused = true }
-      moved = listing.moved_to(tree, category, chosen)
+      moved = listing.moved(tree, tree, category, chosen)
       is_allowed = moved is not none
       if moved is some(changed) { listing = changed }
     }

@@ -103,7 +103,7 @@ fn expected_listing(
   listing = read_listing(before, record)
   category = merges.get(listing.category) else listing.category
   if not tree.categories.any(it => it.name == category) { return none }
-  moved = try listing.moved_to(tree, category)
+  moved = try listing.moved(before.tree(), tree, category)
   for attribute in tree.attributes.filter(it => moved.values.has(it.name)) {
     value = before.get(record, before.attribute(attribute.name)) else panic("it was just read")
     if not attribute.kind.can_hold(value) { return none }
