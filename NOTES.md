@@ -19,11 +19,14 @@
 13. A listing has the same value under an attribute's new name as it would have had under the old one, had the name stayed.
 14. A rename in itself moves nothing and affects no category, and an id that was looked up before it goes on working.
 15. Renames are never guessed: a change that gives none matches attributes by name alone.
+16. A listing never swaps a group for its rival unless the caller asks for that.
 
 ## Other rules
 - An optional group is a named set of attributes that a category offers, and that each listing turns on or leaves off. Groups can be made rivals, such as petrol and electric, and then their attributes share bytes too.
 - When the tree changes, few moves come before a small record, so the record grows if that saves a move. A caller who fixes the record's size gets more moves instead, or a refusal.
 - When a listing changes category, a common attribute that's in an optional group of the new category is kept, and the group is turned on. The values are taken together, so an engine and a battery turn on a hybrid group that has both. If that would take a guess between groups, or two rivals at once, the change is refused until the caller names a group or clears a value. So is one whose groups are too tangled to settle in 2,000 tries.
+- A change of category or a conversion is refused, as a guess is, if it would have to turn on a rival of a group that the listing had on. The rivals are those of the listing's old tree, so a group that's new in the change, such as a renamed one, is still turned on. A rival that can't be turned on still counts as a choice, so it never makes another group the only one.
+- Each change in a history is judged by itself. If one takes petrol off a car that keeps its engine size, a later one can give it diesel, as it would any car with no fuel.
 - An attribute that hasn't been set is absent, which isn't the same as 0 or an empty text.
 - An attribute that only a later layout has is absent in an earlier one. Clearing it there does nothing, and setting it is refused.
 - A tree may have several roots, and a listing may be in any category, not only a leaf.
@@ -32,7 +35,7 @@
 - A rename is refused if the old tree doesn't declare its old name or the new tree its new one, even if they're the same name. So is one that would give two attributes one name.
 - A removed attribute gets its id back if it's declared again, unless a rename has taken its name in between. Then its id stays absent for good.
 - A conversion's refusal names an attribute as the layout that it converts to does. In a history that's the version which the listing couldn't reach, even if a later one renames the attribute again.
-- A conversion is refused for a listing whose value doesn't fit the attribute's new kind, whose groups have become rivals, whose values would take a guess between groups or two rivals at once, or whose category was removed and not merged into another.
+- A conversion is refused for a listing whose value doesn't fit the attribute's new kind, whose groups have become rivals, whose values would take a guess between groups, two rivals at once or a swap for a rival, or whose category was removed and not merged into another.
 - A record of zeros holds no listing. Everything in it is absent, and it stays blank when it's converted. A record that has a blank tag and isn't all zeros is damaged, and every call refuses it.
 - When the record's size changes, `convert_all` refuses bytes that already read as listings of the new layout, even in the rare case that they could be old ones too. `convert` still takes those one at a time. Bytes that are all zeros always count as old blanks.
 - Reading a record whose size or tag is wrong, or a value whose bytes are damaged, is a failure and not an absence.

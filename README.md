@@ -72,6 +72,8 @@ Converting a store, by `convert_all` or by a history's `update_all`, takes no co
 
 A conversion never guesses between groups. To move an attribute into several, first offer the groups while the category keeps the attribute, and call `set_groups` on each listing. Then take the attribute out of the category. With a history, make the two changes one after the other, and choose the group when a listing is refused.
 
+Nor does a conversion or a change of category swap a group for its rival. If you stop offering petrol, or move a petrol car to a category that only offers diesel, it fails with `:needs_group("engine_cc")`. Choose the group, or clear the value. The old tree says which groups are rivals, so one that's new in the change, such as a renamed one, is still turned on.
+
 A flexible record grows whenever that saves a move, and growing means converting every listing. A fixed size with some bytes to spare avoids that. To compact a layout, call `layout.evolve(tree, :fixed(Layout.new(tree).record_size))`. That size always fits, whatever the layout's history, though reaching it may move most of the attributes.
 
 ## Renaming an attribute
@@ -186,7 +188,7 @@ proved.stet has the main rules in a caller's words, and src/meaning.stet says wh
 - `set` accepts a value just when it fits the attribute's kind, and the listing's category or a group that's on has the attribute. That value then reads back, and no other value or group changes. `clear` removes just its own value.
 - `new_listing` and `set_groups` accept groups just when the category offers them and no two are rivals. `set_groups` turns on just the groups that it's given, and clears just the values that are left without one.
 - `change_category` keeps every value that the new category has an attribute for, and the rest are absent. It's accepted if the category is declared, you name no group, and no value needs one turned on.
-- After `change_category`, the groups that you name are on. So are those that were on, if they're still offered and you name no rival. Any other is only turned on if it has one of the listing's values.
+- After `change_category`, the groups that you name are on. So are those that were on, if they're still offered and you name no rival. Any other is only turned on if it has one of the listing's values, and isn't a rival of one that was on.
 - A `set`, `clear`, `set_groups`, `change_category` or `convert_all` that's refused changes nothing.
 
 **Evolving and converting**
@@ -194,6 +196,7 @@ proved.stet has the main rules in a caller's words, and src/meaning.stet says wh
 - When `evolve` refuses a fixed size, it names a larger one, which is at most what `Layout.new(tree)` gives.
 - A record has exactly its fixed size, if it has one. A flexible record never shrinks.
 - After `convert` or `convert_all`, a listing is in its own category or the one that `merges` names. It has every value that this category has an attribute for, and no other. That covers compacting and renaming too.
+- A conversion never turns on a group that the old tree calls a rival of one that the listing had on.
 - An attribute that's in both trees keeps its id, under its own name or the one that `renames` gives it. If a rename takes the name of one that was removed, the removed one's id reads as absent from then on.
 - A rename is refused if the old tree lacks its old name, the new tree lacks its new name, or two attributes would get one name.
 - `convert` accepts a listing if its category is still there, its values fit their new kinds and its groups can stay as they are. `convert_all` accepts a store of such listings and blanks, unless the size changes and the store already reads as converted.

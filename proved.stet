@@ -2,7 +2,7 @@
 // returns, so they hold whatever the claims in src/ mean by a value or a bit.
 import ./sharedslots { AttributeId, History, Layout, Sizing, Tree, Value }
 import ./src/layout {
-  gives_each_name_one_id, groups_are_as_tree_says, reads_as_tree_says, replay_alike,
+  gains_no_rival, gives_each_name_one_id, groups_are_as_tree_says, reads_as_tree_says, replay_alike,
 }
 
 // Attributes that can appear together never share a byte.
@@ -158,6 +158,10 @@ pub proof fn converting_swaps_no_group(
   }
 
   groups_are_as_tree_says(layout)
+  if layout.evolve(tree, sizing, merges, renames) returns migration
+      and migration.convert(record) returns converted {
+    gains_no_rival(migration, record, converted, had, rival)
+  }
 }
 
 // An attribute that's in both trees keeps its id, whether it's renamed or not. So by the rule

@@ -46,6 +46,32 @@ pub proof fn is_never_misread(migration: Migration, record: [u8]) {
   }
 }
 
+// A converted listing has no group on whose name was that of a rival of one of its groups.
+pub proof fn gains_no_rival(
+  migration: Migration,
+  record: [u8],
+  converted: [u8],
+  had: Size,
+  rival: Size,
+) {
+  spec (before, after) = (migration.before, migration.layout)
+
+  require migration.converts(record, converted), before.is_listing(record)
+  require before.schema.rivals(had, rival)
+
+  claim before.category_at(record) is some(from)
+    and after.category_at(converted) is some(to)
+    and if before.is_on(record, from, had)
+        and after.schema.find_group(before.schema.groups[rival].name) is some(group) {
+          not after.is_on(converted, to, group)
+        }
+
+  if before.category_at(record) is some(from) and before.is_on(record, from, had) {
+    prove not before.is_on(record, from, rival)
+    prove before.has_rival_on(record, from, before.schema.groups[rival].name)
+  }
+}
+
 // Returns a listing's record in the new layout. It keeps the values and groups that its category
 // still has, by the rules of `change_category`. A record that's already converted is returned as it
 // is.

@@ -2,12 +2,14 @@
 part of layout
 
 import ./grouping { needed_groups }
+import ./schema { Scope }
 
 // Keeps the values and groups that the new category also has, and clears the rest. `groups` are
 // turned on, in place of their rivals.
 //
-// The groups that the kept values can't do without are turned on too. If those aren't enough, the
-// change is refused, so that no common value is lost and no group is guessed.
+// The groups that the kept values can't do without are turned on too, apart from rivals of those
+// that the listing had. If that isn't enough, the change is refused, so that no common value is
+// lost and no group is guessed or swapped.
 pub fn Layout.change_category(self, edit record: [u8], category: Str, groups: [Str] = [])
     fails TreeError | ListingError {
   claim if fails { record == old record }
@@ -90,8 +92,8 @@ fn Layout.transfer(
   proof has_flags_of_scope(self, from)
   proof has_flags_of_scope(target, to)
   proof scope_follows_tree(target.schema, to)
-  var groups = @kept_groups(record, from, target, to, chosen)
-  var moved = target.empty_record(to, groups), without_group = List<Size>()
+  kept = @kept_groups(record, from, target, to, chosen)
+  var moved = target.empty_record(to, kept), without_group = List<Size>()
   spec empty = moved
   spec are_carried_apart = @are_carried_apart(record, from, target, to)
 
@@ -127,8 +129,7 @@ fn Layout.transfer(
     proof raises_one(target, partial, moved, to, id, new_bit)
   }
 
-  groups.extend(needed_groups(target.schema, scope, groups, without_group))
-  target.refuse_rivals(groups)
+  groups = @with_needed_groups(record, from, target, scope, kept, without_group)
   target.write_groups(edit moved, to, groups)
   for id in without_group {
     if not target.has_room_for(moved, to, id) { fail :needs_group(target.name_of(id)) }
@@ -145,6 +146,53 @@ fn Layout.transfer(
 
   prove are_carried_apart by { are_apart(target, moved, to) }
   moved
+}
+
+// The groups that are kept, and those that have to be turned on for the values `without_group`.
+// It leaves out any that this layout calls a rival of one that the listing has on.
+fn Layout.with_needed_groups(
+  self,
+  record: [u8],
+  from: Size,
+  target: Layout,
+  scope: Scope,
+  take kept: List<Size>,
+  without_group: [Size],
+) -> List<Size> fails ListingError {
+  require from < @schema.scopes.size
+  claim if without_group.is_empty() and target.are_compatible(old kept) { succeeds }
+  claim if succeeds {
+    target.are_compatible(result) and every group in old kept { result.has(group) }
+  }
+
+  claim if succeeds {
+    every group in result {
+      (old kept).has(group)
+        or (target.schema.groups.get(group) is some(it)
+          and not @has_rival_on(record, from, it.name)
+          and any id in without_group { target.schema.group_has(group, id) })
+    }
+  }
+
+  needed = needed_groups(target.schema, scope, kept, without_group)
+  target.refuse_rivals(kept + needed)
+
+  // Swaps are left out after the search, or another group could pass for the only choice.
+  for group in needed {
+    invariant every it in kept { (old kept + needed).has(it) }
+
+    if not @would_swap(record, from, target.schema.groups[group].name) { kept.push(group) }
+  }
+
+  kept
+}
+
+fn Layout.would_swap(self, record: [u8], category: Size, name: Str) -> Bool {
+  require category < @schema.scopes.size
+  claim result == @has_rival_on(record, category, name)
+
+  group = @schema.find_group(name) else return false
+  not @schema.can_join(group, @groups_in(record, category))
 }
 
 // The groups that are chosen, and those of the listing's that can stay on beside them.

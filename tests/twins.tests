@@ -1,7 +1,6 @@
 // Compares each change that renames attributes with its twin, in which the names stay.
 import random
 import sharedslots { Layout, ListingError, Migration, Move, Sizing, Tree }
-import ../src/model
 import ../src/samples { mutate, pick, random_renames, random_tree, renamed }
 import ./helpers { expect_no_shared_bytes, random_listing, read_listing }
 
