@@ -99,7 +99,7 @@ fn migrate(title: Str, edit layout: Layout, tree: Tree, sizing: Sizing, edit rec
     "{title}: {migration.moves.size} moves and {migration.layout.record_size} bytes in {ms_since(start)}"
   )
   start = Clock.monotonic()
-  count = migration.convert_all(edit records)
+  count = migration.convert_all(edit records, layout.record_size)
   Console.print("  converted {count} listings in {ms_since(start)}")
   layout = migration.layout
 }

@@ -53,7 +53,7 @@ fn main() {
     Console.print("{move.attribute} moves from byte {move.from} to {move.to}")
   }
 
-  converted = migration.convert_all(edit records)
+  converted = migration.convert_all(edit records, layout.record_size)
   Console.print("{converted} of 2 listings had to be converted")
   layout = migration.layout
   print_map(layout)

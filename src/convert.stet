@@ -96,11 +96,17 @@ pub fn Migration.convert(self, record: [u8]) -> List<u8> fails ListingError {
 // Converts records that are stored one after another, in place, and returns how many it rewrote.
 // If any of them can't be converted, none is changed. If the record's size changes, listings that
 // have been converted already are refused.
-pub fn Migration.convert_all(self, edit records: List<u8>) -> Size fails Unconvertible {
+//
+// `stored_size` is the size that was saved with the records, since their bytes can't settle that.
+pub fn Migration.convert_all(self, edit records: List<u8>, stored_size: Size) -> Size
+    fails Unconvertible {
   spec stored_count = (old records).size / @before.record_size
   claim if fails { records == old records }
+
+  // A store is only cut at the size that it's given with.
+  claim if stored_size != @before.record_size { fails Unconvertible { reason: :wrong_size, .. } }
   claim if succeeds {
-    (old records).size == stored_count * @before.record_size
+    (old records).size == stored_count * stored_size
       and records.size == stored_count * @layout.record_size
       and every index in 0..stored_count { @converts_at(old records, records, index) }
   }
@@ -110,7 +116,8 @@ pub fn Migration.convert_all(self, edit records: List<u8>) -> Size fails Unconve
   claim if @are_done(old records) and not are_zeros(old records) { records == old records }
 
   // Blanks, and listings that are plain to convert, are accepted.
-  claim if @are_plain_to_convert(old records)
+  claim if stored_size == @before.record_size
+      and @are_plain_to_convert(old records)
       and (@before.record_size == @layout.record_size or not @are_done(old records)) {
     succeeds
   }

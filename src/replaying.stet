@@ -11,6 +11,10 @@ pub spec fn History.is_unreadable(self, record: [u8]) -> Bool {
   @layout.is_unreadable(record) and every it in @migrations { it.before.is_unreadable(record) }
 }
 
+pub spec fn History.has_size(self, size: Int) -> Bool {
+  @layout.record_size == size or any it in @migrations { it.before.record_size == size }
+}
+
 pub spec fn History.is_newest_to_accept(self, version: Int, record: [u8]) -> Bool {
   @accepts(version, record) and every other: Int { other <= version or not @accepts(other, record) }
 }

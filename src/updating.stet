@@ -44,6 +44,7 @@ pub fn History.version_of(self, record: [u8]) -> Version fails ListingError {
 // Returns the record in the current version. One that's current already is returned as it is.
 pub fn History.update(self, record: [u8]) -> List<u8> fails Refusal {
   claim if @is_unreadable(record) { fails Refusal { reached: none, .. } }
+  claim if not @has_size(record.size) { fails Refusal { reason: :wrong_size, .. } }
   claim if succeeds { not @layout.is_unreadable(result) }
   claim if not @layout.is_unreadable(record) { succeeds and result == record }
   claim if are_zeros(record) and not @is_unreadable(record) { succeeds and are_zeros(result) }
@@ -135,6 +136,11 @@ pub fn History.update_all(self, edit records: List<u8>, stored_size: Size) -> Si
         @can_update(record_at(old records, stored_size, index))
           or any it in refused { it.index == index }
       }
+  }
+
+  // A size that no version has is refused as that, whatever else the bytes could pass for.
+  claim if not @has_size(stored_size) and not (old records).is_empty() {
+    fails StoreError.refused(refused) and every it in refused { it.refusal.reason == :wrong_size }
   }
 
   claim if fails StoreError.reads_at_size(size) {

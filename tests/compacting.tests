@@ -127,7 +127,7 @@ test "whatever its history, compacting a layout keeps every listing's values" (s
   migration = layout.evolve(tree, :fixed(Layout.new(tree).record_size))
   compact = migration.layout
   var records = listings.flat_map(record => copy record)
-  _ = migration.convert_all(edit records)
+  _ = migration.convert_all(edit records, layout.record_size)
   expect records.chunks(compact.record_size).map(record => read_listing(compact, record))
     == listings.map(record => read_listing(layout, record))
 

@@ -15,8 +15,8 @@ test "a listing that missed its conversion is refused, and none is converted twi
   expect migration.layout.get(home, layout.attribute("price")) fails :unknown_tag
 
   var records = car + home
-  expect migration.convert_all(edit records) == 1
-  expect migration.convert_all(edit records) == 0
+  expect migration.convert_all(edit records, layout.record_size) == 1
+  expect migration.convert_all(edit records, layout.record_size) == 0
   expect records == car + listing_with(migration.layout, "homes", [], [("price", 9)])
 }
 
@@ -30,7 +30,7 @@ test "an attribute can change its kind, unless a value wouldn't fit" {
   expect migration.convert(cheap) == listing_with(migration.layout, "all", [], [("price", 255)])
 
   var records = cheap + dear
-  expect migration.convert_all(edit records) fails Unconvertible {
+  expect migration.convert_all(edit records, layout.record_size) fails Unconvertible {
     index: 1,
     reason: :cannot_hold("price"),
   }
@@ -86,9 +86,13 @@ test "blank records stay blank at a new size, and a partial record is refused" {
   size = each(17, 20, 32)
   migration = layout.evolve(classifieds(), :fixed(size))
   var records = List.filled(41, u8(0))
-  expect migration.convert_all(edit records) fails Unconvertible { index: 2, reason: :wrong_size }
+  expect migration.convert_all(edit records, layout.record_size) fails Unconvertible {
+    index: 2,
+    reason: :wrong_size,
+  }
+
   records.truncate(40)
-  _ = migration.convert_all(edit records)
+  _ = migration.convert_all(edit records, layout.record_size)
   expect records == List.filled(2 * size, u8(0))
 }
 
@@ -124,7 +128,7 @@ fn convert_and_compare(
     expected = expected_listing(before, migration.layout, merges, record) else {
       expect migration.convert(record) fails _
       var mixed = together + record
-      expect migration.convert_all(edit mixed) fails _
+      expect migration.convert_all(edit mixed, before.record_size) fails _
       expect mixed == together + record
       continue
     }
@@ -143,7 +147,7 @@ fn convert_and_compare(
     converted.push(new_record)
   }
 
-  expect migration.convert_all(edit together) == affected
+  expect migration.convert_all(edit together, before.record_size) == affected
   expect together == converted.flat_map(record => copy record)
   converted
 }

@@ -41,7 +41,7 @@ test "a call may refuse a damaged record, but none panics" (seed: u64) {
     }
 
     var records = record + record
-    _ = migration.convert_all(edit records) catch _ {}
+    _ = migration.convert_all(edit records, layout.record_size) catch _ {}
     layout.change_category(edit record, "c0") catch _ {}
     layout.set_groups(edit record, [])
   }

@@ -28,7 +28,7 @@ fn change_to(history: History, version: Int) -> Migration {
 test "a store that missed a change of size is refused by the next one" {
   history = sized_17_16_and_24()
   var records = store_under(history, 1)
-  expect change_to(history, 3).convert_all(edit records) fails Unconvertible {
+  expect change_to(history, 3).convert_all(edit records, 17) fails Unconvertible {
     index: 0,
     reason: :wrong_size,
   }
@@ -43,8 +43,22 @@ test "that store is converted once each record has had the change that it missed
     records.extend(change_to(history, 2).convert(record))
   }
 
-  expect change_to(history, 3).convert_all(edit records) == 16
+  expect change_to(history, 3).convert_all(edit records, 16) == 16
   expect records == store_under(history, 3)
+}
+
+test "a conversion refuses any size but the old layout's, whatever the store holds" {
+  history = sized_17_16_and_24()
+  stored = each(zeros(0), zeros(16 * 24), store_under(history, 2), store_under(history, 3))
+  var records = copy stored
+  for size in [0, 1, 8, 17, 24, 32, 1 << 56] {
+    expect change_to(history, 3).convert_all(edit records, size) fails Unconvertible {
+      index: 0,
+      reason: :wrong_size,
+    }
+
+    expect records == stored
+  }
 }
 
 test "a size that only a forgotten version had is wrong, and no other is named" {

@@ -32,7 +32,7 @@ test "when petrol is no longer offered, a petrol car is refused until its fuel i
   var car = car_with(layout, "petrol"), history = History.new(layout)
   migration = history.change(with_cars_offering(["diesel", "electric", "warranty"]))
   expect migration.convert(car) fails :needs_group("cc")
-  expect migration.convert_all(edit car) fails Unconvertible {
+  expect migration.convert_all(edit car, 16) fails Unconvertible {
     index: 0,
     reason: :needs_group("cc"),
   }

@@ -13,9 +13,9 @@ test "listings that have changed their size aren't converted twice, even among b
   home = listing_with(layout, "homes", [], [("price", 9)])
   var records = blanks(layout, each(0..3)) + home
   records.grow_to(20 * layout.record_size, 0)
-  _ = migration.convert_all(edit records)
+  _ = migration.convert_all(edit records, layout.record_size)
   once = copy records
-  expect migration.convert_all(edit records) fails Unconvertible { .. }
+  expect migration.convert_all(edit records, layout.record_size) fails Unconvertible { .. }
   expect records == once
 }
 
@@ -29,12 +29,16 @@ test "a new tag that reads as an old one, a byte further on, isn't converted twi
   migration = layout.evolve(tree, :fixed(8))
   var records =
     blanks(layout, 1) + listing_with(layout, "c0", [], [("price", 0)]) + blanks(layout, 7)
-  _ = migration.convert_all(edit records)
+  _ = migration.convert_all(edit records, layout.record_size)
   once = copy records
 
   // Cut at the old size, these are a blank, a listing with the tag 1, and more blanks.
   expect once[8..12] == [0, 1, 0, 0]
-  expect migration.convert_all(edit records) fails Unconvertible { index: 0, reason: :wrong_size }
+  expect migration.convert_all(edit records, layout.record_size) fails Unconvertible {
+    index: 0,
+    reason: :wrong_size,
+  }
+
   expect records == once
 }
 
@@ -44,7 +48,16 @@ test "listings that missed a change of size don't pass for blanks in the next ch
   stale = blanks(first, 2) + listing_with(first, "homes", [], [("price", 9)])
   var records = copy stale
   migration = second.evolve(classifieds(), :fixed(each(30, 40)))
-  expect migration.convert_all(edit records) fails Unconvertible { index: 1, reason: :unknown_tag }
+  expect migration.convert_all(edit records, 20) fails Unconvertible {
+    index: 0,
+    reason: :wrong_size,
+  }
+
+  expect migration.convert_all(edit records, 30) fails Unconvertible {
+    index: 1,
+    reason: :unknown_tag,
+  }
+
   expect records == stale
 }
 
@@ -59,8 +72,8 @@ test "whatever the sizes, a second conversion changes no listing" (seed: u64) {
   // With this many records, both sizes divide the converted bytes.
   var records = blanks(layout, rng.below(3)) + random_listing(edit rng, layout)
   records.grow_to(layout.record_size * layout.record_size, 0)
-  _ = migration.convert_all(edit records) catch _ { return }
+  _ = migration.convert_all(edit records, layout.record_size) catch _ { return }
   once = copy records
-  expect (migration.convert_all(edit records) catch _ { 0 }) == 0
+  expect (migration.convert_all(edit records, layout.record_size) catch _ { 0 }) == 0
   expect records == once
 }
