@@ -20,6 +20,7 @@
 14. A rename in itself moves nothing and affects no category, and an id that was looked up before it goes on working.
 15. Renames are never guessed: a change that gives none matches attributes by name alone.
 16. A listing never swaps a group for its rival unless the caller asks for that.
+17. A store that's given with its true size is never cut at another.
 
 ## Other rules
 - An optional group is a named set of attributes that a category offers, and that each listing turns on or leaves off. Groups can be made rivals, such as petrol and electric, and then their attributes share bytes too.
@@ -37,13 +38,15 @@
 - A conversion's refusal names an attribute as the layout that it converts to does. In a history that's the version which the listing couldn't reach, even if a later one renames the attribute again.
 - A conversion is refused for a listing whose value doesn't fit the attribute's new kind, whose groups have become rivals, whose values would take a guess between groups, two rivals at once or a swap for a rival, or whose category was removed and not merged into another.
 - A record of zeros holds no listing. Everything in it is absent, and it stays blank when it's converted. A record that has a blank tag and isn't all zeros is damaged, and every call refuses it.
+- `convert_all` refuses any size but the old layout's as the wrong size, at position 0, even for an empty store.
 - When the record's size changes, `convert_all` refuses bytes that already read as listings of the new layout, even in the rare case that they could be old ones too. `convert` still takes those one at a time. Bytes that are all zeros always count as old blanks.
 - Reading a record whose size or tag is wrong, or a value whose bytes are damaged, is a failure and not an absence.
 - A fixed size stays in force for later changes, until the caller gives another sizing. A flexible record never shrinks.
 - A text's capacity counts bytes, and is at most 16 MiB.
 - A layout and its successors have 16,777,215 tags. Each new or affected category uses one up.
 - A version accepts a record that has its size and one of its tags, or that's a blank of its size. So a blank has a version too, and one whose size only forgotten versions had is refused.
-- A history refuses a whole store whose bytes read as listings at another of its sizes, and names that size. That's what a repeated call gets once the size has changed, even if the history has changed again since.
-- Bytes that are left over at the end of a store are refused as one more record, of the wrong size. An empty store is accepted at any size.
+- If no remaining version has the size that a store is given with, a history refuses each of its records as the wrong size, and names no other size.
+- Given a size that it has, a history refuses a whole store whose bytes read as listings at another of its sizes, and names that size. That's what a repeated call gets once the size has changed, even if the history has changed again since.
+- Bytes that are left over at the end of a store are refused as one more record, of the wrong size. A history accepts an empty store at any size, since it has no record to refuse.
 - Forgetting versions that are already forgotten does nothing. The oldest version that's left keeps its layout, but not the moves and affected categories that led to it.
 - A saved history has a checksum of its text, so one that has been edited or reformatted counts as damaged.

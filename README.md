@@ -59,16 +59,18 @@ A record is `layout.record_size` plain bytes, which you keep wherever you like. 
 | `change_category(edit record, category, groups)` | Keeps the common values and groups, and clears the rest. |
 | `evolve(tree, sizing, merges, renames)` | Returns a migration, with the new `layout`, its `moves` and its `affected_categories()`. `merges` maps a removed or renamed category to the one that gets its listings, and `renames` maps an attribute's old name to its new one. |
 | `migration.convert(record)` | Returns one listing's new record. |
-| `migration.convert_all(edit records)` | Converts records that are stored end to end, in place: all of them, or none. |
+| `migration.convert_all(edit records, stored_size)` | Converts records that are stored end to end, in place: all of them, or none. It refuses any size but the old layout's. |
 | `to_json()`, `Layout.from_json(text)` | Save and load a layout. |
 
 **Save the layout with your records,** and save a new one before you store what it has converted. Offsets and tags depend on a layout's history. **Keep the old layout too, until every listing is converted.** A migration isn't saved, and only the same `evolve` of the old layout makes it again. A history keeps all of that for you.
 
 A listing that missed a conversion is refused. But a listing or an id from an unrelated layout, or from another `evolve` of the same one, can be misread. Nor should an earlier layout edit a listing that a later one has written. One history is the safe way to roll back.
 
-Converting a store, by `convert_all` or by a history's `update_all`, takes no count of its records. That has two limits once the record's size has changed, and neither loses a listing:
-- A store of nothing but blanks is resized again by a repeated call, so 4 blanks that shrink from 40 bytes to 20 then become 2.
-- A nearly empty store can be refused because it happens to read as listings at another size. Convert its records one at a time.
+**Save each store's record size with it, and give that size** to `convert_all`, or to a history's `update_all`. Don't take it from a layout or from a refusal. The bytes alone can't settle it, so a false size that the layout or the history expects isn't always noticed:
+- **It can destroy listings.** If a nearly empty store is cut in the wrong places, the pieces can pass for blanks and for other listings, and the call overwrites it with those. That can happen to a store that missed a change of size, whose version was forgotten, or that has a damaged tag.
+- A store of nothing but blanks is resized again by a call that's repeated with the old size, so 4 blanks that shrink from 40 bytes to 20 then become 2.
+
+Even with its true size, a nearly empty store can be refused because it happens to read as listings at another. Convert its records one at a time, and don't try again with the size that `:reads_at_size` names.
 
 A conversion never guesses between groups. To move an attribute into several, first offer the groups while the category keeps the attribute, and call `set_groups` on each listing. Then take the attribute out of the category. With a history, make the two changes one after the other, and choose the group when a listing is refused.
 
@@ -158,7 +160,7 @@ fn update_with_groups(history: History, stored: [u8], groups: [Str]) -> List<u8>
 | `layout_of(version)`, `migration_to(version)` | Return a version's layout, or the migration that has its moves and affected categories. |
 | `version_of(record)` | Returns the newest version that accepts the record as it stands. |
 | `update(record)` | Returns the record in the current version. A `Refusal` has the `reason`, and the version and record that the listing `reached`, if any version accepts it. |
-| `update_all(edit records, stored_size)` | Updates records of any ages that are stored end to end: all of them, or none. It fails with `:refused`, which has every refusal and its position, or with `:reads_at_size` if the store has been resized already. It needs memory for a second copy of the store. |
+| `update_all(edit records, stored_size)` | Updates records of any ages that are stored end to end: all of them, or none. It fails with `:refused`, which has every refusal and its position, or with `:reads_at_size` if the store seems to have been resized already. At a size that no remaining version has, each record is refused with `:wrong_size`. It needs memory for a second copy of the store. |
 | `forget_before(version)` | Drops the earlier versions. A listing that only they accept is refused from then on. |
 | `to_json()`, `History.from_json(text)` | Save and load the whole history. Store the text exactly, since it has a checksum. |
 
@@ -199,8 +201,9 @@ proved.stet has the main rules in a caller's words, and src/meaning.stet says wh
 - A conversion never turns on a group that the old tree calls a rival of one that the listing had on.
 - An attribute that's in both trees keeps its id, under its own name or the one that `renames` gives it. If a rename takes the name of one that was removed, the removed one's id reads as absent from then on.
 - A rename is refused if the old tree lacks its old name, the new tree lacks its new name, or two attributes would get one name.
-- `convert` accepts a listing if its category is still there, its values fit their new kinds and its groups can stay as they are. `convert_all` accepts a store of such listings and blanks, unless the size changes and the store already reads as converted.
-- A listing that missed its conversion either reads just as it would have after one, or is refused by every call that reads or edits it, in that layout and later ones. **That's only proved for one record at a time.** If a store has missed a change of size, the next `convert_all` cuts it in the wrong places, and can mistake the pieces for listings.
+- `convert` accepts a listing if its category is still there, its values fit their new kinds and its groups can stay as they are. Given the old layout's size, `convert_all` accepts a store of such listings and blanks, unless the size changes and the store already reads as converted.
+- A listing that missed its conversion either reads just as it would have after one, or is refused by every call that reads or edits it, in that layout and later ones.
+- `convert_all` only cuts a store at the size that you give it, and refuses any but the old layout's. So a store that missed a change of size is refused, **if you give its true size.**
 - None is converted twice: repeating a `convert_all` that succeeded changes nothing, unless the store is all blanks. If the size stays the same, a store can also mix old listings with converted ones, which are left as they are.
 - `convert` and `convert_all` refuse a record that's not a blank, unless it has the size and a tag of the old layout or of the new one.
 
@@ -210,6 +213,7 @@ proved.stet has the main rules in a caller's words, and src/meaning.stet says wh
 - `update` gives the same result as converting the listing through each change, starting from any version that accepts it. If one of those changes refuses it, the refusal has that change's reason, and the version and record before it.
 - A current record comes back as it is, and a blank of any version's size becomes a current blank.
 - `update_all` does to each record what `update` does. It only refuses a store that reads as listings at another size, has bytes left over, or has records that `update` refuses. In the last case it names them all.
+- `update_all` only cuts a store at the size that you give it. If no version has that size, it refuses the store for its wrong size and names no other, unless the store is empty.
 - Whatever size you give it, `update_all` never changes a store that's already current. Given a wrong size, it never changes a store whose records are all of one version that the history still has. Neither holds for a store of nothing but blanks.
 - Forgetting keeps the later versions and their numbers, and is refused just when it would drop the current one. A record that could be updated before gives the same result if its version is kept, and is refused if it isn't.
 - A `change`, `update_all` or `forget_before` that's refused changes nothing.

@@ -124,6 +124,7 @@ pub fn Migration.convert_all(self, edit records: List<u8>, stored_size: Size) ->
 
   old_size = @before.record_size
   new_size = @layout.record_size
+  if stored_size != old_size { fail Unconvertible { index: 0, reason: :wrong_size } }
 
   // Cut at the old size, converted records can pass for blanks, or even for other listings.
   if new_size != old_size and @are_converted(records) {

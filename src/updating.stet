@@ -18,7 +18,8 @@ Refusal is Shown {
 }
 
 // `refused` has every refusal, in order. `reads_at_size` means that the bytes are listings at
-// another of the history's sizes, as they are once a call has resized them.
+// another of the history's sizes, as they are once a call has resized them. A nearly empty store
+// can read so by chance, so it isn't a size to try again with.
 pub type StoreError = refused(List<RefusedRecord>) | reads_at_size(Size)
 
 pub data RefusedRecord { index: Size, refusal: Refusal }
@@ -159,7 +160,13 @@ pub fn History.update_all(self, edit records: List<u8>, stored_size: Size) -> Si
 
   // Cut at the wrong size, listings can pass for blanks, or even for other listings. The history
   // may have changed since the call that resized them, so it isn't enough to try the current size.
-  if @other_size_of(records, stored_size) is some(size) { fail :reads_at_size(size) }
+  // A size that no version has may be a forgotten one's, and naming another would lead to that cut.
+  if @record_sizes().has(stored_size) and @other_size_of(records, stored_size) is some(size) {
+    fail :reads_at_size(size)
+  }
+
+  // From here on, a current store has a size that no version has. Saying so speeds the proof up.
+  prove if @layout.reads_all(records) and not are_zeros(records) { not @has_size(stored_size) }
 
   count = if stored_size == 0 { 0 } else { records.size / stored_size }
   var updated = List<u8>(), refused = List<RefusedRecord>(), changed: Size = 0
