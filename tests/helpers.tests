@@ -42,6 +42,33 @@ pub fn listing_with(
   record
 }
 
+// Flips the bit that says whether the group is on.
+pub fn flip_group(layout: Layout, edit record: [u8], group: Str) {
+  category = copy layout.category_of(record) else panic("the record is blank")
+  flip(edit record, layout.new_listing(category), layout.new_listing(category, [group]))
+}
+
+// Flips the bit that says whether the attribute is set. Its category has to have it.
+pub fn flip_attribute(layout: Layout, edit record: [u8], name: Str) {
+  tree = layout.tree()
+  category = copy layout.category_of(record) else panic("the record is blank")
+  offered = model.offered_groups(tree, category)
+  holders = tree.groups.filter(it => offered.has(it.name) and it.attributes.has(name))
+  unset = layout.new_listing(category, holders.first_items(1).map(it => it.name[..]))
+
+  kind = (tree.attributes.first_where(it => it.name == name) else panic("it's undeclared")).kind
+  id = layout.attribute(name)
+  var marked = copy unset, rng = random.new(0)
+  layout.set(edit marked, id, random_value(edit rng, kind))
+  offset = layout.offset_of(id) else panic("it has no offset")
+  marked[offset..offset + kind.width()].fill(0)
+  flip(edit record, unset, marked)
+}
+
+fn flip(edit record: [u8], without_bit: [u8], with_bit: [u8]) {
+  for at in 0..record.size { record[at] ^= without_bit[at] ^ with_bit[at] }
+}
+
 const letters = "abcdefghijklmnopqrstuvwxyz"
 
 pub fn random_value(edit rng: Rng, kind: Kind) -> Value {
