@@ -3,6 +3,7 @@
 import ./sharedslots { AttributeId, History, Layout, Sizing, Tree, Value }
 import ./src/layout {
   gains_no_rival, gives_each_name_one_id, groups_are_as_tree_says, reads_as_tree_says, replay_alike,
+  sure_rooms_are_apart,
 }
 
 // Attributes that can appear together never share a byte.
@@ -21,6 +22,27 @@ pub proof fn never_share_a_byte(layout: Layout, first: Size, second: Size) {
     and (a_start + a.kind.width() <= b_start or b_start + b.kind.width() <= a_start)
 
   reads_as_tree_says(layout)
+}
+
+// Whatever a record's bytes, two attributes that share a byte never both give a value.
+pub proof fn never_both_give_a_value(layout: Layout, record: [u8], first: Size, second: Size) {
+  spec tree = layout.tree()
+
+  require first < tree.attributes.size, second < tree.attributes.size
+
+  spec a = tree.attributes[first]
+  spec b = tree.attributes[second]
+
+  require a.name != b.name
+
+  claim if layout.get(record, layout.attribute(a.name)) returns some(_)
+      and layout.get(record, layout.attribute(b.name)) returns some(_) {
+    layout.offset_of(layout.attribute(a.name)) is some(a_start)
+      and layout.offset_of(layout.attribute(b.name)) is some(b_start)
+      and (a_start + a.kind.width() <= b_start or b_start + b.kind.width() <= a_start)
+  }
+
+  sure_rooms_are_apart(layout, record, layout.attribute(a.name), layout.attribute(b.name))
 }
 
 // An attribute outside its categories is absent, whatever follows the tag.
@@ -69,6 +91,23 @@ pub fn changing_category_keeps_common(
       and layout.category_of(changed) == category
       and identical(after, if category_has(layout, changed, attribute) { before } else { none })
   )
+}
+
+// Whatever a record's bytes, a value that can't be read is absent after a change of category.
+pub fn changing_category_revives_nothing(
+  layout: Layout,
+  record: [u8],
+  category: Str,
+  groups: [Str],
+  attribute: AttributeId,
+) -> ProofOnly<Bool> {
+  claim if succeeds { result }
+
+  var changed = copy record
+  layout.change_category(edit changed, category, groups)
+  after = layout.get(changed, attribute)
+  _ = layout.get(record, attribute) catch _ { return proof_only(after is none) }
+  proof_only(true)
 }
 
 // When the tree changes, a listing keeps every value that its category still has, and gains none.

@@ -81,6 +81,28 @@ spec fn Layout.has_room(self, record: [u8], category: Int, id: Int) -> Bool {
     }
 }
 
+// Whether the attribute is in the category's core, or in a group that's on with none of its rivals.
+spec fn Layout.has_sure_room(self, record: [u8], category: Int, id: Int) -> Bool {
+  (@schema.scopes.get(category) is some(scope) and scope.core.has(id))
+    or any group in 0..@schema.groups.size {
+      @is_on(record, category, group)
+        and @schema.group_has(group, id)
+        and every other in 0..@schema.groups.size {
+          not (@is_on(record, category, other) and @schema.rivals(group, other))
+        }
+    }
+}
+
+// Such a value is damaged, since its bytes may be another's.
+spec fn Layout.is_misplaced(self, record: [u8], category: Int, id: Int) -> Bool {
+  @has_value(record, category, id) and not @has_sure_room(record, category, id)
+}
+
+spec fn Layout.is_damaged(self, record: [u8], category: Int, id: Int) -> Bool {
+  @is_misplaced(record, category, id)
+    or (@has_value(record, category, id) and @slots[id].value_in(record) is none)
+}
+
 spec fn Layout.flags_of(self, category: Int) -> [Flag] { @flags.by_category.get(category) else [] }
 
 // The record is still a listing in the same category, with the same groups on.
@@ -194,6 +216,28 @@ proof fn are_apart(layout: Layout, record: [u8], category: Size) {
         overlap.meet(layout.schema, scope, a, b)
       }
     }
+  }
+}
+
+// So do attributes that are sure of their room, whatever else the record's flags say.
+pub proof fn sure_rooms_are_apart(layout: Layout, record: [u8], a: AttributeId, b: AttributeId) {
+  require layout.knows(a), layout.knows(b), a != b
+  claim if layout.category_at(record) is some(category)
+      and layout.has_sure_room(record, category, a.id)
+      and layout.has_sure_room(record, category, b.id) {
+    layout.slots[a.id].is_clear_of(layout.slots[b.id])
+      and layout.schema.is_used(a.id)
+      and layout.schema.is_used(b.id)
+  }
+
+  if layout.category_at(record) is some(category)
+      and layout.has_sure_room(record, category, a.id)
+      and layout.has_sure_room(record, category, b.id) {
+    spec scope = layout.schema.scopes[category]
+    has_flags_of_scope(layout, category)
+    scope_follows_tree(layout.schema, category)
+    prove overlap.keeps_apart_in(layout.schema, scope, layout.slots)
+    prove overlap.meet(layout.schema, scope, a.id, b.id)
   }
 }
 

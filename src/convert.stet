@@ -19,6 +19,14 @@ pub spec fn Migration.converts(self, record: [u8], after: [u8]) -> Bool {
   }
 }
 
+// If the record needs converting, none of its misplaced values can come with it.
+pub spec fn Migration.leaves_misplaced(self, record: [u8]) -> Bool {
+  opaque
+  if not @is_done(record) and @before.category_at(record) is some(from) {
+    @targets[from] is some(to) and @before.leaves_misplaced(record, from, @layout, to)
+  }
+}
+
 // Whether the record is a listing whose category is still there, whose values fit their new kinds,
 // and whose groups can stay as they are.
 pub spec fn Migration.is_plain_to_convert(self, record: [u8]) -> Bool {
@@ -76,7 +84,7 @@ pub proof fn gains_no_rival(
 // still has, by the rules of `change_category`. A record that's already converted is returned as it
 // is.
 pub fn Migration.convert(self, record: [u8]) -> List<u8> fails ListingError {
-  claim if succeeds { @converts(record, result) }
+  claim if succeeds { @converts(record, result) and @leaves_misplaced(record) }
   claim if @is_plain_to_convert(record) { succeeds }
   claim if @before.is_outdated(record) { fails }
   claim if @before.is_unreadable(record) and @layout.is_unreadable(record) { fails }
@@ -252,7 +260,10 @@ fn Migration.is_current(self, record: [u8]) -> Bool {
 fn Migration.write_converted(self, record: [u8], edit out: [u8]) fails ListingError {
   require out.size == @layout.record_size
   claim if succeeds {
-    @converts(record, out) and @is_done(out) and not @before.is_outdated(record)
+    @converts(record, out)
+      and @leaves_misplaced(record)
+      and @is_done(out)
+      and not @before.is_outdated(record)
   }
 
   claim if @before.is_unreadable(record) { fails }
@@ -307,6 +318,7 @@ pub spec fn Migration.converts_at(self, before: [u8], after: [u8], index: Int) -
   record = record_at(before, @before.record_size, index)
   converted = record_at(after, @layout.record_size, index)
   @converts(record, converted)
+    and @leaves_misplaced(record)
     and @is_done(converted)
     and not @before.is_outdated(record)
     and if @is_done(record) { converted == record } else { not @before.is_unreadable(record) }

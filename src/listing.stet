@@ -72,6 +72,15 @@ pub inline fn Layout.get(self, record: [u8], attribute: AttributeId) -> Value? f
     succeeds and identical(result, @value(record, category, attribute.id))
   }
 
+  // Whatever the bytes, a read fails just when the value is damaged.
+  claim if @category_at(record) is some(category) {
+    if @is_damaged(record, category, attribute.id) {
+      fails
+    } else {
+      succeeds and identical(result, @value(record, category, attribute.id))
+    }
+  }
+
   category = try @category_in(record)
   if attribute.id >= @slots.size { return none }
   proof has_flags_of_scope(self, category)

@@ -28,6 +28,12 @@ pub fn attributes_with(tree: Tree, category: Str, groups: Set<Text>) -> Set<Text
   names
 }
 
+// The attributes that can be read from a record that has these groups on, even if some are rivals.
+pub fn readable_with(tree: Tree, category: Str, groups: Set<Text>) -> Set<Text> {
+  unrivaled = groups.filter(it => not groups.any(other => has_rivals(tree, Set.of([it, other]))))
+  attributes_with(tree, category, unrivaled)
+}
+
 // Every combination of groups that a listing in the category may have on.
 fn allowed_groups(tree: Tree, category: Str) -> List<Set<Text>> {
   var combinations: List<Set<Text>> = [Set()]

@@ -14,10 +14,11 @@ pub fn Layout.change_category(self, edit record: [u8], category: Str, groups: [S
     fails TreeError | ListingError {
   claim if fails { record == old record }
   claim if @is_unreadable(old record) { fails }
-  claim if succeeds and @category_at(old record) is some(from) and @is_sound(old record, from) {
+  claim if succeeds and @category_at(old record) is some(from) {
     @category_at(record) is some(to)
       and @schema.scopes[to].name == category
       and @carries(old record, from, self, record, to)
+      and @leaves_misplaced(old record, from, self, to)
   }
 
   // A group is on if it's named, or if it was on, is still offered and has no rival that's named.
@@ -80,6 +81,7 @@ fn Layout.transfer(
   proved require every group in chosen { target.schema.scopes[to].groups.has(group) }
   claim if succeeds { target.category_at(result) == to }
   claim if succeeds { @carries(record, from, target, result, to) }
+  claim if succeeds { @leaves_misplaced(record, from, target, to) }
   claim if succeeds { @carries_groups(record, from, target, result, to, chosen) }
   claim if @is_sound(record, from)
       and @values_fit(record, from, target, to)
@@ -270,6 +272,13 @@ spec fn Layout.carries_groups(
           target.has_value(moved, to, id) and target.schema.group_has(group, id)
         }
     }
+  }
+}
+
+// Category `to` has no attribute for any of the record's misplaced values.
+spec fn Layout.leaves_misplaced(self, record: [u8], from: Size, target: Layout, to: Size) -> Bool {
+  every id in 0..@slots.size {
+    not (@is_misplaced(record, from, id) and @is_carried(record, from, target, to, id))
   }
 }
 

@@ -1,8 +1,10 @@
 // Records in which an attribute is marked as set, though no group that's safely on has it.
-import sharedslots { History, Layout, Unconvertible }
-import ../src/samples { category_in }
+import random { Rng }
+import sharedslots { Attribute, Category, Group, History, Layout, Tree, Unconvertible }
+import ../src/model { Listing }
+import ../src/samples { category_in, mutate, pick, random_tree }
 import ./fuels { car_with, fuel_layout, fuel_tree }
-import ./helpers { flip_attribute, flip_group, listing_with }
+import ./helpers { flip_attribute, flip_group, listing_with, random_listing, read_listing }
 
 // A petrol car that's marked as having a battery, in the bytes of its engine size.
 fn damaged_car(layout: Layout, is_electric_too: Bool) -> List<u8> {
@@ -62,4 +64,103 @@ test "a change that drops a damaged value spares the one whose bytes it was in" 
   expect migration.convert(car) == car_with(migration.layout, "petrol")
   layout.change_category(edit car, "vans")
   expect car == listing_with(layout, "vans", [], [("price", 4500), ("cc", 1598)])
+}
+
+type Reading = absent | damaged | value(Text)
+
+fn reading(layout: Layout, record: [u8], name: Str) -> Reading {
+  id = layout.attribute(name) catch _ { return :absent }
+  value = layout.get(record, id) catch _ { return :damaged }
+  if value is some(it) { :value("{it}") } else { :absent }
+}
+
+// Flips a few of the record's flags, and the same in the model's listing.
+fn damage(edit rng: Rng, layout: Layout, edit record: [u8], edit listing: Listing) {
+  tree = layout.tree()
+  offered = model.offered_groups(tree, listing.category)
+  for group in rng.sample(offered.keys(), rng.below(3)) {
+    flip_group(layout, edit record, group)
+    if not listing.groups.add(group) { _ = listing.groups.swap_remove(group) }
+  }
+
+  for name in rng.sample(
+    model.attributes_with(tree, listing.category, offered).keys(),
+    rng.below(3),
+  ) {
+    flip_attribute(layout, edit record, name)
+    if listing.values.swap_remove(name) is none { listing.values[name] = "junk" }
+  }
+}
+
+// Its flags fill several words, with groups of the same choice in more than one.
+fn wide_tree(edit rng: Rng) -> Tree {
+  attributes = List.filled_by(rng.between(20, 70), i => "a{i}")
+  groups = List.filled_by(rng.between(20, 70), i => "g{i}")
+  Tree {
+    attributes: attributes.map(name => Attribute { name, kind: :uint8 }),
+    groups: groups.map(name => Group {
+      name,
+      attributes: rng.sample(attributes, 2),
+      choice: if rng.chance(0.9) { "choice{rng.below(3)}" } else { none },
+    }),
+    categories: [Category { name: "all", attributes: rng.sample(attributes, 5), groups }],
+  }
+}
+
+test "a value fails to read just when neither its category nor an unrivaled group has it" (
+  seed: u64,
+) {
+  var rng = random.new(seed)
+  tree = if rng.chance(0.2) { wide_tree(edit rng) } else { random_tree(edit rng) }
+  layout = Layout.new(tree, :fixed(160))
+  for _ in 0..5 {
+    var record = random_listing(edit rng, layout)
+    var listing = read_listing(layout, record)
+    damage(edit rng, layout, edit record, edit listing)
+    readable = model.readable_with(tree, listing.category, listing.groups)
+    for it in tree.attributes {
+      found = reading(layout, record, it.name)
+      match listing.values.get(it.name) {
+        none => expect found == :absent
+        some(_) if not readable.has(it.name) => expect found == :damaged
+        some("junk") => expect found is :value(_) or it.kind is :boolean | :text(_)
+        some(value) => expect found == :value(value)
+      }
+    }
+  }
+}
+
+fn expect_same_values(before: Layout, record: [u8], after: Layout, changed: [u8]) {
+  tree = after.tree()
+  category = after.category_of(changed) else panic("the record is blank")
+  inside = model.attributes_with(tree, category, model.offered_groups(tree, category))
+  for it in tree.attributes {
+    expect reading(after, changed, it.name)
+      == if inside.has(it.name) { reading(before, record, it.name) } else { :absent }
+  }
+}
+
+test "no change of category or conversion revives a damaged value, or harms another" (seed: u64) {
+  var rng = random.new(seed)
+  var tree = random_tree(edit rng)
+  layout = Layout.new(tree)
+  for _ in 0..rng.between(1, 3) { mutate(edit tree, edit rng) }
+
+  // Another size means that every listing has to be converted.
+  migration = layout.evolve(tree, :fixed(max(layout.record_size, Layout.new(tree).record_size) + 1))
+  for _ in 0..30 {
+    var record = random_listing(edit rng, layout)
+    var listing = read_listing(layout, record)
+    damage(edit rng, layout, edit record, edit listing)
+    var moved = copy record, store = copy record
+    layout.change_category(edit moved, pick(edit rng, layout.tree().categories).name) catch _ {}
+    expect_same_values(layout, record, layout, moved)
+    _ = migration.convert_all(edit store, layout.record_size) catch refusal {
+      expect migration.convert(record) fails refusal.reason
+      continue
+    }
+
+    expect migration.convert(record) == store
+    expect_same_values(layout, record, migration.layout, store)
+  }
 }
