@@ -21,6 +21,7 @@
 15. Renames are never guessed: a change that gives none matches attributes by name alone.
 16. A listing never swaps a group for its rival unless the caller asks for that.
 17. A store that's given with its true size is never cut at another.
+18. Whatever a record's bytes, two attributes that share a byte never both give a value.
 
 ## Other rules
 - An optional group is a named set of attributes that a category offers, and that each listing turns on or leaves off. Groups can be made rivals, such as petrol and electric, and then their attributes share bytes too.
@@ -40,7 +41,8 @@
 - A record of zeros holds no listing. Everything in it is absent, and it stays blank when it's converted. A record that has a blank tag and isn't all zeros is damaged, and every call refuses it.
 - `convert_all` refuses any size but the old layout's as the wrong size, at position 0, even for an empty store.
 - When the record's size changes, `convert_all` refuses bytes that already read as listings of the new layout, even in the rare case that they could be old ones too. `convert` still takes those one at a time. Bytes that are all zeros always count as old blanks.
-- Reading a record whose size or tag is wrong, or a value whose bytes are damaged, is a failure and not an absence.
+- Reading a record whose size or tag is wrong, or a value that's damaged, is a failure and not an absence. The record's other values still read.
+- A value is damaged if its bytes aren't of its kind. It's also damaged unless its category has the attribute itself, or a group that has it is on with none of its rivals on. A change of category or a conversion is refused if it would carry a value that's damaged in that way, and drops one that the new category has no attribute for.
 - A fixed size stays in force for later changes, until the caller gives another sizing. A flexible record never shrinks.
 - A text's capacity counts bytes, and is at most 16 MiB.
 - A layout and its successors have 16,777,215 tags. Each new or affected category uses one up.

@@ -196,7 +196,6 @@ pub proof fn converting_swaps_no_group(
     not migration.layout.groups_of(converted).has(groups[rival].name)
   }
 
-  groups_are_as_tree_says(layout)
   if layout.evolve(tree, sizing, merges, renames) returns migration
       and migration.convert(record) returns converted {
     gains_no_rival(migration, record, converted, had, rival)

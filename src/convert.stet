@@ -65,18 +65,20 @@ pub proof fn gains_no_rival(
   spec (before, after) = (migration.before, migration.layout)
 
   require migration.converts(record, converted), before.is_listing(record)
-  require before.schema.rivals(had, rival)
+  require before.tree().are_rivals(had, rival)
 
-  claim before.category_at(record) is some(from)
-    and after.category_at(converted) is some(to)
-    and if before.is_on(record, from, had)
-        and after.schema.find_group(before.schema.groups[rival].name) is some(group) {
-          not after.is_on(converted, to, group)
-        }
+  spec groups = before.tree().groups
+  claim before.groups_of(record) returns was
+    and after.groups_of(converted) returns now
+    and not (was.has(groups[had].name) and now.has(groups[rival].name))
 
+  groups_are_as_tree_says(before)
   if before.category_at(record) is some(from) and before.is_on(record, from, had) {
     prove not before.is_on(record, from, rival)
     prove before.has_rival_on(record, from, before.schema.groups[rival].name)
+    prove after.category_at(converted) is some(to) and every group, it in after.schema.groups {
+      if it.name == groups[rival].name { not after.is_on(converted, to, group) }
+    }
   }
 }
 
@@ -236,17 +238,20 @@ fn Migration.check_all(self, records: [u8]) -> Size fails Unconvertible {
     prove record == record_at(records, size, index)
     if @is_current(record) { continue }
     outdated += 1
-    if @is_sure_to_convert(tag_of(record)) { continue }
+    if @is_sure_to_convert(record) { continue }
     @write_converted(record, edit scratch) catch reason { fail Unconvertible { index, reason } }
   }
 
   outdated
 }
 
-fn Migration.is_sure_to_convert(self, tag: Tag) -> Bool {
-  @before.tags.category(tag) is some(from)
+fn Migration.is_sure_to_convert(self, record: [u8]) -> Bool {
+  proved require record.size == @before.record_size
+
+  @before.tags.category(tag_of(record)) is some(from)
     and @plans[from] is :patch(patch)
     and patch.recasts.is_empty()
+    and not @before.has_misplaced_value(record, from)
 }
 
 // Whether the record is valid in the new layout as it stands.
@@ -282,6 +287,9 @@ fn Migration.write_converted(self, record: [u8], edit out: [u8]) fails ListingEr
       prove out == record
     }
     :removed => fail :category_removed(@before.schema.scopes[from].name)
+    // A patch could make room for a misplaced value, or wipe the one whose bytes it's in.
+    :patch(patch) if @before.has_misplaced_value(record, from) =>
+      out.copy_from(@before.transfer(record, from, @layout, patch.category))
     :patch(patch) => {
       @apply(patch, from, record, edit out)
       proof if is_sound {

@@ -217,7 +217,8 @@ fn Layout.rearranged(self, take schema: Schema, sizing: Sizing) -> Layout
   record_size = if sizing is :fixed(size) { size } else { max(needed, @record_size) }
   slots = checked_slots(schema, offsets)
   tags = Tags.first(schema.scopes.size) else fail LayoutError.out_of_tags
-  Layout { record_size, sizing, schema, slots, flags, tags }
+  masks = Masks.of(schema, flags)
+  Layout { record_size, sizing, schema, slots, flags, masks, tags }
 }
 
 // The present offsets, not counting the tag, of the attributes that need room both now and next.

@@ -255,6 +255,24 @@ pub inline fn is_set(record: [u8], bit: Size) -> Bool {
   record[record.size - 1 - bit / 8] & mask(bit) != 0
 }
 
+// The 64 bits from this byte of the flags on. Any that lie outside the record are clear.
+pub inline fn flag_word(record: [u8], byte: Size) -> u64 {
+  claim every at in 0..64 { has_bit(result, at) == bit_in(record, 8 * byte + at) }
+
+  end = record.size - byte
+  if end >= 8 { return last_word(record[..end]) }
+  var padded = [u8(0); 8]
+  if end > 0 { padded[8 - end..].copy_from(record[..end]) }
+  last_word(padded)
+}
+
+inline fn last_word(bytes: [u8]) -> u64 {
+  require bytes.size >= 8
+  claim every at in 0..64 { has_bit(result, at) == bit_in(bytes, at) }
+
+  bytes.load_be64(bytes.size - 8)
+}
+
 pub inline fn set_bit(edit record: [u8], bit: Size) {
   claim bit_in(record, bit) and differ_only_at(old record, record, bit)
 

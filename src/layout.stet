@@ -5,6 +5,8 @@
 //   the end     bits for which attributes have values, and which groups are on (flags.stet)
 part contents
 part listing
+part masks
+part room
 part transfer
 part evolve
 part plan
@@ -32,10 +34,12 @@ pub type Layout {
   // Indexed by attribute id. The slot of an attribute that's in no category is never used.
   slots: List<Slot>,
   flags: Flags,
+  masks: Masks,
   tags: Tags,
 }
   claim overlap.keeps_apart(@schema, @slots)
   claim @flags.suit(@schema)
+  claim @masks.suit(@schema, @flags)
   claim lie_within(@schema, @slots, @record_size - @flags.byte_count)
   claim @tags.by_category.size == @schema.scopes.size
   claim if @sizing is :fixed(size) { @record_size == size }
@@ -87,7 +91,8 @@ pub fn Layout.new(tree: Tree, sizing: Sizing = :flexible) -> Layout fails TreeEr
   needed = tag_size + packing.size_of(graph, offsets) + flags.byte_count
   record_size = sizing.record_size_for(needed)
   slots = checked_slots(schema, offsets)
-  Layout { record_size, sizing, schema, slots, flags, tags }
+  masks = Masks.of(schema, flags)
+  Layout { record_size, sizing, schema, slots, flags, masks, tags }
 }
 
 fn Sizing.record_size_for(self, needed: Size) -> Size fails LayoutError {

@@ -25,7 +25,7 @@ ListingError is Shown {
       :wrong_size => "the bytes don't match the layout's record size"
       :blank_record => "the record holds no listing"
       :unknown_tag => "the record is damaged, or is for another version of the layout"
-      :damaged_value(name) => "the bytes of '{name}' aren't a value of its kind"
+      :damaged_value(name) => "the value of '{name}' is damaged"
       :not_in_category(name) => "the listing's category doesn't have '{name}'"
       :needs_group(name) => "'{name}' needs a group that the listing doesn't have"
       :cannot_hold(name) => "the value is the wrong kind or too large for '{name}'"
@@ -63,7 +63,8 @@ pub fn Layout.category_of(self, record: [u8]) -> Str? fails ListingError {
   @schema.scopes[try @category_in(record)].name
 }
 
-// Returns none if the attribute hasn't been set, or isn't in the listing's category and groups.
+// Returns none if the attribute hasn't been set, or isn't in the listing's category. Fails if its
+// value is damaged.
 pub inline fn Layout.get(self, record: [u8], attribute: AttributeId) -> Value? fails ListingError {
   claim never panics
   claim if @is_outside(record, attribute) { succeeds and result is none }
@@ -85,7 +86,12 @@ pub inline fn Layout.get(self, record: [u8], attribute: AttributeId) -> Value? f
   if attribute.id >= @slots.size { return none }
   proof has_flags_of_scope(self, category)
   bit = try @flags.attribute_bit(category, attribute.id)
-  if is_set(record, bit) { @load(record, attribute.id, self) } else { none }
+  if not is_set(record, bit) { return none }
+  if not @is_sure_of_room(record, category, attribute.id) {
+    fail :damaged_value(@name_of(attribute.id))
+  }
+
+  @load(record, attribute.id, self)
 }
 
 // Whether the record's tag is that of a category which doesn't have the attribute.
@@ -149,6 +155,7 @@ pub fn Layout.clear(self, edit record: [u8], attribute: AttributeId) fails Listi
 
 // The names of the groups that are on, in alphabetical order.
 pub fn Layout.groups_of(self, record: [u8]) -> List<Str> fails ListingError {
+  claim never panics
   claim if @is_unreadable(record) { fails }
   claim if @category_at(record) is some(category) {
     succeeds and every group, it in @schema.groups {

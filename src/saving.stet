@@ -68,7 +68,8 @@ fn Layout.restore(saved: SavedLayout) -> Layout fails DamagedLayout {
     fail DamagedLayout { reason: "attributes that can appear together share a byte" }
   }
 
-  Layout { record_size: saved.record_size, sizing: saved.sizing, schema, slots, flags, tags }
+  masks = Masks.of(schema, flags)
+  Layout { record_size: saved.record_size, sizing: saved.sizing, schema, slots, flags, masks, tags }
 }
 
 fn SavedLayout.matches(self, schema: Schema) -> Bool {

@@ -78,6 +78,7 @@ fn Layout.transfer(
   chosen: [Size] = [],
 ) -> List<u8> fails ListingError {
   require from < @schema.scopes.size, to < target.schema.scopes.size
+  proved require record.size == @record_size
   proved require every group in chosen { target.schema.scopes[to].groups.has(group) }
   claim if succeeds { target.category_at(result) == to }
   claim if succeeds { @carries(record, from, target, result, to) }
@@ -110,7 +111,7 @@ fn Layout.transfer(
 
     invariant every id in 0..target.slots.size {
       if target.has_value(moved, to, id) {
-        @slots[id].value_in(record) is not none
+        not @is_damaged(record, from, id)
           and (target.has_room(empty, to, id) or without_group.has(id))
           and if are_carried_apart {
             identical(target.slots[id].value_in(moved), @slots[id].value_in(record))
@@ -125,6 +126,7 @@ fn Layout.transfer(
     :attribute(id) = flag else continue
     if not is_set(record, bit) { continue }
     new_bit = target.flags.attribute_bit(to, id) else continue
+    if not @is_sure_of_room(record, from, id) { fail :damaged_value(target.name_of(id)) }
     if not target.has_room_for(moved, to, id) { without_group.push(id) }
     spec partial = moved
     target.put(edit moved, id, new_bit, @load(record, id, target))

@@ -1,0 +1,165 @@
+// Tells whether a record has room for a value that it marks as set. If it hasn't, the value is
+// misplaced, and its bytes may be another's.
+//
+// Every read asks this. So the masks settle the usual case, and only what they leave in doubt is
+// settled group by group.
+part of layout
+
+import hint
+import ./flags { flag_word }
+import ./words { common_bits, count_bits, take_lowest_bit }
+
+// Whether the attribute is in the category's core, or in a group that's on with none of its rivals.
+inline fn Layout.is_sure_of_room(self, record: [u8], category: Size, id: Size) -> Bool {
+  proved require category < @schema.scopes.size and @flags_of(category).has(:attribute(id))
+  proved require record.size == @record_size
+  claim result == @has_sure_room(record, category, id)
+
+  proof has_flags_of_scope(self, category)
+  prove @masks.by_attribute.size == @slots.size
+    and serves(@masks.by_attribute[id], @schema, @flags, category, id)
+  row = @masks.by_attribute[id]
+  some(some(at)) = row.by_category.get(category) else return true
+  masks = row.sets[at]
+  if has_lone_holder(record, masks) {
+    proof lone_holder_is_unrivaled(self, record, category, id, masks)
+    return true
+  }
+
+  @has_unrivaled_holder(record, category, id)
+}
+
+// Whether a holder is on, and at most one contender is.
+inline fn has_lone_holder(record: [u8], masks: [GroupMask]) -> Bool {
+  claim if result {
+    is_holder_on(record, masks) and not are_contenders_on(record, masks)
+  }
+
+  var holders: u64 = 0, contenders = 0
+  for done, mask in masks {
+    invariant 0 <= contenders <= 64 * done
+    invariant if holders != 0 { is_holder_on(record, masks) }
+    invariant if contenders == 0 {
+      every bit: Int { not is_contender_on(record, masks[..done], bit) }
+    }
+
+    invariant if contenders <= 1 { not are_contenders_on(record, masks[..done]) }
+
+    on = flag_word(record, mask.byte)
+    holders |= common_bits(on, mask.holders)
+    contenders += count_bits(common_bits(on, mask.contenders))
+  }
+
+  holders != 0 and contenders <= 1
+}
+
+fn Layout.has_unrivaled_holder(self, record: [u8], category: Size, id: Size) -> Bool {
+  proved require category < @schema.scopes.size and record.size == @record_size
+  claim if not @schema.scopes[category].core.has(id) {
+    result == @has_sure_room(record, category, id)
+  }
+
+  claim never panics
+
+  hint.no_inline()
+  on = @groups_in(record, category)
+  on.any(group => {
+    @schema.groups[group].attributes.has(id) and not on.any(it => @schema.are_rivals(group, it))
+  })
+}
+
+fn Layout.has_misplaced_value(self, record: [u8], category: Size) -> Bool {
+  proved require record.size == @record_size and category < @schema.scopes.size
+  claim result == any id in 0..@slots.size { @is_misplaced(record, category, id) }
+
+  proof has_flags_of_scope(self, category)
+  flags = @flags.by_category[category]
+  prove @masks.optional.get(category) is some(words)
+    and mark_optional(words, @schema.scopes[category], flags, flags.size)
+  for index, mask in @masks.optional[category] {
+    invariant every bit, flag in flags {
+      if bit < 64 * index and bit_in(record, bit) and flag is :attribute(id) {
+        @has_sure_room(record, category, id)
+      }
+    }
+
+    marked = common_bits(flag_word(record, 8 * index), mask)
+    var left = marked
+    while left != 0 {
+      invariant every at in 0..64 {
+        if has_bit(left, at) {
+          has_bit(marked, at)
+        } else if has_bit(marked, at) and flags[64 * index + at] is :attribute(id) {
+          @has_sure_room(record, category, id)
+        }
+      }
+
+      decreases left
+
+      flag = flags[64 * index + take_lowest_bit(edit left)]
+      if flag is :attribute(id) and not @is_sure_of_room(record, category, id) { return true }
+    }
+  }
+
+  false
+}
+
+spec fn is_contender_on(record: [u8], masks: [GroupMask], bit: Int) -> Bool {
+  is_contender(masks, bit) and bit_in(record, bit)
+}
+
+spec fn are_contenders_on(record: [u8], masks: [GroupMask]) -> Bool {
+  any a: Int {
+    any b: Int {
+      a != b and is_contender_on(record, masks, a) and is_contender_on(record, masks, b)
+    }
+  }
+}
+
+spec fn is_holder_on(record: [u8], masks: [GroupMask]) -> Bool {
+  any mask in masks {
+    any at in 0..64 {
+      has_bit(mask.holders, at) and bit_in(record, 8 * mask.byte + at)
+    }
+  }
+}
+
+// If a holder's rival were on too, that would be two contenders.
+proof fn lone_holder_is_unrivaled(
+  layout: Layout,
+  record: [u8],
+  category: Size,
+  id: Size,
+  masks: [GroupMask],
+) {
+  require category < layout.flags.group_bits.size, category < layout.schema.scopes.size
+  require are_masks_for(masks, layout.flags.group_bits[category], layout.schema, id)
+  require is_holder_on(record, masks), not are_contenders_on(record, masks)
+  claim layout.has_sure_room(record, category, id)
+
+  has_flags_of_scope(layout, category)
+  spec bits = layout.flags.group_bits[category]
+  prove every it in bits {
+    bit_in(record, it.bit) == layout.is_on(record, category, it.group)
+  }
+
+  prove every group in 0..layout.schema.groups.size {
+    if layout.is_on(record, category, group) {
+      any it in bits { it.group == group }
+    }
+  }
+
+  prove any it in bits {
+    bit_in(record, it.bit) and layout.schema.group_has(it.group, id) and every other in bits {
+      if layout.schema.rivals(it.group, other.group) {
+        is_contender(masks, it.bit) and is_contender(masks, other.bit)
+      }
+    }
+  }
+
+  prove every it in bits {
+    every other in bits {
+      if it.group != other.group { it.bit != other.bit }
+    }
+  }
+}
