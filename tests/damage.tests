@@ -4,7 +4,9 @@ import sharedslots { Attribute, Category, Group, History, Layout, Tree, Unconver
 import ../src/model { Listing }
 import ../src/samples { category_in, mutate, pick, random_tree }
 import ./fuels { car_with, fuel_layout, fuel_tree }
-import ./helpers { flip_attribute, flip_group, listing_with, random_listing, read_listing }
+import ./helpers {
+  flip_attribute, flip_group, listing_with, random_listing, random_value, read_listing,
+}
 
 // A petrol car that's marked as having a battery, in the bytes of its engine size.
 fn damaged_car(layout: Layout, is_electric_too: Bool) -> List<u8> {
@@ -162,5 +164,60 @@ test "no change of category or conversion revives a damaged value, or harms anot
 
     expect migration.convert(record) == store
     expect_same_values(layout, record, migration.layout, store)
+  }
+}
+
+test "clearing a damaged value spares the one whose bytes it was in" {
+  layout = fuel_layout()
+  var car = damaged_car(layout, false)
+  if each(false, true) {
+    layout.clear(edit car, layout.attribute("kwh"))
+  } else {
+    layout.set_groups(edit car, ["petrol", "warranty"])
+  }
+
+  expect car == car_with(layout, "petrol")
+}
+
+test "a damaged car that's made electric doesn't get a battery from its engine's bytes" {
+  layout = fuel_layout()
+  var car = damaged_car(layout, each(false, true))
+  layout.set_groups(edit car, ["electric"])
+  expect car == listing_with(layout, "cars", ["electric"], [("price", 4500)])
+}
+
+test "a car whose fuel was damaged gets its engine size back once its groups are set" {
+  layout = fuel_layout()
+  var car = car_with(layout, "petrol")
+  flip_group(layout, edit car, each("petrol", "electric"))
+  layout.set_groups(edit car, ["petrol", "warranty"])
+  expect car == car_with(layout, "petrol")
+}
+
+test "no edit of a damaged record alters another value that can be read" (seed: u64) {
+  var rng = random.new(seed)
+  tree = if rng.chance(0.1) { wide_tree(edit rng) } else { random_tree(edit rng) }
+  layout = Layout.new(tree, :fixed(160))
+  for _ in 0..10 {
+    var record = random_listing(edit rng, layout)
+    var listing = read_listing(layout, record)
+    groups = listing.groups.keys()
+    damage(edit rng, layout, edit record, edit listing)
+    edited = pick(edit rng, tree.attributes)
+    id = layout.attribute(edited.name)
+    var cleared = copy record, assigned = copy record, regrouped = copy record
+    layout.clear(edit cleared, id)
+    layout.set(edit assigned, id, random_value(edit rng, edited.kind)) catch _ {}
+    layout.set_groups(edit regrouped, groups.map(name => name[..]))
+    expect reading(layout, cleared, edited.name) == :absent
+
+    kept = model.attributes_with(tree, listing.category, Set.of(groups))
+    for it in tree.attributes {
+      before = reading(layout, record, it.name)
+      if before is not :value(_) or it.name == edited.name { continue }
+      expect reading(layout, cleared, it.name) == before
+      expect reading(layout, assigned, it.name) == before
+      expect reading(layout, regrouped, it.name) == if kept.has(it.name) { before } else { :absent }
+    }
   }
 }
