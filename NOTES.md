@@ -43,6 +43,7 @@
 - When the record's size changes, `convert_all` refuses bytes that already read as listings of the new layout, even in the rare case that they could be old ones too. `convert` still takes those one at a time. Bytes that are all zeros always count as old blanks.
 - Reading a record whose size or tag is wrong, or a value that's damaged, is a failure and not an absence. The record's other values still read.
 - A value is damaged if its bytes aren't of its kind. It's also damaged unless its category has the attribute itself, or a group that has it is on with none of its rivals on. A change of category or a conversion is refused if it would carry a value that's damaged in that way, and drops one that the new category has no attribute for.
+- Clearing a damaged value leaves its bytes alone if the record also gives them to another value. `set_groups` clears every damaged value that shares bytes in that way, and leaves those bytes alone too. Any other reads again if the groups that the caller names make room for it.
 - A fixed size stays in force for later changes, until the caller gives another sizing. A flexible record never shrinks.
 - A text's capacity counts bytes, and is at most 16 MiB.
 - A layout and its successors have 16,777,215 tags. Each new or affected category uses one up.

@@ -135,7 +135,7 @@ pub inline fn Layout.set(self, edit record: [u8], attribute: AttributeId, value:
   proof raises_one(self, old record, record, category, id, bit)
 }
 
-// Removes the attribute's value, if it has one, and wipes its bytes.
+// Removes the attribute's value, if it has one, and wipes its bytes unless they're another's.
 pub fn Layout.clear(self, edit record: [u8], attribute: AttributeId) fails ListingError {
   claim never panics
   claim if fails { record == old record }
@@ -149,6 +149,10 @@ pub fn Layout.clear(self, edit record: [u8], attribute: AttributeId) fails Listi
 
   category = @category_in(record) else return
   if attribute.id >= @slots.size { return }
+  if @borrowed_bit(record, category, attribute.id) is some(bit) {
+    return clear_bit(edit record, bit)
+  }
+
   proof if @is_sound(record, category) { are_apart(self, record, category) }
   @erase(edit record, category, attribute.id)
 }
@@ -193,14 +197,17 @@ pub fn Layout.set_groups(self, edit record: [u8], groups: [Str]) fails TreeError
   spec was_sound = @is_sound(record, category)
   proof has_flags_of_scope(self, category)
   proof if was_sound { are_apart(self, record, category) }
-  @write_groups(edit record, category, @allowed_groups(category, groups))
+  allowed = @allowed_groups(category, groups)
+  @unmark_borrowed(edit record, category)
+  spec unmarked = record
+  @write_groups(edit record, category, allowed)
   spec regrouped = record
   ids = @schema.scopes[category].attributes.list()
   for done, id in ids {
     invariant @category_at(record) == category and @keeps_groups_on(regrouped, record, category)
     invariant every it in 0..@slots.size {
       @has_value(record, category, it)
-        == (@has_value(old record, category, it)
+        == (@has_value(unmarked, category, it)
           and (@has_room(regrouped, category, it) or not ids[..done].has(it)))
     }
 
@@ -214,6 +221,25 @@ pub fn Layout.set_groups(self, edit record: [u8], groups: [Str]) fails TreeError
     }
 
     if not @has_room_for(record, category, id) { @erase(edit record, category, id) }
+  }
+}
+
+// They're all found first, since two values may each be in the other's bytes.
+fn Layout.unmark_borrowed(self, edit record: [u8], category: Size) {
+  proved require record.size == @record_size and category < @schema.scopes.size
+  claim tag_in(record) == tag_in(old record)
+  claim if @is_sound(old record, category) { record == old record }
+
+  if not @has_misplaced_value(record, category) { return }
+  proof has_flags_of_scope(self, category)
+  ids = @schema.scopes[category].attributes.list()
+  bits = ids.filter_map(id => @borrowed_bit(record, category, id))
+  prove every bit in bits { bit < @flags_of(category).size }
+  for bit in bits {
+    invariant tag_in(record) == tag_in(old record)
+
+    prove bit / 8 < record.size - tag_size
+    clear_bit(edit record, bit)
   }
 }
 

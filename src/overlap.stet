@@ -61,8 +61,7 @@ fn clash(schema: Schema, scope: Scope, slots: [Slot], a: Size, b: Size) -> Bool 
     result == (a != b and meet(schema, scope, a, b) and not slots[a].is_clear_of(slots[b]))
   }
 
-  shares_a_byte = slots[a].offset < slots[b].end() and slots[b].offset < slots[a].end()
-  a != b and shares_a_byte and can_meet(schema, scope, a, b)
+  a != b and slots[a].overlaps(slots[b]) and can_meet(schema, scope, a, b)
 }
 
 // Whether one listing can have both of these attributes of its category.

@@ -104,6 +104,28 @@ fn Layout.has_misplaced_value(self, record: [u8], category: Size) -> Bool {
   false
 }
 
+// The bit of a misplaced value whose bytes the record also gives to another, or else none. Such a
+// value can only be unmarked, since wiping it or making room for it would mix the two up.
+fn Layout.borrowed_bit(self, record: [u8], category: Size, id: Size) -> Size? {
+  proved require record.size == @record_size and category < @schema.scopes.size
+  proved require id < @slots.size
+  claim if result is some(bit) {
+    @is_misplaced(record, category, id) and @flags_of(category).get(bit) == :attribute(id)
+  }
+
+  proof has_flags_of_scope(self, category)
+  bit = try @flags.attribute_bit(category, id)
+  if not is_set(record, bit) or @is_sure_of_room(record, category, id) { return none }
+  for other_bit, flag in @flags.by_category[category] {
+    :attribute(other) = flag else continue
+    if other != id and is_set(record, other_bit) and @slots[other].overlaps(@slots[id]) {
+      return bit
+    }
+  }
+
+  none
+}
+
 spec fn is_contender_on(record: [u8], masks: [GroupMask], bit: Int) -> Bool {
   is_contender(masks, bit) and bit_in(record, bit)
 }

@@ -41,6 +41,8 @@ pub data Slot { offset: Size, kind: Kind }
 
 pub fn Slot.end(self) -> Int { @offset + @kind.width() }
 
+pub fn Slot.overlaps(self, other: Slot) -> Bool { @offset < other.end() and other.offset < @end() }
+
 pub spec fn Slot.is_clear_of(self, other: Slot) -> Bool {
   @end() <= other.offset or other.end() <= @offset
 }

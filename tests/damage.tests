@@ -183,7 +183,8 @@ test "a damaged car that's made electric doesn't get a battery from its engine's
   layout = fuel_layout()
   var car = damaged_car(layout, each(false, true))
   layout.set_groups(edit car, ["electric"])
-  expect car == listing_with(layout, "cars", ["electric"], [("price", 4500)])
+  expected = listing_with(layout, "cars", ["electric"], [("price", 4500)])
+  expect read_listing(layout, car) == read_listing(layout, expected)
 }
 
 test "a car whose fuel was damaged gets its engine size back once its groups are set" {
