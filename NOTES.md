@@ -1,7 +1,7 @@
 # Notes
 
 ## Open questions
-- **Should a rename be able to take the name of an attribute that the old tree still declares?** Say cars have `milage` and vans have `mileage`. Renaming the first to the second would wipe every van's mileage, though vans have it in both trees, which breaks rule 4. So it's refused, unless the same change renames the other attribute too. To replace one, remove it in one change and rename in the next. There's no way to merge two attributes.
+- **Should a change to the tree affect a category just because it makes room for a value that could be damaged?** Say a car is wrongly marked as having warranty months, with its warranty off, and a change gives months to all cars. Nothing moves, so cars keep their tag and aren't converted, and the months then read. The same bytes are a good listing of the new layout, so only a new tag could catch this. That would make every car need converting after such a change, and saved histories record the old choice. So it's left, and the README lists it as damage that can go unnoticed.
 
 ## Rules that must always hold
 1. Attributes that can appear together never share a byte, so setting one never changes another.
@@ -35,6 +35,7 @@
 - Things in a changed tree are matched by name, apart from the renames and merges that the change gives. So renaming a group, or an attribute without giving the rename, is removing one and adding another, and a removed attribute's values are cleared.
 - A change's renames happen at once, so two attributes can swap names. If the new tree still declares a name that was renamed away, that's a new attribute, with a new id and no values.
 - A rename is refused if the old tree doesn't declare its old name or the new tree its new one, even if they're the same name. So is one that would give two attributes one name.
+- A rename onto a name that the old tree still declares is refused, unless that attribute is renamed too. Attributes are never merged.
 - A removed attribute gets its id back if it's declared again, unless a rename has taken its name in between. Then its id stays absent for good.
 - A conversion's refusal names an attribute as the layout that it converts to does. In a history that's the version which the listing couldn't reach, even if a later one renames the attribute again.
 - A conversion is refused for a listing whose value doesn't fit the attribute's new kind, whose groups have become rivals, whose values would take a guess between groups, two rivals at once or a swap for a rival, or whose category was removed and not merged into another.

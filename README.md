@@ -54,7 +54,7 @@ A record is `layout.record_size` plain bytes, which you keep wherever you like. 
 | `attribute(name)` | Returns an attribute's id, which stays valid as the layout evolves, even if the attribute is renamed. |
 | `offset_of(id)`, `can_appear_together(a, b)`, `tree()` | Describe the layout. |
 | `new_listing(category, groups)` | Returns a record with no values. |
-| `get`, `set`, `clear` | Read and write one value. `get` returns none if it's absent. |
+| `get`, `set`, `clear` | Read and write one value. `get` returns none if it's absent, and fails if it's damaged. |
 | `category_of`, `groups_of`, `set_groups` | Read a listing's category, and read or replace its groups. |
 | `change_category(edit record, category, groups)` | Keeps the common values and groups, and clears the rest. |
 | `evolve(tree, sizing, merges, renames)` | Returns a migration, with the new `layout`, its `moves` and its `affected_categories()`. `merges` maps a removed or renamed category to the one that gets its listings, and `renames` maps an attribute's old name to its new one. |
@@ -77,6 +77,15 @@ A conversion never guesses between groups. To move an attribute into several, fi
 Nor does a conversion or a change of category swap a group for its rival. If you stop offering petrol, or move a petrol car to a category that only offers diesel, it fails with `:needs_group("engine_cc")`. Choose the group, or clear the value. The old tree says which groups are rivals, so one that's new in the change, such as a renamed one, is still turned on.
 
 A flexible record grows whenever that saves a move, and growing means converting every listing. A fixed size with some bytes to spare avoids that. To compact a layout, call `layout.evolve(tree, :fixed(Layout.new(tree).record_size))`. That size always fits, whatever the layout's history, though reaching it may move most of the attributes.
+
+## Damaged records
+A value is damaged if its bytes aren't of its kind. It's also damaged, or *misplaced*, unless its category has the attribute itself, or a group that has it is on with none of its rivals on. Reading a damaged value fails with `:damaged_value(name)`, and the record's other values still read. A change of category or a conversion that would carry a misplaced value fails in the same way. To mend the record, `clear` the value, or call `set_groups` if it's the groups that are wrong.
+
+A record has no checksum, so **damage that leaves a possible listing goes unnoticed:**
+- A value's bytes change to another value of its kind, or the tag to another category's.
+- An attribute that the listing has room for is marked as set, and reads as whatever its bytes hold. Or one that was set is unmarked, and is absent.
+- A group is turned on or off without misplacing a value. With four flipped bits, a petrol car of 1,598 cc can be an electric one of 1,598 kWh.
+- The listing later gets room for a misplaced value without being converted. That happens if you name its group in `set_groups`, unless it shares bytes with another value that's marked as set. It also happens if a change to the tree makes room for it and doesn't affect its category, since the record then can't be told from one that the new layout wrote.
 
 ## Renaming an attribute
 Give `evolve`, or a history's `change`, the new tree and the renames. Without them, a new name is a new attribute, and converting clears the old one's values.
@@ -173,7 +182,7 @@ Keep one history, and let one process change it. Never go back to an older copy 
 
 ## What's proved
 proved.stet has the main rules in a caller's words, and src/meaning.stet says what a tree means. The rules below share four limits:
-- A *listing* is a record that's undamaged. `new_listing` is proved to make one, and every edit and conversion to leave one. Damage after a record's tag may go unnoticed, and give wrong values.
+- A *listing* is a record that's undamaged. `new_listing` is proved to make one, and every edit and conversion to leave one. Only the rules under "Damaged records" say what other records hold.
 - Nothing is proved about how small a record is, or how few attributes move. Both are only tested.
 - That a layout or a history is the same after it's saved and loaded is only tested.
 - A panic is only ruled out where a rule says so.
@@ -186,12 +195,18 @@ proved.stet has the main rules in a caller's words, and src/meaning.stet says wh
 **Reading and editing**
 - Reading an attribute that the tree doesn't give the record's category returns none, whatever follows the tag.
 - A record that has the wrong size, or has none of the layout's tags and isn't all zeros, is refused by every call that reads or edits one.
-- `get`, `set`, `clear`, `offset_of` and `can_appear_together` never panic, whatever the bytes and the id.
+- `get`, `set`, `clear`, `groups_of`, `offset_of` and `can_appear_together` never panic, whatever the bytes and the id.
 - `set` accepts a value just when it fits the attribute's kind, and the listing's category or a group that's on has the attribute. That value then reads back, and no other value or group changes. `clear` removes just its own value.
 - `new_listing` and `set_groups` accept groups just when the category offers them and no two are rivals. `set_groups` turns on just the groups that it's given, and clears just the values that are left without one.
 - `change_category` keeps every value that the new category has an attribute for, and the rest are absent. It's accepted if the category is declared, you name no group, and no value needs one turned on.
 - After `change_category`, the groups that you name are on. So are those that were on, if they're still offered and you name no rival. Any other is only turned on if it has one of the listing's values, and isn't a rival of one that was on.
 - A `set`, `clear`, `set_groups`, `change_category` or `convert_all` that's refused changes nothing.
+
+**Damaged records**
+- Whatever a record's bytes, two attributes that share a byte never both give a value.
+- If a record has one of the layout's tags and its size, `get` fails just when that value is damaged.
+- After a `change_category` that succeeds, a value that couldn't be read is absent, and the others are kept or cleared as usual.
+- A conversion that rewrites a record is refused if the new category has an attribute for one of its misplaced values. What it makes of a damaged record that it accepts is only tested.
 
 **Evolving and converting**
 - `evolve` accepts any valid tree at a flexible size, or at a fixed one that's at least what `Layout.new(tree)` gives it. That takes valid merges and renames, and a tag left for each category.
@@ -227,6 +242,7 @@ proved.stet has the main rules in a caller's words, and src/meaning.stet says wh
 ## What's only tested
 These are compared with a plain model on random trees, edits and changes:
 - Which other calls are refused, and which group a change of category or a conversion turns on for a value that needs one.
+- With some of a record's flags flipped, no conversion makes a damaged value readable, and no conversion or edit alters another value that could be read.
 - No attribute moves from a place that's still free, and `moves` and `affected_categories()` are right.
 - A change with renames has the same moves, affected categories, converted bytes and refusals as if the names had stayed, under the new names. Renames alone move nothing and affect no category.
 - A layout that's saved and loaded is the same layout, and remembers which tags it has retired.
