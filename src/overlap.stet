@@ -1,5 +1,6 @@
 // The check that every layout has to pass. It reads the categories themselves, so it doesn't depend
 // on the graph or the search being right.
+import bitset { BitSet }
 import ./schema { Schema, Scope, scope_follows_tree }
 import ./tree { Tree }
 import ./values { Slot }
@@ -8,7 +9,8 @@ pub fn is_overlap_free(schema: Schema, slots: [Slot]) -> Bool {
   require slots.size == schema.attributes.size
   claim result == keeps_apart(schema, slots)
 
-  for scope in schema.scopes {
+  for category, scope in schema.scopes {
+    proof scope_follows_tree(schema, category)
     if not is_scope_overlap_free(schema, scope, slots) { return false }
   }
 
@@ -34,34 +36,95 @@ fn is_scope_overlap_free(schema: Schema, scope: Scope, slots: [Slot]) -> Bool {
     if scope.attributes.has(id) { 0 <= id < slots.size }
   }
 
+  proved require scope.adds_up(schema.groups)
   claim result == keeps_apart_in(schema, scope, slots)
 
-  ids = scope.attributes.list()
-  for i, a in ids {
-    invariant every x in ids[..i] {
-      every b in ids {
-        x == b or not meet(schema, scope, x, b) or slots[x].is_clear_of(slots[b])
-      }
+  sharing = sharing_bytes(scope.attributes, slots)
+  if scope.core.list().first_where(id => sharing.has(id)) is some(a) {
+    prove any b in 0..slots.size {
+      a != b and meet(schema, scope, a, b) and not slots[a].is_clear_of(slots[b])
     }
 
-    for j, b in ids {
-      invariant every y in ids[..j] {
-        a == y or not meet(schema, scope, a, y) or slots[a].is_clear_of(slots[y])
-      }
+    return false
+  }
 
-      if clash(schema, scope, slots, a, b) { return false }
-    }
+  // Most rivals' attributes share bytes, so it would be slow to ask `can_meet` about each such
+  // pair.
+  for done, group in scope.groups {
+    invariant every it in scope.groups[..done] { is_group_apart(schema, scope, slots, it) }
+
+    own = schema.groups[group].attributes
+    if own.has_any(sharing) and not is_clear_of_allies(schema, scope, slots, group) { return false }
   }
 
   true
 }
 
-fn clash(schema: Schema, scope: Scope, slots: [Slot], a: Size, b: Size) -> Bool {
-  claim if scope.attributes.has(a) and scope.attributes.has(b) {
-    result == (a != b and meet(schema, scope, a, b) and not slots[a].is_clear_of(slots[b]))
+// Those of these attributes that share a byte with another of them.
+fn sharing_bytes(attributes: BitSet, slots: [Slot]) -> BitSet {
+  proved require every id: Int {
+    if attributes.has(id) { 0 <= id < slots.size }
   }
 
-  a != b and slots[a].overlaps(slots[b]) and can_meet(schema, scope, a, b)
+  claim every a in 0..slots.size {
+    result.has(a)
+      == (attributes.has(a) and any b in 0..slots.size {
+        a != b and attributes.has(b) and not slots[a].is_clear_of(slots[b])
+      })
+  }
+
+  ids = attributes.list()
+  BitSet.of(ids.filter(a => ids.any(b => a != b and slots[a].overlaps(slots[b]))))
+}
+
+fn is_clear_of_allies(schema: Schema, scope: Scope, slots: [Slot], group: Size) -> Bool {
+  proved require scope.adds_up(schema.groups) and scope.groups.has(group)
+  proved require every id: Int {
+    if scope.attributes.has(id) { 0 <= id < slots.size }
+  }
+
+  claim result == is_group_apart(schema, scope, slots, group)
+
+  allies = allies_of(schema, scope, group).list()
+  schema.groups[group].attributes.list()
+    .all(a => allies.all(b => a == b or not slots[a].overlaps(slots[b])))
+}
+
+spec fn is_group_apart(schema: Schema, scope: Scope, slots: [Slot], group: Size) -> Bool {
+  every a, slot in slots {
+    every b, other_slot in slots {
+      every other in scope.groups {
+        if a != b
+            and schema.group_has(group, a)
+            and schema.group_has(other, b)
+            and not schema.rivals(group, other) {
+          slot.is_clear_of(other_slot)
+        }
+      }
+    }
+  }
+}
+
+// The attributes of the category's groups that can be on beside this one, and its own.
+fn allies_of(schema: Schema, scope: Scope, group: Size) -> BitSet {
+  claim every id: Int {
+    result.has(id) == any other in scope.groups {
+      schema.group_has(other, id) and not schema.rivals(group, other)
+    }
+  }
+
+  var allies = BitSet.new()
+  for done, other in scope.groups {
+    invariant every id: Int {
+      allies.has(id) == any it in scope.groups[..done] {
+        schema.group_has(it, id) and not schema.rivals(group, it)
+      }
+    }
+
+    if not schema.are_rivals(group, other) { allies.add_all(schema.groups[other].attributes) }
+  }
+
+  allies
 }
 
 // Whether one listing can have both of these attributes of its category.
