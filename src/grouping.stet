@@ -16,25 +16,44 @@ pub fn needed_groups(schema: Schema, scope: Scope, on: [Size], attributes: [Size
   }
 
   options = attributes.map(id => schema.groups_to_hold(id, scope, on))
-  has_choice = options.any(groups => groups.size > 1) and may_hold_all(schema, options)
+  suspects = suspects_among(schema, options)
   scope.groups.filter(group => {
-    if not options.any(groups => groups.has(group)) { return false }
     if options.any(groups => groups == [group]) { return true }
-    has_choice
-      and not may_hold_all(schema, options.map(groups => groups.filter(other => other != group)))
+    suspects.has(group)
+      and options.any(groups => groups.has(group))
+      and search(schema, options.map(groups => groups.filter(other => other != group))) is :no_way
   })
 }
 
-// Returns false if it's sure that the values can't each have a group without two being rivals.
-fn may_hold_all(schema: Schema, take options: Options) -> Bool {
-  var pending: List<Options> = [options]
-  for _ in 0..max_branches {
-    open = pending.pop() else return false
-    fewest = open.min_by(groups => groups.size) else return true
-    for group in fewest { pending.push(left_after(schema, open, group)) }
+// The groups that are worth a search to see if they're needed. Any one way shows that the groups
+// which it does without aren't.
+fn suspects_among(schema: Schema, options: Options) -> List<Size> {
+  if options.all(groups => groups.size <= 1) { return [] }
+  match search(schema, options) {
+    :way(groups) => groups
+    :no_way => []
+    :ran_out => options.flat_map(groups => copy groups)
+  }
+}
+
+type Outcome = way(List<Size>) | no_way | ran_out
+
+// Looks for groups that hold all the values, without two being rivals.
+fn search(schema: Schema, take options: Options) -> Outcome {
+  // `open` has the options before each group of the way, and then those that are left. They're only
+  // worked out for a branch that's taken, since most never are.
+  var way = List<Size>(), open: List<Options> = [options], pending = List<(Size, Size)>()
+  for _ in 1..max_branches {
+    fewest = open[way.size].min_by(groups => groups.size) else return :way(way)
+    for group in fewest { pending.push((way.size, group)) }
+    (depth, next) = pending.pop() else return :no_way
+    way.truncate(depth)
+    open.truncate(depth + 1)
+    way.push(next)
+    open.push(left_after(schema, open[depth], next))
   }
 
-  true
+  :ran_out
 }
 
 // The options of the values that still need a group, once this one is on.

@@ -17,7 +17,7 @@ fn group(spread: Spread, i: Size) -> Group {
   Group { name: "g{i}", attributes: if has_both { ["x", "y"] } else { [half] }, choice }
 }
 
-// It's the best of a few runs, since the machine may be busy.
+// It's the best of several runs, since the machine may be busy.
 fn time_for_one(spread: Spread) -> Duration {
   groups = List.filled_by(100, i => group(spread, i))
   layout = Layout.new(Tree {
@@ -34,7 +34,7 @@ fn time_for_one(spread: Spread) -> Duration {
     layout.set(edit listing, layout.attribute(name), :integer(7))
   }
 
-  for _ in 0..3 {
+  for _ in 0..10 {
     start = Clock.monotonic()
     for _ in 0..200 {
       var record = copy listing
