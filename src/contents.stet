@@ -236,7 +236,6 @@ pub proof fn sure_rooms_are_apart(layout: Layout, record: [u8], a: AttributeId, 
     spec scope = layout.schema.scopes[category]
     has_flags_of_scope(layout, category)
     scope_follows_tree(layout.schema, category)
-    prove overlap.keeps_apart_in(layout.schema, scope, layout.slots)
     prove overlap.meet(layout.schema, scope, a.id, b.id)
   }
 }

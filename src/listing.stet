@@ -234,10 +234,7 @@ fn Layout.unmark_borrowed(self, edit record: [u8], category: Size) {
   proof has_flags_of_scope(self, category)
   ids = @schema.scopes[category].attributes.list()
   bits = ids.filter_map(id => @borrowed_bit(record, category, id))
-  prove every bit in bits { bit < @flags_of(category).size }
   for bit in bits {
-    invariant tag_in(record) == tag_in(old record)
-
     prove bit / 8 < record.size - tag_size
     clear_bit(edit record, bit)
   }

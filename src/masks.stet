@@ -111,9 +111,7 @@ fn group_masks(bits: [GroupBit], holders: BitSet, contenders: BitSet) -> List<Gr
   claim mark_only(result, bits, holders) and mark_all(result, bits, contenders)
 
   var masks = List<GroupMask>()
-  for done, it in bits {
-    invariant mark_only(masks, bits, holders) and mark_all(masks, bits[..done], contenders)
-
+  for it in bits {
     (is_holder, is_contender) = (holders.has(it.group), contenders.has(it.group))
     if not is_holder and not is_contender { continue }
     if not (masks.last() is some(last) and 0 <= it.bit - 8 * last.byte < 64) {
@@ -132,10 +130,7 @@ fn optional_bits(scope: Scope, flags: [Flag]) -> List<u64> {
   claim mark_optional(result, scope, flags, flags.size)
 
   var words = List.filled(flags.size.ceil_div(64), u64(0))
-  proof zero_has_no_bits()
   for bit, flag in flags {
-    invariant mark_optional(words, scope, flags, bit)
-
     is_optional = flag is :attribute(id) and not scope.core.has(id)
     words[bit / 64] = with_bit_if(words[bit / 64], bit % 64, is_optional)
   }

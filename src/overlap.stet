@@ -9,8 +9,7 @@ pub fn is_overlap_free(schema: Schema, slots: [Slot]) -> Bool {
   require slots.size == schema.attributes.size
   claim result == keeps_apart(schema, slots)
 
-  for category, scope in schema.scopes {
-    proof scope_follows_tree(schema, category)
+  for scope in schema.scopes {
     if not is_scope_overlap_free(schema, scope, slots) { return false }
   }
 
@@ -114,13 +113,7 @@ fn allies_of(schema: Schema, scope: Scope, group: Size) -> BitSet {
   }
 
   var allies = BitSet.new()
-  for done, other in scope.groups {
-    invariant every id: Int {
-      allies.has(id) == any it in scope.groups[..done] {
-        schema.group_has(it, id) and not schema.rivals(group, it)
-      }
-    }
-
+  for other in scope.groups {
     if not schema.are_rivals(group, other) { allies.add_all(schema.groups[other].attributes) }
   }
 

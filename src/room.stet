@@ -16,8 +16,6 @@ inline fn Layout.is_sure_of_room(self, record: [u8], category: Size, id: Size) -
   claim result == @has_sure_room(record, category, id)
 
   proof has_flags_of_scope(self, category)
-  prove @masks.by_attribute.size == @slots.size
-    and serves(@masks.by_attribute[id], @schema, @flags, category, id)
   row = @masks.by_attribute[id]
   some(some(at)) = row.by_category.get(category) else return true
   masks = row.sets[at]
@@ -72,7 +70,6 @@ fn Layout.has_misplaced_value(self, record: [u8], category: Size) -> Bool {
   proved require record.size == @record_size and category < @schema.scopes.size
   claim result == any id in 0..@slots.size { @is_misplaced(record, category, id) }
 
-  proof has_flags_of_scope(self, category)
   flags = @flags.by_category[category]
   prove @masks.optional.get(category) is some(words)
     and mark_optional(words, @schema.scopes[category], flags, flags.size)

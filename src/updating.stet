@@ -171,10 +171,12 @@ pub fn History.update_all(self, edit records: List<u8>, stored_size: Size) -> Si
   count = if stored_size == 0 { 0 } else { records.size / stored_size }
   var updated = List<u8>(), refused = List<RefusedRecord>(), changed: Size = 0
   for index in 0..count {
+    // Each refusal so far is right,
     invariant every it in refused {
       it.index < index and @refuses(record_at(records, stored_size, it.index), it.refusal)
     }
 
+    // and none has been missed.
     invariant every done in 0..index {
       @can_update(record_at(records, stored_size, done)) or any it in refused { it.index == done }
     }

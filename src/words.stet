@@ -7,7 +7,6 @@ pub inline fn with_bit_if(word: u64, at: Int, is_wanted: Bool) -> u64 {
     has_bit(result, it) == (has_bit(word, it) or (is_wanted and it == at))
   }
 
-  proof set_bit_if(word, at, is_wanted)
   word | (if is_wanted { u64(1) <<% at } else { 0 })
 }
 
