@@ -5,7 +5,6 @@
 // settled group by group.
 part of layout
 
-import hint
 import ./flags { flag_word }
 import ./words { common_bits, count_bits, take_lowest_bit }
 
@@ -59,7 +58,6 @@ fn Layout.has_unrivaled_holder(self, record: [u8], category: Size, id: Size) -> 
 
   claim never panics
 
-  hint.no_inline()
   on = @groups_in(record, category)
   on.any(group => {
     @schema.groups[group].attributes.has(id) and not on.any(it => @schema.are_rivals(group, it))
