@@ -263,7 +263,9 @@ bench/main.stet has a million listings, in 517 categories with 702 attributes. S
 | Changing every listing's category | 0.6 s |
 | Converting every listing | 0.1 to 0.2 s |
 
-bench/history.stet takes that tree through 200 versions, of which every tenth affects every listing. Each version takes about 0.5 MB when it's saved, and 7 MB in memory, until it's forgotten.
+Checking a value for damage adds about 1 ns to a read, or about 6 ns if the value needs a group, even among 100 rivals. It takes longer if groups of several choices have the attribute, and the listing has made more than one of those choices.
+
+bench/history.stet takes that tree through 200 versions, of which every tenth affects every listing. Each version takes about 0.5 MB when it's saved, and 9 MB in memory, until it's forgotten.
 
 | Job | Time |
 |-|-|
@@ -271,3 +273,11 @@ bench/history.stet takes that tree through 200 versions, of which every tenth af
 | Loading it | 5 s |
 | `update` on a million current listings, with 2 versions or 200 | 20 ms |
 | `update_all` on a million listings of all ages | 3 s |
+
+The scripts in test/ have 100 rival groups, and fail if such trees become slow. `stet test --scripts` runs them.
+
+| Job | Time |
+|-|-|
+| A change, when 500 categories inherit the rivals | 0.1 s |
+| Loading 12 versions of that tree | 1.2 s |
+| Refusing 100,000 listings that each need one of the rivals | 0.4 s |
