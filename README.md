@@ -182,7 +182,7 @@ Keep one history, and let one process change it. Never go back to an older copy 
 
 ## What's proved
 proved.stet has the main rules in a caller's words, and src/meaning.stet says what a tree means. The rules below share four limits:
-- A *listing* is a record that's undamaged. `new_listing` is proved to make one, and every edit and conversion to leave one. Only the rules under "Damaged records" say what other records hold.
+- A *listing* is a record that's undamaged. `new_listing` is proved to make one, and every edit and conversion to leave one. A rule only covers a damaged record if it says so.
 - Nothing is proved about how small a record is, or how few attributes move. Both are only tested.
 - That a layout or a history is the same after it's saved and loaded is only tested.
 - A panic is only ruled out where a rule says so.
