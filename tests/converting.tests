@@ -3,6 +3,7 @@ import sharedslots { Attribute, Group, Layout, Migration, Sizing, Unconvertible 
 import ../bench/catalog
 import ../src/model { Listing }
 import ../src/samples { category_in, classifieds, mutate, pick, random_tree }
+import ./fuels { car_with, fuel_layout, fuel_tree }
 import ./helpers { listing_with, random_listing, read_listing }
 
 test "a listing that missed its conversion is refused, and none is converted twice" {
@@ -185,4 +186,21 @@ test "listings survive sixty changes to a tree of 700 attributes, which move few
   migration = layout.evolve(tree)
   expect 0 < migration.moves.size <= 30
   expect convert_and_compare(layout, migration, Map(), records).size == records.size
+}
+
+test "a price that becomes a float refuses the store, unless every price has been cleared" {
+  layout = fuel_layout()
+  var tree = fuel_tree(), unpriced = car_with(layout, "petrol")
+  layout.clear(edit unpriced, layout.attribute("price"))
+  tree.attributes[0].kind = :float64
+  migration = layout.evolve(tree, :fixed(24))
+  var records = unpriced + car_with(layout, "petrol")
+  refusal = Unconvertible { index: 1, reason: :cannot_hold("price") }
+  expect migration.convert_all(edit records, 16) fails refusal
+  expect "{refusal}"
+    == "listing 1 can't be converted: the value is the wrong kind or too large for 'price'"
+
+  expect migration.convert_all(edit unpriced, 16) == 1 and unpriced.size == 24
+  values: List<(Str, Int)> = [("cc", 1598), ("months", 24)]
+  expect unpriced == listing_with(migration.layout, "cars", ["petrol", "warranty"], values)
 }

@@ -1,9 +1,11 @@
 // Records in which an attribute is marked as set, though no group that's safely on has it.
 import random { Rng }
-import sharedslots { Attribute, Category, Group, History, Layout, Tree, Unconvertible }
+import sharedslots {
+  Attribute, Category, Group, History, Layout, ListingError, Tree, Unconvertible,
+}
 import ../src/model { Listing }
 import ../src/samples { category_in, mutate, pick, random_tree }
-import ./fuels { car_with, fuel_layout, fuel_tree }
+import ./fuels { car_reading, car_with, fuel_layout, fuel_tree }
 import ./helpers {
   flip_attribute, flip_group, listing_with, random_listing, random_value, read_listing,
 }
@@ -221,4 +223,19 @@ test "no edit of a damaged record alters another value that can be read" (seed: 
       expect reading(layout, regrouped, it.name) == if kept.has(it.name) { before } else { :absent }
     }
   }
+}
+
+test "giving cars a damaged value's attribute only refuses it if they have to be converted" {
+  layout = fuel_layout()
+  var car = car_with(layout, "petrol"), tree = fuel_tree()
+  flip_group(layout, edit car, "warranty")
+  reason = ListingError.damaged_value("months")
+  expect layout.get(car, layout.attribute("months")) fails reason
+  expect "{reason}" == "the value of 'months' is damaged"
+  category_in(edit tree, "cars").attributes.push("months")
+  expect layout.evolve(tree, :fixed(24)).convert(car) fails reason
+
+  migration = layout.evolve(tree)
+  expect migration.moves == [] and migration.affected_categories() == []
+  expect read_listing(migration.layout, car) == car_reading(["petrol"])
 }

@@ -1,5 +1,6 @@
 // A site whose cars have rival fuels, which the tests of swaps and of damage share.
-import sharedslots { Attribute, Category, Group, Layout, Tree }
+import sharedslots { Attribute, Category, Group, Layout, Tree, Value }
+import ../src/model { Listing }
 import ./helpers { listing_with }
 
 pub fn fuel_tree() -> Tree {
@@ -33,4 +34,11 @@ pub fn fuel_layout() -> Layout { Layout.new(fuel_tree(), :fixed(16)) }
 
 pub fn car_with(layout: Layout, fuel: Str) -> List<u8> {
   listing_with(layout, "cars", [fuel, "warranty"], [("price", 4500), ("cc", 1598), ("months", 24)])
+}
+
+// What that car reads as, with these groups on.
+pub fn car_reading(groups: [Text]) -> Listing {
+  numbers = [("price", 4500), ("cc", 1598), ("months", 24)]
+  values = Map<Text, Text>.of_pairs(numbers.map(((name, n)) => (name, "{Value.integer(n)}")))
+  Listing { category: "cars", groups: Set.of(groups), values }
 }

@@ -1,8 +1,8 @@
 // A listing never swaps a group for its rival unless the caller asks for that.
-import sharedslots { Group, History, Reached, Refusal, Tree, Unconvertible }
+import sharedslots { Group, History, ListingError, Reached, Refusal, Tree, Unconvertible }
 import ../src/samples { category_in }
-import ./fuels { car_with, fuel_layout, fuel_tree }
-import ./helpers { listing_with }
+import ./fuels { car_reading, car_with, fuel_layout, fuel_tree }
+import ./helpers { listing_with, read_listing }
 
 fn with_cars_offering(groups: List<Text>) -> Tree {
   var tree = fuel_tree()
@@ -68,4 +68,54 @@ test "a rival that's new in the change is turned on, unless an old one could be 
 
   category_in(edit tree, "cars").groups.push("diesel")
   expect layout.evolve(tree).convert(car) fails :needs_group("cc")
+}
+
+test "a car that's moved to its own category takes a named fuel, if that has its engine size" {
+  layout = fuel_layout()
+  var car = car_with(layout, "petrol")
+  expect layout.change_category(edit car, "cars", ["electric"]) fails :needs_group("cc")
+  expect "{ListingError.needs_group("cc")}" == "'cc' needs a group that the listing doesn't have"
+  layout.change_category(edit car, "cars", ["diesel"])
+  expect car == car_with(layout, "diesel")
+}
+
+test "a car that lost its petrol in one change can get diesel in a later one" {
+  var history = History.new(fuel_layout())
+  car = car_with(history.layout, "petrol")
+  var tree = with_cars_offering(["diesel", "electric", "warranty"])
+  category_in(edit tree, "cars").attributes.push("cc")
+  _ = history.change(tree)
+  expect read_listing(history.layout, history.update(car)) == car_reading(["warranty"])
+
+  category_in(edit tree, "cars").attributes = ["price"]
+  _ = history.change(tree)
+  expect read_listing(history.layout, history.update(car)) == car_reading(["diesel", "warranty"])
+}
+
+test "when two groups become rivals, only a listing that has both is refused" {
+  layout = fuel_layout()
+  var tree = fuel_tree()
+  tree.groups[3].choice = "fuel"
+  migration = layout.evolve(tree)
+  reason = ListingError.rival_groups("petrol", "warranty")
+  expect migration.convert(car_with(layout, "petrol")) fails reason
+  expect "{reason}" == "a listing can't have both 'petrol' and 'warranty'"
+
+  values: List<(Str, Int)> = [("price", 4500), ("cc", 1598)]
+  expect migration.convert(listing_with(layout, "cars", ["petrol"], values))
+    == listing_with(migration.layout, "cars", ["petrol"], values)
+}
+
+test "a group that replaces another is only turned on for a listing with a value in it" {
+  layout = fuel_layout()
+  var car = car_with(layout, "petrol")
+  var tree = with_cars_offering(["petrol", "diesel", "electric", "guarantee"])
+  tree.groups[3].name = "guarantee"
+  migration = layout.evolve(tree)
+  expect read_listing(migration.layout, migration.convert(car))
+    == car_reading(["petrol", "guarantee"])
+
+  layout.clear(edit car, layout.attribute("months"))
+  expect migration.convert(car)
+    == listing_with(migration.layout, "cars", ["petrol"], [("price", 4500), ("cc", 1598)])
 }

@@ -1,4 +1,5 @@
 import sharedslots { Attribute, Category, Group, History, Reached, Refusal }
+import ./fuels { car_with, fuel_layout, fuel_tree }
 import ./helpers { listing_with }
 import ./site {
   Saving, current_listings, four_versions, layout_in, stored_listings, stored_under,
@@ -113,4 +114,15 @@ test "a boat from a change that was rolled back never reads as a job" {
   expect refusal_of(history, boat)
     == Refusal { reason: :category_removed("boats"), reached: Reached { version: 5, record: boat } }
   expect history.layout.category_of(boat) fails :unknown_tag
+}
+
+test "changing straight back doesn't save the listings of a category that was removed" {
+  var history = History.new(fuel_layout()), tree = fuel_tree()
+  car = car_with(history.layout, "petrol")
+  tree.categories.retain(it => it.name != "cars")
+  _ = history.change(tree)
+  _ = history.change(fuel_tree())
+  refusal = try refusal_of(history, car)
+  expect refusal.reached == Reached { version: 1, record: car }
+  expect "{refusal.reason}" == "category 'cars' was removed, and not merged into another"
 }
