@@ -97,7 +97,7 @@ pub fn Migration.convert(self, record: [u8]) -> List<u8> fails ListingError {
   }
 
   proof is_never_misread(self, record)
-  if @is_current(record) { return copy record }
+  if @check_is_done(record) { return copy record }
   var converted = List.filled(@layout.record_size, u8(0))
   @write_converted(record, edit converted)
   converted
@@ -141,7 +141,7 @@ pub fn Migration.convert_all(self, edit records: List<u8>, stored_size: Size) ->
     fail Unconvertible { index: 0, reason: :wrong_size }
   }
 
-  outdated = @check_all(records)
+  outdated = @try_all(records)
   if outdated == 0 {
     prove every index in 0..stored_count { @converts_at(records, records, index) } by {
       can_stay(self, record_at(records, old_size, index))
@@ -156,7 +156,7 @@ pub fn Migration.convert_all(self, edit records: List<u8>, stored_size: Size) ->
   for step in 0..count {
     invariant records.size == count * max(old_size, new_size) and record.size == old_size
     invariant every index in 0..count {
-      if is_done_by(step, index, count, new_size > old_size) {
+      if has_had_its_turn(step, index, count, new_size > old_size) {
         @converts_at(old records, records, index)
       } else {
         record_at(records, old_size, index) == record_at(old records, old_size, index)
@@ -167,7 +167,7 @@ pub fn Migration.convert_all(self, edit records: List<u8>, stored_size: Size) ->
     index = if new_size > old_size { count - 1 - step } else { step }
     stored = records[index * old_size..(index + 1) * old_size]
     prove stored == record_at(old records, old_size, index)
-    if @is_current(stored) {
+    if @check_is_done(stored) {
       proof can_stay(self, stored)
       continue
     }
@@ -197,10 +197,10 @@ fn Migration.are_converted(self, records: [u8]) -> Bool {
     result == (@are_done(records) and not are_zeros(records))
   }
 
-  @layout.accepts_all(records) and not is_all_zeros(records)
+  @layout.check_reads_all(records) and not check_are_zeros(records)
 }
 
-fn Layout.accepts_all(self, records: [u8]) -> Bool {
+fn Layout.check_reads_all(self, records: [u8]) -> Bool {
   claim result == @reads_all(records)
 
   size = @record_size
@@ -208,14 +208,14 @@ fn Layout.accepts_all(self, records: [u8]) -> Bool {
   for index in 0..records.size / size {
     record = records[index * size..(index + 1) * size]
     prove record == record_at(records, size, index)
-    if not @accepts(record) { return false }
+    if @check_is_unreadable(record) { return false }
   }
 
   true
 }
 
 // Tries the conversions that could fail, without keeping them. Returns how many records need one.
-fn Migration.check_all(self, records: [u8]) -> Size fails Unconvertible {
+fn Migration.try_all(self, records: [u8]) -> Size fails Unconvertible {
   claim if succeeds { records.size % @before.record_size == 0 }
   claim if succeeds and result == 0 {
     records.is_empty() or (@before.record_size == @layout.record_size and @are_done(records))
@@ -236,7 +236,7 @@ fn Migration.check_all(self, records: [u8]) -> Size fails Unconvertible {
 
     record = records[index * size..(index + 1) * size]
     prove record == record_at(records, size, index)
-    if @is_current(record) { continue }
+    if @check_is_done(record) { continue }
     outdated += 1
     if @is_sure_to_convert(record) { continue }
     @write_converted(record, edit scratch) catch reason { fail Unconvertible { index, reason } }
@@ -255,10 +255,10 @@ fn Migration.is_sure_to_convert(self, record: [u8]) -> Bool {
 }
 
 // Whether the record is valid in the new layout as it stands.
-fn Migration.is_current(self, record: [u8]) -> Bool {
+fn Migration.check_is_done(self, record: [u8]) -> Bool {
   claim result == @is_done(record)
 
-  @layout.accepts(record)
+  not @layout.check_is_unreadable(record)
 }
 
 // Overwrites all of `out`.
@@ -342,7 +342,7 @@ pub spec fn record_at(records: [u8], size: Size, index: Int) -> [u8] {
   }
 }
 
-spec fn is_done_by(step: Int, index: Int, count: Int, is_from_back: Bool) -> Bool {
+spec fn has_had_its_turn(step: Int, index: Int, count: Int, is_from_back: Bool) -> Bool {
   if is_from_back { index >= count - step } else { index < step }
 }
 

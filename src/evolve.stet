@@ -118,7 +118,7 @@ pub fn Layout.evolve(
 
   schema = @schema.following(tree, renames)
   targets = @targets_in(schema, merges)
-  @migration_to(@rearranged(schema, sizing else @sizing), targets, renames)
+  @build_migration(@rearranged(schema, sizing else @sizing), targets, renames)
 }
 
 // The category of the next schema that each present one's listings go to.
@@ -145,7 +145,7 @@ fn Layout.targets_in(self, schema: Schema, merges: Map<Text, Text>) -> List<Size
 }
 
 // The part of a change that takes no search: it plans the conversions, and gives `after` its tags.
-fn Layout.migration_to(
+fn Layout.build_migration(
   self,
   take after: Layout,
   take targets: List<Size?>,

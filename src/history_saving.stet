@@ -63,7 +63,7 @@ pub fn History.from_json(source: [u8]) -> History fails DamagedHistory {
   for change in saved.changes {
     version = history.current_version() + 1
     after = restore_version(change.layout, version)
-    migration = history.layout.evolution_into(after, change.merges, change.renames)
+    migration = history.layout.rebuild_migration(after, change.merges, change.renames)
       else fail DamagedHistory { reason: "version {version} can't follow the one before" }
     history.add(migration)
   }
@@ -88,7 +88,7 @@ fn restore_version(saved: SavedLayout, version: Version) -> Layout fails Damaged
 
 // Rebuilds the migration that led to `after`. Returns none unless `evolve` would have made that
 // layout, had its search found the same offsets.
-fn Layout.evolution_into(
+fn Layout.rebuild_migration(
   self,
   after: Layout,
   merges: Map<Text, Text>,
@@ -99,7 +99,7 @@ fn Layout.evolution_into(
   if @flags.following(@schema, schema).by_category != after.flags.by_category { return none }
   if after.sizing is :flexible and after.record_size < @record_size { return none }
 
-  migration = @migration_to(after, @targets_in(after.schema, merges), renames) catch _ {
+  migration = @build_migration(after, @targets_in(after.schema, merges), renames) catch _ {
     return none
   }
 

@@ -3,6 +3,9 @@
 //   3 bytes     a tag, which gives the category (tags.stet)
 //   the middle  the attributes' values, each at its one offset (values.stet)
 //   the end     bits for which attributes have values, and which groups are on (flags.stet)
+//
+// Claims are written with spec functions, which never run. Where this module's code has to ask the
+// same question as the spec function `x`, it has its own `check_x`, which is proved to agree.
 part contents
 part listing
 part masks

@@ -247,19 +247,18 @@ inline fn Layout.category_in(self, record: [u8]) -> Size? fails ListingError {
 
   if record.size != @record_size { fail :wrong_size }
   category = @tags.category(tag_of(record))
-  if category is none and not is_all_zeros(record) { fail :unknown_tag }
+  if category is none and not check_are_zeros(record) { fail :unknown_tag }
   category
 }
 
-// Whether the record is in one of this layout's categories, or is a blank of its size.
-inline fn Layout.accepts(self, record: [u8]) -> Bool {
-  claim result == not @is_unreadable(record)
+inline fn Layout.check_is_unreadable(self, record: [u8]) -> Bool {
+  claim result == @is_unreadable(record)
 
-  if record.size != @record_size { return false }
-  @tags.category(tag_of(record)) is not none or is_all_zeros(record)
+  if record.size != @record_size { return true }
+  @tags.category(tag_of(record)) is none and not check_are_zeros(record)
 }
 
-fn is_all_zeros(bytes: [u8]) -> Bool {
+fn check_are_zeros(bytes: [u8]) -> Bool {
   claim result == are_zeros(bytes)
 
   bytes.all(byte => byte == 0)

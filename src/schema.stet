@@ -76,7 +76,7 @@ pub fn Schema.following(self, tree: Tree, renames: Map<Text, Text>) -> Schema fa
     result.tree == tree and keeps_ids(@attributes, result.attributes, renames)
   }
 
-  @check_renames(tree, renames)
+  @refuse_bad_renames(tree, renames)
   new_names = Set.of(renames.values())
   Schema.new(tree, @attributes.map(it => {
     if not it.is_superseded and renames.get(it.name) is some(name) {
@@ -87,7 +87,7 @@ pub fn Schema.following(self, tree: Tree, renames: Map<Text, Text>) -> Schema fa
   }))
 }
 
-fn Schema.check_renames(self, tree: Tree, renames: Map<Text, Text>) fails TreeError {
+fn Schema.refuse_bad_renames(self, tree: Tree, renames: Map<Text, Text>) fails TreeError {
   claim succeeds == @tree.can_rename(tree, renames)
 
   declared = Set.of(tree.attributes.map(it => it.name))

@@ -185,13 +185,13 @@ fn Layout.with_needed_groups(
   for group in needed {
     invariant every it in kept { (old kept + needed).has(it) }
 
-    if not @would_swap(record, from, target.schema.groups[group].name) { kept.push(group) }
+    if not @check_has_rival_on(record, from, target.schema.groups[group].name) { kept.push(group) }
   }
 
   kept
 }
 
-fn Layout.would_swap(self, record: [u8], category: Size, name: Str) -> Bool {
+fn Layout.check_has_rival_on(self, record: [u8], category: Size, name: Str) -> Bool {
   require category < @schema.scopes.size
   claim result == @has_rival_on(record, category, name)
 

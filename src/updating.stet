@@ -88,7 +88,7 @@ pub fn History.update(self, record: [u8]) -> List<u8> fails Refusal {
     }
 
     // Most changes leave most categories alone, and `convert` would copy the record for each.
-    if @migrations[at].is_current(updated) { continue }
+    if @migrations[at].check_is_done(updated) { continue }
     updated = @migrations[at].convert(updated) catch reason {
       prove every version: Int {
         if @accepts(version, record) and not are_zeros(record) {
@@ -156,7 +156,7 @@ pub fn History.update_all(self, edit records: List<u8>, stored_size: Size) -> Si
     }
   }
 
-  if stored_size == @layout.record_size and @layout.accepts_all(records) { return 0 }
+  if stored_size == @layout.record_size and @layout.check_reads_all(records) { return 0 }
 
   // Cut at the wrong size, listings can pass for blanks, or even for other listings. The history
   // may have changed since the call that resized them, so it isn't enough to try the current size.
@@ -225,15 +225,15 @@ fn History.other_size_of(self, records: [u8], stored_size: Size) -> Size? {
     }
   }
 
-  if is_all_zeros(records) { return none }
+  if check_are_zeros(records) { return none }
   for size in Set.of(@record_sizes()) {
-    if size != stored_size and @accepts_all(records, size) { return size }
+    if size != stored_size and @check_reads_all(records, size) { return size }
   }
 
   none
 }
 
-fn History.accepts_all(self, records: [u8], size: Size) -> Bool {
+fn History.check_reads_all(self, records: [u8], size: Size) -> Bool {
   require size > 0
   claim result == @reads_all(records, size)
 
@@ -254,8 +254,8 @@ fn History.newest_to_accept(self, record: [u8]) -> Size? {
     none => @is_unreadable(record)
   }
 
-  if @layout.accepts(record) { return @migrations.size }
-  @migrations.find_last_where(migration => migration.before.accepts(record))
+  if not @layout.check_is_unreadable(record) { return @migrations.size }
+  @migrations.find_last_where(migration => not migration.before.check_is_unreadable(record))
 }
 
 fn History.why_unreadable(self, record: [u8]) -> ListingError {
