@@ -14,11 +14,14 @@ part transfer
 part evolve
 part plan
 part convert
+part convert_spec
 part patch
 part saving
 part history
 part updating
 part replaying
+part store
+part store_spec
 part history_saving
 
 import ./flags { Flags }

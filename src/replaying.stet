@@ -36,13 +36,6 @@ pub spec fn History.replayed(self, record: [u8], from: Int, to: Int) -> [u8]? {
   if migration.convert(earlier) returns converted { converted } else { none }
 }
 
-// Whether the bytes are whole records of this size, and some version accepts each of them.
-pub spec fn History.reads_all(self, records: [u8], size: Size) -> Bool {
-  size > 0 and records.size % size == 0 and every index in 0..records.size / size {
-    not @is_unreadable(record_at(records, size, index))
-  }
-}
-
 // `updated` is what `update` makes of the record.
 pub spec fn History.updates(self, record: [u8], updated: [u8]) -> Bool {
   opaque
@@ -62,15 +55,6 @@ pub spec fn History.can_update(self, record: [u8]) -> Bool {
 pub spec fn History.refuses(self, record: [u8], refusal: Refusal) -> Bool {
   opaque
   record.size <= Size.max_items() and @update(record) fails refusal
-}
-
-proof fn appends_one(before: [u8], record: [u8], after: [u8], count: Size) {
-  require record.size <= Size.max_items(), before.size == count * record.size
-  require after == before + record
-  claim record_at(after, record.size, count) == record
-  claim every index in 0..count {
-    record_at(after, record.size, index) == record_at(before, record.size, index)
-  }
 }
 
 // A tag that's been retired is never used again.
