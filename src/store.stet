@@ -70,8 +70,7 @@ pub fn Migration.convert_all(self, edit records: List<u8>, stored_size: Size) ->
 
     // Records that grow are converted from the back, so that none is overwritten before its turn.
     index = if new_size > old_size { count - 1 - step } else { step }
-    stored = records[index * old_size..(index + 1) * old_size]
-    prove stored == record_at(old records, old_size, index)
+    stored = cut_record(records, old_size, index)
     if @check_is_done(stored) {
       proof can_stay(self, stored)
       continue
@@ -83,8 +82,7 @@ pub fn Migration.convert_all(self, edit records: List<u8>, stored_size: Size) ->
       panic("every record has been checked")
     }
 
-    prove record_at(records, new_size, index) == records[index * new_size..(index + 1) * new_size]
-    proof spares_other_records(earlier, records, old_size, new_size, count, index)
+    proof overwrites_one(earlier, records, old_size, new_size, count, index)
   }
 
   spec full = records
@@ -125,8 +123,7 @@ fn Migration.try_all(self, records: [u8]) -> Size fails Unconvertible {
   for index in 0..count {
     invariant (outdated == 0) == every done in 0..index { @is_done(record_at(records, size, done)) }
 
-    record = records[index * size..(index + 1) * size]
-    prove record == record_at(records, size, index)
+    record = cut_record(records, size, index)
     if @check_is_done(record) { continue }
     outdated += 1
     if @is_sure_to_convert(record) { continue }
@@ -237,8 +234,7 @@ pub fn History.update_all(self, edit records: List<u8>, stored_size: Size) -> Si
       }
     }
 
-    stored = records[index * stored_size..(index + 1) * stored_size]
-    prove stored == record_at(records, stored_size, index)
+    stored = cut_record(records, stored_size, index)
     record = @update(stored) catch refusal {
       refused.push(RefusedRecord { index, refusal })
       continue
@@ -283,27 +279,30 @@ fn History.other_size_of(self, records: [u8], stored_size: Size) -> Size? {
 fn Layout.check_reads_all(self, records: [u8]) -> Bool {
   claim result == @reads_all(records)
 
-  size = @record_size
-  if records.size % size != 0 { return false }
-  for index in 0..records.size / size {
-    record = records[index * size..(index + 1) * size]
-    prove record == record_at(records, size, index)
-    if @check_is_unreadable(record) { return false }
-  }
-
-  true
+  all_records(records, @record_size, record => not @check_is_unreadable(record))
 }
 
 fn History.check_reads_all(self, records: [u8], size: Size) -> Bool {
   require size > 0
   claim result == @reads_all(records, size)
 
+  all_records(records, size, record => @newest_to_accept(record) is not none)
+}
+
+// Whether the bytes are whole records of this size, and each of them passes the test.
+inline fn all_records(records: [u8], size: Size, passes: fn([u8]) -> Bool) -> Bool {
+  require size > 0
+
   if records.size % size != 0 { return false }
   for index in 0..records.size / size {
-    record = records[index * size..(index + 1) * size]
-    prove record == record_at(records, size, index)
-    if @newest_to_accept(record) is none { return false }
+    if not passes(cut_record(records, size, index)) { return false }
   }
 
   true
+}
+
+inline fn cut_record(records: [u8], size: Size, index: Size) -> [u8] {
+  claim result == record_at(records, size, index)
+
+  records[index * size..(index + 1) * size]
 }

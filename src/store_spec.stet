@@ -52,7 +52,7 @@ spec fn has_had_its_turn(step: Int, index: Int, count: Int, is_from_back: Bool) 
 }
 
 // Writing one new record spares those that have been written, and those that have yet to be read.
-proof fn spares_other_records(
+proof fn overwrites_one(
   before: [u8],
   after: [u8],
   old_size: Size,
@@ -65,6 +65,7 @@ proof fn spares_other_records(
     index * new_size <= at < (index + 1) * new_size or after[at] == before[at]
   }
 
+  claim record_at(after, new_size, index) == after[index * new_size..(index + 1) * new_size]
   claim every other in 0..count {
     other == index or record_at(after, new_size, other) == record_at(before, new_size, other)
   }
