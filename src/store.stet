@@ -39,10 +39,7 @@ pub fn Migration.convert_all(self, edit records: List<u8>, stored_size: Size) ->
 
   old_size = @before.record_size
   new_size = @layout.record_size
-  if stored_size != old_size { fail Unconvertible { index: 0, reason: :wrong_size } }
-
-  // Cut at the old size, converted records can pass for blanks, or even for other listings.
-  if new_size != old_size and @are_converted(records) {
+  if not @is_safe_to_cut(records, stored_size) {
     fail Unconvertible { index: 0, reason: :wrong_size }
   }
 
@@ -94,13 +91,15 @@ pub fn Migration.convert_all(self, edit records: List<u8>, stored_size: Size) ->
   outdated
 }
 
-// Whether these are records of the new layout, with at least one listing among them.
-fn Migration.are_converted(self, records: [u8]) -> Bool {
-  claim if @before.record_size != @layout.record_size {
-    result == (@are_done(records) and not are_zeros(records))
-  }
+// Cut at the old size, resized records can pass for blanks, or even for other listings.
+fn Migration.is_safe_to_cut(self, records: [u8], stored_size: Size) -> Bool {
+  claim result
+    == (stored_size == @before.record_size
+      and (stored_size == @layout.record_size or not @are_done(records) or are_zeros(records)))
 
-  @layout.check_reads_all(records) and not check_are_zeros(records)
+  if stored_size != @before.record_size { return false }
+  if stored_size == @layout.record_size { return true }
+  not @layout.check_reads_all(records) or check_are_zeros(records)
 }
 
 // Tries the conversions that could fail, without keeping them. Returns how many records need one.
@@ -200,17 +199,11 @@ pub fn History.update_all(self, edit records: List<u8>, stored_size: Size) -> Si
     }
   }
 
-  if stored_size == @layout.record_size and @layout.check_reads_all(records) { return 0 }
-
-  // Cut at the wrong size, listings can pass for blanks, or even for other listings. The history
-  // may have changed since the call that resized them, so it isn't enough to try the current size.
-  // A size that no version has may be a forgotten one's, and naming another would lead to that cut.
-  if @record_sizes().has(stored_size) and @other_size_of(records, stored_size) is some(size) {
-    fail :reads_at_size(size)
+  match @judge_size(records, stored_size) {
+    :all_current => return 0
+    :reads_at_size(size) => fail :reads_at_size(size)
+    :cut_as_given => {}
   }
-
-  // From here on, a current store has a size that no version has. Saying so speeds the proof up.
-  prove if @layout.reads_all(records) and not are_zeros(records) { not @has_size(stored_size) }
 
   count = if stored_size == 0 { 0 } else { records.size / stored_size }
   var updated = List<u8>(), refused = List<RefusedRecord>(), changed: Size = 0
@@ -255,25 +248,41 @@ pub fn History.update_all(self, edit records: List<u8>, stored_size: Size) -> Si
   changed
 }
 
-// Another size at which the history accepts every record, with at least one listing among them.
-fn History.other_size_of(self, records: [u8], stored_size: Size) -> Size? {
-  claim if result is some(size) {
-    size != stored_size and @reads_all(records, size) and not are_zeros(records)
+type SizeVerdict = all_current | reads_at_size(Size) | cut_as_given
+
+// Decides whether it's safe to cut the store at the size that it's given with. At the wrong size,
+// listings can pass for blanks, or even for other listings.
+fn History.judge_size(self, records: [u8], stored_size: Size) -> SizeVerdict {
+  claim match result {
+    :all_current => stored_size == @layout.record_size and @layout.reads_all(records)
+    :reads_at_size(size) => @has_size(stored_size)
+      and size != stored_size
+      and @reads_all(records, size)
+      and not are_zeros(records)
+    :cut_as_given => not @has_size(stored_size)
+      or are_zeros(records)
+      or (not @layout.reads_all(records) and every it in @migrations {
+        it.before.record_size == stored_size or not it.before.reads_all(records)
+      })
   }
 
-  claim if result is none and not are_zeros(records) {
-    every at in 0..=@migrations.size {
-      size = layout_among(@migrations, @layout, at).record_size
-      size == stored_size or not @reads_all(records, size)
-    }
+  // A current store has nothing to lose, even if it happens to read at an old size too.
+  if stored_size == @layout.record_size and @layout.check_reads_all(records) { return :all_current }
+
+  // This may be a forgotten version's size, and naming another would invite a wrong cut. Each
+  // record is refused anyway.
+  sizes = Set.of(@record_sizes())
+  if not sizes.has(stored_size) { return :cut_as_given }
+
+  // Blanks read at any size, so they're no evidence.
+  if check_are_zeros(records) { return :cut_as_given }
+
+  // The history may have changed since a call resized the store, so every size is tried.
+  for size in sizes {
+    if size != stored_size and @check_reads_all(records, size) { return :reads_at_size(size) }
   }
 
-  if check_are_zeros(records) { return none }
-  for size in Set.of(@record_sizes()) {
-    if size != stored_size and @check_reads_all(records, size) { return size }
-  }
-
-  none
+  :cut_as_given
 }
 
 fn Layout.check_reads_all(self, records: [u8]) -> Bool {
