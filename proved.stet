@@ -3,7 +3,7 @@
 import ./sharedslots { AttributeId, History, Layout, Sizing, Tree, Value }
 import ./src/layout {
   gains_no_rival, gives_each_name_one_id, groups_are_as_tree_says, reads_as_tree_says, replay_alike,
-  sure_rooms_are_apart,
+  unrivaled_are_apart,
 }
 
 // Attributes that can appear together never share a byte.
@@ -42,7 +42,7 @@ pub proof fn never_both_give_a_value(layout: Layout, record: [u8], first: Size, 
       and (a_start + a.kind.width() <= b_start or b_start + b.kind.width() <= a_start)
   }
 
-  sure_rooms_are_apart(layout, record, layout.attribute(a.name), layout.attribute(b.name))
+  unrivaled_are_apart(layout, record, layout.attribute(a.name), layout.attribute(b.name))
 }
 
 // An attribute outside its categories is absent, whatever follows the tag.

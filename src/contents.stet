@@ -34,7 +34,7 @@ spec fn Layout.is_sound(self, record: [u8], category: Int) -> Bool {
     and @has_no_stray_bits(record, category)
     and every id in 0..@slots.size {
       if @has_value(record, category, id) {
-        @has_room(record, category, id) and @slots[id].value_in(record) is not none
+        @has_holder(record, category, id) and @slots[id].value_in(record) is not none
       }
     }
 }
@@ -74,7 +74,7 @@ spec fn Layout.has_rival_on(self, record: [u8], category: Int, name: Str) -> Boo
 }
 
 // Whether the attribute is in the category's core, or in a group that's on.
-spec fn Layout.has_room(self, record: [u8], category: Int, id: Int) -> Bool {
+spec fn Layout.has_holder(self, record: [u8], category: Int, id: Int) -> Bool {
   (@schema.scopes.get(category) is some(scope) and scope.core.has(id))
     or any group in 0..@schema.groups.size {
       @is_on(record, category, group) and @schema.group_has(group, id)
@@ -82,7 +82,7 @@ spec fn Layout.has_room(self, record: [u8], category: Int, id: Int) -> Bool {
 }
 
 // Whether the attribute is in the category's core, or in a group that's on with none of its rivals.
-spec fn Layout.has_sure_room(self, record: [u8], category: Int, id: Int) -> Bool {
+spec fn Layout.has_unrivaled_holder(self, record: [u8], category: Int, id: Int) -> Bool {
   (@schema.scopes.get(category) is some(scope) and scope.core.has(id))
     or any group in 0..@schema.groups.size {
       @is_on(record, category, group)
@@ -95,7 +95,7 @@ spec fn Layout.has_sure_room(self, record: [u8], category: Int, id: Int) -> Bool
 
 // Such a value is damaged, since its bytes may be another's.
 spec fn Layout.is_misplaced(self, record: [u8], category: Int, id: Int) -> Bool {
-  @has_value(record, category, id) and not @has_sure_room(record, category, id)
+  @has_value(record, category, id) and not @has_unrivaled_holder(record, category, id)
 }
 
 spec fn Layout.is_damaged(self, record: [u8], category: Int, id: Int) -> Bool {
@@ -194,12 +194,14 @@ proof fn has_flags_of_scope(layout: Layout, category: Size) {
   prove are_flags_of(flags, layout.schema, category)
 }
 
-// Attributes that a listing has room for are in its scope, and share no byte.
+// Attributes that have a holder are in its scope, and share no byte.
 proof fn are_apart(layout: Layout, record: [u8], category: Size) {
   require category < layout.schema.scopes.size, layout.has_no_rivals(record, category)
   claim every a, slot in layout.slots {
     every b, other in layout.slots {
-      if a != b and layout.has_room(record, category, a) and layout.has_room(record, category, b) {
+      if a != b
+          and layout.has_holder(record, category, a)
+          and layout.has_holder(record, category, b) {
         slot.is_clear_of(other)
       }
     }
@@ -212,27 +214,27 @@ proof fn are_apart(layout: Layout, record: [u8], category: Size) {
   prove overlap.keeps_apart_in(layout.schema, scope, layout.slots)
   prove every a in 0..layout.slots.size {
     every b in 0..layout.slots.size {
-      if layout.has_room(record, category, a) and layout.has_room(record, category, b) {
+      if layout.has_holder(record, category, a) and layout.has_holder(record, category, b) {
         overlap.meet(layout.schema, scope, a, b)
       }
     }
   }
 }
 
-// So do attributes that are sure of their room, whatever else the record's flags say.
-pub proof fn sure_rooms_are_apart(layout: Layout, record: [u8], a: AttributeId, b: AttributeId) {
+// So do attributes whose holders have no rival on, whatever else the record's flags say.
+pub proof fn unrivaled_are_apart(layout: Layout, record: [u8], a: AttributeId, b: AttributeId) {
   require layout.knows(a), layout.knows(b), a != b
   claim if layout.category_at(record) is some(category)
-      and layout.has_sure_room(record, category, a.id)
-      and layout.has_sure_room(record, category, b.id) {
+      and layout.has_unrivaled_holder(record, category, a.id)
+      and layout.has_unrivaled_holder(record, category, b.id) {
     layout.slots[a.id].is_clear_of(layout.slots[b.id])
       and layout.schema.is_used(a.id)
       and layout.schema.is_used(b.id)
   }
 
   if layout.category_at(record) is some(category)
-      and layout.has_sure_room(record, category, a.id)
-      and layout.has_sure_room(record, category, b.id) {
+      and layout.has_unrivaled_holder(record, category, a.id)
+      and layout.has_unrivaled_holder(record, category, b.id) {
     spec scope = layout.schema.scopes[category]
     has_flags_of_scope(layout, category)
     scope_follows_tree(layout.schema, category)

@@ -9,7 +9,7 @@
 part contents
 part listing
 part masks
-part room
+part holders
 part transfer
 part evolve
 part plan

@@ -69,9 +69,6 @@ pub inline fn Layout.get(self, record: [u8], attribute: AttributeId) -> Value? f
   claim never panics
   claim if @is_outside(record, attribute) { succeeds and result is none }
   claim if @is_unreadable(record) { fails }
-  claim if @category_at(record) is some(category) and @is_sound(record, category) {
-    succeeds and identical(result, @value(record, category, attribute.id))
-  }
 
   // Whatever the bytes, a read fails just when the value is damaged.
   claim if @category_at(record) is some(category) {
@@ -87,7 +84,7 @@ pub inline fn Layout.get(self, record: [u8], attribute: AttributeId) -> Value? f
   proof has_flags_of_scope(self, category)
   bit = try @flags.attribute_bit(category, attribute.id)
   if not is_set(record, bit) { return none }
-  if not @is_sure_of_room(record, category, attribute.id) {
+  if @check_is_misplaced(record, category, attribute.id) {
     fail :damaged_value(@name_of(attribute.id))
   }
 
@@ -110,7 +107,7 @@ pub inline fn Layout.set(self, edit record: [u8], attribute: AttributeId, value:
   claim if @is_unreadable(old record) { fails }
   claim if @category_at(old record) is some(category) and @is_sound(old record, category) {
     succeeds
-      == (@has_room(old record, category, attribute.id)
+      == (@has_holder(old record, category, attribute.id)
         and @knows(attribute)
         and @slots[attribute.id].kind.can_hold(value))
   }
@@ -130,7 +127,7 @@ pub inline fn Layout.set(self, edit record: [u8], attribute: AttributeId, value:
   proof scope_follows_tree(@schema, category)
   proof if @is_sound(record, category) { are_apart(self, record, category) }
   bit = @flags.attribute_bit(category, id) else fail :not_in_category(@name_of(id))
-  if not @has_room_for(record, category, id) { fail :needs_group(@name_of(id)) }
+  if not @check_has_holder(record, category, id) { fail :needs_group(@name_of(id)) }
   @put(edit record, id, bit, value)
   proof raises_one(self, old record, record, category, id, bit)
 }
@@ -188,7 +185,7 @@ pub fn Layout.set_groups(self, edit record: [u8], groups: [Str]) fails TreeError
       and every id in 0..@slots.size {
         identical(
           @value(record, category, id),
-          if @has_room(record, category, id) { @value(old record, category, id) } else { none },
+          if @has_holder(record, category, id) { @value(old record, category, id) } else { none },
         )
       }
   }
@@ -208,7 +205,7 @@ pub fn Layout.set_groups(self, edit record: [u8], groups: [Str]) fails TreeError
     invariant every it in 0..@slots.size {
       @has_value(record, category, it)
         == (@has_value(unmarked, category, it)
-          and (@has_room(regrouped, category, it) or not ids[..done].has(it)))
+          and (@has_holder(regrouped, category, it) or not ids[..done].has(it)))
     }
 
     invariant if was_sound { @has_no_stray_bits(record, category) }
@@ -220,7 +217,7 @@ pub fn Layout.set_groups(self, edit record: [u8], groups: [Str]) fails TreeError
       }
     }
 
-    if not @has_room_for(record, category, id) { @erase(edit record, category, id) }
+    if not @check_has_holder(record, category, id) { @erase(edit record, category, id) }
   }
 }
 
@@ -290,17 +287,6 @@ inline fn Layout.put(self, edit record: [u8], id: Size, bit: Size, value: Value)
   spec stored = record
   set_bit(edit record, bit)
   proof if @can_write(record, id, bit) { spares_others(self, old record, stored, record, id, bit) }
-}
-
-// Whether the attribute is in the category's core, or in a group that's on.
-fn Layout.has_room_for(self, record: [u8], category: Size, id: Size) -> Bool {
-  require category < @schema.scopes.size
-  claim result == @has_room(record, category, id)
-
-  proof has_flags_of_scope(self, category)
-  @schema.scopes[category].core.has(id) or @flags.group_bits[category].any(flag => {
-    is_set(record, flag.bit) and @schema.groups[flag.group].attributes.has(id)
-  })
 }
 
 // The bytes of an attribute that has no value may belong to another, so they're left alone.

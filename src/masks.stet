@@ -1,4 +1,4 @@
-// Masks that are worked out with a layout, so that room.stet can test 64 flags at a time.
+// Masks that are worked out with a layout, so that holders.stet can test 64 flags at a time.
 part of layout
 
 import bitset { BitSet }

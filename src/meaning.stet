@@ -43,7 +43,7 @@ pub spec fn Tree.allows(self, category: Int, on: [Size]) -> Bool {
     }
 }
 
-// Whether a listing in the category, with these groups on, has room for the attribute.
+// Whether a listing in the category, with these groups on, can have the attribute.
 pub spec fn Tree.holds(self, category: Int, on: [Size], attribute: Str) -> Bool {
   @gives(category, attribute) or any group in on {
     group < @groups.size and @groups[group].attributes.has(attribute)

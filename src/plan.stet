@@ -133,10 +133,10 @@ proof fn groups_can_stay(before: Layout, record: [u8], from: Size, after: Layout
   spec (old_scope, scope) = (before.schema.scopes[from], after.schema.scopes[to])
   prove every id in 0..after.slots.size {
     if before.is_carried(record, from, after, to, id) {
-      before.has_kept_room(record, from, after, to, [], id)
+      before.keeps_a_holder(record, from, after, to, [], id)
     }
   } by {
-    keeps_its_room(before, record, from, after, to, id)
+    keeps_its_holder(before, record, from, after, to, id)
   }
 
   prove before.keeps_no_rivals(record, from, after, to, []) by {
@@ -162,7 +162,7 @@ proof fn groups_can_stay(before: Layout, record: [u8], from: Size, after: Layout
   }
 }
 
-proof fn keeps_its_room(
+proof fn keeps_its_holder(
   before: Layout,
   record: [u8],
   from: Size,
@@ -170,14 +170,14 @@ proof fn keeps_its_room(
   to: Size,
   id: Size,
 ) {
-  require before.has_same_groups(from, after, to), before.has_room(record, from, id)
+  require before.has_same_groups(from, after, to), before.has_holder(record, from, id)
   require after.schema.scopes[to].attributes.has(id)
-  claim before.has_kept_room(record, from, after, to, [], id)
+  claim before.keeps_a_holder(record, from, after, to, [], id)
 
   has_flags_of_scope(before, from)
   prove every it in 0..before.schema.groups.size {
     if before.is_on(record, from, it) and before.schema.group_has(it, id) {
-      before.has_kept_room(record, from, after, to, [], id)
+      before.keeps_a_holder(record, from, after, to, [], id)
     }
   } by {
     prove before.strands_nothing(it, after, to)

@@ -30,7 +30,7 @@ pub data OptionalGroup { name: Text, attributes: BitSet, choice: Text? }
 // All that a category has, whether it's declared there or inherited.
 pub data Scope {
   name: Text,
-  // The attributes that every listing has room for, whatever its groups.
+  // The attributes that every listing can have, whatever its groups.
   core: BitSet = BitSet.new(),
   groups: List<Size> = [],
   // The core, and the attributes of all the groups.

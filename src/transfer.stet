@@ -112,7 +112,7 @@ fn Layout.transfer(
     invariant every id in 0..target.slots.size {
       if target.has_value(moved, to, id) {
         not @is_damaged(record, from, id)
-          and (target.has_room(empty, to, id) or without_group.has(id))
+          and (target.has_holder(empty, to, id) or without_group.has(id))
           and if are_carried_apart {
             identical(target.slots[id].value_in(moved), @slots[id].value_in(record))
           }
@@ -120,14 +120,14 @@ fn Layout.transfer(
     }
 
     invariant every id in without_group {
-      @is_carried(record, from, target, to, id) and not target.has_room(empty, to, id)
+      @is_carried(record, from, target, to, id) and not target.has_holder(empty, to, id)
     }
 
     :attribute(id) = flag else continue
     if not is_set(record, bit) { continue }
     new_bit = target.flags.attribute_bit(to, id) else continue
-    if not @is_sure_of_room(record, from, id) { fail :damaged_value(target.name_of(id)) }
-    if not target.has_room_for(moved, to, id) { without_group.push(id) }
+    if @check_is_misplaced(record, from, id) { fail :damaged_value(target.name_of(id)) }
+    if not target.check_has_holder(moved, to, id) { without_group.push(id) }
     spec partial = moved
     target.put(edit moved, id, new_bit, @load(record, id, target))
     proof raises_one(target, partial, moved, to, id, new_bit)
@@ -136,7 +136,7 @@ fn Layout.transfer(
   groups = @with_needed_groups(record, from, target, scope, kept, without_group)
   target.write_groups(edit moved, to, groups)
   for id in without_group {
-    if not target.has_room_for(moved, to, id) { fail :needs_group(target.name_of(id)) }
+    if not target.check_has_holder(moved, to, id) { fail :needs_group(target.name_of(id)) }
   }
 
   prove target.has_no_rivals(moved, to)
@@ -145,7 +145,7 @@ fn Layout.transfer(
   }
 
   prove every id in 0..target.slots.size {
-    if target.has_value(moved, to, id) { target.has_room(moved, to, id) }
+    if target.has_value(moved, to, id) { target.has_holder(moved, to, id) }
   }
 
   prove are_carried_apart by { are_apart(target, moved, to) }
@@ -346,12 +346,12 @@ spec fn Layout.needs_no_new_group(
 ) -> Bool {
   every id in 0..target.slots.size {
     if @is_carried(record, from, target, to, id) {
-      @has_kept_room(record, from, target, to, chosen, id)
+      @keeps_a_holder(record, from, target, to, chosen, id)
     }
   }
 }
 
-spec fn Layout.has_kept_room(
+spec fn Layout.keeps_a_holder(
   self,
   record: [u8],
   from: Size,

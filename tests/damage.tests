@@ -32,7 +32,7 @@ test "a petrol car's engine size doesn't read as a battery, and its other values
   }
 }
 
-test "a damaged value isn't carried into a category that has room for it" {
+test "a damaged value isn't carried into a category that has its attribute" {
   layout = fuel_layout()
   damaged = damaged_car(layout, each(false, true))
   var car = copy damaged
@@ -41,7 +41,7 @@ test "a damaged value isn't carried into a category that has room for it" {
   expect car == damaged
 }
 
-test "a conversion that would give a damaged value room is refused" {
+test "a conversion that would give a damaged value a holder is refused" {
   layout = fuel_layout()
   var tree = fuel_tree(), history = History.new(layout)
   category_in(edit tree, "cars").attributes.push("kwh")

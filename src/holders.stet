@@ -1,29 +1,43 @@
-// Tells whether a record has room for a value that it marks as set. If it hasn't, the value is
-// misplaced, and its bytes may be another's.
+// An attribute's holder is what lets a listing have it: the category itself, or a group that's on.
+// There are two questions about it, which only differ for a damaged record with two rivals on.
 //
-// Every read asks this. So the masks settle the usual case, and only what they leave in doubt is
-// settled group by group.
+// An edit asks whether the attribute has a holder. That's enough to write it, since any value that
+// shares its bytes could only be held by a rival of that holder, and so can't be read anyway.
+//
+// A read asks whether the value is misplaced, which it is unless a holder has no rival on. With two
+// rivals on, there's no telling whose value the bytes are.
 part of layout
 
 import ./flags { flag_word }
 import ./words { common_bits, count_bits, take_lowest_bit }
 
-// Whether the attribute is in the category's core, or in a group that's on with none of its rivals.
-inline fn Layout.is_sure_of_room(self, record: [u8], category: Size, id: Size) -> Bool {
-  proved require category < @schema.scopes.size and @flags_of(category).has(:attribute(id))
-  proved require record.size == @record_size
-  claim result == @has_sure_room(record, category, id)
+fn Layout.check_has_holder(self, record: [u8], category: Size, id: Size) -> Bool {
+  require category < @schema.scopes.size
+  claim result == @has_holder(record, category, id)
+
+  proof has_flags_of_scope(self, category)
+  @schema.scopes[category].core.has(id) or @flags.group_bits[category].any(flag => {
+    is_set(record, flag.bit) and @schema.groups[flag.group].attributes.has(id)
+  })
+}
+
+// Every read of a value asks this. So the masks settle the usual case, and only what they leave in
+// doubt is settled group by group.
+inline fn Layout.check_is_misplaced(self, record: [u8], category: Size, id: Size) -> Bool {
+  proved require category < @schema.scopes.size and record.size == @record_size
+  proved require @has_value(record, category, id)
+  claim result == @is_misplaced(record, category, id)
 
   proof has_flags_of_scope(self, category)
   row = @masks.by_attribute[id]
-  some(some(at)) = row.by_category.get(category) else return true
+  some(some(at)) = row.by_category.get(category) else return false
   masks = row.sets[at]
   if has_lone_holder(record, masks) {
     proof lone_holder_is_unrivaled(self, record, category, id, masks)
-    return true
+    return false
   }
 
-  @has_unrivaled_holder(record, category, id)
+  not @check_has_unrivaled_holder(record, category, id)
 }
 
 // Whether a holder is on, and at most one contender is.
@@ -50,10 +64,10 @@ inline fn has_lone_holder(record: [u8], masks: [GroupMask]) -> Bool {
   holders != 0 and contenders <= 1
 }
 
-fn Layout.has_unrivaled_holder(self, record: [u8], category: Size, id: Size) -> Bool {
+fn Layout.check_has_unrivaled_holder(self, record: [u8], category: Size, id: Size) -> Bool {
   proved require category < @schema.scopes.size and record.size == @record_size
   claim if not @schema.scopes[category].core.has(id) {
-    result == @has_sure_room(record, category, id)
+    result == @has_unrivaled_holder(record, category, id)
   }
 
   claim never panics
@@ -68,13 +82,14 @@ fn Layout.has_misplaced_value(self, record: [u8], category: Size) -> Bool {
   proved require record.size == @record_size and category < @schema.scopes.size
   claim result == any id in 0..@slots.size { @is_misplaced(record, category, id) }
 
+  proof has_flags_of_scope(self, category)
   flags = @flags.by_category[category]
   prove @masks.optional.get(category) is some(words)
     and mark_optional(words, @schema.scopes[category], flags, flags.size)
   for index, mask in @masks.optional[category] {
     invariant every bit, flag in flags {
       if bit < 64 * index and bit_in(record, bit) and flag is :attribute(id) {
-        @has_sure_room(record, category, id)
+        @has_unrivaled_holder(record, category, id)
       }
     }
 
@@ -85,14 +100,14 @@ fn Layout.has_misplaced_value(self, record: [u8], category: Size) -> Bool {
         if has_bit(left, at) {
           has_bit(marked, at)
         } else if has_bit(marked, at) and flags[64 * index + at] is :attribute(id) {
-          @has_sure_room(record, category, id)
+          @has_unrivaled_holder(record, category, id)
         }
       }
 
       decreases left
 
       flag = flags[64 * index + take_lowest_bit(edit left)]
-      if flag is :attribute(id) and not @is_sure_of_room(record, category, id) { return true }
+      if flag is :attribute(id) and @check_is_misplaced(record, category, id) { return true }
     }
   }
 
@@ -100,7 +115,7 @@ fn Layout.has_misplaced_value(self, record: [u8], category: Size) -> Bool {
 }
 
 // The bit of a misplaced value whose bytes the record also gives to another, or else none. Such a
-// value can only be unmarked, since wiping it or making room for it would mix the two up.
+// value can only be unmarked, since wiping it or giving it a holder would mix the two up.
 fn Layout.borrowed_bit(self, record: [u8], category: Size, id: Size) -> Size? {
   proved require record.size == @record_size and category < @schema.scopes.size
   proved require id < @slots.size
@@ -110,7 +125,7 @@ fn Layout.borrowed_bit(self, record: [u8], category: Size, id: Size) -> Size? {
 
   proof has_flags_of_scope(self, category)
   bit = try @flags.attribute_bit(category, id)
-  if not is_set(record, bit) or @is_sure_of_room(record, category, id) { return none }
+  if not is_set(record, bit) or not @check_is_misplaced(record, category, id) { return none }
   for other_bit, flag in @flags.by_category[category] {
     :attribute(other) = flag else continue
     if other != id and is_set(record, other_bit) and @slots[other].overlaps(@slots[id]) {
@@ -152,7 +167,7 @@ proof fn lone_holder_is_unrivaled(
   require category < layout.flags.group_bits.size, category < layout.schema.scopes.size
   require are_masks_for(masks, layout.flags.group_bits[category], layout.schema, id)
   require is_holder_on(record, masks), not are_contenders_on(record, masks)
-  claim layout.has_sure_room(record, category, id)
+  claim layout.has_unrivaled_holder(record, category, id)
 
   has_flags_of_scope(layout, category)
   spec bits = layout.flags.group_bits[category]
