@@ -22,15 +22,6 @@ pub fn Migration.convert(self, record: [u8]) -> List<u8> fails ListingError {
   converted
 }
 
-fn Migration.is_sure_to_convert(self, record: [u8]) -> Bool {
-  proved require record.size == @before.record_size
-
-  @before.tags.category(tag_of(record)) is some(from)
-    and @plans[from] is :patch(patch)
-    and patch.recasts.is_empty()
-    and not @before.has_misplaced_value(record, from)
-}
-
 // Whether the record is valid in the new layout as it stands.
 fn Migration.check_is_done(self, record: [u8]) -> Bool {
   claim result == @is_done(record)
@@ -56,23 +47,34 @@ fn Migration.write_converted(self, record: [u8], edit out: [u8]) fails ListingEr
   }
 
   from = @before.category_in(record) else return out.fill(0)
-  spec is_sound = @before.is_sound(record, from)
-  match @plans[from] {
-    :unchanged => {
-      out.copy_from(record)
-      proof is_never_misread(self, record)
-      prove out == record
+  to = @targets[from] else fail :category_removed(@before.schema.scopes[from].name)
+  if @patch_for(record, from) is some(patch) {
+    @apply(patch, from, record, edit out)
+    proof if @before.is_sound(record, from) {
+      is_carried_whole(@before, record, from, @layout, out, to)
     }
-    :removed => fail :category_removed(@before.schema.scopes[from].name)
-    // A patch could make room for a misplaced value, or wipe the one whose bytes it's in.
-    :patch(patch) if @before.has_misplaced_value(record, from) =>
-      out.copy_from(@before.transfer(record, from, @layout, patch.category))
-    :patch(patch) => {
-      @apply(patch, from, record, edit out)
-      proof if is_sound {
-        is_carried_whole(@before, record, from, @layout, out, patch.category)
-      }
-    }
-    :transfer(to) => out.copy_from(@before.transfer(record, from, @layout, to))
+  } else if @plans[from] is :unchanged {
+    out.copy_from(record)
+    proof is_never_misread(self, record)
+    prove out == record
+  } else {
+    out.copy_from(@before.transfer(record, from, @layout, to))
   }
+}
+
+fn Migration.is_sure_to_convert(self, record: [u8]) -> Bool {
+  proved require record.size == @before.record_size
+
+  @before.tags.category(tag_of(record)) is some(from)
+    and @patch_for(record, from) is some(patch)
+    and patch.recasts.is_empty()
+}
+
+// A patch is only right for a record with no misplaced value, since it could give one a holder, or
+// wipe the value whose bytes it's in.
+inline fn Migration.patch_for(self, record: [u8], category: Size) -> read Patch? {
+  proved require record.size == @before.record_size and category < @plans.size
+
+  :patch(patch) = @plans[category] else return none
+  if @before.has_misplaced_value(record, category) { none } else { patch }
 }

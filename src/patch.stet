@@ -1,5 +1,7 @@
 // The fast way to convert a category's listings: copy the record, and mend only what has changed.
-// It reads the same as `transfer` would make it, as long as no listing has to turn a group on.
+// It reads the same as `transfer` would make it, on two conditions. No listing of the category has
+// to turn a group on, which `plan` sees to, and the record has no misplaced value, which
+// `patch_for` does.
 part of layout
 
 import ./flags { Flag, is_masked }

@@ -1,8 +1,7 @@
 // Chooses the cheapest way to convert a category's listings that's sure to be right.
 part of layout
 
-// `transfer` holds the category that the listings go to.
-type Plan = unchanged | removed | patch(Patch) | transfer(Size)
+type Plan = unchanged | removed | patch(Patch) | transfer
 
 // The plan is a safe way to take the listings of category `from` to category `to`.
 spec fn Plan.suits(self, before: Layout, from: Size, after: Layout, to: Size) -> Bool {
@@ -10,7 +9,7 @@ spec fn Plan.suits(self, before: Layout, from: Size, after: Layout, to: Size) ->
     :unchanged => before.has_same_groups(from, after, to) and before.has_same_bytes(from, after, to)
     :patch(patch) =>
       before.has_same_groups(from, after, to) and patch.suits(before, from, after, to)
-    :transfer(it) => it == to
+    :transfer => true
     :removed => false
   }
 }
@@ -19,7 +18,7 @@ fn Layout.plan(self, from: Size, after: Layout, to: Size) -> Plan {
   require from < @schema.scopes.size, to < after.schema.scopes.size
   claim result.suits(self, from, after, to)
 
-  if not @keeps_groups(from, after, to) { return :transfer(to) }
+  if not @keeps_groups(from, after, to) { return :transfer }
   if @keeps_bytes(from, after, to) { :unchanged } else { :patch(Patch.new(self, from, after, to)) }
 }
 
