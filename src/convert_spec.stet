@@ -10,8 +10,8 @@ pub spec fn Migration.converts(self, record: [u8], after: [u8]) -> Bool {
   opaque
   if @before.category_at(record) is some(from) and @before.is_sound(record, from) {
     @targets[from] is some(to)
-      and @before.carries(record, from, @layout, after, to)
-      and @before.carries_groups(record, from, @layout, after, to, [])
+      and @route(from, to).carries(record, after)
+      and @route(from, to).carries_groups(record, after, [])
   }
 }
 
@@ -19,7 +19,7 @@ pub spec fn Migration.converts(self, record: [u8], after: [u8]) -> Bool {
 pub spec fn Migration.leaves_misplaced(self, record: [u8]) -> Bool {
   opaque
   if not @is_done(record) and @before.category_at(record) is some(from) {
-    @targets[from] is some(to) and @before.leaves_misplaced(record, from, @layout, to)
+    @targets[from] is some(to) and @route(from, to).leaves_misplaced(record)
   }
 }
 
@@ -29,9 +29,9 @@ pub spec fn Migration.is_plain_to_convert(self, record: [u8]) -> Bool {
   @before.category_at(record) is some(from)
     and @before.is_sound(record, from)
     and @targets[from] is some(to)
-    and @before.values_fit(record, from, @layout, to)
-    and @before.needs_no_new_group(record, from, @layout, to, [])
-    and @before.keeps_no_rivals(record, from, @layout, to, [])
+    and @route(from, to).values_fit(record)
+    and @route(from, to).needs_no_new_group(record, [])
+    and @route(from, to).keeps_no_rivals(record, [])
 }
 
 // A listing that missed its conversion is refused, unless it reads just as it would have after one.
@@ -46,7 +46,7 @@ pub proof fn is_never_misread(migration: Migration, record: [u8]) {
   if before.category_at(record) is some(from)
       and before.is_sound(record, from)
       and migration.plans[from] is :unchanged {
-    if migration.targets[from] is some(to) { needs_no_conversion(before, record, from, after, to) }
+    if migration.targets[from] is some(to) { migration.route(from, to).needs_no_conversion(record) }
   }
 }
 

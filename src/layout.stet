@@ -11,6 +11,7 @@ part listing
 part masks
 part holders
 part transfer
+part transfer_spec
 part evolve
 part plan
 part convert
@@ -28,7 +29,7 @@ import ./flags { Flags }
 import ./graph { Graph }
 import ./overlap
 import ./packing { Offsets }
-import ./schema { Schema }
+import ./schema { Schema, Scope }
 import ./tags { Tags, max_tag, tag_size }
 import ./tree { Tree, TreeError }
 import ./values { Slot }

@@ -88,7 +88,7 @@ pub inline fn Layout.get(self, record: [u8], attribute: AttributeId) -> Value? f
     fail :damaged_value(@name_of(attribute.id))
   }
 
-  @load(record, attribute.id, self)
+  @slots[attribute.id].load(record) else fail :damaged_value(@name_of(attribute.id))
 }
 
 // Whether the record's tag is that of a category which doesn't have the attribute.
@@ -259,16 +259,6 @@ fn check_are_zeros(bytes: [u8]) -> Bool {
   claim result == are_zeros(bytes)
 
   bytes.all(byte => byte == 0)
-}
-
-// A failure names the attribute as `target` does, which is the layout that the value is for.
-inline fn Layout.load(self, record: [u8], id: Size, target: Layout) -> Value fails ListingError {
-  claim id < @slots.size and succeeds == (@slots[id].value_in(record) is not none)
-  claim if succeeds {
-    identical(some(result), @slots[id].value_in(record)) and @slots[id].kind.can_hold(result)
-  }
-
-  @slots[id].load(record) else fail :damaged_value(target.name_of(id))
 }
 
 inline fn Layout.put(self, edit record: [u8], id: Size, bit: Size, value: Value)

@@ -7,7 +7,6 @@ part of layout
 import ./flags { Flag, is_masked }
 
 data Patch {
-  category: Size,
   // This many bytes are copied from the start of the record.
   prefix_size: Size,
   // A mask for the record's last bytes, with the flags that stay as they are.
@@ -34,11 +33,7 @@ fn Patch.new(before: Layout, from: Size, after: Layout, to: Size) -> Patch {
   new_flags = after.flags.by_category[to]
   (old_bytes, new_bytes) = (old_flags.size.ceil_div(8), new_flags.size.ceil_div(8))
   prefix_size = min(before.record_size - old_bytes, after.record_size - new_bytes)
-  var patch = Patch {
-    category: to,
-    prefix_size,
-    kept_flags: List.filled(min(old_bytes, new_bytes), 0),
-  }
+  var patch = Patch { prefix_size, kept_flags: List.filled(min(old_bytes, new_bytes), 0) }
 
   var new_bits = Map<Flag, Size>()
   for bit, flag in new_flags {
@@ -49,7 +44,7 @@ fn Patch.new(before: Layout, from: Size, after: Layout, to: Size) -> Patch {
   }
 
   for old_bit, flag in old_flags {
-    invariant patch.category == to and patch.has_sizes_for(was, now)
+    invariant patch.has_sizes_for(was, now)
     invariant every bit in 0..8 * patch.kept_flags.size {
       bit_in(patch.kept_flags, bit) == (bit < old_bit and stays(was, now, bit))
     }
@@ -87,29 +82,21 @@ fn Layout.span(self, flag: Flag, bit: Size) -> Span {
 }
 
 // Overwrites all of `out`. Only a recast can fail.
-fn Migration.apply(self, patch: Patch, from: Size, record: [u8], edit out: [u8])
-    fails ListingError {
-  spec to = patch.category
-  spec is_sound = @before.is_sound(record, from)
-  proved require @can_apply(patch, from, record, out)
-  claim if succeeds { @layout.category_at(out) == to }
-  claim if succeeds and is_sound {
-    @before.adds_nothing(record, from, @layout, out, to)
-      and @before.loses_nothing(record, from, @layout, out, to)
-  }
+fn Route.apply(self, patch: Patch, record: [u8], edit out: [u8]) fails ListingError {
+  spec is_sound = @before.is_sound(record, @from)
+  proved require @can_apply(patch, record, out)
+  claim if succeeds { @after.category_at(out) == @to }
+  claim if succeeds and is_sound { @adds_nothing(record, out) and @loses_nothing(record, out) }
 
-  claim if patch.recasts.is_empty()
-      or (is_sound and @before.values_fit(record, from, @layout, to)) {
-    succeeds
-  }
+  claim if patch.recasts.is_empty() or (is_sound and @values_fit(record)) { succeeds }
 
-  spec (was, now) = (@before.side(from), @layout.side(to))
-  proof has_flags_of_scope(@before, from)
-  proof has_flags_of_scope(@layout, to)
-  @copy_what_stays(patch, from, record, edit out)
+  spec (was, now) = (@before.side(@from), @after.side(@to))
+  proof has_flags_of_scope(@before, @from)
+  proof has_flags_of_scope(@after, @to)
+  @copy_what_stays(patch, record, edit out)
   for done, (source, target) in patch.copies {
-    invariant @layout.category_at(out) == to
-    invariant if is_sound { @before.adds_nothing(record, from, @layout, out, to) }
+    invariant @after.category_at(out) == @to
+    invariant if is_sound { @adds_nothing(record, out) }
     invariant every bit in 0..now.flags.size {
       if stays(was, now, bit) and bit_in(record, bit) { bit_in(out, bit) }
     }
@@ -118,13 +105,13 @@ fn Migration.apply(self, patch: Patch, from: Size, record: [u8], edit out: [u8])
       if bit_in(record, it.0.bit) { bit_in(out, it.1.bit) }
     }
 
-    if is_set(record, source.bit) { @copy_span(patch, from, source, target, record, edit out) }
+    if is_set(record, source.bit) { @copy_span(patch, source, target, record, edit out) }
   }
 
   spec copied = out
   for done, recast in patch.recasts {
-    invariant @layout.category_at(out) == to
-    invariant if is_sound { @before.adds_nothing(record, from, @layout, out, to) }
+    invariant @after.category_at(out) == @to
+    invariant if is_sound { @adds_nothing(record, out) }
     invariant every bit in 0..now.flags.size {
       if bit_in(copied, bit) { bit_in(out, bit) }
     }
@@ -135,9 +122,9 @@ fn Migration.apply(self, patch: Patch, from: Size, record: [u8], edit out: [u8])
 
     if is_set(record, recast.old_bit) {
       spec partial = out
-      @layout.put(edit out, recast.id, recast.new_bit, @before.load(record, recast.id, @layout))
+      @copy_value(record, edit out, recast.id, recast.new_bit)
       proof if is_sound {
-        adds_a_value(@before, record, from, @layout, partial, out, to, recast.id, recast.new_bit)
+        @adds_a_value(record, partial, out, recast.id, recast.new_bit)
       }
     }
   }
@@ -152,27 +139,26 @@ fn Migration.apply(self, patch: Patch, from: Size, record: [u8], edit out: [u8])
 }
 
 // Writes the new tag, copies the flags and values that stay where they are, and wipes the rest.
-inline fn Migration.copy_what_stays(self, patch: Patch, from: Size, record: [u8], edit out: [u8]) {
-  spec to = patch.category
-  spec was = @before.side(from)
-  spec now = @layout.side(to)
-  proved require @can_apply(patch, from, record, out)
-  claim @layout.category_at(out) == to
+inline fn Route.copy_what_stays(self, patch: Patch, record: [u8], edit out: [u8]) {
+  spec was = @before.side(@from)
+  spec now = @after.side(@to)
+  proved require @can_apply(patch, record, out)
+  claim @after.category_at(out) == @to
   claim every bit in 0..8 * now.flags.size.ceil_div(8) {
     bit_in(out, bit) == (stays(was, now, bit) and bit_in(record, bit))
   }
 
-  claim if @before.is_sound(record, from) { @before.adds_nothing(record, from, @layout, out, to) }
+  claim if @before.is_sound(record, @from) { @adds_nothing(record, out) }
 
-  proof has_flags_of_scope(@before, from)
-  proof has_flags_of_scope(@layout, to)
+  proof has_flags_of_scope(@before, @from)
+  proof has_flags_of_scope(@after, @to)
   out[..patch.prefix_size].copy_from(record[..patch.prefix_size])
   out[patch.prefix_size..].fill(0)
-  write_tag(edit out, @layout.tags.by_category[patch.category])
+  write_tag(edit out, @after.tags.by_category[@to])
   count = patch.kept_flags.size
   spec tagged = out
   prove patch.has_sizes_for(was, now) and tag_size <= patch.prefix_size <= out.size - count
-  prove @layout.category_at(tagged) == to
+  prove @after.category_at(tagged) == @to
   for i, mask in patch.kept_flags {
     invariant every at in 0..out.size - count { out[at] == tagged[at] }
     invariant every at in 0..i {
@@ -183,7 +169,7 @@ inline fn Migration.copy_what_stays(self, patch: Patch, from: Size, record: [u8]
   }
 
   spec flagged = out
-  spec is_apart = @before.has_values_apart(record, from)
+  spec is_apart = @before.has_values_apart(record, @from)
   for wipe in patch.wipes {
     invariant every at in 0..out.size {
       if at < tag_size or at >= patch.prefix_size { out[at] == flagged[at] }
@@ -211,60 +197,57 @@ inline fn Migration.copy_what_stays(self, patch: Patch, from: Size, record: [u8]
     bit_in(patch.kept_flags, bit) == stays(was, now, bit)
   }
 
-  proof if @before.is_sound(record, from) {
-    prove is_apart by { are_apart(@before, record, from) }
-    keeps_what_stays(@before, record, from, @layout, out, to)
+  proof if @before.is_sound(record, @from) {
+    prove is_apart by { are_apart(@before, record, @from) }
+    @keeps_what_stays(record, out)
   }
 }
 
-inline fn Migration.copy_span(
+inline fn Route.copy_span(
   self,
   patch: Patch,
-  from: Size,
   source: Span,
   target: Span,
   record: [u8],
   edit out: [u8],
 ) {
-  spec to = patch.category
-  proved require @can_apply(patch, from, record, out) and bit_in(record, source.bit)
-  proved require is_copy(source, target, @before.side(from), @layout.side(to))
+  proved require @can_apply(patch, record, out) and bit_in(record, source.bit)
+  proved require is_copy(source, target, @before.side(@from), @after.side(@to))
   claim tag_in(out) == tag_in(old out)
-  claim every bit in 0..8 * @layout.flags.byte_count {
+  claim every bit in 0..8 * @after.flags.byte_count {
     bit_in(out, bit) == (bit == target.bit or bit_in(old out, bit))
   }
 
-  claim if @before.is_sound(record, from)
-      and @before.adds_nothing(record, from, @layout, old out, to) {
-    @before.adds_nothing(record, from, @layout, out, to)
+  claim if @before.is_sound(record, @from) and @adds_nothing(record, old out) {
+    @adds_nothing(record, out)
   }
 
-  proof has_flags_of_scope(@before, from)
-  proof has_flags_of_scope(@layout, to)
+  proof has_flags_of_scope(@before, @from)
+  proof has_flags_of_scope(@after, @to)
   out[target.start..target.end].copy_from(record[source.start..source.end])
   spec copied = out
   set_bit(edit out, target.bit)
-  proof if @layout.flags_of(to)[target.bit] is :attribute(id) {
-    spares_others(@layout, old out, copied, out, id, target.bit)
+  proof if @after.flags_of(@to)[target.bit] is :attribute(id) {
+    spares_others(@after, old out, copied, out, id, target.bit)
     prove out[target.start..target.end] == record[source.start..source.end]
-    if @before.is_sound(record, from) and @before.adds_nothing(record, from, @layout, old out, to) {
-      adds_a_value(@before, record, from, @layout, old out, out, to, id, target.bit)
+    if @before.is_sound(record, @from) and @adds_nothing(record, old out) {
+      @adds_a_value(record, old out, out, id, target.bit)
     }
   } else {
     prove copied == old out
-    prove every id, slot in @layout.slots {
-      if @layout.schema.is_used(id) {
+    prove every id, slot in @after.slots {
+      if @after.schema.is_used(id) {
         out[slot.offset..slot.end()] == (old out)[slot.offset..slot.end()]
       }
     }
   }
 }
 
-spec fn Migration.can_apply(self, patch: Patch, from: Size, record: [u8], out: [u8]) -> Bool {
+spec fn Route.can_apply(self, patch: Patch, record: [u8], out: [u8]) -> Bool {
   record.size == @before.record_size
-    and out.size == @layout.record_size
-    and @before.has_same_groups(from, @layout, patch.category)
-    and patch.suits(@before, from, @layout, patch.category)
+    and out.size == @after.record_size
+    and @before.has_same_groups(@from, @after, @to)
+    and patch.suits(@before, @from, @after, @to)
 }
 
 // One category's part of a layout.
@@ -276,7 +259,7 @@ spec fn Layout.side(self, category: Size) -> Side {
 
 // Every flag that both categories have stays, is copied or is recast, and nothing else is touched.
 spec fn Patch.suits(self, before: Layout, from: Size, after: Layout, to: Size) -> Bool {
-  @category == to and @leads(before.side(from), after.side(to))
+  @leads(before.side(from), after.side(to))
 }
 
 spec fn Patch.leads(self, was: Side, now: Side) -> Bool {
@@ -339,42 +322,24 @@ spec fn is_recast(recast: Recast, was: Side, now: Side) -> Bool {
 }
 
 // Writing one of the record's values disturbs none of those that have been written already.
-proof fn adds_a_value(
-  before: Layout,
-  record: [u8],
-  from: Size,
-  after: Layout,
-  partial: [u8],
-  out: [u8],
-  to: Size,
-  id: Size,
-  bit: Size,
-) {
-  require before.has_same_groups(from, after, to), before.is_sound(record, from)
-  require before.adds_nothing(record, from, after, partial, to),
-    after.spares_others(partial, out, id, bit)
-  require after.flags_of(to).get(bit) == :attribute(id), before.has_value(record, from, id)
-  require identical(after.slots[id].value_in(out), before.slots[id].value_in(record))
-  claim before.adds_nothing(record, from, after, out, to)
+proof fn Route.adds_a_value(self, record: [u8], partial: [u8], out: [u8], id: Size, bit: Size) {
+  require @before.has_same_groups(@from, @after, @to), @before.is_sound(record, @from)
+  require @adds_nothing(record, partial), @after.spares_others(partial, out, id, bit)
+  require @after.flags_of(@to).get(bit) == :attribute(id), @before.has_value(record, @from, id)
+  require identical(@after.slots[id].value_in(out), @before.slots[id].value_in(record))
+  claim @adds_nothing(record, out)
 
-  groups_can_stay(before, record, from, after, to)
-  has_flags_of_scope(after, to)
+  @groups_can_stay(record)
+  has_flags_of_scope(@after, @to)
 }
 
-proof fn keeps_what_stays(
-  before: Layout,
-  record: [u8],
-  from: Size,
-  after: Layout,
-  out: [u8],
-  to: Size,
-) {
-  spec was = before.side(from)
-  spec now = after.side(to)
+proof fn Route.keeps_what_stays(self, record: [u8], out: [u8]) {
+  spec was = @before.side(@from)
+  spec now = @after.side(@to)
 
-  require record.size == before.record_size,
-    from < before.schema.scopes.size,
-    after.category_at(out) == to
+  require record.size == @before.record_size,
+    @from < @before.schema.scopes.size,
+    @after.category_at(out) == @to
   require every bit in 0..8 * now.flags.size.ceil_div(8) {
     bit_in(out, bit) == (stays(was, now, bit) and bit_in(record, bit))
   }
@@ -385,9 +350,9 @@ proof fn keeps_what_stays(
     }
   }
 
-  claim before.adds_nothing(record, from, after, out, to)
+  claim @adds_nothing(record, out)
 
-  prove every id, slot in before.slots {
+  prove every id, slot in @before.slots {
     every bit, flag in now.flags {
       if flag == :attribute(id) and bit_in(out, bit) {
         identical(slot.value_in(out), slot.value_in(record))

@@ -123,135 +123,103 @@ spec fn Layout.is_same_group(self, old_group: Size, after: Layout, group: Size) 
 }
 
 // If the groups are the same, a listing's groups can stay as they are, and its values stay apart.
-proof fn groups_can_stay(before: Layout, record: [u8], from: Size, after: Layout, to: Size) {
-  require before.has_same_groups(from, after, to), before.is_sound(record, from)
-  claim before.needs_no_new_group(record, from, after, to, [])
-  claim before.keeps_no_rivals(record, from, after, to, [])
-  claim before.are_carried_apart(record, from, after, to)
+proof fn Route.groups_can_stay(self, record: [u8]) {
+  require @before.has_same_groups(@from, @after, @to), @before.is_sound(record, @from)
+  claim @needs_no_new_group(record, [])
+  claim @keeps_no_rivals(record, [])
+  claim @are_carried_apart(record)
 
-  spec (old_scope, scope) = (before.schema.scopes[from], after.schema.scopes[to])
-  prove every id in 0..after.slots.size {
-    if before.is_carried(record, from, after, to, id) {
-      before.keeps_a_holder(record, from, after, to, [], id)
-    }
+  spec (old_scope, scope) = (@before.schema.scopes[@from], @after.schema.scopes[@to])
+  prove every id in 0..@after.slots.size {
+    if @is_carried(record, id) { @keeps_a_holder(record, [], id) }
   } by {
-    keeps_its_holder(before, record, from, after, to, id)
+    @keeps_its_holder(record, id)
   }
 
-  prove before.keeps_no_rivals(record, from, after, to, []) by {
-    has_flags_of_scope(before, from)
-    prove are_flags_of(before.flags_of(from), before.schema, from)
-    prove every group in 0..after.schema.groups.size {
-      if before.stays_on(record, from, after, to, [], group) {
+  prove @keeps_no_rivals(record, []) by {
+    has_flags_of_scope(@before, @from)
+    prove are_flags_of(@before.flags_of(@from), @before.schema, @from)
+    prove every group in 0..@after.schema.groups.size {
+      if @stays_on(record, [], group) {
         any it in old_scope.groups {
-          before.is_same_group(it, after, group) and before.is_on(record, from, it)
+          @before.is_same_group(it, @after, group) and @before.is_on(record, @from, it)
         }
       }
     }
   }
 
-  prove overlap.keeps_apart_in(after.schema, scope, after.slots)
-  prove every a in 0..after.slots.size {
-    every b in 0..after.slots.size {
-      if before.is_carried(record, from, after, to, a)
-          and before.is_carried(record, from, after, to, b) {
-        overlap.meet(after.schema, scope, a, b)
+  prove overlap.keeps_apart_in(@after.schema, scope, @after.slots)
+  prove every a in 0..@after.slots.size {
+    every b in 0..@after.slots.size {
+      if @is_carried(record, a) and @is_carried(record, b) {
+        overlap.meet(@after.schema, scope, a, b)
       }
     }
   }
 }
 
-proof fn keeps_its_holder(
-  before: Layout,
-  record: [u8],
-  from: Size,
-  after: Layout,
-  to: Size,
-  id: Size,
-) {
-  require before.has_same_groups(from, after, to), before.has_holder(record, from, id)
-  require after.schema.scopes[to].attributes.has(id)
-  claim before.keeps_a_holder(record, from, after, to, [], id)
+proof fn Route.keeps_its_holder(self, record: [u8], id: Size) {
+  require @before.has_same_groups(@from, @after, @to), @before.has_holder(record, @from, id)
+  require @after.schema.scopes[@to].attributes.has(id)
+  claim @keeps_a_holder(record, [], id)
 
-  has_flags_of_scope(before, from)
-  prove every it in 0..before.schema.groups.size {
-    if before.is_on(record, from, it) and before.schema.group_has(it, id) {
-      before.keeps_a_holder(record, from, after, to, [], id)
+  has_flags_of_scope(@before, @from)
+  prove every it in 0..@before.schema.groups.size {
+    if @before.is_on(record, @from, it) and @before.schema.group_has(it, id) {
+      @keeps_a_holder(record, [], id)
     }
   } by {
-    prove before.strands_nothing(it, after, to)
+    prove @before.strands_nothing(it, @after, @to)
   }
 }
 
 // Each bit that's set in `out` is for a flag that's raised in the record, and has the same value.
-spec fn Layout.adds_nothing(
-  self,
-  record: [u8],
-  from: Size,
-  after: Layout,
-  out: [u8],
-  to: Size,
-) -> Bool {
-  after.category_at(out) == to
-    and after.has_no_stray_bits(out, to)
-    and every bit, flag in after.flags_of(to) {
+spec fn Route.adds_nothing(self, record: [u8], out: [u8]) -> Bool {
+  @after.category_at(out) == @to
+    and @after.has_no_stray_bits(out, @to)
+    and every bit, flag in @after.flags_of(@to) {
       if bit_in(out, bit) {
-        is_raised(record, @flags_of(from), flag)
+        is_raised(record, @before.flags_of(@from), flag)
           and if flag is :attribute(id) {
-            id < @slots.size
-              and id < after.slots.size
-              and identical(after.slots[id].value_in(out), @slots[id].value_in(record))
+            id < @before.slots.size
+              and id < @after.slots.size
+              and identical(@after.slots[id].value_in(out), @before.slots[id].value_in(record))
           }
       }
     }
 }
 
-spec fn Layout.loses_nothing(
-  self,
-  record: [u8],
-  from: Size,
-  after: Layout,
-  out: [u8],
-  to: Size,
-) -> Bool {
-  every bit, flag in after.flags_of(to) {
-    if is_raised(record, @flags_of(from), flag) { bit_in(out, bit) }
+spec fn Route.loses_nothing(self, record: [u8], out: [u8]) -> Bool {
+  every bit, flag in @after.flags_of(@to) {
+    if is_raised(record, @before.flags_of(@from), flag) { bit_in(out, bit) }
   }
 }
 
-proof fn is_carried_whole(
-  before: Layout,
-  record: [u8],
-  from: Size,
-  after: Layout,
-  out: [u8],
-  to: Size,
-) {
-  require before.has_same_groups(from, after, to), before.is_sound(record, from)
-  require before.adds_nothing(record, from, after, out, to),
-    before.loses_nothing(record, from, after, out, to)
-  claim before.carries(record, from, after, out, to)
-  claim before.carries_groups(record, from, after, out, to, [])
+proof fn Route.is_carried_whole(self, record: [u8], out: [u8]) {
+  require @before.has_same_groups(@from, @after, @to), @before.is_sound(record, @from)
+  require @adds_nothing(record, out), @loses_nothing(record, out)
+  claim @carries(record, out)
+  claim @carries_groups(record, out, [])
 
-  groups_can_stay(before, record, from, after, to)
-  has_flags_of_scope(after, to)
-  prove every group in 0..after.schema.groups.size {
-    after.is_on(out, to, group) == before.stays_on(record, from, after, to, [], group)
+  @groups_can_stay(record)
+  has_flags_of_scope(@after, @to)
+  prove every group in 0..@after.schema.groups.size {
+    @after.is_on(out, @to, group) == @stays_on(record, [], group)
   }
 
-  prove every id in 0..after.slots.size {
-    after.has_value(out, to, id) == before.is_carried(record, from, after, to, id)
+  prove every id in 0..@after.slots.size {
+    @after.has_value(out, @to, id) == @is_carried(record, id)
   }
 }
 
 // A listing whose category is unchanged means the same in the next layout.
-proof fn needs_no_conversion(before: Layout, record: [u8], from: Size, after: Layout, to: Size) {
-  require before.has_same_bytes(from, after, to), before.has_same_groups(from, after, to)
-  require before.is_sound(record, from), after.category_at(record) == to
-  claim before.carries(record, from, after, record, to)
-  claim before.carries_groups(record, from, after, record, to, [])
+proof fn Route.needs_no_conversion(self, record: [u8]) {
+  require @before.has_same_bytes(@from, @after, @to), @before.has_same_groups(@from, @after, @to)
+  require @before.is_sound(record, @from), @after.category_at(record) == @to
+  claim @carries(record, record)
+  claim @carries_groups(record, record, [])
 
-  has_flags_of_scope(before, from)
-  has_flags_of_scope(after, to)
-  is_carried_whole(before, record, from, after, record, to)
+  has_flags_of_scope(@before, @from)
+  has_flags_of_scope(@after, @to)
+  @is_carried_whole(record, record)
 }

@@ -1,0 +1,93 @@
+// What it means to carry a listing along a route, for the claims about it.
+part of layout
+
+// `moved` is a listing in category `to` of the new layout. It has each of the record's values
+// that its category has an attribute for, and no other.
+spec fn Route.carries(self, record: [u8], moved: [u8]) -> Bool {
+  @after.category_at(moved) == @to
+    and @after.is_sound(moved, @to)
+    and every id in 0..@after.slots.size {
+      identical(
+        @after.value(moved, @to, id),
+        if @after.schema.scopes[@to].attributes.has(id) {
+          @before.value(record, @from, id)
+        } else {
+          none
+        },
+      )
+    }
+}
+
+// The groups that can stay on do. Any other that's on has a value in it, and wasn't a rival of one
+// that the listing had.
+spec fn Route.carries_groups(self, record: [u8], moved: [u8], chosen: [Size]) -> Bool {
+  every group in 0..@after.schema.groups.size {
+    if @stays_on(record, chosen, group) {
+      @after.is_on(moved, @to, group)
+    } else if @after.is_on(moved, @to, group) {
+      not @before.has_rival_on(record, @from, @after.schema.groups[group].name)
+        and any id in 0..@after.slots.size {
+          @after.has_value(moved, @to, id) and @after.schema.group_has(group, id)
+        }
+    }
+  }
+}
+
+// Category `to` has no attribute for any of the record's misplaced values.
+spec fn Route.leaves_misplaced(self, record: [u8]) -> Bool {
+  every id in 0..@before.slots.size {
+    not (@before.is_misplaced(record, @from, id) and @is_carried(record, id))
+  }
+}
+
+spec fn Route.is_carried(self, record: [u8], id: Int) -> Bool {
+  @before.has_value(record, @from, id) and @after.schema.scopes[@to].attributes.has(id)
+}
+
+// Whether the new layout's group is chosen, or else is on already, still offered, and has no chosen
+// rival.
+spec fn Route.stays_on(self, record: [u8], chosen: [Size], group: Size) -> Bool {
+  chosen.has(group)
+    or (@after.schema.groups.get(group) is some(it)
+      and is_raised(record, @before.flags_of(@from), :group(it.name))
+      and @after.schema.scopes[@to].groups.has(group)
+      and every other in chosen { not @after.schema.rivals(group, other) })
+}
+
+spec fn Route.are_carried_apart(self, record: [u8]) -> Bool {
+  every a, slot in @after.slots {
+    every b, other in @after.slots {
+      if a != b and @is_carried(record, a) and @is_carried(record, b) { slot.is_clear_of(other) }
+    }
+  }
+}
+
+spec fn Route.values_fit(self, record: [u8]) -> Bool {
+  every id, slot in @after.slots {
+    if @is_carried(record, id) {
+      @before.value(record, @from, id) is some(value) and slot.kind.can_hold(value)
+    }
+  }
+}
+
+spec fn Route.needs_no_new_group(self, record: [u8], chosen: [Size]) -> Bool {
+  every id in 0..@after.slots.size {
+    if @is_carried(record, id) { @keeps_a_holder(record, chosen, id) }
+  }
+}
+
+spec fn Route.keeps_a_holder(self, record: [u8], chosen: [Size], id: Int) -> Bool {
+  @after.schema.scopes[@to].core.has(id) or any group in 0..@after.schema.groups.size {
+    @stays_on(record, chosen, group) and @after.schema.group_has(group, id)
+  }
+}
+
+spec fn Route.keeps_no_rivals(self, record: [u8], chosen: [Size]) -> Bool {
+  every a in 0..@after.schema.groups.size {
+    every b in 0..@after.schema.groups.size {
+      if @after.schema.rivals(a, b) {
+        not (@stays_on(record, chosen, a) and @stays_on(record, chosen, b))
+      }
+    }
+  }
+}
