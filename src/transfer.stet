@@ -76,8 +76,8 @@ inline fn Layout.route(self, from: Size, to: Size) -> Route {
   Route { before: self, from, after: self, to }
 }
 
-// Returns the listing as a new record of category `to`. That starts from zeros, so nothing
-// that's left behind survives in its unused bytes.
+// Returns the listing as a new record of category `to`. That starts from zeros, so nothing that's
+// left behind survives in its unused bytes.
 fn Route.transfer(self, record: [u8], chosen: [Size] = []) -> List<u8> fails ListingError {
   proved require record.size == @before.record_size
   proved require every group in chosen { @after.schema.scopes[@to].groups.has(group) }
@@ -96,46 +96,31 @@ fn Route.transfer(self, record: [u8], chosen: [Size] = []) -> List<u8> fails Lis
   proof has_flags_of_scope(@after, @to)
   proof scope_follows_tree(@after.schema, @to)
   kept = @kept_groups(record, chosen)
-  var moved = @after.empty_record(@to, kept), without_group = List<Size>()
-  spec empty = moved
-  spec are_carried_apart = @are_carried_apart(record)
-
-  for bit, flag in @before.flags.by_category[@from] {
-    invariant @after.category_at(moved) == @to and @after.has_no_stray_bits(moved, @to)
-    invariant @after.keeps_groups_on(empty, moved, @to)
-    invariant every id in 0..@after.slots.size {
-      @after.has_value(moved, @to, id)
-        == (@is_carried(record, id) and @before.flags_of(@from)[..bit].has(:attribute(id)))
-    }
-
-    invariant every id in 0..@after.slots.size {
-      if @after.has_value(moved, @to, id) {
-        not @before.is_damaged(record, @from, id)
-          and (@after.has_holder(empty, @to, id) or without_group.has(id))
-          and if are_carried_apart {
-            identical(@after.slots[id].value_in(moved), @before.slots[id].value_in(record))
-          }
-      }
-    }
-
-    invariant every id in without_group {
-      @is_carried(record, id) and not @after.has_holder(empty, @to, id)
-    }
-
-    :attribute(id) = flag else continue
-    if not is_set(record, bit) { continue }
-    new_bit = @after.flags.attribute_bit(@to, id) else continue
-    if @before.check_is_misplaced(record, @from, id) { fail :damaged_value(@after.name_of(id)) }
-    if not @after.check_has_holder(moved, @to, id) { without_group.push(id) }
-    spec partial = moved
-    @copy_value(record, edit moved, id, new_bit)
-    proof raises_one(@after, partial, moved, @to, id, new_bit)
+  var moved = @after.empty_record(@to, kept)
+  prove every id in 0..@after.slots.size {
+    @after.has_holder(moved, @to, id) == @keeps_a_holder(record, chosen, id)
   }
 
-  groups = @with_needed_groups(record, kept, without_group)
+  without_holder = @copy_values(record, edit moved)
+  prove if @needs_no_new_group(record, chosen) { without_holder.is_empty() }
+  prove if @keeps_no_rivals(record, chosen) { @after.are_compatible(kept) }
+  groups = @with_needed_groups(record, kept, without_holder)
   @after.write_groups(edit moved, @to, groups)
-  for id in without_group {
-    if not @after.check_has_holder(moved, @to, id) { fail :needs_group(@after.name_of(id)) }
+
+  prove every group in groups { @after.is_on(moved, @to, group) }
+  prove every id in without_holder { @after.has_holder(moved, @to, id) }
+  prove every group in 0..@after.schema.groups.size {
+    if @stays_on(record, chosen, group) { @after.is_on(moved, @to, group) }
+  }
+
+  prove every id in 0..@after.slots.size {
+    if @is_carried(record, id) {
+      @keeps_a_holder(record, chosen, id) or without_holder.has(id)
+    }
+  }
+
+  prove every id in 0..@after.slots.size {
+    if @keeps_a_holder(record, chosen, id) { @after.has_holder(moved, @to, id) }
   }
 
   prove @after.has_no_rivals(moved, @to)
@@ -147,60 +132,9 @@ fn Route.transfer(self, record: [u8], chosen: [Size] = []) -> List<u8> fails Lis
     if @after.has_value(moved, @to, id) { @after.has_holder(moved, @to, id) }
   }
 
-  prove are_carried_apart by { are_apart(@after, moved, @to) }
+  prove every id in without_holder { id < @after.slots.size and @after.has_value(moved, @to, id) }
+  prove @are_carried_apart(record) by { are_apart(@after, moved, @to) }
   moved
-}
-
-// A failure names the attribute as the new layout does.
-inline fn Route.copy_value(self, record: [u8], edit out: [u8], id: Size, bit: Size)
-    fails ListingError {
-  value = @before.slots[id].load(record) else fail :damaged_value(@after.name_of(id))
-  @after.put(edit out, id, bit, value)
-}
-
-// The groups that are kept, and those that have to be turned on for the values `without_group`.
-// It leaves out any that the old layout calls a rival of one that the listing has on.
-fn Route.with_needed_groups(
-  self,
-  record: [u8],
-  take kept: List<Size>,
-  without_group: [Size],
-) -> List<Size> fails ListingError {
-  claim if without_group.is_empty() and @after.are_compatible(old kept) { succeeds }
-  claim if succeeds {
-    @after.are_compatible(result) and every group in old kept { result.has(group) }
-  }
-
-  claim if succeeds {
-    every group in result {
-      (old kept).has(group)
-        or (@after.schema.groups.get(group) is some(it)
-          and not @before.has_rival_on(record, @from, it.name)
-          and any id in without_group { @after.schema.group_has(group, id) })
-    }
-  }
-
-  needed = needed_groups(@after.schema, @after.schema.scopes[@to], kept, without_group)
-  @after.refuse_rivals(kept + needed)
-
-  // Swaps are left out after the search, or another group could pass for the only choice.
-  for group in needed {
-    invariant every it in kept { (old kept + needed).has(it) }
-
-    if not @before.check_has_rival_on(record, @from, @after.schema.groups[group].name) {
-      kept.push(group)
-    }
-  }
-
-  kept
-}
-
-fn Layout.check_has_rival_on(self, record: [u8], category: Size, name: Str) -> Bool {
-  require category < @schema.scopes.size
-  claim result == @has_rival_on(record, category, name)
-
-  group = @schema.find_group(name) else return false
-  not @schema.can_join(group, @groups_in(record, category))
 }
 
 // The groups that are chosen, and those of the listing's that can stay on beside them.
@@ -226,4 +160,102 @@ fn Route.kept_groups(self, record: [u8], chosen: [Size]) -> List<Size> {
   }
 
   groups
+}
+
+// Copies the values that the new category has an attribute for into `moved`, which has none yet,
+// and fails if one is damaged or doesn't fit. Returns those that have no holder there.
+fn Route.copy_values(self, record: [u8], edit moved: [u8]) -> List<Size> fails ListingError {
+  proved require record.size == @before.record_size
+  proved require @after.category_at(moved) == @to and @after.has_no_stray_bits(moved, @to)
+  proved require every id in 0..@after.slots.size { not @after.has_value(moved, @to, id) }
+  claim if @before.is_sound(record, @from) and @values_fit(record) { succeeds }
+  claim if succeeds {
+    @has_copied(record, old moved, moved, result) and every id in 0..@after.slots.size {
+      @after.has_value(moved, @to, id) == @is_carried(record, id)
+    }
+  }
+
+  proof has_flags_of_scope(@before, @from)
+  proof has_flags_of_scope(@after, @to)
+  var without_holder = List<Size>()
+  for bit, flag in @before.flags.by_category[@from] {
+    invariant @has_copied(record, old moved, moved, without_holder)
+    invariant every id in 0..@after.slots.size {
+      @after.has_value(moved, @to, id)
+        == (@is_carried(record, id) and @before.flags_of(@from)[..bit].has(:attribute(id)))
+    }
+
+    :attribute(id) = flag else continue
+    if not is_set(record, bit) { continue }
+    new_bit = @after.flags.attribute_bit(@to, id) else continue
+    if @before.check_is_misplaced(record, @from, id) { fail :damaged_value(@after.name_of(id)) }
+    if not @after.check_has_holder(moved, @to, id) { without_holder.push(id) }
+    spec partial = moved
+    @copy_value(record, edit moved, id, new_bit)
+    proof raises_one(@after, partial, moved, @to, id, new_bit)
+  }
+
+  without_holder
+}
+
+// A failure names the attribute as the new layout does.
+inline fn Route.copy_value(self, record: [u8], edit out: [u8], id: Size, bit: Size)
+    fails ListingError {
+  value = @before.slots[id].load(record) else fail :damaged_value(@after.name_of(id))
+  @after.put(edit out, id, bit, value)
+}
+
+// The groups that are kept, and those that have to be turned on for the values `without_holder`.
+// It fails if that would take a guess, two rivals, or a rival of one that the listing has on.
+fn Route.with_needed_groups(
+  self,
+  record: [u8],
+  take kept: List<Size>,
+  without_holder: [Size],
+) -> List<Size> fails ListingError {
+  claim if without_holder.is_empty() and @after.are_compatible(old kept) { succeeds }
+  claim if succeeds {
+    @after.are_compatible(result)
+      and every group in old kept { result.has(group) }
+      and every id in without_holder {
+        any group in result { @after.schema.group_has(group, id) }
+      }
+  }
+
+  claim if succeeds {
+    every group in result {
+      (old kept).has(group)
+        or (@after.schema.groups.get(group) is some(it)
+          and @after.schema.scopes[@to].groups.has(group)
+          and not @before.has_rival_on(record, @from, it.name)
+          and any id in without_holder { @after.schema.group_has(group, id) })
+    }
+  }
+
+  needed = needed_groups(@after.schema, @after.schema.scopes[@to], kept, without_holder)
+  @after.refuse_rivals(kept + needed)
+
+  // Swaps are left out after the search, or another group could pass for the only choice.
+  for group in needed {
+    invariant every it in kept { (old kept + needed).has(it) }
+
+    if not @before.check_has_rival_on(record, @from, @after.schema.groups[group].name) {
+      kept.push(group)
+    }
+  }
+
+  for id in without_holder {
+    is_held = kept.any(group => @after.schema.groups[group].attributes.has(id))
+    if not is_held { fail :needs_group(@after.name_of(id)) }
+  }
+
+  kept
+}
+
+fn Layout.check_has_rival_on(self, record: [u8], category: Size, name: Str) -> Bool {
+  require category < @schema.scopes.size
+  claim result == @has_rival_on(record, category, name)
+
+  group = @schema.find_group(name) else return false
+  not @schema.can_join(group, @groups_in(record, category))
 }

@@ -54,6 +54,32 @@ spec fn Route.stays_on(self, record: [u8], chosen: [Size], group: Size) -> Bool 
       and every other in chosen { not @after.schema.rivals(group, other) })
 }
 
+// `moved` is `empty` with some of the record's values, none of them damaged. They read as they did
+// unless two share a byte, and `without_holder` lists just those that have no holder yet.
+spec fn Route.has_copied(
+  self,
+  record: [u8],
+  empty: [u8],
+  moved: [u8],
+  without_holder: [Size],
+) -> Bool {
+  @after.category_at(moved) == @to
+    and @after.has_no_stray_bits(moved, @to)
+    and @after.keeps_groups_on(empty, moved, @to)
+    and every id in 0..@after.slots.size {
+      if @after.has_value(moved, @to, id) {
+        not @before.is_damaged(record, @from, id)
+          and (@after.has_holder(empty, @to, id) or without_holder.has(id))
+          and if @are_carried_apart(record) {
+            identical(@after.slots[id].value_in(moved), @before.slots[id].value_in(record))
+          }
+      }
+    }
+    and every id in without_holder {
+      @is_carried(record, id) and not @after.has_holder(empty, @to, id)
+    }
+}
+
 spec fn Route.are_carried_apart(self, record: [u8]) -> Bool {
   every a, slot in @after.slots {
     every b, other in @after.slots {
