@@ -48,15 +48,16 @@ fn Migration.write_converted(self, record: [u8], edit out: [u8]) fails ListingEr
 
   from = @before.category_in(record) else return out.fill(0)
   to = @targets[from] else fail :category_removed(@before.schema.scopes[from].name)
+  route = Route { before: @before, from, after: @layout, to }
   if @patch_for(record, from) is some(patch) {
-    @route(from, to).apply(patch, record, edit out)
-    proof if @before.is_sound(record, from) { @route(from, to).is_carried_whole(record, out) }
+    route.apply(patch, record, edit out)
+    proof if @before.is_sound(record, from) { route.is_carried_whole(record, out) }
   } else if @plans[from] is :unchanged {
     out.copy_from(record)
     proof is_never_misread(self, record)
     prove out == record
   } else {
-    out.copy_from(@route(from, to).transfer(record))
+    out.copy_from(route.transfer(record))
   }
 }
 
@@ -75,10 +76,4 @@ inline fn Migration.patch_for(self, record: [u8], category: Size) -> read Patch?
 
   :patch(patch) = @plans[category] else return none
   if @before.has_misplaced_value(record, category) { none } else { patch }
-}
-
-inline fn Migration.route(self, from: Size, to: Size) -> Route {
-  proved require from < @before.schema.scopes.size and to < @layout.schema.scopes.size
-
-  Route { before: @before, from, after: @layout, to }
 }

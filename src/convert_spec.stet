@@ -4,6 +4,12 @@ part of layout
 // Whether the record is a listing of the new layout, or a blank.
 pub spec fn Migration.is_done(self, record: [u8]) -> Bool { not @layout.is_unreadable(record) }
 
+spec fn Migration.route(self, from: Size, to: Size) -> Route {
+  require from < @before.schema.scopes.size and to < @layout.schema.scopes.size
+
+  Route { before: @before, from, after: @layout, to }
+}
+
 // `after` is what `record` has to become, if that's a listing of the old layout. It has each value
 // that its new category has an attribute for, and no other.
 pub spec fn Migration.converts(self, record: [u8], after: [u8]) -> Bool {

@@ -22,31 +22,14 @@ pub type Migration {
 
 spec fn are_suitable(plans: [Plan], before: Layout, after: Layout, targets: [Size?]) -> Bool {
   opaque
-  targets.size == plans.size and every from, plan in plans {
-    match targets[from] {
-      some(to) => plan.suits(before, from, after, to)
-      none => plan is :removed
+  targets.size == plans.size
+    and plans.size == before.schema.scopes.size
+    and every from, plan in plans {
+      match targets[from] {
+        some(to) => to < after.schema.scopes.size and plan.suits(before.side(from), after.side(to))
+        none => plan is :removed
+      }
     }
-  }
-}
-
-proof fn suit_any_tags(
-  plans: [Plan],
-  before: Layout,
-  draft: Layout,
-  after: Layout,
-  targets: [Size?],
-) {
-  require are_suitable(plans, before, draft, targets)
-  require identical(after.schema, draft.schema), identical(after.flags, draft.flags)
-  require after.slots == draft.slots, after.record_size == draft.record_size
-  claim are_suitable(plans, before, after, targets)
-
-  prove every from in 0..plans.size {
-    every to in 0..after.schema.scopes.size {
-      if before.has_same_groups(from, draft, to) { before.has_same_groups(from, after, to) }
-    }
-  }
 }
 
 // Of the tags that have been issued so far, only those of unchanged categories are still in use.
@@ -157,7 +140,7 @@ fn Layout.build_migration(
   }
 
   plans = List.filled_by(targets.size, from => match targets[from] {
-    some(to) => @plan(from, after, to)
+    some(to) => Plan.new(@side(from), after.side(to))
     none => Plan.removed
   })
 
@@ -166,9 +149,7 @@ fn Layout.build_migration(
     if plans[from] is :unchanged { some(@tags.by_category[from]) } else { none }
   })
 
-  spec draft = after
   after.tags = @tags.following(kept_tags) else fail LayoutError.out_of_tags
-  proof suit_any_tags(plans, self, draft, after, targets)
   Migration { moves: @moves_to(after), layout: after, before: self, plans, targets, renames }
 }
 

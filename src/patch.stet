@@ -1,6 +1,6 @@
 // The fast way to convert a category's listings: copy the record, and mend only what has changed.
 // It reads the same as `transfer` would make it, on two conditions. No listing of the category has
-// to turn a group on, which `plan` sees to, and the record has no misplaced value, which
+// to turn a group on, which `Plan.new` sees to, and the record has no misplaced value, which
 // `patch_for` does.
 part of layout
 
@@ -22,28 +22,22 @@ data Span { bit: Size, start: Size = 0, end: Size = 0 }
 // An attribute whose kind has changed.
 data Recast { id: Size, old_bit: Size, new_bit: Size }
 
-fn Patch.new(before: Layout, from: Size, after: Layout, to: Size) -> Patch {
-  require from < before.schema.scopes.size, to < after.schema.scopes.size
-  claim result.suits(before, from, after, to)
+fn Patch.new(was: Side, now: Side) -> Patch {
+  claim result.suits(was, now)
 
-  proof has_flags_of_scope(before, from)
-  proof has_flags_of_scope(after, to)
-  spec (was, now) = (before.side(from), after.side(to))
-  old_flags = before.flags.by_category[from]
-  new_flags = after.flags.by_category[to]
-  (old_bytes, new_bytes) = (old_flags.size.ceil_div(8), new_flags.size.ceil_div(8))
-  prefix_size = min(before.record_size - old_bytes, after.record_size - new_bytes)
+  (old_bytes, new_bytes) = (was.flags.size.ceil_div(8), now.flags.size.ceil_div(8))
+  prefix_size = min(was.record_size - old_bytes, now.record_size - new_bytes)
   var patch = Patch { prefix_size, kept_flags: List.filled(min(old_bytes, new_bytes), 0) }
 
   var new_bits = Map<Flag, Size>()
-  for bit, flag in new_flags {
-    invariant every it, at in new_bits { new_flags.get(at) == it }
-    invariant every at in 0..bit { new_bits.get(new_flags[at]) == at }
+  for bit, flag in now.flags {
+    invariant every it, at in new_bits { now.flags.get(at) == it }
+    invariant every at in 0..bit { new_bits.get(now.flags[at]) == at }
 
     new_bits[flag] = bit
   }
 
-  for old_bit, flag in old_flags {
+  for old_bit, flag in was.flags {
     invariant patch.has_sizes_for(was, now)
     invariant every bit in 0..8 * patch.kept_flags.size {
       bit_in(patch.kept_flags, bit) == (bit < old_bit and stays(was, now, bit))
@@ -54,10 +48,10 @@ fn Patch.new(before: Layout, from: Size, after: Layout, to: Size) -> Patch {
     invariant every it in patch.recasts { is_recast(it, was, now) }
     invariant every bit in 0..old_bit { patch.handles(was, now, bit) }
 
-    source = before.span(flag, old_bit)
+    source = was.span(flag, old_bit)
     if new_bits.get(flag) is some(new_bit) {
-      target = after.span(flag, new_bit)
-      if flag is :attribute(id) and before.slots[id].kind != after.slots[id].kind {
+      target = now.span(flag, new_bit)
+      if flag is :attribute(id) and was.slots[id].kind != now.slots[id].kind {
         patch.recasts.push(Recast { id, old_bit, new_bit })
       } else if source != target {
         patch.copies.push((source, target))
@@ -74,7 +68,7 @@ fn Patch.new(before: Layout, from: Size, after: Layout, to: Size) -> Patch {
   patch
 }
 
-fn Layout.span(self, flag: Flag, bit: Size) -> Span {
+fn Side.span(self, flag: Flag, bit: Size) -> Span {
   match flag {
     :attribute(id) => Span { bit, start: @slots[id].offset, end: @slots[id].end() }
     :group(_) => Span { bit }
@@ -90,7 +84,7 @@ fn Route.apply(self, patch: Patch, record: [u8], edit out: [u8]) fails ListingEr
 
   claim if patch.recasts.is_empty() or (is_sound and @values_fit(record)) { succeeds }
 
-  spec (was, now) = (@before.side(@from), @after.side(@to))
+  spec (was, now) = (@was(), @now())
   proof has_flags_of_scope(@before, @from)
   proof has_flags_of_scope(@after, @to)
   @copy_what_stays(patch, record, edit out)
@@ -140,8 +134,8 @@ fn Route.apply(self, patch: Patch, record: [u8], edit out: [u8]) fails ListingEr
 
 // Writes the new tag, copies the flags and values that stay where they are, and wipes the rest.
 inline fn Route.copy_what_stays(self, patch: Patch, record: [u8], edit out: [u8]) {
-  spec was = @before.side(@from)
-  spec now = @after.side(@to)
+  spec was = @was()
+  spec now = @now()
   proved require @can_apply(patch, record, out)
   claim @after.category_at(out) == @to
   claim every bit in 0..8 * now.flags.size.ceil_div(8) {
@@ -212,7 +206,7 @@ inline fn Route.copy_span(
   edit out: [u8],
 ) {
   proved require @can_apply(patch, record, out) and bit_in(record, source.bit)
-  proved require is_copy(source, target, @before.side(@from), @after.side(@to))
+  proved require is_copy(source, target, @was(), @now())
   claim tag_in(out) == tag_in(old out)
   claim every bit in 0..8 * @after.flags.byte_count {
     bit_in(out, bit) == (bit == target.bit or bit_in(old out, bit))
@@ -246,23 +240,12 @@ inline fn Route.copy_span(
 spec fn Route.can_apply(self, patch: Patch, record: [u8], out: [u8]) -> Bool {
   record.size == @before.record_size
     and out.size == @after.record_size
-    and @before.has_same_groups(@from, @after, @to)
-    and patch.suits(@before, @from, @after, @to)
-}
-
-// One category's part of a layout.
-spec data Side { record_size: Size, flags: List<Flag>, slots: List<Slot> }
-
-spec fn Layout.side(self, category: Size) -> Side {
-  Side { record_size: @record_size, flags: @flags_of(category), slots: @slots }
+    and has_same_groups(@was(), @now())
+    and patch.suits(@was(), @now())
 }
 
 // Every flag that both categories have stays, is copied or is recast, and nothing else is touched.
-spec fn Patch.suits(self, before: Layout, from: Size, after: Layout, to: Size) -> Bool {
-  @leads(before.side(from), after.side(to))
-}
-
-spec fn Patch.leads(self, was: Side, now: Side) -> Bool {
+spec fn Patch.suits(self, was: Side, now: Side) -> Bool {
   opaque
   @has_sizes_for(was, now)
     and every bit in 0..8 * @kept_flags.size { bit_in(@kept_flags, bit) == stays(was, now, bit) }
@@ -323,7 +306,7 @@ spec fn is_recast(recast: Recast, was: Side, now: Side) -> Bool {
 
 // Writing one of the record's values disturbs none of those that have been written already.
 proof fn Route.adds_a_value(self, record: [u8], partial: [u8], out: [u8], id: Size, bit: Size) {
-  require @before.has_same_groups(@from, @after, @to), @before.is_sound(record, @from)
+  require has_same_groups(@was(), @now()), @before.is_sound(record, @from)
   require @adds_nothing(record, partial), @after.spares_others(partial, out, id, bit)
   require @after.flags_of(@to).get(bit) == :attribute(id), @before.has_value(record, @from, id)
   require identical(@after.slots[id].value_in(out), @before.slots[id].value_in(record))
@@ -334,12 +317,10 @@ proof fn Route.adds_a_value(self, record: [u8], partial: [u8], out: [u8], id: Si
 }
 
 proof fn Route.keeps_what_stays(self, record: [u8], out: [u8]) {
-  spec was = @before.side(@from)
-  spec now = @after.side(@to)
+  spec was = @was()
+  spec now = @now()
 
-  require record.size == @before.record_size,
-    @from < @before.schema.scopes.size,
-    @after.category_at(out) == @to
+  require record.size == @before.record_size, @after.category_at(out) == @to
   require every bit in 0..8 * now.flags.size.ceil_div(8) {
     bit_in(out, bit) == (stays(was, now, bit) and bit_in(record, bit))
   }

@@ -3,65 +3,72 @@ part of layout
 
 type Plan = unchanged | removed | patch(Patch) | transfer
 
-// The plan is a safe way to take the listings of category `from` to category `to`.
-spec fn Plan.suits(self, before: Layout, from: Size, after: Layout, to: Size) -> Bool {
-  to < after.schema.scopes.size and match self {
-    :unchanged => before.has_same_groups(from, after, to) and before.has_same_bytes(from, after, to)
-    :patch(patch) =>
-      before.has_same_groups(from, after, to) and patch.suits(before, from, after, to)
+// One category's part of a layout, which is all that a plan depends on.
+type Side { record_size: Size, schema: read Schema, category: Size, flags: [Flag], slots: [Slot] }
+  claim are_flags_of(@flags, @schema, @category) and @slots.size == @schema.attributes.size
+
+fn Layout.side(self, category: Size) -> Side {
+  proved require category < @schema.scopes.size
+
+  flags = @flags.by_category[category]
+  Side { record_size: @record_size, schema: @schema, category, flags, slots: @slots }
+}
+
+fn Side.scope(self) -> read Scope { @schema.scopes[@category] }
+
+// The plan is a safe way to take listings from one side to the other.
+spec fn Plan.suits(self, was: Side, now: Side) -> Bool {
+  match self {
+    :unchanged => has_same_groups(was, now) and has_same_bytes(was, now)
+    :patch(patch) => has_same_groups(was, now) and patch.suits(was, now)
     :transfer => true
     :removed => false
   }
 }
 
-fn Layout.plan(self, from: Size, after: Layout, to: Size) -> Plan {
-  require from < @schema.scopes.size, to < after.schema.scopes.size
-  claim result.suits(self, from, after, to)
+fn Plan.new(was: Side, now: Side) -> Plan {
+  claim result.suits(was, now)
 
-  if not @keeps_groups(from, after, to) { return :transfer }
-  if @keeps_bytes(from, after, to) { :unchanged } else { :patch(Patch.new(self, from, after, to)) }
+  if not keeps_groups(was, now) { return :transfer }
+  if keeps_bytes(was, now) { :unchanged } else { :patch(Patch.new(was, now)) }
 }
 
-// Whether a record means the same in both layouts. New flags have to fit in the spare bits of the
+// Whether a record means the same on both sides. New flags have to fit in the spare bits of the
 // category's last flag byte, because nothing may depend on a byte that the category didn't use.
-fn Layout.keeps_bytes(self, from: Size, after: Layout, to: Size) -> Bool {
-  require from < @schema.scopes.size
-  claim if result { @has_same_bytes(from, after, to) }
+fn keeps_bytes(was: Side, now: Side) -> Bool {
+  claim if result { has_same_bytes(was, now) }
 
-  old_flags = @flags.by_category[from]
-  new_flags = after.flags.by_category[to]
-  scope = @schema.scopes[from]
-  @record_size == after.record_size
-    and scope.name == after.schema.scopes[to].name
-    and old_flags == new_flags.first_items(old_flags.size)
-    and old_flags.size.ceil_div(8) == new_flags.size.ceil_div(8)
-    and scope.attributes.list().all(id => @slots[id] == after.slots[id])
+  was.record_size == now.record_size
+    and was.scope().name == now.scope().name
+    and was.flags == now.flags.first_items(was.flags.size)
+    and was.flags.size.ceil_div(8) == now.flags.size.ceil_div(8)
+    and was.scope().attributes.list().all(id => was.slots[id] == now.slots[id])
 }
 
 // Whether it's certain that no listing will have two rival groups on, or need another group for a
 // value that it keeps.
-fn Layout.keeps_groups(self, from: Size, after: Layout, to: Size) -> Bool {
-  claim if result { @has_same_groups(from, after, to) }
+fn keeps_groups(was: Side, now: Side) -> Bool {
+  claim if result { has_same_groups(was, now) }
 
-  old_scope = @schema.scopes[from]
-  new_scope = after.schema.scopes[to]
+  old_scope = was.scope()
+  new_scope = now.scope()
   var optional = copy new_scope.attributes
   optional.remove_all(new_scope.core)
   if optional.has_any(old_scope.core) { return false }
 
   var kept = List<(Size, Size)>()
   for done, old_group in old_scope.groups {
-    invariant every it in old_scope.groups[..done] { @strands_nothing(it, after, to) }
+    invariant every it in old_scope.groups[..done] { strands_nothing(was, it, now) }
     invariant every it in old_scope.groups[..done] {
       every group in new_scope.groups {
-        if @is_same_group(it, after, group) { kept.has((it, group)) }
+        if is_same_group(was, it, now, group) { kept.has((it, group)) }
       }
     }
 
-    var stranded = copy @schema.groups[old_group].attributes
-    name = @schema.groups[old_group].name
-    if after.schema.find_group(name) is some(new_group) and new_scope.groups.has(new_group) {
-      stranded.remove_all(after.schema.groups[new_group].attributes)
+    var stranded = copy was.schema.groups[old_group].attributes
+    name = was.schema.groups[old_group].name
+    if now.schema.find_group(name) is some(new_group) and new_scope.groups.has(new_group) {
+      stranded.remove_all(now.schema.groups[new_group].attributes)
       kept.push((old_group, new_group))
     }
 
@@ -69,37 +76,34 @@ fn Layout.keeps_groups(self, from: Size, after: Layout, to: Size) -> Bool {
   }
 
   kept.all(
-    a => kept.all(b => @schema.are_rivals(a.0, b.0) or not after.schema.are_rivals(a.1, b.1))
+    a => kept.all(b => was.schema.are_rivals(a.0, b.0) or not now.schema.are_rivals(a.1, b.1))
   )
 }
 
-spec fn Layout.has_same_bytes(self, from: Size, after: Layout, to: Size) -> Bool {
-  (old_flags, new_flags) = (@flags_of(from), after.flags_of(to))
-  @record_size == after.record_size
-    and @schema.scopes.get(from) is some(scope)
-    and after.schema.scopes.get(to)?.name == scope.name
-    and old_flags.is_prefix_of(new_flags)
-    and old_flags.size.ceil_div(8) == new_flags.size.ceil_div(8)
-    and every id, slot in @slots {
-      if scope.attributes.has(id) { after.slots.get(id) == slot }
+spec fn has_same_bytes(was: Side, now: Side) -> Bool {
+  was.record_size == now.record_size
+    and was.scope().name == now.scope().name
+    and was.flags.is_prefix_of(now.flags)
+    and was.flags.size.ceil_div(8) == now.flags.size.ceil_div(8)
+    and every id, slot in was.slots {
+      if was.scope().attributes.has(id) { now.slots.get(id) == slot }
     }
 }
 
-spec fn Layout.has_same_groups(self, from: Size, after: Layout, to: Size) -> Bool {
-  @schema.scopes.get(from) is some(old_scope)
-    and after.schema.scopes.get(to) is some(new_scope)
-    and every id: Int {
-      if old_scope.core.has(id) and new_scope.attributes.has(id) { new_scope.core.has(id) }
-    }
-    and every group in old_scope.groups { @strands_nothing(group, after, to) }
+spec fn has_same_groups(was: Side, now: Side) -> Bool {
+  (old_scope, new_scope) = (was.scope(), now.scope())
+  every id: Int {
+    if old_scope.core.has(id) and new_scope.attributes.has(id) { new_scope.core.has(id) }
+  }
+    and every group in old_scope.groups { strands_nothing(was, group, now) }
     and every old_a in old_scope.groups {
       every old_b in old_scope.groups {
         every a in new_scope.groups {
           every b in new_scope.groups {
-            if @is_same_group(old_a, after, a)
-                and @is_same_group(old_b, after, b)
-                and after.schema.rivals(a, b) {
-              @schema.rivals(old_a, old_b)
+            if is_same_group(was, old_a, now, a)
+                and is_same_group(was, old_b, now, b)
+                and now.schema.rivals(a, b) {
+              was.schema.rivals(old_a, old_b)
             }
           }
         }
@@ -108,23 +112,28 @@ spec fn Layout.has_same_groups(self, from: Size, after: Layout, to: Size) -> Boo
 }
 
 // Each of the group's attributes that the new category has is in its core, or still in that group.
-spec fn Layout.strands_nothing(self, old_group: Size, after: Layout, to: Size) -> Bool {
-  after.schema.scopes.get(to) is some(scope) and every id: Int {
-    if @schema.group_has(old_group, id) and scope.attributes.has(id) and not scope.core.has(id) {
+spec fn strands_nothing(was: Side, old_group: Size, now: Side) -> Bool {
+  scope = now.scope()
+  every id: Int {
+    if was.schema.group_has(old_group, id) and scope.attributes.has(id) and not scope.core.has(id) {
       any group in scope.groups {
-        @is_same_group(old_group, after, group) and after.schema.group_has(group, id)
+        is_same_group(was, old_group, now, group) and now.schema.group_has(group, id)
       }
     }
   }
 }
 
-spec fn Layout.is_same_group(self, old_group: Size, after: Layout, group: Size) -> Bool {
-  @schema.groups.get(old_group) is some(it) and after.schema.groups.get(group)?.name == it.name
+spec fn is_same_group(was: Side, old_group: Size, now: Side, group: Size) -> Bool {
+  was.schema.groups.get(old_group) is some(it) and now.schema.groups.get(group)?.name == it.name
 }
+
+spec fn Route.was(self) -> Side { @before.side(@from) }
+
+spec fn Route.now(self) -> Side { @after.side(@to) }
 
 // If the groups are the same, a listing's groups can stay as they are, and its values stay apart.
 proof fn Route.groups_can_stay(self, record: [u8]) {
-  require @before.has_same_groups(@from, @after, @to), @before.is_sound(record, @from)
+  require has_same_groups(@was(), @now()), @before.is_sound(record, @from)
   claim @needs_no_new_group(record, [])
   claim @keeps_no_rivals(record, [])
   claim @are_carried_apart(record)
@@ -142,7 +151,7 @@ proof fn Route.groups_can_stay(self, record: [u8]) {
     prove every group in 0..@after.schema.groups.size {
       if @stays_on(record, [], group) {
         any it in old_scope.groups {
-          @before.is_same_group(it, @after, group) and @before.is_on(record, @from, it)
+          is_same_group(@was(), it, @now(), group) and @before.is_on(record, @from, it)
         }
       }
     }
@@ -159,7 +168,7 @@ proof fn Route.groups_can_stay(self, record: [u8]) {
 }
 
 proof fn Route.keeps_its_holder(self, record: [u8], id: Size) {
-  require @before.has_same_groups(@from, @after, @to), @before.has_holder(record, @from, id)
+  require has_same_groups(@was(), @now()), @before.has_holder(record, @from, id)
   require @after.schema.scopes[@to].attributes.has(id)
   claim @keeps_a_holder(record, [], id)
 
@@ -169,7 +178,7 @@ proof fn Route.keeps_its_holder(self, record: [u8], id: Size) {
       @keeps_a_holder(record, [], id)
     }
   } by {
-    prove @before.strands_nothing(it, @after, @to)
+    prove strands_nothing(@was(), it, @now())
   }
 }
 
@@ -196,7 +205,7 @@ spec fn Route.loses_nothing(self, record: [u8], out: [u8]) -> Bool {
 }
 
 proof fn Route.is_carried_whole(self, record: [u8], out: [u8]) {
-  require @before.has_same_groups(@from, @after, @to), @before.is_sound(record, @from)
+  require has_same_groups(@was(), @now()), @before.is_sound(record, @from)
   require @adds_nothing(record, out), @loses_nothing(record, out)
   claim @carries(record, out)
   claim @carries_groups(record, out, [])
@@ -214,7 +223,7 @@ proof fn Route.is_carried_whole(self, record: [u8], out: [u8]) {
 
 // A listing whose category is unchanged means the same in the next layout.
 proof fn Route.needs_no_conversion(self, record: [u8]) {
-  require @before.has_same_bytes(@from, @after, @to), @before.has_same_groups(@from, @after, @to)
+  require has_same_bytes(@was(), @now()), has_same_groups(@was(), @now())
   require @before.is_sound(record, @from), @after.category_at(record) == @to
   claim @carries(record, record)
   claim @carries_groups(record, record, [])

@@ -66,14 +66,9 @@ pub fn Layout.change_category(self, edit record: [u8], category: Str, groups: [S
 
   from = @category_in(record) else fail ListingError.blank_record
   to = @schema.category_id(category)
-  changed = @route(from, to).transfer(record, @allowed_groups(to, groups))
+  route = Route { before: self, from, after: self, to }
+  changed = route.transfer(record, @allowed_groups(to, groups))
   record.copy_from(changed)
-}
-
-inline fn Layout.route(self, from: Size, to: Size) -> Route {
-  proved require from < @schema.scopes.size and to < @schema.scopes.size
-
-  Route { before: self, from, after: self, to }
 }
 
 // Returns the listing as a new record of category `to`. That starts from zeros, so nothing that's

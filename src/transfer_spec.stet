@@ -1,6 +1,12 @@
 // What it means to carry a listing along a route, for the claims about it.
 part of layout
 
+spec fn Layout.route(self, from: Size, to: Size) -> Route {
+  require from < @schema.scopes.size and to < @schema.scopes.size
+
+  Route { before: self, from, after: self, to }
+}
+
 // `moved` is a listing in category `to` of the new layout. It has each of the record's values
 // that its category has an attribute for, and no other.
 spec fn Route.carries(self, record: [u8], moved: [u8]) -> Bool {
