@@ -3,6 +3,7 @@ part of layout
 
 import ./flags { take_no_more_room }
 import ./schema { is_used_in_both, keeps_ids }
+import ./tags { can_be_kept }
 
 pub type Migration {
   // The layout to use once the listings have been converted.
@@ -127,29 +128,34 @@ fn Layout.targets_in(self, schema: Schema, merges: Map<Text, Text>) -> List<Size
   targets
 }
 
-// The part of a change that takes no search: it plans the conversions, and gives `after` its tags.
+// The part of a change that takes no search: it plans the conversions, and gives the draft its
+// tags.
 fn Layout.build_migration(
   self,
-  take after: Layout,
+  take draft: Draft,
   take targets: List<Size?>,
   take renames: Map<Text, Text>,
 ) -> Migration fails LayoutError {
-  proved require keeps_ids(@schema.attributes, after.schema.attributes, renames)
+  proved require keeps_ids(@schema.attributes, draft.schema.attributes, renames)
   proved require targets.size == @schema.scopes.size and every target in targets {
-    if target is some(to) { to < after.schema.scopes.size }
+    if target is some(to) { to < draft.schema.scopes.size }
   }
 
+  claim if draft.schema.scopes.size <= @tags_left() { succeeds }
+
   plans = List.filled_by(targets.size, from => match targets[from] {
-    some(to) => Plan.new(@side(from), after.side(to))
+    some(to) => Plan.new(@side(from), draft.side(to))
     none => Plan.removed
   })
 
-  kept_tags = after.schema.scopes.map(scope => {
+  kept_tags = draft.schema.scopes.map(scope => {
     from = try @schema.find_category(scope.name)
     if plans[from] is :unchanged { some(@tags.by_category[from]) } else { none }
   })
 
-  after.tags = @tags.following(kept_tags) else fail LayoutError.out_of_tags
+  prove can_be_kept(kept_tags, @tags.last())
+  tags = @tags.following(kept_tags) else fail LayoutError.out_of_tags
+  after = draft.with_tags(tags)
   Migration { moves: @moves_to(after), layout: after, before: self, plans, targets, renames }
 }
 
@@ -172,8 +178,8 @@ pub fn Migration.affected_categories(self) -> List<Str> {
   names
 }
 
-// The next layout, except that its tags are provisional.
-fn Layout.rearranged(self, take schema: Schema, sizing: Sizing) -> Layout
+// Searches for the next layout's offsets, starting from this one's.
+fn Layout.rearranged(self, take schema: Schema, sizing: Sizing) -> Draft
     fails TreeError | LayoutError {
   flags = @flags.following(@schema, schema)
   graph = Graph.of(schema)
@@ -196,10 +202,7 @@ fn Layout.rearranged(self, take schema: Schema, sizing: Sizing) -> Layout
 
   needed = overhead + packing.size_of(graph, offsets)
   record_size = if sizing is :fixed(size) { size } else { max(needed, @record_size) }
-  slots = checked_slots(schema, offsets)
-  tags = Tags.first(schema.scopes.size) else fail LayoutError.out_of_tags
-  masks = Masks.of(schema, flags)
-  Layout { record_size, sizing, schema, slots, flags, masks, tags }
+  Draft.packed(record_size, sizing, schema, offsets, flags)
 }
 
 // The present offsets, not counting the tag, of the attributes that need room both now and next.

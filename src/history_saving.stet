@@ -58,12 +58,12 @@ pub fn History.from_json(source: [u8]) -> History fails DamagedHistory {
   saved = SavedHistory.read(source) catch json.Error(e) { fail DamagedHistory { reason: "{e}" } }
   oldest_version = Version.of(saved.oldest_version)
     else fail DamagedHistory { reason: "its versions are numbered from 0" }
-  layout = restore_version(saved.oldest, oldest_version)
-  var history = History { oldest_version, migrations: [], layout }
+  (oldest, oldest_tags) = parts_of_version(saved.oldest, oldest_version)
+  var history = History { oldest_version, migrations: [], layout: oldest.with_tags(oldest_tags) }
   for change in saved.changes {
     version = history.current_version() + 1
-    after = restore_version(change.layout, version)
-    migration = history.layout.rebuild_migration(after, change.merges, change.renames)
+    (draft, tags) = parts_of_version(change.layout, version)
+    migration = history.layout.rebuild_migration(draft, tags, change.merges, change.renames)
       else fail DamagedHistory { reason: "version {version} can't follow the one before" }
     history.add(migration)
   }
@@ -80,30 +80,29 @@ fn SavedHistory.read(source: [u8]) -> SavedHistory fails json.Error | DamagedHis
   json.decode_saved<SavedHistory>(checked.history.text())
 }
 
-fn restore_version(saved: SavedLayout, version: Version) -> Layout fails DamagedHistory {
-  Layout.restore(saved) catch e {
+fn parts_of_version(saved: SavedLayout, version: Version) -> (Draft, Tags) fails DamagedHistory {
+  saved.checked_parts() catch e {
     fail DamagedHistory { reason: "version {version}: {e.reason}" }
   }
 }
 
-// Rebuilds the migration that led to `after`. Returns none unless `evolve` would have made that
-// layout, had its search found the same offsets.
+// Rebuilds the migration that led to a saved layout. Returns none unless `evolve` would have made
+// that layout, had its search found the same offsets.
 fn Layout.rebuild_migration(
   self,
-  after: Layout,
+  take draft: Draft,
+  saved_tags: Tags,
   merges: Map<Text, Text>,
   renames: Map<Text, Text>,
 ) -> Migration? {
-  schema = @schema.following(after.schema.tree, renames) catch _ { return none }
-  if schema.attributes != after.schema.attributes { return none }
-  if @flags.following(@schema, schema).by_category != after.flags.by_category { return none }
-  if after.sizing is :flexible and after.record_size < @record_size { return none }
+  schema = @schema.following(draft.schema.tree, renames) catch _ { return none }
+  if schema.attributes != draft.schema.attributes { return none }
+  if @flags.following(@schema, schema).by_category != draft.flags.by_category { return none }
+  if draft.sizing is :flexible and draft.record_size < @record_size { return none }
 
-  migration = @build_migration(after, @targets_in(after.schema, merges), renames) catch _ {
-    return none
-  }
-
+  targets = @targets_in(draft.schema, merges) catch _ { return none }
+  migration = @build_migration(draft, targets, renames) catch _ { return none }
   tags = migration.layout.tags
-  if tags.by_category != after.tags.by_category or tags.last() != after.tags.last() { return none }
+  if tags.by_category != saved_tags.by_category or tags.last() != saved_tags.last() { return none }
   migration
 }

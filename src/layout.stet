@@ -6,6 +6,7 @@
 //
 // Claims are written with spec functions, which never run. Where this module's code has to ask the
 // same question as the spec function `x`, it has its own `check_x`, which is proved to agree.
+part draft
 part contents
 part listing
 part masks
@@ -44,12 +45,22 @@ pub type Layout {
   masks: Masks,
   tags: Tags,
 }
-  claim overlap.keeps_apart(@schema, @slots)
-  claim @flags.suit(@schema)
+  claim fit_together(@record_size, @sizing, @schema, @slots, @flags)
   claim @masks.suit(@schema, @flags)
-  claim lie_within(@schema, @slots, @record_size - @flags.byte_count)
   claim @tags.by_category.size == @schema.scopes.size
-  claim if @sizing is :fixed(size) { @record_size == size }
+
+spec fn fit_together(
+  record_size: Size,
+  sizing: Sizing,
+  schema: Schema,
+  slots: [Slot],
+  flags: Flags,
+) -> Bool {
+  overlap.keeps_apart(schema, slots)
+    and flags.suit(schema)
+    and lie_within(schema, slots, record_size - flags.byte_count)
+    and if sizing is :fixed(size) { record_size == size }
+}
 
 // Each attribute has a slot of its own kind, which is clear of the tag and the flags.
 spec fn lie_within(schema: Schema, slots: [Slot], flags_start: Int) -> Bool {
@@ -96,10 +107,7 @@ pub fn Layout.new(tree: Tree, sizing: Sizing = :flexible) -> Layout fails TreeEr
   graph = Graph.of(schema)
   offsets = packing.pack(graph)
   needed = tag_size + packing.size_of(graph, offsets) + flags.byte_count
-  record_size = sizing.record_size_for(needed)
-  slots = checked_slots(schema, offsets)
-  masks = Masks.of(schema, flags)
-  Layout { record_size, sizing, schema, slots, flags, masks, tags }
+  Draft.packed(sizing.record_size_for(needed), sizing, schema, offsets, flags).with_tags(tags)
 }
 
 fn Sizing.record_size_for(self, needed: Size) -> Size fails LayoutError {
@@ -107,22 +115,6 @@ fn Sizing.record_size_for(self, needed: Size) -> Size fails LayoutError {
     :flexible => needed
     :fixed(size) => if needed <= size { size } else { fail :does_not_fit(needed) }
   }
-}
-
-fn checked_slots(schema: Schema, offsets: Offsets) -> List<Slot> {
-  claim overlap.keeps_apart(schema, result)
-  claim result.size == offsets.size
-  claim every id, slot in result {
-    slot.kind == schema.attributes[id].kind and slot.offset == tag_size + (offsets[id] else 0)
-  }
-
-  slots = List.filled_by(offsets.size, id => Slot {
-    offset: tag_size + (offsets[id] else 0),
-    kind: schema.attributes[id].kind,
-  })
-
-  if not overlap.is_overlap_free(schema, slots) { panic("the search let two neighbors overlap") }
-  slots
 }
 
 pub fn Layout.tree(self) -> Tree { @schema.tree }

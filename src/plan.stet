@@ -14,6 +14,13 @@ fn Layout.side(self, category: Size) -> Side {
   Side { record_size: @record_size, schema: @schema, category, flags, slots: @slots }
 }
 
+fn Draft.side(self, category: Size) -> Side {
+  proved require category < @schema.scopes.size
+
+  flags = @flags.by_category[category]
+  Side { record_size: @record_size, schema: @schema, category, flags, slots: @slots }
+}
+
 fn Side.scope(self) -> read Scope { @schema.scopes[@category] }
 
 // The plan is a safe way to take listings from one side to the other.

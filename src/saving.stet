@@ -45,31 +45,26 @@ fn Layout.saved(self) -> SavedLayout {
 // Checks the layout as thoroughly as a new one, since a bad one would corrupt listings.
 pub fn Layout.from_json(source: [u8]) -> Layout fails DamagedLayout {
   saved = json.decode_saved<SavedLayout>(source) catch e { fail DamagedLayout { reason: "{e}" } }
-  Layout.restore(saved)
+  (draft, tags) = saved.checked_parts()
+  draft.with_tags(tags)
 }
 
-fn Layout.restore(saved: SavedLayout) -> Layout fails DamagedLayout {
-  schema = Schema.new(saved.tree, saved.attributes) catch e { fail DamagedLayout { reason: "{e}" } }
+fn SavedLayout.checked_parts(self) -> (Draft, Tags) fails DamagedLayout {
+  claim if succeeds { result.1.by_category.size == result.0.schema.scopes.size }
+
+  schema = Schema.new(@tree, @attributes) catch e { fail DamagedLayout { reason: "{e}" } }
   mismatch = DamagedLayout { reason: "its parts don't match its tree" }
-  flags = Flags.restore(schema, saved.flags) else fail mismatch
-  tags = Tags.of(saved.tags, saved.last_tag) else fail mismatch
-  if not saved.matches(schema) { fail mismatch }
+  flags = Flags.restore(schema, @flags) else fail mismatch
+  tags = Tags.of(@tags, @last_tag) else fail mismatch
+  if not @matches(schema) { fail mismatch }
 
-  slots = List.filled_by(saved.offsets.size, id => Slot {
-    offset: saved.offsets[id],
-    kind: schema.attributes[id].kind,
-  })
-
-  if not are_within(slots, schema.widths(), saved.record_size - flags.byte_count) {
+  if not are_within(@offsets, schema.widths(), @record_size - flags.byte_count) {
     fail DamagedLayout { reason: "its attributes aren't all between the tag and the flags" }
   }
 
-  if not overlap.is_overlap_free(schema, slots) {
-    fail DamagedLayout { reason: "attributes that can appear together share a byte" }
-  }
-
-  masks = Masks.of(schema, flags)
-  Layout { record_size: saved.record_size, sizing: saved.sizing, schema, slots, flags, masks, tags }
+  draft = Draft.new(@record_size, @sizing, schema, @offsets, flags)
+    else fail DamagedLayout { reason: "attributes that can appear together share a byte" }
+  (draft, tags)
 }
 
 fn SavedLayout.matches(self, schema: Schema) -> Bool {
@@ -79,9 +74,9 @@ fn SavedLayout.matches(self, schema: Schema) -> Bool {
     and (@sizing == :flexible or @sizing == :fixed(@record_size))
 }
 
-fn are_within(slots: [Slot], widths: [Size], flags_start: Int) -> Bool {
-  for id, slot in slots {
-    if widths[id] > 0 and (slot.offset < tag_size or slot.end() > flags_start) { return false }
+fn are_within(starts: [Size], widths: [Size], flags_start: Int) -> Bool {
+  for id, start in starts {
+    if widths[id] > 0 and (start < tag_size or start + widths[id] > flags_start) { return false }
   }
 
   tag_size <= flags_start

@@ -67,7 +67,13 @@ pub fn Layout.change_category(self, edit record: [u8], category: Str, groups: [S
   from = @category_in(record) else fail ListingError.blank_record
   to = @schema.category_id(category)
   route = Route { before: self, from, after: self, to }
-  changed = route.transfer(record, @allowed_groups(to, groups))
+  chosen = @allowed_groups(to, groups)
+  prove if groups.is_empty() { chosen.is_empty() }
+  prove if @is_sound(record, from) {
+    route.values_fit(record) and route.keeps_no_rivals(record, [])
+  }
+
+  changed = route.transfer(record, chosen)
   record.copy_from(changed)
 }
 
