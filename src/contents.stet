@@ -302,16 +302,16 @@ pub proof fn reads_as_tree_says(layout: Layout) {
     scope.name == schema.tree.categories[category].name
       and schema.find_category(scope.name) == category
       and every id, it in schema.attributes {
-        scope.attributes.has(id) == (not it.is_superseded and schema.tree.has(category, it.name))
+        scope.attributes.has(id) == it.is_in_scope_of(schema.tree, category)
       }
   }
 
   claim every a, first in schema.attributes {
     every b, second in schema.attributes {
       if a != b
-          and not first.is_superseded
-          and not second.is_superseded
-          and schema.tree.can_appear_together(first.name, second.name) {
+          and first.live_name() is some(a_name)
+          and second.live_name() is some(b_name)
+          and schema.tree.can_appear_together(a_name, b_name) {
         schema.is_used(a) and schema.is_used(b) and layout.slots[a].is_clear_of(layout.slots[b])
       }
     }
@@ -319,7 +319,7 @@ pub proof fn reads_as_tree_says(layout: Layout) {
 
   prove every category, scope in schema.scopes {
     scope.name == schema.tree.categories[category].name and every id, it in schema.attributes {
-      scope.attributes.has(id) == (not it.is_superseded and schema.tree.has(category, it.name))
+      scope.attributes.has(id) == it.is_in_scope_of(schema.tree, category)
     }
   } by {
     scope_follows_tree(schema, category)
@@ -329,9 +329,9 @@ pub proof fn reads_as_tree_says(layout: Layout) {
     every a, first in schema.attributes {
       every b, second in schema.attributes {
         if a != b
-            and not first.is_superseded
-            and not second.is_superseded
-            and schema.tree.brings_together(category, first.name, second.name) {
+            and first.live_name() is some(a_name)
+            and second.live_name() is some(b_name)
+            and schema.tree.brings_together(category, a_name, b_name) {
           scope.attributes.has(a)
             and scope.attributes.has(b)
             and layout.slots[a].is_clear_of(layout.slots[b])

@@ -29,7 +29,9 @@ spec fn numbers_attributes(
 
 pub spec fn have_distinct_names(attributes: [KnownAttribute]) -> Bool {
   every i, a in attributes {
-    every j, b in attributes { i == j or a.is_superseded or not b.is_named(a.name) }
+    every j, b in attributes {
+      if i != j and a.live_name() is some(name) { not b.is_named(name) }
+    }
   }
 }
 
@@ -48,9 +50,7 @@ pub spec fn OptionalGroup.follows(
   @name == group.name
     and @choice == group.choice
     and are_declared(@attributes, tree, attributes)
-    and every id, it in attributes {
-      @attributes.has(id) == (not it.is_superseded and group.attributes.has(it.name))
-    }
+    and every id, it in attributes { @attributes.has(id) == it.is_listed_in(group.attributes) }
     and every name in group.attributes {
       any it in attributes { it.is_named(name) }
     }
@@ -86,9 +86,7 @@ pub spec fn Scope.follows(
   opaque
   tree.categories.get(category)?.name == @name
     and are_declared(@core, tree, attributes)
-    and every id, it in attributes {
-      @core.has(id) == (not it.is_superseded and tree.gives(category, it.name))
-    }
+    and every id, it in attributes { @core.has(id) == it.is_in_core_of(tree, category) }
     and every name: Str {
       if tree.gives(category, name) {
         any it in attributes { it.is_named(name) }
@@ -166,9 +164,7 @@ fn declare_attributes(
     }
 
     invariant every id in earlier.size..all.size {
-      ids.get(all[id].name) == id
-        and not all[id].is_superseded
-        and not earlier_ids.has(all[id].name)
+      all[id].live_name() is some(name) and ids.get(name) == id and not earlier_ids.has(name)
     }
 
     invariant every at in 0..done {
@@ -197,9 +193,7 @@ fn attribute_set(tree: Tree, attributes: [KnownAttribute], ids: Ids, names: [Tex
   claim succeeds == tree.declares_all(names)
   claim if succeeds {
     are_declared(result, tree, attributes)
-      and every id, it in attributes {
-        result.has(id) == (not it.is_superseded and names.has(it.name))
-      }
+      and every id, it in attributes { result.has(id) == it.is_listed_in(names) }
       and every name in names {
         any it in attributes { it.is_named(name) }
       }

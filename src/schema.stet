@@ -12,9 +12,23 @@ pub data KnownAttribute { name: Text, kind: Kind, is_superseded: Bool = false }
 
 pub KnownAttribute is Json { omits_defaults = true }
 
-// Whether a tree that uses the name means this attribute.
-pub spec fn KnownAttribute.is_named(self, name: Str) -> Bool {
-  not @is_superseded and @name == name
+// The name by which a tree means this attribute, if any.
+pub spec fn KnownAttribute.live_name(self) -> Str? {
+  if @is_superseded { none } else { @name }
+}
+
+pub spec fn KnownAttribute.is_named(self, name: Str) -> Bool { @live_name() == name }
+
+pub spec fn KnownAttribute.is_listed_in(self, names: [Text]) -> Bool {
+  @live_name() is some(name) and names.has(name)
+}
+
+pub spec fn KnownAttribute.is_in_core_of(self, tree: Tree, category: Int) -> Bool {
+  @live_name() is some(name) and tree.gives(category, name)
+}
+
+pub spec fn KnownAttribute.is_in_scope_of(self, tree: Tree, category: Int) -> Bool {
+  @live_name() is some(name) and tree.has(category, name)
 }
 
 pub spec fn KnownAttribute.is_declared_as(self, attribute: Attribute) -> Bool {
@@ -216,7 +230,7 @@ pub spec fn keeps_ids(
   renames: Map<Text, Text>,
 ) -> Bool {
   earlier.size <= attributes.size and every id, it in earlier {
-    if not it.is_superseded and renames.get(it.name) is some(name) {
+    if it.live_name() is some(old_name) and renames.get(old_name) is some(name) {
       attributes[id].is_named(name)
     } else {
       attributes[id].name == it.name
@@ -232,13 +246,11 @@ pub proof fn scope_follows_tree(schema: Schema, category: Size) {
 
   spec (tree, scope) = (schema.tree, schema.scopes[category])
   claim scope.name == tree.categories[category].name
-  claim every id, it in schema.attributes {
-    scope.core.has(id) == (not it.is_superseded and tree.gives(category, it.name))
-  }
+  claim every id, it in schema.attributes { scope.core.has(id) == it.is_in_core_of(tree, category) }
 
   claim every id, it in schema.groups { scope.groups.has(id) == tree.offers(category, it.name) }
   claim every id, it in schema.attributes {
-    scope.attributes.has(id) == (not it.is_superseded and tree.has(category, it.name))
+    scope.attributes.has(id) == it.is_in_scope_of(tree, category)
   }
 
   claim every name: Str {
