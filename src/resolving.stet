@@ -105,41 +105,28 @@ pub spec fn Scope.adds_up(self, groups: [OptionalGroup]) -> Bool {
     }
 }
 
-fn number_names(names: [Text], describe: fn(Str) -> Name) -> Map<Text, Size> fails TreeError {
-  claim succeeds == names.all_distinct(name => name)
+// Maps each name to its position. A position that has no name is skipped.
+fn number_names(names: [Str?], describe: fn(Str) -> Name) -> Map<Text, Size> fails TreeError {
+  claim succeeds == every i, name in names {
+    every j in 0..i { name is none or names[j] != name }
+  }
+
   claim if succeeds {
-    every name, id in result { id < names.size and names[id] == name }
-      and every id, name in names { result.get(name) == id }
+    every name, id in result { id < names.size and names[id] == name } and every id, it in names {
+      if it is some(name) { result.get(name) == id }
+    }
   }
 
   var ids = Map<Text, Size>()
-  for id, name in names {
-    invariant every key, at in ids { at < id and names[at] == key }
-    invariant every at in 0..id { ids.get(names[at]) == at }
+  for id, it in names {
+    invariant every name, at in ids { at < id and names[at] == name }
+    invariant every at in 0..id {
+      if names[at] is some(name) { ids.get(name) == at }
+    }
 
+    name = it else continue
     if ids.has(name) { fail :declared_twice(describe(name)) }
     ids[name] = id
-  }
-
-  ids
-}
-
-// The id that each name would get if it were declared.
-fn number_known(known: [KnownAttribute]) -> Map<Text, Size> fails TreeError {
-  claim succeeds == have_distinct_names(known)
-  claim if succeeds {
-    every name, id in result { id < known.size and known[id].is_named(name) }
-      and every id, it in known { it.is_superseded or result.get(it.name) == id }
-  }
-
-  var ids = Map<Text, Size>()
-  for id, it in known {
-    invariant every name, at in ids { at < id and known[at].is_named(name) }
-    invariant every at in 0..id { known[at].is_superseded or ids.get(known[at].name) == at }
-
-    if it.is_superseded { continue }
-    if ids.has(it.name) { fail :declared_twice(:attribute(it.name)) }
-    ids[it.name] = id
   }
 
   ids
@@ -155,7 +142,8 @@ fn declare_attributes(
     numbers_attributes(result.1, declared, result.0) and keeps_ids(earlier, result.0, Map())
   }
 
-  earlier_ids = number_known(earlier)
+  earlier_names = earlier.map(it => if it.is_superseded { none } else { some(it.name[..]) })
+  earlier_ids = number_names(earlier_names, name => :attribute(name))
   var all = copy earlier, ids = Map<Text, Size>()
   for done, attribute in declared {
     invariant keeps_ids(earlier, all, Map()) and declared[..done].all_distinct(it => it.name)

@@ -75,8 +75,8 @@ pub fn Schema.new(tree: Tree, earlier: [KnownAttribute] = []) -> Schema fails Tr
     result.tree == tree and keeps_ids(earlier, result.attributes, Map())
   }
 
-  group_ids = number_names(tree.groups.map(group => group.name), name => :group(name))
-  category_ids = number_names(tree.categories.map(each => each.name), name => :category(name))
+  group_ids = number_names(tree.groups.map(it => some(it.name[..])), name => :group(name))
+  category_ids = number_names(tree.categories.map(it => some(it.name[..])), name => :category(name))
   (attributes, attribute_ids) = declare_attributes(earlier, tree.attributes)
   ids = Ids { attributes: attribute_ids, groups: group_ids, categories: category_ids }
   groups = resolve_groups(tree, attributes, ids)
