@@ -1,4 +1,4 @@
-// A site whose cars have rival fuels, which the tests of swaps and of damage share.
+// A site whose cars have rival fuels, which several files of tests share.
 import sharedslots { Attribute, Category, Group, Layout, Tree, Value }
 import ../src/model { Listing }
 import ./helpers { listing_with }

@@ -1,90 +1,130 @@
-// Rules that span several layouts, and that no proof covers.
-import random { Rng }
-import sharedslots { Category, Layout, LayoutError, Move, Sizing, Tree }
-import ../src/model { Listing }
-import ../src/samples { mutate, random_tree }
-import ./helpers { random_listing, read_listing }
-
-fn random_sizing(edit rng: Rng, tree: Tree) -> Sizing {
-  if rng.chance(0.5) { :fixed(Layout.new(tree).record_size + rng.below(3)) } else { :flexible }
+// The versions of a history: adding, saving and forgetting them.
+import sharedslots {
+  CannotForget, DamagedHistory, History, Layout, LayoutError, Refusal, TreeError,
+}
+import ../src/samples { category_in, classifieds }
+import ./site {
+  Saving, current_listings, first_tree, four_versions, layout_in, stored_listings, zeros,
 }
 
-// Where the values have to end. The model counts a bit for each attribute and group of a category.
-fn flags_start(layout: Layout) -> Int {
-  tree = layout.tree()
-  counts = tree.categories.map(category => {
-    offered = model.offered_groups(tree, category.name)
-    model.attributes_with(tree, category.name, offered).size + offered.size
-  })
-
-  layout.record_size - (counts.max() else 0).ceil_div(8)
+test "a history starts from any layout, as version 1" {
+  saved = Layout.new(first_tree()).evolve(classifieds()).layout.to_json()
+  history = History.new(Layout.from_json(saved))
+  expect history.oldest_version == 1 and history.current_version() == 1
+  expect history.layout.to_json() == saved and layout_in(history, 1).to_json() == saved
+  expect history.migration_to(1) is none
 }
 
-// Whether the attribute could be at this offset, with all the others where they are.
-fn has_room_at(layout: Layout, name: Str, start: Size) -> Bool {
-  tree = layout.tree()
-  widths = Map.of(tree.attributes, it => (it.name, it.kind.width()))
-  end = start + widths[name]
-  end <= flags_start(layout) and model.possible_listings(tree).all(names => {
-    not names.has(name) or names.all(other => {
-      offset = layout.offset_of(layout.attribute(other)) else panic("it has no offset")
-      other == name or end <= offset or offset + widths[other] <= start
-    })
-  })
+test "a change adds a version with the layout, moves and affected categories of evolving" {
+  var tree = classifieds()
+  first = Layout.new(tree)
+  var history = History.new(first)
+  category_in(edit tree, "homes").attributes.push("mileage")
+  merges = Map<Text, Text>.of_pairs([("motorbikes", "vehicles")])
+  evolved = first.evolve(tree, :fixed(32), merges)
+  returned = history.change(tree, :fixed(32), merges)
+  each(Saving.all).after_step(edit history)
+  expect history.current_version() == 2 and not evolved.moves.is_empty()
+  for migration in [returned, try history.migration_to(2)] {
+    expect migration.layout.to_json() == evolved.layout.to_json()
+    expect migration.moves == evolved.moves
+    expect migration.affected_categories() == evolved.affected_categories()
+  }
+
+  expect history.layout.to_json() == evolved.layout.to_json()
+  expect layout_in(history, 1).to_json() == first.to_json()
 }
 
-test "every move is reported, and nothing moves from a place that's still free" (seed: u64) {
-  var rng = random.new(seed)
-  var tree = random_tree(edit rng)
-  var layout = Layout.new(tree)
-  for _ in 0..6 {
-    for _ in 0..rng.between(1, 3) { mutate(edit tree, edit rng) }
-    migration = layout.evolve(tree, random_sizing(edit rng, tree))
-    after = migration.layout
-    moves = layout.tree().attributes.filter_map(it => {
-      from = try layout.offset_of(layout.attribute(it.name))
-      to = try after.offset_of(layout.attribute(it.name))
-      if from == to { none } else { Move { attribute: it.name, from, to } }
-    })
+test "a refused change adds nothing" {
+  var history = four_versions(each(Saving.all))
+  expect history.change(first_tree(), :fixed(4)) fails LayoutError.does_not_fit(_)
+  merges = Map<Text, Text>.of_pairs([("boats", "cars")])
+  expect history.change(first_tree(), merges: merges) fails TreeError.undeclared(_)
+  expect history.current_version() == 4 and history.layout.record_size == 24
+}
 
-    expect migration.moves.sorted_by(it => it.attribute) == moves.sorted_by(it => it.attribute)
-    for move in moves { expect not has_room_at(after, move.attribute, move.from) }
-    layout = after
+test "going back to an earlier tree is one more version" {
+  var history = four_versions(each(Saving.all))
+  first = layout_in(history, 1)
+  _ = history.change(first_tree(), :fixed(16))
+  expect history.current_version() == 5 and history.layout.tree() == first.tree()
+  expect history.layout.category_of(first.new_listing("vans")) fails :unknown_tag
+  expect layout_in(history, 4).record_size == 24
+}
+
+test "a version that the history doesn't have has no layout and no migration" {
+  history = four_versions(each(Saving.all))
+  version = each(Int.min_value(), 0, 5, Int.max_value())
+  expect history.layout_of(version) is none and history.migration_to(version) is none
+}
+
+test "a history that's saved and loaded has the very same layouts" {
+  (kept, loaded) = (four_versions(:in_memory), four_versions(:reloaded))
+  expect loaded.to_json() == kept.to_json()
+  for version in 1..=4 {
+    expect layout_in(loaded, version).to_json() == layout_in(kept, version).to_json()
   }
 }
 
-test "a listing that's never converted is refused or reads as it did, across saves" (seed: u64) {
-  var rng = random.new(seed)
-  var tree = random_tree(edit rng)
-  var layout = Layout.new(tree, :fixed(200)), stale = List<(List<u8>, Listing)>()
-  for _ in 0..10 {
-    record = random_listing(edit rng, layout)
-    stale.push((record, read_listing(layout, record)))
-    mutate(edit tree, edit rng)
-    layout = Layout.from_json(layout.evolve(tree).layout.to_json())
-    for (bytes, listing) in stale {
-      if (layout.category_of(bytes) catch _ { none }) is not none {
-        expect read_listing(layout, bytes) == listing
-      }
-    }
+test "a saved history is refused if any byte is changed, or it's cut short" {
+  saved = four_versions(:in_memory).to_json()
+  for at in 0..saved.size {
+    var damaged = copy saved.bytes
+    damaged[at] ^= 1
+    expect History.from_json(damaged) fails DamagedHistory { .. }
+    expect History.from_json(saved.bytes[..at]) fails DamagedHistory { .. }
+  }
+
+  expect History.from_json(saved.replace(`"vans":"cars"`, `"vans":"homes"`)) fails DamagedHistory {
+    reason: "its checksum doesn't match",
   }
 }
 
-test "the tag of a removed category isn't used again after a save" {
-  both = Tree { categories: [Category { name: "cars" }, Category { name: "boats" }] }
-  layout = Layout.new(both)
-  boat = layout.new_listing("boats")
-  saved = layout.evolve(Tree { categories: [Category { name: "cars" }] }).layout.to_json()
-  expect Layout.from_json(saved).evolve(both).layout.category_of(boat) fails :unknown_tag
+test "only the listings of forgotten versions are refused, and the rest keep their numbers" {
+  saving = each(Saving.all)
+  var history = four_versions(saving)
+  whole = copy history
+  history.forget_before(3)
+  saving.after_step(edit history)
+  expect history.to_json().size < whole.to_json().size
+  expect history.oldest_version == 3 and history.current_version() == 4
+  expect history.layout_of(2) is none and history.migration_to(3) is none
+  expect layout_in(history, 3).to_json() == layout_in(whole, 3).to_json()
+  expect (try history.migration_to(4)).affected_categories() == ["cars", "homes"]
+
+  (stored, current) = (stored_listings(whole), current_listings(whole))
+  expect history.version_of(stored.home) == 3 and history.update(stored.home) == current.home
+  expect history.update(stored.newer_car) == current.newer_car
+  for record in [stored.old_car, stored.van] {
+    expect history.update(record) fails Refusal { reason: :unknown_tag, reached: none }
+  }
+
+  before = history.to_json()
+  expect history.forget_before(5) fails CannotForget { current_version: 4 }
+  expect history.change(history.layout.tree(), :fixed(4)) fails LayoutError.does_not_fit(_)
+  expect history.to_json() == before
+  saving.after_step(edit history)
+  saving.change(edit history, history.layout.tree())
+  expect history.current_version() == 5
 }
 
-test "a layout uses its last tag, and then refuses a change that needs another" {
-  one = Tree { categories: [Category { name: "cars" }] }
-  saved = Layout.new(one).to_json().replace(`"last_tag":1`, `"last_tag":16777214`)
-  two = Tree { categories: one.categories + [Category { name: "boats" }] }
-  layout = Layout.from_json(saved).evolve(two).layout
-  expect layout.new_listing("boats") == [0xff, 0xff, 0xff]
-  expect layout.evolve(two).affected_categories() == []
-  three = Tree { categories: two.categories + [Category { name: "homes" }] }
-  expect layout.evolve(three) fails LayoutError.out_of_tags
+test "forgetting what's already forgotten does nothing" {
+  var history = four_versions(:in_memory)
+  history.forget_before(3)
+  before = history.to_json()
+  history.forget_before(each(Int.min_value(), 0, 2, 3))
+  expect history.to_json() == before
+}
+
+test "a forgotten version's tags aren't used again, even at its size and with its tree" {
+  saving = each(Saving.all)
+  var history = four_versions(saving)
+  (first, stored) = (layout_in(history, 1), stored_listings(history))
+  history.forget_before(4)
+  saving.after_step(edit history)
+  expect history.update(zeros(16)) fails Refusal { reason: :wrong_size, .. }
+  saving.change(edit history, first.tree(), :fixed(16))
+  for record in [stored.old_car, stored.van, stored.home, stored.newer_car] {
+    expect history.update(record) fails Refusal { reason: :unknown_tag, .. }
+  }
 }

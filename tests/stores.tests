@@ -1,5 +1,11 @@
-// Records of different ages that are stored end to end.
-import sharedslots { Attribute, Category, History, Layout, RefusedRecord, StoreError, Tree }
+// Records that are stored end to end, and the sizes that they can be cut at.
+import random
+import sharedslots {
+  Attribute, Category, History, Layout, Migration, Refusal, RefusedRecord, StoreError, Tree,
+  Unconvertible,
+}
+import ../src/samples { classifieds, mutate, random_tree }
+import ./helpers { listing_with, random_listing }
 import ./site {
   Listings, Saving, current_listings, four_versions, stored_listings, stored_under,
   with_narrowed_mileage, zeros,
@@ -111,4 +117,145 @@ test "a current store is accepted, though it also reads as listings at an old si
   history = shrunk_from_9_to_8()
   var records = zeros(8) + stored_under(history, 2, "c0", [("price", 0)]) + zeros(7 * 8)
   expect history.update_all(edit records, 8) == 0
+}
+
+fn sized_17_16_and_24() -> History {
+  tree = Tree {
+    attributes: [Attribute { name: "price", kind: :uint32 }],
+    categories: List.filled_by(200, i => Category { name: "c{i}", attributes: ["price"] }),
+  }
+
+  var history = History.new(Layout.new(tree, :fixed(17)))
+  for size in [16, 24] { _ = history.change(tree, :fixed(size)) }
+  history
+}
+
+// Sixteen records. Cut at 16 bytes, version 1's are two listings of c55 among blanks.
+fn store_under(history: History, version: Int) -> List<u8> {
+  listing = stored_under(history, version, "c0", [("price", 4500)])
+  zeros(listing.size) + listing + zeros(14 * listing.size)
+}
+
+fn change_to(history: History, version: Int) -> Migration {
+  history.migration_to(version) else panic("no such change")
+}
+
+test "a store that missed a change of size is refused by the next one" {
+  history = sized_17_16_and_24()
+  var records = store_under(history, 1)
+  expect change_to(history, 3).convert_all(edit records, 17) fails Unconvertible {
+    index: 0,
+    reason: :wrong_size,
+  }
+
+  expect records == store_under(history, 1)
+}
+
+test "that store is converted once each record has had the change that it missed" {
+  history = sized_17_16_and_24()
+  var records = List<u8>()
+  for record in store_under(history, 1).chunks(17) {
+    records.extend(change_to(history, 2).convert(record))
+  }
+
+  expect change_to(history, 3).convert_all(edit records, 16) == 16
+  expect records == store_under(history, 3)
+}
+
+test "a conversion refuses any size but the old layout's, whatever the store holds" {
+  history = sized_17_16_and_24()
+  stored = each(zeros(0), zeros(16 * 24), store_under(history, 2), store_under(history, 3))
+  var records = copy stored
+  for size in [0, 1, 8, 17, 24, 32, 1 << 56] {
+    expect change_to(history, 3).convert_all(edit records, size) fails Unconvertible {
+      index: 0,
+      reason: :wrong_size,
+    }
+
+    expect records == stored
+  }
+}
+
+test "a size that only a forgotten version had is wrong, and no other is named" {
+  var history = sized_17_16_and_24()
+  stored = store_under(history, 1)
+  history.forget_before(2)
+  var records = copy stored
+  refused =
+    List.filled_by(16, index => RefusedRecord { index, refusal: Refusal { reason: :wrong_size } })
+  expect history.update_all(edit records, 17) fails :refused(refused)
+  expect records == stored
+}
+
+fn blanks(layout: Layout, count: Size) -> List<u8> { List.filled(count * layout.record_size, 0) }
+
+test "listings that have changed their size aren't converted twice, even among blanks" {
+  layout = Layout.new(classifieds(), :fixed(20))
+  migration = layout.evolve(classifieds(), :fixed(each(18, 30, 40)))
+  home = listing_with(layout, "homes", [], [("price", 9)])
+  var records = blanks(layout, each(0..3)) + home
+  records.grow_to(20 * layout.record_size, 0)
+  _ = migration.convert_all(edit records, layout.record_size)
+  once = copy records
+  expect migration.convert_all(edit records, layout.record_size) fails Unconvertible { .. }
+  expect records == once
+}
+
+test "a new tag that reads as an old one, a byte further on, isn't converted twice" {
+  tree = Tree {
+    attributes: [Attribute { name: "price", kind: :uint8 }],
+    categories: List.filled_by(255, i => Category { name: "c{i}", attributes: ["price"] }),
+  }
+
+  layout = Layout.new(tree, :fixed(9))
+  migration = layout.evolve(tree, :fixed(8))
+  var records =
+    blanks(layout, 1) + listing_with(layout, "c0", [], [("price", 0)]) + blanks(layout, 7)
+  _ = migration.convert_all(edit records, layout.record_size)
+  once = copy records
+
+  // Cut at the old size, these are a blank, a listing with the tag 1, and more blanks.
+  expect once[8..12] == [0, 1, 0, 0]
+  expect migration.convert_all(edit records, layout.record_size) fails Unconvertible {
+    index: 0,
+    reason: :wrong_size,
+  }
+
+  expect records == once
+}
+
+test "listings that missed a change of size don't pass for blanks in the next change" {
+  first = Layout.new(classifieds(), :fixed(20))
+  second = first.evolve(classifieds(), :fixed(30)).layout
+  stale = blanks(first, 2) + listing_with(first, "homes", [], [("price", 9)])
+  var records = copy stale
+  migration = second.evolve(classifieds(), :fixed(each(30, 40)))
+  expect migration.convert_all(edit records, 20) fails Unconvertible {
+    index: 0,
+    reason: :wrong_size,
+  }
+
+  expect migration.convert_all(edit records, 30) fails Unconvertible {
+    index: 1,
+    reason: :unknown_tag,
+  }
+
+  expect records == stale
+}
+
+test "whatever the sizes, a second conversion changes no listing" (seed: u64) {
+  var rng = random.new(seed)
+  var tree = random_tree(edit rng)
+  layout = Layout.new(tree)
+  mutate(edit tree, edit rng)
+  size = Layout.new(tree).record_size + rng.below(layout.record_size)
+  migration = layout.evolve(tree, :fixed(size))
+
+  // With this many records, both sizes divide the converted bytes.
+  var records = blanks(layout, rng.below(3)) + random_listing(edit rng, layout)
+  records.grow_to(layout.record_size * layout.record_size, 0)
+  _ = migration.convert_all(edit records, layout.record_size) catch _ { return }
+  once = copy records
+  expect (migration.convert_all(edit records, layout.record_size) catch _ { 0 }) == 0
+  expect records == once
 }

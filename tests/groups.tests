@@ -1,4 +1,5 @@
-// A listing never swaps a group for its rival unless the caller asks for that.
+// Which groups a listing has after a change of category or a conversion. It never swaps one for its
+// rival unless the caller asks for that.
 import sharedslots { Group, History, ListingError, Reached, Refusal, Tree, Unconvertible }
 import ../src/samples { category_in }
 import ./fuels { car_reading, car_with, fuel_layout, fuel_tree }
