@@ -1,8 +1,8 @@
 // Compares a history with a site that keeps none, and converts every listing at every change.
-import random { Rng }
-import sharedslots { History, Layout, Migration, Reached, Refusal, RefusedRecord, Sizing, Tree }
+import random
+import sharedslots { History, Layout, Migration, Reached, Refusal, RefusedRecord, Tree }
 import ../src/samples { mutate, pick, random_renames, random_tree, renamed }
-import ./helpers { random_listing }
+import ./helpers { random_listing, random_sizing, zeros }
 
 // A record that's never converted, and what the site without a history has made of it.
 data Tracked { stored: List<u8>, version: Int, outcome: Outcome }
@@ -75,15 +75,6 @@ fn compare(history: History, tracked: [Tracked]) {
   }
 }
 
-// A few sizes come up again and again, so that a store holds listings of many ages.
-fn random_sizing(edit rng: Rng, needed: Size) -> Sizing {
-  match rng.below(4) {
-    0 => :flexible
-    1 => :fixed(needed)
-    else => :fixed(needed.round_up(32))
-  }
-}
-
 test "a listing ends up as if it had been converted at every change" (seed: u64) {
   set_time_limit(120s)
   var rng = random.new(seed)
@@ -92,7 +83,7 @@ test "a listing ends up as if it had been converted at every change" (seed: u64)
   var history = History.new(layout)
   for version in 1..=8 {
     listings = List.filled_by(3, _ => random_listing(edit rng, layout))
-    for stored in listings + [List.filled(layout.record_size, u8(0))] {
+    for stored in listings + [zeros(layout.record_size)] {
       tracked.push(Tracked { stored, version, outcome: :converted(stored) })
     }
 
@@ -104,7 +95,9 @@ test "a listing ends up as if it had been converted at every change" (seed: u64)
     trees.push(tree)
     var merges = Map<Text, Text>()
     if rng.chance(0.3) { merges[merged] = pick(edit rng, tree.categories).name }
-    sizing = random_sizing(edit rng, Layout.new(tree).record_size)
+
+    // A few sizes come up again and again, so that a store holds listings of many ages.
+    sizing = random_sizing(edit rng, tree, 0.75, [:bytes(0), :rounded, :rounded])
 
     migration = layout.evolve(tree, sizing, merges, renames)
     layout = migration.layout

@@ -1,10 +1,10 @@
 import random
-import sharedslots { Attribute, Group, Layout, Migration, Sizing, Unconvertible }
+import sharedslots { Attribute, Group, Layout, Migration, Unconvertible }
 import ../bench/catalog
 import ../src/model { Listing }
 import ../src/samples { category_in, classifieds, mutate, pick, random_tree }
 import ./fuels { car_with, fuel_layout, fuel_tree }
-import ./helpers { listing_with, random_listing, read_listing }
+import ./helpers { listing_with, random_listing, random_sizing, read_listing, zeros }
 
 test "a listing that missed its conversion is refused, and none is converted twice" {
   var tree = classifieds()
@@ -86,7 +86,7 @@ test "blank records stay blank at a new size, and a partial record is refused" {
   layout = Layout.new(classifieds(), :fixed(20))
   size = each(17, 20, 32)
   migration = layout.evolve(classifieds(), :fixed(size))
-  var records = List.filled(41, u8(0))
+  var records = zeros(41)
   expect migration.convert_all(edit records, layout.record_size) fails Unconvertible {
     index: 2,
     reason: :wrong_size,
@@ -94,7 +94,7 @@ test "blank records stay blank at a new size, and a partial record is refused" {
 
   records.truncate(40)
   _ = migration.convert_all(edit records, layout.record_size)
-  expect records == List.filled(2 * size, u8(0))
+  expect records == zeros(2 * size)
 }
 
 // What the model says that a record should become, or none if it should be refused.
@@ -163,9 +163,7 @@ test "through any series of changes to the tree, listings keep what the model sa
     for _ in 0..rng.between(1, 3) { mutate(edit tree, edit rng) }
     var merges = Map<Text, Text>()
     if rng.chance(0.3) { merges[old_category] = pick(edit rng, tree.categories).name }
-
-    // A tree always fits in the size that it would get afresh.
-    sizing: Sizing = if rng.chance(0.3) { :fixed(Layout.new(tree).record_size) } else { :flexible }
+    sizing = random_sizing(edit rng, tree, 0.3)
     migration = layout.evolve(tree, sizing, merges)
     records = convert_and_compare(layout, migration, merges, records)
     layout = if rng.chance(0.5) {

@@ -1,8 +1,8 @@
-import random { Rng }
-import sharedslots { Attribute, Category, Layout, LayoutError, Move, Sizing, Tree }
+import random
+import sharedslots { Attribute, Category, Layout, LayoutError, Move, Tree }
 import ../src/model { Listing }
 import ../src/samples { category_in, classifieds, mutate, random_tree }
-import ./helpers { random_listing, read_listing }
+import ./helpers { random_listing, random_sizing, read_listing }
 
 // Each category is named for its attributes, which are one letter and one byte each.
 fn letters(categories: [Str]) -> Tree {
@@ -67,10 +67,6 @@ test "a merge has to name a present category and a new one" {
   )
 }
 
-fn random_sizing(edit rng: Rng, tree: Tree) -> Sizing {
-  if rng.chance(0.5) { :fixed(Layout.new(tree).record_size + rng.below(3)) } else { :flexible }
-}
-
 // Where the values have to end. The model counts a bit for each attribute and group of a category.
 fn flags_start(layout: Layout) -> Int {
   tree = layout.tree()
@@ -101,7 +97,8 @@ test "every move is reported, and nothing moves from a place that's still free" 
   var layout = Layout.new(tree)
   for _ in 0..6 {
     for _ in 0..rng.between(1, 3) { mutate(edit tree, edit rng) }
-    migration = layout.evolve(tree, random_sizing(edit rng, tree))
+    sizing = random_sizing(edit rng, tree, 0.5, [:bytes(0), :bytes(1), :bytes(2)])
+    migration = layout.evolve(tree, sizing)
     after = migration.layout
     moves = layout.tree().attributes.filter_map(it => {
       from = try layout.offset_of(layout.attribute(it.name))

@@ -1,5 +1,5 @@
 import random { Rng }
-import sharedslots { Kind, Layout, Value }
+import sharedslots { Kind, Layout, Sizing, Tree, Value }
 import ../src/model { Listing }
 import ../src/samples { pick }
 
@@ -41,6 +41,8 @@ pub fn listing_with(
   for (name, n) in numbers { layout.set(edit record, layout.attribute(name), :integer(n)) }
   record
 }
+
+pub fn zeros(count: Size) -> List<u8> { List.filled(count, 0) }
 
 // Flips the bit that says whether the group is on.
 pub fn flip_group(layout: Layout, edit record: [u8], group: Str) {
@@ -113,4 +115,22 @@ pub fn random_listing(edit rng: Rng, layout: Layout) -> List<u8> {
   }
 
   record
+}
+
+// What a fixed size adds to the one that its tree gets afresh. `rounded` is up to a multiple of 32.
+pub type Slack = bytes(Size) | rounded
+
+// A sizing that the tree always fits.
+pub fn random_sizing(
+  edit rng: Rng,
+  tree: Tree,
+  chance_of_fixed: F64,
+  slacks: [Slack] = [:bytes(0)],
+) -> Sizing {
+  if not rng.chance(chance_of_fixed) { return :flexible }
+  afresh = Layout.new(tree).record_size
+  match pick(edit rng, slacks) {
+    :bytes(count) => :fixed(afresh + count)
+    :rounded => :fixed(afresh.round_up(32))
+  }
 }

@@ -3,9 +3,8 @@ import sharedslots {
   CannotForget, DamagedHistory, History, Layout, LayoutError, Refusal, TreeError,
 }
 import ../src/samples { category_in, classifieds }
-import ./site {
-  Saving, current_listings, first_tree, four_versions, layout_in, stored_listings, zeros,
-}
+import ./helpers { zeros }
+import ./site { Saving, current_listings, first_tree, four_versions, layout_in, stored_listings }
 
 test "a history starts from any layout, as version 1" {
   saved = Layout.new(first_tree()).evolve(classifieds()).layout.to_json()

@@ -1,7 +1,7 @@
 import random
 import sharedslots { Attribute, Layout, Value }
 import ../src/samples { category_in, classifieds }
-import ./helpers { listing_with }
+import ./helpers { listing_with, zeros }
 
 test "a value is absent until it's set, and after it's cleared, and zero is a value" {
   layout = Layout.new(classifieds())
@@ -67,7 +67,7 @@ test "a value that doesn't fit is refused" {
 test "a record of zeros holds no listing" {
   layout = Layout.new(classifieds())
   price = layout.attribute("price")
-  var record = List.filled(layout.record_size, u8(0))
+  var record = zeros(layout.record_size)
   expect layout.category_of(record) is none and layout.get(record, price) is none
   expect layout.set(edit record, price, :integer(1)) fails :blank_record
 }

@@ -1,10 +1,12 @@
 import random
 import sharedslots {
   Attribute, Category, Group, History, Layout, ListingError, Migration, Move, Reached, Refusal,
-  Sizing, Tree,
+  Tree,
 }
 import ../src/samples { category_in, mutate, pick, random_renames, random_tree, renamed }
-import ./helpers { expect_no_shared_bytes, listing_with, random_listing, read_listing }
+import ./helpers {
+  expect_no_shared_bytes, listing_with, random_listing, random_sizing, read_listing,
+}
 import ./site { Saving, layout_in }
 
 fn misspelled() -> Tree {
@@ -289,7 +291,7 @@ test "a change does just what it would have done had the names stayed" (seed: u6
     var merges = Map<Text, Text>()
     merged = pick(edit rng, layout.tree().categories).name
     if rng.chance(0.3) { merges[merged] = pick(edit rng, tree.categories).name }
-    sizing: Sizing = if rng.chance(0.3) { :fixed(Layout.new(tree).record_size) } else { :flexible }
+    sizing = random_sizing(edit rng, tree, 0.3)
     renames = random_renames(edit rng, layout.tree(), tree)
 
     twin = layout.evolve(tree, sizing, merges)
@@ -318,7 +320,7 @@ test "renames alone move nothing and affect nobody, whatever the layout's histor
   for _ in 0..6 {
     var tree = layout.tree()
     mutate(edit tree, edit rng)
-    sizing: Sizing = if rng.chance(0.5) { :fixed(Layout.new(tree).record_size) } else { :flexible }
+    sizing = random_sizing(edit rng, tree, 0.5)
     layout = layout.evolve(tree, sizing).layout
     record = random_listing(edit rng, layout)
 

@@ -57,8 +57,6 @@ pub fn layout_in(history: History, version: Int) -> Layout {
   history.layout_of(version) else panic("no such version")
 }
 
-pub fn zeros(count: Size) -> List<u8> { List.filled(count, 0) }
-
 pub fn stored_under(
   history: History,
   version: Int,

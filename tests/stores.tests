@@ -1,14 +1,14 @@
 // Records that are stored end to end, and the sizes that they can be cut at.
 import random
 import sharedslots {
-  Attribute, Category, History, Layout, Migration, Refusal, RefusedRecord, StoreError, Tree,
+  Attribute, Category, History, Kind, Layout, Migration, Refusal, RefusedRecord, StoreError, Tree,
   Unconvertible,
 }
 import ../src/samples { classifieds, mutate, random_tree }
-import ./helpers { listing_with, random_listing }
+import ./helpers { listing_with, random_listing, zeros }
 import ./site {
-  Listings, Saving, current_listings, four_versions, stored_listings, stored_under,
-  with_narrowed_mileage, zeros,
+  Listings, Saving, current_listings, four_versions, layout_in, stored_listings, stored_under,
+  with_narrowed_mileage,
 }
 
 fn store_of(it: Listings) -> List<u8> {
@@ -83,17 +83,25 @@ test "a store of nothing but blanks is resized by every call" {
   expect history.update_all(edit records, 16) == 6 and records == zeros(6 * 24)
 }
 
-// Each resize issues 255 tags, so c0 has the tag 1 in version 1, and 256 in version 2.
-fn shrunk_from_9_to_8() -> History {
+// The categories c0, c1 and so on have just a price, and each version has the next of the sizes.
+fn resized(category_count: Size, price: Kind, sizes: [Size]) -> History {
   tree = Tree {
-    attributes: [Attribute { name: "price", kind: :uint8 }],
-    categories: List.filled_by(255, i => Category { name: "c{i}", attributes: ["price"] }),
+    attributes: [Attribute { name: "price", kind: price }],
+    categories: List.filled_by(category_count, i => Category {
+      name: "c{i}",
+      attributes: ["price"],
+    }),
   }
 
-  var history = History.new(Layout.new(tree, :fixed(9)))
-  _ = history.change(tree, :fixed(8))
+  var history = History.new(Layout.new(tree, :fixed(sizes[0])))
+  for size in sizes[1..] { _ = history.change(tree, :fixed(size)) }
   history
 }
+
+// Each resize issues 255 tags, so c0 has the tag 1 in version 1, and 256 in version 2.
+fn shrunk_from_9_to_8() -> History { resized(255, :uint8, [9, 8]) }
+
+fn sized_17_16_and_24() -> History { resized(200, :uint32, [17, 16, 24]) }
 
 test "a repeated call doesn't misread a new tag as an old one, even after later changes" {
   var history = shrunk_from_9_to_8()
@@ -117,17 +125,6 @@ test "a current store is accepted, though it also reads as listings at an old si
   history = shrunk_from_9_to_8()
   var records = zeros(8) + stored_under(history, 2, "c0", [("price", 0)]) + zeros(7 * 8)
   expect history.update_all(edit records, 8) == 0
-}
-
-fn sized_17_16_and_24() -> History {
-  tree = Tree {
-    attributes: [Attribute { name: "price", kind: :uint32 }],
-    categories: List.filled_by(200, i => Category { name: "c{i}", attributes: ["price"] }),
-  }
-
-  var history = History.new(Layout.new(tree, :fixed(17)))
-  for size in [16, 24] { _ = history.change(tree, :fixed(size)) }
-  history
 }
 
 // Sixteen records. Cut at 16 bytes, version 1's are two listings of c55 among blanks.
@@ -187,13 +184,11 @@ test "a size that only a forgotten version had is wrong, and no other is named" 
   expect records == stored
 }
 
-fn blanks(layout: Layout, count: Size) -> List<u8> { List.filled(count * layout.record_size, 0) }
-
 test "listings that have changed their size aren't converted twice, even among blanks" {
   layout = Layout.new(classifieds(), :fixed(20))
   migration = layout.evolve(classifieds(), :fixed(each(18, 30, 40)))
   home = listing_with(layout, "homes", [], [("price", 9)])
-  var records = blanks(layout, each(0..3)) + home
+  var records = zeros(20 * each(0..3)) + home
   records.grow_to(20 * layout.record_size, 0)
   _ = migration.convert_all(edit records, layout.record_size)
   once = copy records
@@ -202,15 +197,9 @@ test "listings that have changed their size aren't converted twice, even among b
 }
 
 test "a new tag that reads as an old one, a byte further on, isn't converted twice" {
-  tree = Tree {
-    attributes: [Attribute { name: "price", kind: :uint8 }],
-    categories: List.filled_by(255, i => Category { name: "c{i}", attributes: ["price"] }),
-  }
-
-  layout = Layout.new(tree, :fixed(9))
-  migration = layout.evolve(tree, :fixed(8))
-  var records =
-    blanks(layout, 1) + listing_with(layout, "c0", [], [("price", 0)]) + blanks(layout, 7)
+  history = shrunk_from_9_to_8()
+  (layout, migration) = (layout_in(history, 1), change_to(history, 2))
+  var records = zeros(9) + listing_with(layout, "c0", [], [("price", 0)]) + zeros(7 * 9)
   _ = migration.convert_all(edit records, layout.record_size)
   once = copy records
 
@@ -227,7 +216,7 @@ test "a new tag that reads as an old one, a byte further on, isn't converted twi
 test "listings that missed a change of size don't pass for blanks in the next change" {
   first = Layout.new(classifieds(), :fixed(20))
   second = first.evolve(classifieds(), :fixed(30)).layout
-  stale = blanks(first, 2) + listing_with(first, "homes", [], [("price", 9)])
+  stale = zeros(2 * 20) + listing_with(first, "homes", [], [("price", 9)])
   var records = copy stale
   migration = second.evolve(classifieds(), :fixed(each(30, 40)))
   expect migration.convert_all(edit records, 20) fails Unconvertible {
@@ -252,7 +241,7 @@ test "whatever the sizes, a second conversion changes no listing" (seed: u64) {
   migration = layout.evolve(tree, :fixed(size))
 
   // With this many records, both sizes divide the converted bytes.
-  var records = blanks(layout, rng.below(3)) + random_listing(edit rng, layout)
+  var records = zeros(rng.below(3) * layout.record_size) + random_listing(edit rng, layout)
   records.grow_to(layout.record_size * layout.record_size, 0)
   _ = migration.convert_all(edit records, layout.record_size) catch _ { return }
   once = copy records

@@ -1,9 +1,9 @@
 import sharedslots { Attribute, Category, Group, History, Reached, Refusal }
 import ./fuels { car_with, fuel_layout, fuel_tree }
-import ./helpers { listing_with }
+import ./helpers { listing_with, zeros }
 import ./site {
   Saving, current_listings, four_versions, layout_in, stored_listings, stored_under,
-  with_narrowed_mileage, zeros,
+  with_narrowed_mileage,
 }
 
 fn refusal_of(history: History, record: [u8]) -> Refusal? {
