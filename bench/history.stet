@@ -2,6 +2,7 @@
 import random
 import sharedslots { History, Layout, Tree }
 import ./catalog
+import ./timing { ms_since }
 
 const listing_count = 1_000_000
 const record_size = 256
@@ -55,5 +56,3 @@ fn time_current(history: History) {
   versions = history.current_version()
   Console.print("{bytes / record_size} current listings in {versions} versions: {ms_since(start)}")
 }
-
-fn ms_since(start: MonotonicTime) -> Text { "{(Clock.monotonic() - start).ms()} ms" }

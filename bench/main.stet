@@ -2,6 +2,7 @@
 import random { Rng }
 import sharedslots { Layout, ListingError, Sizing, Tree, Value }
 import ./catalog
+import ./timing { ms_since }
 
 const listing_count = 1_000_000
 
@@ -103,5 +104,3 @@ fn migrate(title: Str, edit layout: Layout, tree: Tree, sizing: Sizing, edit rec
   Console.print("  converted {count} listings in {ms_since(start)}")
   layout = migration.layout
 }
-
-fn ms_since(start: MonotonicTime) -> Text { "{(Clock.monotonic() - start).ms()} ms" }

@@ -1,22 +1,19 @@
 // A store of 100,000 cars that each need one of 100 rivals is refused within 10 seconds.
-import sharedslots { Attribute, Category, Group, History, Layout, StoreError, Tree }
+import sharedslots { History, Layout, StoreError }
+import ../bench/makes { Shape }
 
 const car_count = 100_000
 
 fn main() -> u8 {
-  names: List<Text> = ["x", "y", "z"]
-  groups = List.filled_by(100, i => "make{i}")
-  var tree = Tree {
-    attributes: names.map(name => Attribute { name, kind: :uint16 }),
-    groups: groups.map(name => Group { name, attributes: names, choice: "make" }),
-    categories: [Category { name: "cars", attributes: names, groups }],
-  }
+  var tree = Shape { common: 3 }.tree(children: 0)
+  names = copy tree.groups[0].attributes
+  tree.categories[0].attributes.extend(names)
 
   layout = Layout.new(tree)
   var car = layout.new_listing("cars"), records = List<u8>(), history = History.new(layout)
   for name in names { layout.set(edit car, layout.attribute(name), :integer(7)) }
   for _ in 0..car_count { records.extend(car) }
-  tree.categories[0].attributes = []
+  tree.categories[0].attributes = ["price"]
   _ = history.change(tree)
 
   start = Clock.monotonic()
@@ -24,7 +21,7 @@ fn main() -> u8 {
     time = Clock.monotonic() - start
     Console.print("refused {refused.size} cars in {time}")
     is_right = refused.map(it => it.index) == List.filled_by(car_count, index => index)
-      and refused.all(it => it.refusal.reason == :needs_group("x"))
+      and refused.all(it => it.refusal.reason == :needs_group(names[0]))
     return if is_right and time < 10s { 0 } else { 1 }
   }
 
