@@ -25,14 +25,15 @@ There are none.
 - Clearing an attribute that only a later layout has does nothing, and setting it is refused. Reading it gives absence.
 - If a new tree still declares a name that was renamed away, that's a new attribute, with a new id and no values.
 - A rename of a name to itself does nothing, but is still refused unless both trees declare the name.
-- A removed attribute gets its id back if it's declared again, unless a rename has taken its name in between.
+- A removed attribute gets its id back if it's declared again, unless a rename has taken its name in between. Then its id stays absent for good.
 - A conversion's refusal names an attribute as the layout that it converts to does. In a history that's the version which the listing couldn't reach, even if a later one renames the attribute again.
-- `convert_all` refuses a wrong size at position 0, even for an empty store.
+- `convert_all` refuses any size but the old layout's at position 0, even for an empty store.
 - When the record's size changes, `convert_all` refuses bytes that already read as listings of the new layout, even if they could be old ones too. Bytes that are all zeros always count as old blanks.
 - A change of category or a conversion drops a damaged value that the new category has no attribute for.
 - Clearing a misplaced value leaves its bytes alone if the record also gives them to another value. `set_groups` clears every misplaced value that shares bytes in that way, and leaves those bytes alone too.
 - A layout and its successors have 16,777,215 tags. Each new or affected category uses one up.
 - A version accepts a record that has its size and one of its tags, or that's a blank of its size. So a blank has a version too, and one whose size only forgotten versions had is refused.
+- If no remaining version has the size that a store is given with, a history refuses each of its records, and names no other size.
 - Given a size that it has, a history refuses a whole store whose bytes read as listings at another of its sizes, unless the store is current at the given size. That's what a repeated call gets once the size has changed, even if the history has changed again since.
-- Bytes that are left over at the end of a store are refused as one more record, of the wrong size. A history accepts an empty store at any size, since it has no record to refuse.
+- Bytes that are left over at the end of a store are refused as one more record, of the wrong size.
 - Forgetting versions that are already forgotten does nothing. The oldest version that's left keeps its layout, but not the moves and affected categories that led to it.

@@ -120,3 +120,13 @@ test "a group that replaces another is only turned on for a listing with a value
   expect migration.convert(car)
     == listing_with(migration.layout, "cars", ["petrol"], [("price", 4500), ("cc", 1598)])
 }
+
+// This is how the README mends a listing.
+test "choosing a refused car's fuel by moving it to its own category keeps its warranty" {
+  layout = fuel_layout()
+  var car = car_with(layout, "petrol"), history = History.new(layout)
+  _ = history.change(with_cars_offering(["diesel", "electric", "warranty"]))
+  expect history.update(car) fails Refusal { reason: :needs_group("cc"), .. }
+  layout.change_category(edit car, "cars", ["diesel"])
+  expect history.update(car) == car_with(history.layout, "diesel")
+}
