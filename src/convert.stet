@@ -65,8 +65,9 @@ fn Migration.is_sure_to_convert(self, record: [u8]) -> Bool {
   proved require record.size == @before.record_size
 
   @before.tags.category(tag_of(record)) is some(from)
-    and @patch_for(record, from) is some(patch)
+    and @plans[from] is :patch(patch)
     and patch.recasts.is_empty()
+    and @patch_for(record, from) is not none
 }
 
 // A patch is only right for a record with no misplaced value, since it could give one a holder, or

@@ -165,7 +165,7 @@ fn Route.kept_groups(self, record: [u8], chosen: [Size]) -> List<Size> {
 
 // Copies the values that the new category has an attribute for into `moved`, which has none yet,
 // and fails if one is damaged or doesn't fit. Returns those that have no holder there.
-fn Route.copy_values(self, record: [u8], edit moved: [u8]) -> List<Size> fails ListingError {
+inline fn Route.copy_values(self, record: [u8], edit moved: [u8]) -> List<Size> fails ListingError {
   proved require record.size == @before.record_size
   proved require @after.category_at(moved) == @to and @after.has_no_stray_bits(moved, @to)
   proved require every id in 0..@after.slots.size { not @after.has_value(moved, @to, id) }
