@@ -161,6 +161,15 @@ pub fn Layout.can_appear_together(self, a: AttributeId, b: AttributeId) -> Bool 
         and @tree().can_appear_together(@name(a), @name(b)))
   }
 
+  // No category has a superseded attribute. Saying so speeds the proof up.
+  prove every category, scope in @schema.scopes {
+    every id, it in @schema.attributes {
+      if it.is_superseded { not scope.attributes.has(id) }
+    }
+  } by {
+    scope_follows_tree(@schema, category)
+  }
+
   prove every category, scope in @schema.scopes {
     if @knows(a) and @knows(b) and not @is_superseded(a) and not @is_superseded(b) {
       overlap.meet(@schema, scope, a.id, b.id)
