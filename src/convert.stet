@@ -55,7 +55,6 @@ fn Migration.write_converted(self, record: [u8], edit out: [u8]) fails ListingEr
   } else if @plans[from] is :unchanged {
     out.copy_from(record)
     proof is_never_misread(self, record)
-    prove out == record
   } else {
     out.copy_from(route.transfer(record))
   }

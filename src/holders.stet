@@ -28,7 +28,6 @@ inline fn Layout.check_is_misplaced(self, record: [u8], category: Size, id: Size
   proved require @has_value(record, category, id)
   claim result == @is_misplaced(record, category, id)
 
-  proof has_flags_of_scope(self, category)
   row = @masks.by_attribute[id]
   some(some(at)) = row.by_category.get(category) else return false
   masks = row.sets[at]

@@ -165,11 +165,7 @@ pub proof fn meets_as_tree_says(schema: Schema, category: Size, a: Size, b: Size
       and schema.groups[group].choice == tree.groups[group].choice
   }
 
-  prove if scope.core.has(a) and scope.core.has(b) {
-    tree.brings_together(category, name, other)
-  } by {
-    is_example(tree, category, [], name, other)
-  }
+  prove if scope.core.has(a) and scope.core.has(b) { tree.brings_together(category, name, other) }
 
   prove every first in scope.groups {
     every second in scope.groups {

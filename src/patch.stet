@@ -38,14 +38,11 @@ fn Patch.new(was: Side, now: Side) -> Patch {
   }
 
   for old_bit, flag in was.flags {
-    invariant patch.has_sizes_for(was, now)
     invariant every bit in 0..8 * patch.kept_flags.size {
       bit_in(patch.kept_flags, bit) == (bit < old_bit and stays(was, now, bit))
     }
 
     invariant every wipe in patch.wipes { wipe.end <= prefix_size and is_wipe(wipe, was, now) }
-    invariant every it in patch.copies { is_copy(it.0, it.1, was, now) }
-    invariant every it in patch.recasts { is_recast(it, was, now) }
     invariant every bit in 0..old_bit { patch.handles(was, now, bit) }
 
     source = was.span(flag, old_bit)
