@@ -95,46 +95,14 @@ fn Route.transfer(self, record: [u8], chosen: [Size] = []) -> List<u8> fails Lis
 
   proof has_flags_of_scope(@before, @from)
   proof has_flags_of_scope(@after, @to)
-  proof scope_follows_tree(@after.schema, @to)
   kept = @kept_groups(record, chosen)
   var moved = @after.empty_record(@to, kept)
-  prove every id in 0..@after.slots.size {
-    @after.has_holder(moved, @to, id) == @keeps_a_holder(record, chosen, id)
-  }
-
+  spec (staying, empty) = (kept, moved)
   without_holder = @copy_values(record, edit moved)
-  prove if @needs_no_new_group(record, chosen) { without_holder.is_empty() }
-  prove if @keeps_no_rivals(record, chosen) { @after.are_compatible(kept) }
+  proof @starts_from_kept(record, chosen, staying, empty, moved, without_holder)
   groups = @with_needed_groups(record, kept, without_holder)
   @after.write_groups(edit moved, @to, groups)
-
-  prove every group in groups { @after.is_on(moved, @to, group) }
-  prove every id in without_holder { @after.has_holder(moved, @to, id) }
-  prove every group in 0..@after.schema.groups.size {
-    if @stays_on(record, chosen, group) { @after.is_on(moved, @to, group) }
-  }
-
-  prove every id in 0..@after.slots.size {
-    if @is_carried(record, id) {
-      @keeps_a_holder(record, chosen, id) or without_holder.has(id)
-    }
-  }
-
-  prove every id in 0..@after.slots.size {
-    if @keeps_a_holder(record, chosen, id) { @after.has_holder(moved, @to, id) }
-  }
-
-  prove @after.has_no_rivals(moved, @to)
-  prove every id in 0..@after.slots.size {
-    @after.has_value(moved, @to, id) == @is_carried(record, id)
-  }
-
-  prove every id in 0..@after.slots.size {
-    if @after.has_value(moved, @to, id) { @after.has_holder(moved, @to, id) }
-  }
-
-  prove every id in without_holder { id < @after.slots.size and @after.has_value(moved, @to, id) }
-  prove @are_carried_apart(record) by { are_apart(@after, moved, @to) }
+  proof @holds_every_value(record, chosen, staying, without_holder, groups, moved)
   moved
 }
 
@@ -215,23 +183,7 @@ fn Route.with_needed_groups(
   without_holder: [Size],
 ) -> List<Size> fails ListingError {
   claim if without_holder.is_empty() and @after.are_compatible(old kept) { succeeds }
-  claim if succeeds {
-    @after.are_compatible(result)
-      and every group in old kept { result.has(group) }
-      and every id in without_holder {
-        any group in result { @after.schema.group_has(group, id) }
-      }
-  }
-
-  claim if succeeds {
-    every group in result {
-      (old kept).has(group)
-        or (@after.schema.groups.get(group) is some(it)
-          and @after.schema.scopes[@to].groups.has(group)
-          and not @before.has_rival_on(record, @from, it.name)
-          and any id in without_holder { @after.schema.group_has(group, id) })
-    }
-  }
+  claim if succeeds { @add_just_holders(record, old kept, without_holder, result) }
 
   needed = needed_groups(@after.schema, @after.schema.scopes[@to], kept, without_holder)
   @after.refuse_rivals(kept + needed)

@@ -74,7 +74,8 @@ spec fn Route.has_copied(
     and @after.keeps_groups_on(empty, moved, @to)
     and every id in 0..@after.slots.size {
       if @after.has_value(moved, @to, id) {
-        not @before.is_damaged(record, @from, id)
+        id < @before.slots.size
+          and not @before.is_damaged(record, @from, id)
           and (@after.has_holder(empty, @to, id) or without_holder.has(id))
           and if @are_carried_apart(record) {
             identical(@after.slots[id].value_in(moved), @before.slots[id].value_in(record))
@@ -122,4 +123,99 @@ spec fn Route.keeps_no_rivals(self, record: [u8], chosen: [Size]) -> Bool {
       }
     }
   }
+}
+
+// `groups` are those that are kept, and others that hold the values `without_holder`. No two are
+// rivals, and none is a swap.
+spec fn Route.add_just_holders(
+  self,
+  record: [u8],
+  kept: [Size],
+  without_holder: [Size],
+  groups: [Size],
+) -> Bool {
+  @after.are_compatible(groups)
+    and every group in kept { groups.has(group) }
+    and every id in without_holder {
+      any group in groups { @after.schema.group_has(group, id) }
+    }
+    and every group in groups {
+      kept.has(group)
+        or (@after.schema.groups.get(group) is some(it)
+          and @after.schema.scopes[@to].groups.has(group)
+          and not @before.has_rival_on(record, @from, it.name)
+          and any id in without_holder { @after.schema.group_has(group, id) })
+    }
+}
+
+// Once the values are copied, those without a holder are just the ones that no kept group holds.
+proof fn Route.starts_from_kept(
+  self,
+  record: [u8],
+  chosen: [Size],
+  kept: [Size],
+  empty: [u8],
+  copied: [u8],
+  without_holder: [Size],
+) {
+  require every group in chosen { @after.schema.scopes[@to].groups.has(group) }
+  require every group: Size { kept.has(group) == @stays_on(record, chosen, group) }
+  require @after.has_on(empty, @to, kept), @has_copied(record, empty, copied, without_holder)
+  claim if @needs_no_new_group(record, chosen) { without_holder.is_empty() }
+  claim if @keeps_no_rivals(record, chosen) { @after.are_compatible(kept) }
+  claim every id in without_holder { id < @after.slots.size and @is_carried(record, id) }
+  claim every id in 0..@after.slots.size {
+    if @after.has_value(copied, @to, id) {
+      @keeps_a_holder(record, chosen, id) or without_holder.has(id)
+    }
+  }
+
+  has_flags_of_scope(@after, @to)
+  prove every id in 0..@after.slots.size {
+    @after.has_holder(empty, @to, id) == @keeps_a_holder(record, chosen, id)
+  }
+}
+
+// Once the needed groups are on, every value has a holder, and so no two share a byte.
+proof fn Route.holds_every_value(
+  self,
+  record: [u8],
+  chosen: [Size],
+  kept: [Size],
+  without_holder: [Size],
+  groups: [Size],
+  moved: [u8],
+) {
+  require every group in chosen { @after.schema.scopes[@to].groups.has(group) }
+  require every group: Size { kept.has(group) == @stays_on(record, chosen, group) }
+  require @add_just_holders(record, kept, without_holder, groups), @after.has_on(moved, @to, groups)
+  require every id in without_holder { id < @after.slots.size and @is_carried(record, id) }
+  require every id in 0..@after.slots.size {
+    @after.has_value(moved, @to, id) == @is_carried(record, id)
+      and if @is_carried(record, id) {
+        @keeps_a_holder(record, chosen, id) or without_holder.has(id)
+      }
+  }
+
+  claim @after.has_no_rivals(moved, @to) and @carries_groups(record, moved, chosen)
+  claim every id in 0..@after.slots.size {
+    if @after.has_value(moved, @to, id) { @after.has_holder(moved, @to, id) }
+  }
+
+  claim @are_carried_apart(record)
+
+  has_flags_of_scope(@after, @to)
+  scope_follows_tree(@after.schema, @to)
+  prove every group in groups { @after.is_on(moved, @to, group) }
+  prove every id in without_holder { @after.has_holder(moved, @to, id) }
+  prove every group in 0..@after.schema.groups.size {
+    if @stays_on(record, chosen, group) { @after.is_on(moved, @to, group) }
+  }
+
+  prove every id in 0..@after.slots.size {
+    if @keeps_a_holder(record, chosen, id) { @after.has_holder(moved, @to, id) }
+  }
+
+  prove @after.has_no_rivals(moved, @to)
+  are_apart(@after, moved, @to)
 }
