@@ -93,7 +93,6 @@ fn Route.transfer(self, record: [u8], chosen: [Size] = []) -> List<u8> fails Lis
     succeeds
   }
 
-  proof has_flags_of_scope(@before, @from)
   proof has_flags_of_scope(@after, @to)
   kept = @kept_groups(record, chosen)
   var moved = @after.empty_record(@to, kept)

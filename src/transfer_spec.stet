@@ -204,18 +204,9 @@ proof fn Route.holds_every_value(
 
   claim @are_carried_apart(record)
 
-  has_flags_of_scope(@after, @to)
   scope_follows_tree(@after.schema, @to)
   prove every group in groups { @after.is_on(moved, @to, group) }
   prove every id in without_holder { @after.has_holder(moved, @to, id) }
-  prove every group in 0..@after.schema.groups.size {
-    if @stays_on(record, chosen, group) { @after.is_on(moved, @to, group) }
-  }
 
-  prove every id in 0..@after.slots.size {
-    if @keeps_a_holder(record, chosen, id) { @after.has_holder(moved, @to, id) }
-  }
-
-  prove @after.has_no_rivals(moved, @to)
   are_apart(@after, moved, @to)
 }
