@@ -5,7 +5,7 @@
 //   the end     bits for which attributes have values, and which groups are on (flags.stet)
 //
 // Claims are written with spec functions, which never run. Where this module's code has to ask the
-// same question as the spec function `x`, it has its own `check_x`, which is proved to agree.
+// yes-or-no question of the spec function `x`, it has a `check_x`, which is proved against it.
 part draft
 part contents
 part listing
