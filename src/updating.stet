@@ -27,7 +27,7 @@ pub fn History.version_of(self, record: [u8]) -> Version fails ListingError {
 }
 
 // Returns the record in the current version. One that's current already is returned as it is.
-pub fn History.update(self, record: [u8]) -> List<u8> fails Refusal {
+pub inline fn History.update(self, record: [u8]) -> List<u8> fails Refusal {
   claim if @is_unreadable(record) { fails Refusal { reached: none, .. } }
   claim if not @has_size(record.size) { fails Refusal { reason: :wrong_size, .. } }
   claim if succeeds { not @layout.is_unreadable(result) }
@@ -51,6 +51,20 @@ pub fn History.update(self, record: [u8]) -> List<u8> fails Refusal {
     }
   }
 
+  if @layout.check_is_unreadable(record) { return @catch_up(record) }
+  prove every version: Int {
+    if @accepts(version, record) and not are_zeros(record) {
+      @replayed(record, version, @current_version()) == record
+    }
+  } by {
+    stays_while_accepted(self, record, version, @current_version())
+  }
+
+  copy record
+}
+
+// Most listings are current, so this is kept apart from `update`, which is inlined.
+fn History.catch_up(self, record: [u8]) -> List<u8> fails Refusal {
   start = @newest_to_accept(record) else fail Refusal { reason: @why_unreadable(record) }
   var updated = copy record
   spec newest = @oldest_version + start
