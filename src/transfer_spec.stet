@@ -204,7 +204,6 @@ proof fn Route.holds_every_value(
 
   claim @are_carried_apart(record)
 
-  scope_follows_tree(@after.schema, @to)
   prove every group in groups { @after.is_on(moved, @to, group) }
   prove every id in without_holder { @after.has_holder(moved, @to, id) }
 
